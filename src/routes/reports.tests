@@ -1,0 +1,24 @@
+import server/scenarios { anonymous, kill, start }
+import /src/office { log_in, refusal, with_server }
+
+with scenarios
+
+const vat = `{"code":"vat","name":"VAT return","frequency":"quarterly","basis":"calendar_year"}`
+
+test "a partner defines a report, whose code is then taken even after a crash" {
+  with_server(() => {
+    pat = log_in("pat")
+    expect anonymous().post("/reports", vat).status() == 401
+    expect pat.post("/reports", vat).text_at("frequency") == "quarterly"
+    kill()
+    start([])
+    expect refusal(pat.post("/reports", vat)) == "409 taken"
+  })
+}
+
+test "a report with a bad field is refused" {
+  with_server(() => {
+    (good, bad) = each((`"vat"`, `"V/T"`), ("VAT return", " "), ("quarterly", "weekly"))
+    expect log_in("pat").post("/reports", vat.replace(good, bad)).status() == 400
+  })
+}

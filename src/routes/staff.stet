@@ -1,0 +1,22 @@
+// The accounts of the office's partners and clerks. Nobody can sign themselves up.
+import server/http { Anyone, NoLimit, Request, Response }
+import server/members
+import server/verbs { Verbs }
+import /src/access { Clerk }
+import /src/state { database }
+
+pub fn add_routes(edit router: http.Router<Text>) {
+  router.write("POST /logout", log_out)
+
+  // Hashing a password needs a longer time limit.
+  router.with(members.slow, group => { group.write("POST /login", log_in) })
+}
+
+// server/members limits guessing by itself.
+fn log_in(_: Anyone<NoLimit>, request: Request) -> Response {
+  members.log_in_by_name(request, database)
+}
+
+fn log_out(caller: Clerk, request: Request) -> Response {
+  members.log_out(request, caller, database)
+}

@@ -1,0 +1,33 @@
+// The stored data, and the rules that every change to it has to pass.
+import server/saved_state { Tx }
+import server/store
+import ./access { partner_role }
+import ./report { Report }
+
+pub type State {
+  pub reports: store.Table<Text, Report> = store.Table(),  // by code
+}
+
+pub State is store.Tables
+
+pub const database = saved_state.Database<State>.new()
+
+const max_reports = 100
+
+pub State is saved_state.Stored {
+  keeps_members = true
+
+  // This runs after every change, whichever route made it. If a rule is broken, nothing is saved.
+  fn rules(before: State, after: State, edit tx: Tx) {
+    State { reports } = after  // A new table won't compile until it's listed here.
+
+    by_partner = reports.all_changes(before.reports, (_, _, _) => tx.role >= partner_role)
+    tx.guard_rule("only a partner defines a report", by_partner)
+
+    tx.guard_rule(
+      "there are at most 100 reports",
+      reports.size() <= max_reports,
+      message: "There are too many reports.",
+    )
+  }
+}
