@@ -1,5 +1,6 @@
 // Helpers for tests that run the real server on a simulated network, disk and clock. Each scene
 // begins on Monday 2027-03-01.
+import json
 import server/scenarios { Reply, TestClient, anonymous, as_user }
 import ./main
 
@@ -7,10 +8,16 @@ pub fn with_server(scene: fn()) {
   scenarios.run(main.main, settings: ["PARTNER_NAME=pat", "PARTNER_PASSWORD=pat password"], scene)
 }
 
-pub fn log_in(name: Str) -> TestClient {
+pub fn signed_in(name: Str) -> TestClient {
   as_user(name)
     .with_login(anonymous().post("/login", "name={name}&password={name}+password", :form))
 }
 
 // The status and the error's code, as in "409 taken".
 pub fn refusal(reply: Reply) -> Text { "{reply.status()} {reply.text_at("error")}" }
+
+// Has a partner add an account, and returns its id.
+pub fn hire(partner: TestClient, name: Str, role: Str) -> Text {
+  person = json.object().put("name", name).put("password", "{name} password").put("role", role)
+  partner.post("/staff", person.finish()).text_at("id")
+}

@@ -1,5 +1,5 @@
 import server/scenarios { anonymous, kill, start }
-import /src/office { log_in, refusal, with_server }
+import /src/office { refusal, signed_in, with_server }
 
 with scenarios
 
@@ -7,7 +7,7 @@ const vat = `{"code":"vat","name":"VAT return","frequency":"quarterly","basis":"
 
 test "a partner defines a report, whose code is then taken even after a crash" {
   with_server(() => {
-    pat = log_in("pat")
+    pat = signed_in("pat")
     expect anonymous().post("/reports", vat).status() == 401
     expect pat.post("/reports", vat).text_at("frequency") == "quarterly"
     kill()
@@ -19,6 +19,6 @@ test "a partner defines a report, whose code is then taken even after a crash" {
 test "a report with a bad field is refused" {
   with_server(() => {
     (good, bad) = each((`"vat"`, `"V/T"`), ("VAT return", " "), ("quarterly", "weekly"))
-    expect log_in("pat").post("/reports", vat.replace(good, bad)).status() == 400
+    expect signed_in("pat").post("/reports", vat.replace(good, bad)).status() == 400
   })
 }
