@@ -10,6 +10,7 @@ import server/http
 import server/members
 import server/saved_state
 import ./access { partner_role }
+import ./routes/companies
 import ./routes/reports
 import ./routes/staff
 import ./state { database }
@@ -17,6 +18,7 @@ import ./state { database }
 fn add_routes(edit router: http.Router<Text>) {
   staff.add_routes(edit router)
   reports.add_routes(edit router)
+  companies.add_routes(edit router)
   router.health("/healthz", () => true)
 }
 
@@ -28,7 +30,11 @@ fn main() {
   system.private_file_modes()  // so that this machine's other users can't read what it saves
   host = settings.host("HOST") else "127.0.0.1"
   port = settings.port("PORT") else 8080
-  http_config = http.Config { max_body: 65_536, staff_role: partner_role, logged_params: ["id"] }
+  http_config = http.Config {
+    max_body: 65_536,
+    staff_role: partner_role,
+    logged_params: ["code", "id"],
+  }
 
   // Check the settings first, since opening the data may upgrade it, and that can't be undone.
   http_config.validate(host)

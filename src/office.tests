@@ -21,3 +21,13 @@ pub fn hire(partner: TestClient, name: Str, role: Str) -> Text {
   person = json.object().put("name", name).put("password", "{name} password").put("role", role)
   partner.post("/staff", person.finish()).text_at("id")
 }
+
+// Adds a company that was incorporated on 2025-02-10, and whose year ends on December 31.
+pub fn incorporate(clerk: TestClient, code: Str) {
+  company = json.object()
+    .put("code", code)
+    .put("name", "{code} Ltd")
+    .put("incorporated", "2025-02-10")
+    .put("first_year_end", "12-31")
+  expect clerk.post("/companies", company.finish()).status() == 201
+}

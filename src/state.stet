@@ -2,10 +2,12 @@
 import server/saved_state { Tx }
 import server/store
 import ./access { partner_role }
+import ./company { Company }
 import ./report { Report }
 
 pub type State {
-  pub reports: store.Table<Text, Report> = store.Table(),  // by code
+  pub reports: store.Table<Text, Report> = store.Table(),     // by code
+  pub companies: store.Table<Text, Company> = store.Table(),  // by code
 }
 
 pub State is store.Tables
@@ -13,13 +15,14 @@ pub State is store.Tables
 pub const database = saved_state.Database<State>.new()
 
 const max_reports = 100
+const max_companies = 5_000
 
 pub State is saved_state.Stored {
   keeps_members = true
 
   // This runs after every change, whichever route made it. If a rule is broken, nothing is saved.
   fn rules(before: State, after: State, edit tx: Tx) {
-    State { reports } = after  // A new table won't compile until it's listed here.
+    State { reports, companies } = after  // A new table won't compile until it's listed here.
 
     by_partner = reports.all_changes(before.reports, (_, _, _) => tx.role >= partner_role)
     tx.guard_rule("only a partner defines a report", by_partner)
@@ -28,6 +31,12 @@ pub State is saved_state.Stored {
       "there are at most 100 reports",
       reports.size() <= max_reports,
       message: "There are too many reports.",
+    )
+
+    tx.guard_rule(
+      "there are at most 5,000 companies",
+      companies.size() <= max_companies,
+      message: "There are too many companies.",
     )
   }
 }

@@ -1,0 +1,89 @@
+// The routes that record what happens to a company.
+import error
+import json { Json }
+import time
+import server/http { Created, Reply, Request, Response }
+import server/verbs { Verbs }
+import /src/access { Clerk }
+import /src/company { Company }
+import /src/days { GivenDate, date_of }
+import /src/names { Code, Name }
+import /src/state { database }
+import /src/year_end { YearEnd }
+import ./paging { Paging }
+
+pub fn add_routes(edit router: http.Router<Text>) {
+  router.read("GET /companies", list)
+  router.read("GET /companies/:code", show)
+  router.write("POST /companies", create)
+  router.write("PATCH /companies/:code", correct)
+}
+
+data CompanyView is Json {
+  code: Text,
+  name: Text,
+  incorporated: time.Date,
+  first_year_end: YearEnd,
+}
+
+fn view(code: Str, company: Company) -> CompanyView {
+  CompanyView {
+    code,
+    name: company.name,
+    incorporated: date_of(company.incorporated),
+    first_year_end: company.first_year_end,
+  }
+}
+
+data CompanyPage is Json { companies: List<CompanyView>, next: Text? }
+
+fn list(_: Clerk, request: Request, paging: Paging) -> CompanyPage {
+  database.read(request, state => {
+    page = state.companies.all().page(paging.cursor, paging.limit, (code, row) => view(code, row))
+    CompanyPage { companies: page.items, next: page.next }
+  })
+}
+
+fn show(_: Clerk, request: Request, code: Str) -> CompanyView {
+  database.read(request, state => view(code, error.found(state.companies.get(code))))
+}
+
+data NewCompany is Json { code: Code, name: Name, incorporated: GivenDate, first_year_end: YearEnd }
+
+fn create(caller: Clerk, request: Request, new: NewCompany) -> Response {
+  NewCompany { code, name, incorporated, first_year_end } = new
+  database.write(request, caller, (state, _) => {
+    if state.companies.has(code) { fail error.conflict("that code is in use", code: "taken") }
+    company = Company { name, incorporated: incorporated.day_number(), first_year_end }
+    state.companies.insert(code, company)
+    Created(view(code, company)).respond()
+  })
+}
+
+data Changed is Json { company: CompanyView }
+
+// Every route that changes a company does it through this.
+fn change(
+  caller: Clerk,
+  request: Request,
+  code: Str,
+  make_edit: fn(edit Company) fails error.Error,
+) -> Response {
+  database.write(request, caller, (state, _) => {
+    var company = error.found(state.companies.get(code))
+    make_edit(edit company)
+    state.companies.put(code, company)
+    http.json_of(200, Changed { company: view(code, company) })
+  })
+}
+
+data Correction { name: Name?, incorporated: GivenDate?, first_year_end: YearEnd? }
+Correction is Json { null_is_none = false }
+
+fn correct(caller: Clerk, request: Request, code: Str, correction: Correction) -> Response {
+  change(caller, request, code, company => {
+    if correction.name is some(name) { company.name = name }
+    if correction.incorporated is some(date) { company.incorporated = date.day_number() }
+    if correction.first_year_end is some(year_end) { company.first_year_end = year_end }
+  })
+}

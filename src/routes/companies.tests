@@ -1,0 +1,38 @@
+import server/scenarios
+import /src/office { incorporate, refusal, signed_in, with_server }
+
+with scenarios
+
+const acme = `{"code":"acme","name":"Acme","incorporated":"2025-02-10","first_year_end":"06-30"}`
+
+test "a company is recorded once, and can be corrected" {
+  with_server(() => {
+    pat = signed_in("pat")
+    expect pat.post("/companies", acme).status() == 201
+    expect refusal(pat.post("/companies", acme)) == "409 taken"
+    expect pat.patch("/companies/acme", `{"incorporated":"2025-02-11"}`).status() == 200
+    expect pat.patch("/companies/nobody", `{"name":"Nobody"}`).status() == 404
+
+    shown = pat.get("/companies/acme")
+    expect shown.text_at("incorporated") == "2025-02-11"
+    expect shown.text_at("first_year_end") == "06-30"
+  })
+}
+
+test "a company with a bad date is refused" {
+  with_server(() => {
+    (good, bad) = each(("2025-02-10", "2025-02-30"), ("2025", "0225"), ("06-30", "06-31"))
+    expect signed_in("pat").post("/companies", acme.replace(good, bad)).status() == 400
+  })
+}
+
+test "companies are listed by code, a page at a time" {
+  with_server(() => {
+    pat = signed_in("pat")
+    for code in ["c", "a", "b"] { incorporate(pat, code) }
+    first = pat.get("/companies?limit=2")
+    expect first.int_at("companies.size") == 2 and first.text_at("companies.0.code") == "a"
+    second = pat.get("/companies?limit=2&cursor={first.text_at("next")}")
+    expect second.int_at("companies.size") == 1 and second.text_at("companies.0.code") == "c"
+  })
+}
