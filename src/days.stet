@@ -7,3 +7,27 @@ pub type Day = time.DayNumber
 pub type GivenDate = time.Date where 1600 <= it.year <= 2199, "must be in the years 1600 to 2199"
 
 pub fn date_of(day: Day) -> time.Date { time.Date.from_day_number(day) }
+
+// The ends of a span that has no first or no last day. No request can name either.
+pub const distant_past = -719_528
+pub const distant_future = 2_932_896
+
+// A run of days, which includes both `start` and `end`.
+pub data Span { start: Day, end: Day } where start <= end
+
+pub fn Span.has(self, day: Int) -> Bool { @start <= day <= @end }
+
+pub fn Span.contains(self, other: Span) -> Bool { @start <= other.start and other.end <= @end }
+
+// Returns the days that are in both, or none if there aren't any.
+pub fn Span.overlap(self, other: Span) -> Span? {
+  claim every day: Int {
+    (result is some(both) and both.has(day)) == (@has(day) and other.has(day))
+  }
+
+  span_of(max(@start, other.start), min(@end, other.end))
+}
+
+pub fn span_of(start: Day, end: Day) -> Span? {
+  if start <= end { Span { start, end } } else { none }
+}

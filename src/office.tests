@@ -31,3 +31,23 @@ pub fn incorporate(clerk: TestClient, code: Str) {
     .put("first_year_end", "12-31")
   expect clerk.post("/companies", company.finish()).status() == 201
 }
+
+// Defines "vat", which is for each calendar quarter, and "accounts", which is for each financial
+// year. A parent files both for its group.
+pub fn define_reports(partner: TestClient) {
+  vat = `{"code":"vat","name":"VAT","frequency":"quarterly","basis":"calendar_year",`
+    + `"consolidated":true}`
+  accounts = `{"code":"accounts","name":"Accounts","frequency":"yearly","basis":"financial_year",`
+    + `"consolidated":true}`
+  for report in [vat, accounts] { expect partner.post("/reports", report).status() == 201 }
+}
+
+// Runs a scene in which the reports are defined, and gives it a clerk.
+pub fn with_office(scene: fn(TestClient)) {
+  with_server(() => {
+    pat = signed_in("pat")
+    define_reports(pat)
+    _ = hire(pat, "cleo", "clerk")
+    scene(signed_in("cleo"))
+  })
+}

@@ -3,20 +3,27 @@ import error
 import json { Json }
 import time
 import server/http { Created, Reply, Request, Response }
+import server/saved_state { Tx }
 import server/verbs { Verbs }
 import /src/access { Clerk }
-import /src/company { Company }
+import /src/clients
+import /src/company { Company, Liability }
 import /src/days { GivenDate, date_of }
 import /src/names { Code, Name }
 import /src/state { database }
 import /src/year_end { YearEnd }
 import ./paging { Paging }
+import ./spans { given_span, shown_end, shown_start }
 
 pub fn add_routes(edit router: http.Router<Text>) {
   router.read("GET /companies", list)
   router.read("GET /companies/:code", show)
   router.write("POST /companies", create)
   router.write("PATCH /companies/:code", correct)
+
+  router.write("POST /companies/:code/liabilities", add_liability)
+  router.write("PUT /companies/:code/liabilities/:id", replace_liability)
+  router.write("DELETE /companies/:code/liabilities/:id", remove_liability)
 }
 
 data CompanyView is Json {
@@ -24,7 +31,10 @@ data CompanyView is Json {
   name: Text,
   incorporated: time.Date,
   first_year_end: YearEnd,
+  liabilities: List<LiabilityView>,
 }
+
+data LiabilityView { id: Text, report: Text, start: time.Date?, end: time.Date? }
 
 fn view(code: Str, company: Company) -> CompanyView {
   CompanyView {
@@ -32,6 +42,9 @@ fn view(code: Str, company: Company) -> CompanyView {
     name: company.name,
     incorporated: date_of(company.incorporated),
     first_year_end: company.first_year_end,
+    liabilities: company.liabilities.map((Liability { id, report, span }) => {
+      LiabilityView { id, report, start: shown_start(span), end: shown_end(span) }
+    }),
   }
 }
 
@@ -67,12 +80,12 @@ fn change(
   caller: Clerk,
   request: Request,
   code: Str,
-  make_edit: fn(edit Company) fails error.Error,
+  make_edit: fn(edit Company, edit Tx) fails error.Error,
 ) -> Response {
-  database.write(request, caller, (state, _) => {
+  database.write(request, caller, (state, tx) => {
     var company = error.found(state.companies.get(code))
-    make_edit(edit company)
-    state.companies.put(code, company)
+    make_edit(edit company, edit tx)
+    clients.save(edit state, code, company)
     http.json_of(200, Changed { company: view(code, company) })
   })
 }
@@ -81,9 +94,41 @@ data Correction { name: Name?, incorporated: GivenDate?, first_year_end: YearEnd
 Correction is Json { null_is_none = false }
 
 fn correct(caller: Clerk, request: Request, code: Str, correction: Correction) -> Response {
-  change(caller, request, code, company => {
+  change(caller, request, code, (company, _) => {
     if correction.name is some(name) { company.name = name }
     if correction.incorporated is some(date) { company.incorporated = date.day_number() }
     if correction.first_year_end is some(year_end) { company.first_year_end = year_end }
+  })
+}
+
+data GivenLiability is Json { report: Code, start: GivenDate?, end: GivenDate? }
+
+fn GivenLiability.with_id(self, id: Str) -> Liability {
+  Liability { id, report: @report, span: given_span(@start, @end) }
+}
+
+fn add_liability(caller: Clerk, request: Request, code: Str, given: GivenLiability) -> Response {
+  change(caller, request, code, (company, tx) => {
+    company.liabilities.push(given.with_id(tx.new_id()))
+  })
+}
+
+fn replace_liability(
+  caller: Clerk,
+  request: Request,
+  code: Str,
+  id: Str,
+  given: GivenLiability,
+) -> Response {
+  change(caller, request, code, (company, _) => {
+    at = error.found(company.liabilities.find_where(liability => liability.id == id))
+    company.liabilities[at] = given.with_id(id)
+  })
+}
+
+fn remove_liability(caller: Clerk, request: Request, code: Str, id: Str) -> Response {
+  change(caller, request, code, (company, _) => {
+    at = error.found(company.liabilities.find_where(liability => liability.id == id))
+    _ = company.liabilities.remove(at)
   })
 }

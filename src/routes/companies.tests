@@ -1,5 +1,5 @@
 import server/scenarios
-import /src/office { incorporate, refusal, signed_in, with_server }
+import /src/office { incorporate, refusal, signed_in, with_office, with_server }
 
 with scenarios
 
@@ -34,5 +34,31 @@ test "companies are listed by code, a page at a time" {
     expect first.int_at("companies.size") == 2 and first.text_at("companies.0.code") == "a"
     second = pat.get("/companies?limit=2&cursor={first.text_at("next")}")
     expect second.int_at("companies.size") == 1 and second.text_at("companies.0.code") == "c"
+  })
+}
+
+test "a liability is added, ended and removed" {
+  with_office(cleo => {
+    incorporate(cleo, "acme")
+    added = cleo.post("/companies/acme/liabilities", `{"report":"vat"}`)
+    path = "/companies/acme/liabilities/{added.text_at("company.liabilities.0.id")}"
+    ended = cleo.put(path, `{"report":"vat","end":"2026-05-31"}`)
+    expect ended.text_at("company.liabilities.0.end") == "2026-05-31"
+    expect cleo.delete(path).int_at("company.liabilities.size") == 0
+    expect cleo.delete(path).status() == 404
+  })
+}
+
+test "a liability has to be for a known report, and for days that have none yet" {
+  with_office(cleo => {
+    incorporate(cleo, "acme")
+    path = "/companies/acme/liabilities"
+    expect cleo.post(path, `{"report":"vat","end":"2026-05-31"}`).status() == 200
+    expect refusal(cleo.post(path, `{"report":"vat","start":"2026-05-31"}`)) == "409 overlap"
+    expect refusal(cleo.post(path, `{"report":"tea"}`)) == "409 unknown_report"
+    backwards = `{"report":"vat","start":"2026-09-02","end":"2026-09-01"}`
+    expect refusal(cleo.post(path, backwards)) == "400 backwards"
+    expect cleo.post(path, `{"report":"vat","start":"2026-06-01"}`).status() == 200
+    expect cleo.post(path, `{"report":"accounts"}`).int_at("company.liabilities.size") == 3
   })
 }
