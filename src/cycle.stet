@@ -1,0 +1,35 @@
+// Where a report's periods end when nothing else cuts them short.
+import time
+import ./days { Day, date_of }
+import ./report { Frequency }
+import ./year_end { YearEnd }
+
+// Whether a date is the end of a year, or of one of the parts that `frequency` divides it into.
+spec fn is_regular_end(date: time.Date, year_end: YearEnd, frequency: Frequency) -> Bool {
+  (date.month - year_end.month) % frequency.months == 0
+    and date.day == min(year_end.day, time.days_in_month(date.year, date.month))
+}
+
+// Returns the first regular end on or after `date`.
+fn next_regular_end(date: time.Date, year_end: YearEnd, frequency: Frequency) -> time.Date {
+  claim result >= date and is_regular_end(result, year_end, frequency)
+  claim every other: time.Date {
+    if date <= other < result { not is_regular_end(other, year_end, frequency) }
+  }
+
+  months = (year_end.month - date.month).floor_mod(frequency.months)
+  has_passed = months == 0 and date.day > year_end.day
+  month = date.plus_months(if has_passed { frequency.months } else { months })
+    else panic("no request reaches the year 9999")
+  month.with_day(year_end.day)
+}
+
+// How one company's years are divided for one report.
+pub data Cycle { frequency: Frequency, first_year_end: YearEnd }
+
+// Returns the last day of the part of the year that `day` is in.
+pub fn Cycle.end_from(self, day: Day) -> Day {
+  claim result >= day
+
+  next_regular_end(date_of(day), @first_year_end, @frequency).day_number()
+}
