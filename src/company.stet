@@ -5,10 +5,27 @@ import ./year_end { YearEnd }
 
 pub data Company {
   name: Name,
-  incorporated: Day,
+  life: Span,  // from its incorporation
   first_year_end: YearEnd,
   liabilities: List<Liability> = [],
 }
 
 // The company has to account for these days in a report, as far as they're within its life.
 pub data Liability { id: Text, report: Text, span: Span }
+
+pub fn Company.is_liable(self, report: Str, day: Int) -> Bool {
+  @life.has(day) and @liabilities.any(each => each.report == report and each.span.has(day))
+}
+
+// Returns a day up to which the company's circumstances stay as they are on `day`.
+pub fn Company.steady_until(self, day: Day) -> Day {
+  claim result >= day
+  claim every later in day..=result {
+    @life.has(later) == @life.has(day)
+      and every each in @liabilities { each.span.has(later) == each.span.has(day) }
+  }
+
+  var until = @life.steady_until(day)
+  for liability in @liabilities { until = min(until, liability.span.steady_until(day)) }
+  until
+}

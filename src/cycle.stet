@@ -1,6 +1,6 @@
 // Where a report's periods end when nothing else cuts them short.
 import time
-import ./days { Day, date_of }
+import ./days { Day, Span, date_of }
 import ./report { Frequency }
 import ./year_end { YearEnd }
 
@@ -32,4 +32,27 @@ pub fn Cycle.end_from(self, day: Day) -> Day {
   claim result >= day
 
   next_regular_end(date_of(day), @first_year_end, @frequency).day_number()
+}
+
+// Divides `span` into periods, and leaves out those that begin after `through`.
+pub fn Cycle.cut(self, span: Span, through: Day) -> List<Span> {
+  claim every day: Int {
+    if day <= through {
+      result.count(period => period.has(day)) == if span.has(day) { 1 } else { 0 }
+    }
+  }
+
+  var periods = List<Span>(), start: Int = span.start
+  while start <= min(span.end, through) {
+    invariant span.start <= start <= span.end + 1
+    invariant every day: Int {
+      periods.count(period => period.has(day)) == if span.start <= day < start { 1 } else { 0 }
+    }
+
+    end = min(@end_from(start), span.end)
+    periods.push(Span { start, end })
+    start = end + 1
+  }
+
+  periods
 }

@@ -28,6 +28,11 @@ pub fn Span.overlap(self, other: Span) -> Span? {
   span_of(max(@start, other.start), min(@end, other.end))
 }
 
+// Returns the last day of the run, beginning at `day`, for which `has` gives the same answer.
+pub fn Span.steady_until(self, day: Day) -> Day {
+  if day < @start { @start - 1 } else if day <= @end { @end } else { distant_future }
+}
+
 pub fn span_of(start: Day, end: Day) -> Span? {
   if start <= end { Span { start, end } } else { none }
 }

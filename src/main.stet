@@ -11,14 +11,17 @@ import server/members
 import server/saved_state
 import ./access { partner_role }
 import ./routes/companies
+import ./routes/periods
 import ./routes/reports
 import ./routes/staff
 import ./state { database }
+import ./today
 
 fn add_routes(edit router: http.Router<Text>) {
   staff.add_routes(edit router)
   reports.add_routes(edit router)
   companies.add_routes(edit router)
+  periods.add_routes(edit router)
   router.health("/healthz", () => true)
 }
 
@@ -30,6 +33,7 @@ fn main() {
   system.private_file_modes()  // so that this machine's other users can't read what it saves
   host = settings.host("HOST") else "127.0.0.1"
   port = settings.port("PORT") else 8080
+  office_zone = today.zone_from_settings()
   http_config = http.Config {
     max_body: 65_536,
     staff_role: partner_role,
@@ -38,7 +42,7 @@ fn main() {
 
   // Check the settings first, since opening the data may upgrade it, and that can't be undone.
   http_config.validate(host)
-  with saved_state.Store = database.open() {
+  with settings.Given = settings.give(office_zone), saved_state.Store = database.open() {
     members.add_admin_from_env("PARTNER_NAME", "PARTNER_PASSWORD", database, partner_role)
     cores.each(config.core_count(port), _ => {
       http.serve(

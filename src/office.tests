@@ -51,3 +51,21 @@ pub fn with_office(scene: fn(TestClient)) {
     scene(signed_in("cleo"))
   })
 }
+
+// Adds a company as `incorporate` does, and makes it liable for a report all its life.
+pub fn take_on(clerk: TestClient, code: Str, report: Str) {
+  incorporate(clerk, code)
+  liability = json.object().put("report", report).finish()
+  expect clerk.post("/companies/{code}/liabilities", liability).status() == 200
+}
+
+// Has a line for each item of a list in a reply, with the fields that `fields` names.
+pub fn rows(reply: Reply, list: Str, fields: Str) -> List<Text> {
+  List.filled_by(reply.int_at("{list}.size"), at => {
+    fields.words().map(field => reply.text_at("{list}.{at}.{field}")).join(" ")
+  })
+}
+
+pub fn periods_of(clerk: TestClient, code: Str, report: Str, fields: Str) -> List<Text> {
+  rows(clerk.get("/companies/{code}/periods/{report}"), "periods", fields)
+}

@@ -5,6 +5,8 @@ import time
 // June 30 end on December 31 and not on the 30th.
 pub data YearEnd { month: time.Month, day: time.Day }
 
+pub const december_31 = YearEnd { month: 12, day: 31 }
+
 const leap_year = 2000
 const common_year = 2001
 

@@ -40,7 +40,7 @@ fn view(code: Str, company: Company) -> CompanyView {
   CompanyView {
     code,
     name: company.name,
-    incorporated: date_of(company.incorporated),
+    incorporated: date_of(company.life.start),
     first_year_end: company.first_year_end,
     liabilities: company.liabilities.map((Liability { id, report, span }) => {
       LiabilityView { id, report, start: shown_start(span), end: shown_end(span) }
@@ -67,7 +67,7 @@ fn create(caller: Clerk, request: Request, new: NewCompany) -> Response {
   NewCompany { code, name, incorporated, first_year_end } = new
   database.write(request, caller, (state, _) => {
     if state.companies.has(code) { fail error.conflict("that code is in use", code: "taken") }
-    company = Company { name, incorporated: incorporated.day_number(), first_year_end }
+    company = Company { name, life: given_span(incorporated, none), first_year_end }
     state.companies.insert(code, company)
     Created(view(code, company)).respond()
   })
@@ -96,7 +96,7 @@ Correction is Json { null_is_none = false }
 fn correct(caller: Clerk, request: Request, code: Str, correction: Correction) -> Response {
   change(caller, request, code, (company, _) => {
     if correction.name is some(name) { company.name = name }
-    if correction.incorporated is some(date) { company.incorporated = date.day_number() }
+    if correction.incorporated is some(date) { company.life = given_span(date, none) }
     if correction.first_year_end is some(year_end) { company.first_year_end = year_end }
   })
 }

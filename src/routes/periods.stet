@@ -1,0 +1,37 @@
+// The routes that show periods.
+import error
+import json { Json }
+import time
+import server/http { Request }
+import server/verbs { Verbs }
+import /src/access { Clerk }
+import /src/calendar { Calendar }
+import /src/days { GivenDate, date_of }
+import /src/state { database }
+import /src/today { today }
+import ./spans { given_span }
+
+pub fn add_routes(edit router: http.Router<Text>) {
+  router.read("GET /companies/:code/periods/:report", list_periods)
+}
+
+data PeriodView is Json { start: time.Date, end: time.Date }
+data Periods is Json { periods: List<PeriodView> }
+data Window is http.Query { from: GivenDate?, through: GivenDate? }
+
+// Lists the periods that have a day in the window, which ends today unless it says otherwise.
+fn list_periods(_: Clerk, request: Request, code: Str, report: Str, wanted: Window) -> Periods {
+  window = given_span(wanted.from, wanted.through else date_of(today(Clock.now())))
+  database.read(request, state => {
+    definition = error.found(state.reports.get(report))
+    companies = Map.of_pairs([(Text(code), error.found(state.companies.get(code)))])
+    calendar = Calendar { report_code: report, report: definition, companies }
+    periods = calendar.periods(code, window.end).filter(period => period.end >= window.start)
+    Periods {
+      periods: periods.map(span => PeriodView {
+        start: date_of(span.start),
+        end: date_of(span.end),
+      }),
+    }
+  })
+}

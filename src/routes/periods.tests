@@ -1,0 +1,45 @@
+import server/scenarios
+import /src/office { incorporate, periods_of, rows, take_on, with_office }
+
+with scenarios
+
+test "the first period runs from incorporation, and the last is the one in progress" {
+  with_office(cleo => {
+    take_on(cleo, "acme", "accounts")
+    expect cleo.patch("/companies/acme", `{"first_year_end":"04-05"}`).status() == 200
+    expect periods_of(cleo, "acme", "accounts", "start end")
+      == ["2025-02-10 2025-04-05", "2025-04-06 2026-04-05", "2026-04-06 2027-04-05"]
+    expect periods_of(cleo, "acme", "vat", "start end").is_empty()
+    expect cleo.get("/companies/acme/periods/tea").status() == 404
+    expect cleo.get("/companies/nobody/periods/vat").status() == 404
+  })
+}
+
+test "a gap in liability makes short periods, and liabilities that meet don't" {
+  with_office(cleo => {
+    incorporate(cleo, "acme")
+    for liability in [
+      `{"report":"vat","start":"2026-08-15","end":"2026-11-30"}`,
+      `{"report":"vat","start":"2026-01-20","end":"2026-04-01"}`,
+      `{"report":"vat","start":"2026-12-01","end":"2026-12-31"}`,
+    ] {
+      expect cleo.post("/companies/acme/liabilities", liability).status() == 200
+    }
+
+    expect periods_of(cleo, "acme", "vat", "start end") == [
+      "2026-01-20 2026-03-31",
+      "2026-04-01 2026-04-01",
+      "2026-08-15 2026-09-30",
+      "2026-10-01 2026-12-31",
+    ]
+  })
+}
+
+test "a window chooses periods, and doesn't cut them" {
+  with_office(cleo => {
+    take_on(cleo, "acme", "vat")
+    listed = cleo.get("/companies/acme/periods/vat?from=2030-03-31&through=2030-04-01")
+    expect rows(listed, "periods", "start end")
+      == ["2030-01-01 2030-03-31", "2030-04-01 2030-06-30"]
+  })
+}
