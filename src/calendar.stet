@@ -20,7 +20,10 @@ fn Calendar.cycle(self, code: Str) -> Cycle {
   frequency = @report.frequency
   match @report.basis {
     :calendar_year => Cycle { frequency, first_year_end: december_31 }
-    :financial_year => Cycle { frequency, first_year_end: @company(code).first_year_end }
+    :financial_year => {
+      company = @company(code)
+      Cycle { frequency, first_year_end: company.first_year_end, changes: company.year_end_changes }
+    }
   }
 }
 

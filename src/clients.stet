@@ -7,6 +7,7 @@ import ./state { State }
 const max_entries = 200
 
 pub fn save(edit state: State, code: Str, company: Company) {
+  check_year_ends(company)
   check_liabilities(state, company)
   state.companies.put(code, company)
 }
@@ -14,6 +15,13 @@ pub fn save(edit state: State, code: Str, company: Company) {
 fn check_quota(entries: Int) {
   if entries > max_entries {
     fail error.conflict("a company can have at most {max_entries} of those", code: "too_many")
+  }
+}
+
+fn check_year_ends(company: Company) {
+  check_quota(company.year_end_changes.size)
+  if company.year_end_changes.any(change => change < company.life.start) {
+    fail error.conflict("a year can't end before the incorporation", code: "before_incorporation")
   }
 }
 

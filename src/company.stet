@@ -7,6 +7,7 @@ pub data Company {
   name: Name,
   life: Span,  // from its incorporation
   first_year_end: YearEnd,
+  year_end_changes: List<Day> = [],  // A year ends on each, and later ones on its anniversaries.
   liabilities: List<Liability> = [],
 }
 

@@ -2,7 +2,7 @@
 import time
 import ./days { Day, Span, date_of }
 import ./report { Frequency }
-import ./year_end { YearEnd }
+import ./year_end { YearEnd, anniversary_of }
 
 // Whether a date is the end of a year, or of one of the parts that `frequency` divides it into.
 spec fn is_regular_end(date: time.Date, year_end: YearEnd, frequency: Frequency) -> Bool {
@@ -25,13 +25,20 @@ fn next_regular_end(date: time.Date, year_end: YearEnd, frequency: Frequency) ->
 }
 
 // How one company's years are divided for one report.
-pub data Cycle { frequency: Frequency, first_year_end: YearEnd }
+pub data Cycle { frequency: Frequency, first_year_end: YearEnd, changes: [Day] = [] }
 
 // Returns the last day of the part of the year that `day` is in.
 pub fn Cycle.end_from(self, day: Day) -> Day {
   claim result >= day
+  claim every change in @changes {
+    if day <= change { result <= change }
+  }
 
-  next_regular_end(date_of(day), @first_year_end, @frequency).day_number()
+  latest_change = @changes.filter(change => change < day).max()
+  year_end = latest_change.map(change => anniversary_of(date_of(change))) else @first_year_end
+  regular_end = next_regular_end(date_of(day), year_end, @frequency).day_number()
+  next_change = @changes.filter(change => change >= day).min() else return regular_end
+  min(regular_end, next_change)
 }
 
 // Divides `span` into periods, and leaves out those that begin after `through`.
@@ -40,6 +47,11 @@ pub fn Cycle.cut(self, span: Span, through: Day) -> List<Span> {
     if day <= through {
       result.count(period => period.has(day)) == if span.has(day) { 1 } else { 0 }
     }
+  }
+
+  // No period runs on past a changed year end.
+  claim every period in result {
+    every change in @changes { not (period.start <= change < period.end) }
   }
 
   var periods = List<Span>(), start: Int = span.start

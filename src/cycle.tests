@@ -1,4 +1,5 @@
 import ./samples { day }
+import ./year_end { december_31 }
 
 fn end_from(date: Str, year_end: Str, frequency: Frequency) -> Text {
   first_year_end = YearEnd.read(year_end) else panic("that's a year end")
@@ -19,4 +20,9 @@ test "a year that ends with its month has parts that end with theirs" {
 test "a short month doesn't shift the ends that follow it" {
   expect end_from("2026-01-31", "01-30", :monthly) == "2026-02-28"
   expect end_from("2026-03-01", "01-30", :monthly) == "2026-03-30"
+}
+
+test "a year end that's changed to February 28 of a leap year leaves no period of one day" {
+  cycle = Cycle { frequency: :yearly, first_year_end: december_31, changes: [day("2028-02-28")] }
+  expect cycle.end_from(day("2028-02-29")) == day("2029-02-28")
 }

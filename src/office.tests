@@ -69,3 +69,8 @@ pub fn rows(reply: Reply, list: Str, fields: Str) -> List<Text> {
 pub fn periods_of(clerk: TestClient, code: Str, report: Str, fields: Str) -> List<Text> {
   rows(clerk.get("/companies/{code}/periods/{report}"), "periods", fields)
 }
+
+pub fn end_year_on(clerk: TestClient, code: Str, date: Str) -> Reply {
+  change = json.object().put("year_ends_on", date).finish()
+  clerk.post("/companies/{code}/year-end-changes", change)
+}

@@ -7,6 +7,12 @@ pub data YearEnd { month: time.Month, day: time.Day }
 
 pub const december_31 = YearEnd { month: 12, day: 31 }
 
+// Returns the year end that falls on this date's anniversaries.
+pub fn anniversary_of(date: time.Date) -> YearEnd {
+  ends_month = date.day == time.days_in_month(date.year, date.month)
+  YearEnd { month: date.month, day: if ends_month { 31 } else { date.day } }
+}
+
 const leap_year = 2000
 const common_year = 2001
 

@@ -21,6 +21,9 @@ pub fn add_routes(edit router: http.Router<Text>) {
   router.write("POST /companies", create)
   router.write("PATCH /companies/:code", correct)
 
+  router.write("POST /companies/:code/year-end-changes", change_year_end)
+  router.write("DELETE /companies/:code/year-end-changes/:date", undo_year_end_change)
+
   router.write("POST /companies/:code/liabilities", add_liability)
   router.write("PUT /companies/:code/liabilities/:id", replace_liability)
   router.write("DELETE /companies/:code/liabilities/:id", remove_liability)
@@ -31,6 +34,7 @@ data CompanyView is Json {
   name: Text,
   incorporated: time.Date,
   first_year_end: YearEnd,
+  year_end_changes: List<time.Date>,
   liabilities: List<LiabilityView>,
 }
 
@@ -42,6 +46,7 @@ fn view(code: Str, company: Company) -> CompanyView {
     name: company.name,
     incorporated: date_of(company.life.start),
     first_year_end: company.first_year_end,
+    year_end_changes: company.year_end_changes.sorted().map(date_of),
     liabilities: company.liabilities.map((Liability { id, report, span }) => {
       LiabilityView { id, report, start: shown_start(span), end: shown_end(span) }
     }),
@@ -98,6 +103,21 @@ fn correct(caller: Clerk, request: Request, code: Str, correction: Correction) -
     if correction.name is some(name) { company.name = name }
     if correction.incorporated is some(date) { company.life = given_span(date, none) }
     if correction.first_year_end is some(year_end) { company.first_year_end = year_end }
+  })
+}
+
+data YearEndChange is Json { year_ends_on: GivenDate }
+
+fn change_year_end(caller: Clerk, request: Request, code: Str, given: YearEndChange) -> Response {
+  change(caller, request, code, (company, _) => {
+    _ = company.year_end_changes.push_unique(given.year_ends_on.day_number())
+  })
+}
+
+fn undo_year_end_change(caller: Clerk, request: Request, code: Str, date: time.Date) -> Response {
+  change(caller, request, code, (company, _) => {
+    at = error.found(company.year_end_changes.find(date.day_number()))
+    _ = company.year_end_changes.remove(at)
   })
 }
 

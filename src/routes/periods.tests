@@ -1,5 +1,5 @@
 import server/scenarios
-import /src/office { incorporate, periods_of, rows, take_on, with_office }
+import /src/office { end_year_on, incorporate, periods_of, refusal, rows, take_on, with_office }
 
 with scenarios
 
@@ -41,5 +41,32 @@ test "a window chooses periods, and doesn't cut them" {
     listed = cleo.get("/companies/acme/periods/vat?from=2030-03-31&through=2030-04-01")
     expect rows(listed, "periods", "start end")
       == ["2030-01-01 2030-03-31", "2030-04-01 2030-06-30"]
+  })
+}
+
+test "a changed year end makes a short year, and undoing it restores the long one" {
+  with_office(cleo => {
+    take_on(cleo, "acme", "accounts")
+    for date in ["2027-02-15", "2025-06-30"] {
+      expect end_year_on(cleo, "acme", date).status() == 200
+    }
+
+    expect periods_of(cleo, "acme", "accounts", "end")
+      == ["2025-06-30", "2026-06-30", "2027-02-15", "2028-02-15"]
+
+    expect cleo.delete("/companies/acme/year-end-changes/2025-06-30").status() == 200
+    expect cleo.delete("/companies/acme/year-end-changes/2025-06-30").status() == 404
+    expect periods_of(cleo, "acme", "accounts", "end")
+      == ["2025-12-31", "2026-12-31", "2027-02-15", "2028-02-15"]
+    expect refusal(end_year_on(cleo, "acme", "2025-02-09")) == "409 before_incorporation"
+  })
+}
+
+test "a changed year end leaves calendar quarters alone" {
+  with_office(cleo => {
+    take_on(cleo, "acme", "vat")
+    before = periods_of(cleo, "acme", "vat", "start end")
+    expect end_year_on(cleo, "acme", "2026-05-20").status() == 200
+    expect periods_of(cleo, "acme", "vat", "start end") == before
   })
 }
