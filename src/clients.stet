@@ -1,15 +1,23 @@
-// Saves a change to a company, if it agrees with the other records.
+// The rules that tie one company's record to the others.
 import error
 import ./company { Company }
+import ./days { Day }
 import ./state { State }
 
 // How many entries each of a company's lists may have.
 const max_entries = 200
 
+// Saves a change to a company, or fails if it contradicts the other records.
 pub fn save(edit state: State, code: Str, company: Company) {
   check_year_ends(company)
   check_liabilities(state, company)
   state.companies.put(code, company)
+
+  // The company may be on either side of a merger.
+  check_merger(state, company)
+  for absorbed in state.companies.all_with_key(it => it.successor, code).values() {
+    check_merger(state, absorbed)
+  }
 }
 
 fn check_quota(entries: Int) {
@@ -37,5 +45,25 @@ fn check_liabilities(state: State, company: Company) {
         fail error.conflict("it's already liable on some of those days", code: "overlap")
       }
     }
+  }
+}
+
+// A successor always outlives what it absorbs, so mergers can't form a circle.
+fn check_merger(state: State, company: Company) {
+  code = company.merged_into else return
+  successor = state.companies.get(code)
+    else fail error.conflict("there's no such successor", code: "unknown_company")
+  if not successor.life.has(company.life.end + 1) {
+    fail error.conflict("a successor has to exist on the day after a merger", code: "no_successor")
+  }
+}
+
+// Returns who has to file a company's returns today: the company, or whoever has absorbed it.
+pub fn responsible_for(state: State, code: Str, today: Day) -> Text {
+  var responsible: Text = code
+  loop {
+    company = state.company(responsible)
+    if today <= company.life.end { return responsible }
+    responsible = company.merged_into else return responsible
   }
 }

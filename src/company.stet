@@ -5,7 +5,8 @@ import ./year_end { YearEnd }
 
 pub data Company {
   name: Name,
-  life: Span,  // from its incorporation
+  life: Span,  // from its incorporation until it closes or merges
+  merged_into: Text? = none,
   first_year_end: YearEnd,
   year_end_changes: List<Day> = [],  // A year ends on each, and later ones on its anniversaries.
   liabilities: List<Liability> = [],

@@ -74,3 +74,12 @@ pub fn end_year_on(clerk: TestClient, code: Str, date: Str) -> Reply {
   change = json.object().put("year_ends_on", date).finish()
   clerk.post("/companies/{code}/year-end-changes", change)
 }
+
+pub fn close_on(clerk: TestClient, code: Str, last_day: Str) -> Reply {
+  clerk.put("/companies/{code}/closure", json.object().put("last_day", last_day).finish())
+}
+
+pub fn merge(clerk: TestClient, code: Str, successor: Str, last_day: Str) -> Reply {
+  closure = json.object().put("last_day", last_day).put("merged_into", successor)
+  clerk.put("/companies/{code}/closure", closure.finish())
+}

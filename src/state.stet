@@ -6,11 +6,25 @@ import ./company { Company }
 import ./report { Report }
 
 pub type State {
-  pub reports: store.Table<Text, Report> = store.Table(),     // by code
-  pub companies: store.Table<Text, Company> = store.Table(),  // by code
+  pub reports: store.Table<Text, Report> = store.Table(),  // by code
+  // by code
+  pub companies: store.Table<Text, Company, store.InMemory, CompanyIndexes> = store.Table(),
 }
 
 pub State is store.Tables
+
+pub data CompanyIndexes { successor: store.Index<Text> }
+
+pub CompanyIndexes is store.Indexes<Text, Company> {
+  fn add_keys(edit self, _code: Text, company: Company) {
+    if company.merged_into is some(successor) { @successor.add(successor) }
+  }
+}
+
+// For a code that came from a stored row. Companies are never removed.
+pub fn State.company(self, code: Str) -> Company {
+  @companies.get(code) else panic("a row names a company that isn't stored")
+}
 
 pub const database = saved_state.Database<State>.new()
 

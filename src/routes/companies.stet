@@ -8,7 +8,7 @@ import server/verbs { Verbs }
 import /src/access { Clerk }
 import /src/clients
 import /src/company { Company, Liability }
-import /src/days { GivenDate, date_of }
+import /src/days { Day, GivenDate, Span, date_of, distant_future, span_of }
 import /src/names { Code, Name }
 import /src/state { database }
 import /src/year_end { YearEnd }
@@ -20,6 +20,9 @@ pub fn add_routes(edit router: http.Router<Text>) {
   router.read("GET /companies/:code", show)
   router.write("POST /companies", create)
   router.write("PATCH /companies/:code", correct)
+
+  router.write("PUT /companies/:code/closure", close)
+  router.write("DELETE /companies/:code/closure", reopen)
 
   router.write("POST /companies/:code/year-end-changes", change_year_end)
   router.write("DELETE /companies/:code/year-end-changes/:date", undo_year_end_change)
@@ -33,6 +36,8 @@ data CompanyView is Json {
   code: Text,
   name: Text,
   incorporated: time.Date,
+  last_day: time.Date?,
+  merged_into: Text?,
   first_year_end: YearEnd,
   year_end_changes: List<time.Date>,
   liabilities: List<LiabilityView>,
@@ -45,6 +50,8 @@ fn view(code: Str, company: Company) -> CompanyView {
     code,
     name: company.name,
     incorporated: date_of(company.life.start),
+    last_day: shown_end(company.life),
+    merged_into: company.merged_into,
     first_year_end: company.first_year_end,
     year_end_changes: company.year_end_changes.sorted().map(date_of),
     liabilities: company.liabilities.map((Liability { id, report, span }) => {
@@ -95,14 +102,38 @@ fn change(
   })
 }
 
+fn life(incorporated: Day, last_day: Day) -> Span {
+  span_of(incorporated, last_day)
+    else fail error.conflict("it can't end before its incorporation", code: "before_incorporation")
+}
+
 data Correction { name: Name?, incorporated: GivenDate?, first_year_end: YearEnd? }
 Correction is Json { null_is_none = false }
 
 fn correct(caller: Clerk, request: Request, code: Str, correction: Correction) -> Response {
   change(caller, request, code, (company, _) => {
     if correction.name is some(name) { company.name = name }
-    if correction.incorporated is some(date) { company.life = given_span(date, none) }
+    if correction.incorporated is some(date) {
+      company.life = life(date.day_number(), company.life.end)
+    }
+
     if correction.first_year_end is some(year_end) { company.first_year_end = year_end }
+  })
+}
+
+data Closure is Json { last_day: GivenDate, merged_into: Code? }
+
+fn close(caller: Clerk, request: Request, code: Str, closure: Closure) -> Response {
+  change(caller, request, code, (company, _) => {
+    company.life = life(company.life.start, closure.last_day.day_number())
+    company.merged_into = closure.merged_into
+  })
+}
+
+fn reopen(caller: Clerk, request: Request, code: Str) -> Response {
+  change(caller, request, code, (company, _) => {
+    company.life = life(company.life.start, distant_future)
+    company.merged_into = none
   })
 }
 

@@ -6,6 +6,7 @@ import server/http { Request }
 import server/verbs { Verbs }
 import /src/access { Clerk }
 import /src/calendar { Calendar }
+import /src/clients
 import /src/days { GivenDate, date_of }
 import /src/state { database }
 import /src/today { today }
@@ -16,18 +17,20 @@ pub fn add_routes(edit router: http.Router<Text>) {
 }
 
 data PeriodView is Json { start: time.Date, end: time.Date }
-data Periods is Json { periods: List<PeriodView> }
+data Periods is Json { responsible: Text, periods: List<PeriodView> }
 data Window is http.Query { from: GivenDate?, through: GivenDate? }
 
 // Lists the periods that have a day in the window, which ends today unless it says otherwise.
 fn list_periods(_: Clerk, request: Request, code: Str, report: Str, wanted: Window) -> Periods {
-  window = given_span(wanted.from, wanted.through else date_of(today(Clock.now())))
+  now = today(Clock.now())
+  window = given_span(wanted.from, wanted.through else date_of(now))
   database.read(request, state => {
     definition = error.found(state.reports.get(report))
     companies = Map.of_pairs([(Text(code), error.found(state.companies.get(code)))])
     calendar = Calendar { report_code: report, report: definition, companies }
     periods = calendar.periods(code, window.end).filter(period => period.end >= window.start)
     Periods {
+      responsible: clients.responsible_for(state, code, now),
       periods: periods.map(span => PeriodView {
         start: date_of(span.start),
         end: date_of(span.end),
