@@ -1,6 +1,6 @@
 // The rules that tie one company's record to the others.
 import error
-import ./company { Company }
+import ./company { Company, Membership }
 import ./days { Day }
 import ./state { State }
 
@@ -11,6 +11,7 @@ const max_entries = 200
 pub fn save(edit state: State, code: Str, company: Company) {
   check_year_ends(company)
   check_liabilities(state, company)
+  check_memberships(state, code, company)
   state.companies.put(code, company)
 
   // The company may be on either side of a merger.
@@ -46,6 +47,37 @@ fn check_liabilities(state: State, company: Company) {
       }
     }
   }
+}
+
+fn check_memberships(state: State, code: Str, company: Company) {
+  check_quota(company.memberships.size)
+  for at, membership in company.memberships {
+    if not state.companies.has(membership.parent) {
+      fail error.conflict("there's no such parent", code: "unknown_company")
+    }
+
+    if company.memberships[..at].any(other => other.span.overlap(membership.span) is not none) {
+      fail error.conflict("it's already in a group on some of those days", code: "overlap")
+    }
+
+    if leads_to(state, membership, code) {
+      fail error.conflict("a company can't be above itself in a group", code: "circular_group")
+    }
+  }
+}
+
+// Whether `code` is at or above the membership's parent on any of its days. This ends because the
+// saved memberships have no circle on any one day.
+fn leads_to(state: State, membership: Membership, code: Str) -> Bool {
+  var waiting: List<Membership> = [membership]
+  while waiting.pop() is some(link) {
+    if link.parent == code { return true }
+    for above in state.company(link.parent).memberships {
+      if above.span.overlap(link.span) is some(span) { waiting.push(Membership { ..above, span }) }
+    }
+  }
+
+  false
 }
 
 // A successor always outlives what it absorbs, so mergers can't form a circle.

@@ -1,5 +1,8 @@
+import tasks
 import server/scenarios { wait }
-import ./office { close_on, incorporate, merge, periods_of, refusal, take_on, with_office }
+import ./office {
+  close_on, incorporate, join_group, merge, periods_of, refusal, take_on, with_office,
+}
 
 with scenarios
 
@@ -43,5 +46,43 @@ test "a successor has to exist on the day after the merger, whichever company is
     expect refusal(cleo.patch("/companies/b", `{"incorporated":"2026-03-17"}`))
       == "409 no_successor"
     expect cleo.patch("/companies/b", `{"incorporated":"2026-03-16"}`).status() == 200
+  })
+}
+
+test "a company is in one group at a time" {
+  with_office(cleo => {
+    for code in ["a", "b", "c"] { incorporate(cleo, code) }
+    expect refusal(join_group(cleo, "a", "nobody", "2026-01-01")) == "409 unknown_company"
+    id = join_group(cleo, "a", "b", "2026-01-01").text_at("company.memberships.0.id")
+    expect refusal(join_group(cleo, "a", "c", "2026-07-01")) == "409 overlap"
+
+    path = "/companies/a/memberships/{id}"
+    expect cleo.put(path, `{"parent":"b","start":"2026-01-01","end":"2026-06-30"}`).status() == 200
+    expect join_group(cleo, "a", "c", "2026-07-01").status() == 200
+    expect cleo.delete(path).text_at("company.memberships.0.parent") == "c"
+  })
+}
+
+test "a group can be turned upside down, but isn't a circle on any day" {
+  with_office(cleo => {
+    for code in ["a", "b", "c"] { incorporate(cleo, code) }
+    expect refusal(join_group(cleo, "a", "a", "2026-01-01")) == "409 circular_group"
+    expect join_group(cleo, "a", "b", "2026-01-01", "2026-06-30").status() == 200
+    expect join_group(cleo, "b", "c", "2026-06-30").status() == 200
+    expect refusal(join_group(cleo, "c", "a", "2026-01-01")) == "409 circular_group"
+    expect join_group(cleo, "c", "a", "2026-01-01", "2026-06-29").status() == 200
+    expect join_group(cleo, "c", "a", "2026-07-01").status() == 200
+  })
+}
+
+test "two clerks can't make a circle between them" {
+  with_office(cleo => {
+    codes = ["a", "b"]
+    for code in codes { incorporate(cleo, code) }
+    statuses = simulate(only: [], () => {
+      tasks.map_index(2, i => join_group(cleo, codes[i], codes[1 - i], "2026-01-01").status())
+    })
+
+    expect statuses.sorted() == [200, 409]
   })
 }

@@ -10,10 +10,13 @@ pub data Company {
   first_year_end: YearEnd,
   year_end_changes: List<Day> = [],  // A year ends on each, and later ones on its anniversaries.
   liabilities: List<Liability> = [],
+  memberships: List<Membership> = [],  // No two share a day.
 }
 
 // The company has to account for these days in a report, as far as they're within its life.
 pub data Liability { id: Text, report: Text, span: Span }
+
+pub data Membership { id: Text, parent: Text, span: Span }
 
 pub fn Company.is_liable(self, report: Str, day: Int) -> Bool {
   @life.has(day) and @liabilities.any(each => each.report == report and each.span.has(day))

@@ -83,3 +83,15 @@ pub fn merge(clerk: TestClient, code: Str, successor: Str, last_day: Str) -> Rep
   closure = json.object().put("last_day", last_day).put("merged_into", successor)
   clerk.put("/companies/{code}/closure", closure.finish())
 }
+
+pub fn join_group(
+  clerk: TestClient,
+  code: Str,
+  parent: Str,
+  start: Str,
+  end: Str? = none,
+) -> Reply {
+  var membership = json.object().put("parent", parent).put("start", start)
+  if end is some(date) { membership = membership.put("end", date) }
+  clerk.post("/companies/{code}/memberships", membership.finish())
+}

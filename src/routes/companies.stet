@@ -7,7 +7,7 @@ import server/saved_state { Tx }
 import server/verbs { Verbs }
 import /src/access { Clerk }
 import /src/clients
-import /src/company { Company, Liability }
+import /src/company { Company, Liability, Membership }
 import /src/days { Day, GivenDate, Span, date_of, distant_future, span_of }
 import /src/names { Code, Name }
 import /src/state { database }
@@ -30,6 +30,10 @@ pub fn add_routes(edit router: http.Router<Text>) {
   router.write("POST /companies/:code/liabilities", add_liability)
   router.write("PUT /companies/:code/liabilities/:id", replace_liability)
   router.write("DELETE /companies/:code/liabilities/:id", remove_liability)
+
+  router.write("POST /companies/:code/memberships", add_membership)
+  router.write("PUT /companies/:code/memberships/:id", replace_membership)
+  router.write("DELETE /companies/:code/memberships/:id", remove_membership)
 }
 
 data CompanyView is Json {
@@ -41,9 +45,11 @@ data CompanyView is Json {
   first_year_end: YearEnd,
   year_end_changes: List<time.Date>,
   liabilities: List<LiabilityView>,
+  memberships: List<MembershipView>,
 }
 
 data LiabilityView { id: Text, report: Text, start: time.Date?, end: time.Date? }
+data MembershipView { id: Text, parent: Text, start: time.Date?, end: time.Date? }
 
 fn view(code: Str, company: Company) -> CompanyView {
   CompanyView {
@@ -56,6 +62,9 @@ fn view(code: Str, company: Company) -> CompanyView {
     year_end_changes: company.year_end_changes.sorted().map(date_of),
     liabilities: company.liabilities.map((Liability { id, report, span }) => {
       LiabilityView { id, report, start: shown_start(span), end: shown_end(span) }
+    }),
+    memberships: company.memberships.map((Membership { id, parent, span }) => {
+      MembershipView { id, parent, start: shown_start(span), end: shown_end(span) }
     }),
   }
 }
@@ -181,5 +190,37 @@ fn remove_liability(caller: Clerk, request: Request, code: Str, id: Str) -> Resp
   change(caller, request, code, (company, _) => {
     at = error.found(company.liabilities.find_where(liability => liability.id == id))
     _ = company.liabilities.remove(at)
+  })
+}
+
+data GivenMembership is Json { parent: Code, start: GivenDate, end: GivenDate? }
+
+fn GivenMembership.with_id(self, id: Str) -> Membership {
+  Membership { id, parent: @parent, span: given_span(@start, @end) }
+}
+
+fn add_membership(caller: Clerk, request: Request, code: Str, given: GivenMembership) -> Response {
+  change(caller, request, code, (company, tx) => {
+    company.memberships.push(given.with_id(tx.new_id()))
+  })
+}
+
+fn replace_membership(
+  caller: Clerk,
+  request: Request,
+  code: Str,
+  id: Str,
+  given: GivenMembership,
+) -> Response {
+  change(caller, request, code, (company, _) => {
+    at = error.found(company.memberships.find_where(membership => membership.id == id))
+    company.memberships[at] = given.with_id(id)
+  })
+}
+
+fn remove_membership(caller: Clerk, request: Request, code: Str, id: Str) -> Response {
+  change(caller, request, code, (company, _) => {
+    at = error.found(company.memberships.find_where(membership => membership.id == id))
+    _ = company.memberships.remove(at)
   })
 }
