@@ -22,15 +22,21 @@ pub fn Company.is_liable(self, report: Str, day: Int) -> Bool {
   @life.has(day) and @liabilities.any(each => each.report == report and each.span.has(day))
 }
 
+pub fn Company.parent_on(self, day: Int) -> Str? {
+  @memberships.first_where(membership => membership.span.has(day))?.parent
+}
+
 // Returns a day up to which the company's circumstances stay as they are on `day`.
 pub fn Company.steady_until(self, day: Day) -> Day {
   claim result >= day
   claim every later in day..=result {
     @life.has(later) == @life.has(day)
       and every each in @liabilities { each.span.has(later) == each.span.has(day) }
+      and every each in @memberships { each.span.has(later) == each.span.has(day) }
   }
 
   var until = @life.steady_until(day)
   for liability in @liabilities { until = min(until, liability.span.steady_until(day)) }
+  for membership in @memberships { until = min(until, membership.span.steady_until(day)) }
   until
 }

@@ -49,6 +49,8 @@ pub fn Cycle.cut(self, span: Span, through: Day) -> List<Span> {
     }
   }
 
+  claim every period in result { span.contains(period) }
+
   // No period runs on past a changed year end.
   claim every period in result {
     every change in @changes { not (period.start <= change < period.end) }

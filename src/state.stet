@@ -13,17 +13,33 @@ pub type State {
 
 pub State is store.Tables
 
-pub data CompanyIndexes { successor: store.Index<Text> }
+pub data CompanyIndexes { successor: store.Index<Text>, parent: store.Index<Text> }
 
 pub CompanyIndexes is store.Indexes<Text, Company> {
   fn add_keys(edit self, _code: Text, company: Company) {
     if company.merged_into is some(successor) { @successor.add(successor) }
+    for membership in company.memberships { @parent.add(membership.parent) }
   }
 }
 
 // For a code that came from a stored row. Companies are never removed.
 pub fn State.company(self, code: Str) -> Company {
   @companies.get(code) else panic("a row names a company that isn't stored")
+}
+
+// Returns these companies, and all that memberships have ever linked to them, however indirectly.
+// Nothing else can affect their periods.
+pub fn State.families(self, take codes: List<Text>) -> Map<Text, Company> {
+  var found = Map<Text, Company>()
+  while codes.pop() is some(code) {
+    if found.has(code) { continue }
+    company = @company(code)
+    codes.append(company.memberships.map(membership => membership.parent))
+    codes.append(@companies.all_with_key(it => it.parent, code).keys())
+    found[code] = company
+  }
+
+  found
 }
 
 pub const database = saved_state.Database<State>.new()

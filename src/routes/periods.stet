@@ -5,7 +5,7 @@ import time
 import server/http { Request }
 import server/verbs { Verbs }
 import /src/access { Clerk }
-import /src/calendar { Calendar }
+import /src/calendar { Calendar, Duty }
 import /src/clients
 import /src/days { GivenDate, date_of }
 import /src/state { database }
@@ -16,7 +16,7 @@ pub fn add_routes(edit router: http.Router<Text>) {
   router.read("GET /companies/:code/periods/:report", list_periods)
 }
 
-data PeriodView is Json { start: time.Date, end: time.Date }
+data PeriodView is Json { start: time.Date, end: time.Date, filer: Text }
 data Periods is Json { responsible: Text, periods: List<PeriodView> }
 data Window is http.Query { from: GivenDate?, through: GivenDate? }
 
@@ -26,14 +26,14 @@ fn list_periods(_: Clerk, request: Request, code: Str, report: Str, wanted: Wind
   window = given_span(wanted.from, wanted.through else date_of(now))
   database.read(request, state => {
     definition = error.found(state.reports.get(report))
-    companies = Map.of_pairs([(Text(code), error.found(state.companies.get(code)))])
+    if not state.companies.has(code) { fail error.not_found() }
+    companies = state.families([code])
     calendar = Calendar { report_code: report, report: definition, companies }
-    periods = calendar.periods(code, window.end).filter(period => period.end >= window.start)
+    periods = calendar.periods(code, window.end).filter(period => period.span.end >= window.start)
     Periods {
       responsible: clients.responsible_for(state, code, now),
-      periods: periods.map(span => PeriodView {
-        start: date_of(span.start),
-        end: date_of(span.end),
+      periods: periods.map((Duty { span, filer }) => {
+        PeriodView { start: date_of(span.start), end: date_of(span.end), filer }
       }),
     }
   })

@@ -1,5 +1,7 @@
 import server/scenarios
-import /src/office { end_year_on, incorporate, periods_of, refusal, rows, take_on, with_office }
+import /src/office {
+  close_on, end_year_on, incorporate, join_group, periods_of, refusal, rows, take_on, with_office,
+}
 
 with scenarios
 
@@ -68,5 +70,32 @@ test "a changed year end leaves calendar quarters alone" {
     before = periods_of(cleo, "acme", "vat", "start end")
     expect end_year_on(cleo, "acme", "2026-05-20").status() == 200
     expect periods_of(cleo, "acme", "vat", "start end") == before
+  })
+}
+
+test "a parent files for a member while it's in the group, by the parent's year" {
+  with_office(cleo => {
+    for code in ["sub", "top"] { take_on(cleo, code, "accounts") }
+    expect cleo.patch("/companies/top", `{"first_year_end":"03-31"}`).status() == 200
+    expect join_group(cleo, "sub", "top", "2025-09-01", "2026-10-15").status() == 200
+    expect periods_of(cleo, "sub", "accounts", "start end filer") == [
+      "2025-02-10 2025-08-31 sub",
+      "2025-09-01 2026-03-31 top",
+      "2026-04-01 2026-10-15 top",
+      "2026-10-16 2026-12-31 sub",
+      "2027-01-01 2027-12-31 sub",
+    ]
+  })
+}
+
+test "the duty passes a parent that isn't liable, and comes back if the chain is broken" {
+  with_office(cleo => {
+    for code in ["sub", "top"] { take_on(cleo, code, "accounts") }
+    incorporate(cleo, "mid")
+    expect join_group(cleo, "sub", "mid", "2025-05-01").status() == 200
+    expect join_group(cleo, "mid", "top", "2026-02-01").status() == 200
+    expect close_on(cleo, "mid", "2026-08-31").status() == 200
+    expect periods_of(cleo, "sub", "accounts", "end filer")
+      == ["2025-12-31 sub", "2026-01-31 sub", "2026-08-31 top", "2026-12-31 sub", "2027-12-31 sub"]
   })
 }
