@@ -7,7 +7,7 @@ import ./clients
 import ./company { Company, Liability, Membership }
 import ./days { Span }
 import ./report { Basis, Frequency, Report }
-import ./samples { day }
+import ./samples { day, terms }
 import ./state { State }
 import ./year_end { YearEnd }
 
@@ -51,7 +51,7 @@ const last_day = day("2025-04-10")
 // Four companies, each liable all its life, with different year ends.
 fn first_state(frequency: Frequency, basis: Basis, consolidated: Bool) -> State {
   var state = State {}
-  state.reports.put("r", Report { name: "R", frequency, basis, consolidated })
+  state.reports.put("r", Report { name: "R", frequency, basis, consolidated, terms: terms() })
   life = Span { start: first_day, end: last_day }
   for at, (month, date) in [(12, 31), (2, 31), (4, 5), (1, 30)] {
     state.companies.put(Who.all[at].name, Company {

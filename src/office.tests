@@ -32,13 +32,13 @@ pub fn incorporate(clerk: TestClient, code: Str) {
   expect clerk.post("/companies", company.finish()).status() == 201
 }
 
-// Defines "vat", which is for each calendar quarter, and "accounts", which is for each financial
-// year. A parent files both for its group.
+// Defines "vat", which is due a month and 7 days after each calendar quarter, and "accounts", which
+// are due 9 months after each financial year. A parent files both for its group.
 pub fn define_reports(partner: TestClient) {
   vat = `{"code":"vat","name":"VAT","frequency":"quarterly","basis":"calendar_year",`
-    + `"consolidated":true}`
+    + `"consolidated":true,"terms":{"deadline":{"months":1,"days":7}}}`
   accounts = `{"code":"accounts","name":"Accounts","frequency":"yearly","basis":"financial_year",`
-    + `"consolidated":true}`
+    + `"consolidated":true,"terms":{"deadline":{"months":9}}}`
   for report in [vat, accounts] { expect partner.post("/reports", report).status() == 201 }
 }
 

@@ -1,4 +1,6 @@
 // A report, as the partners define it.
+import json { Json }
+import ./deadline { DeadlineRule }
 import ./names { Name }
 
 pub table Frequency | months: Int {
@@ -16,4 +18,8 @@ pub data Report {
   frequency: Frequency,
   basis: Basis,
   consolidated: Bool,  // whether a parent files it for the members of its group
+  terms: Terms,
 }
+
+pub data Terms { deadline: DeadlineRule }
+pub Terms is Json

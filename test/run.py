@@ -42,6 +42,7 @@ class Server:
 
 def data_survives_a_kill():
     report = {"code": "vat", "name": "VAT", "frequency": "quarterly", "basis": "calendar_year"}
+    report["terms"] = {"deadline": {"days": 20}}
     with Server() as server:
         server.log_in()
         server.call("POST", "/reports", report, 201)

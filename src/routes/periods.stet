@@ -16,7 +16,16 @@ pub fn add_routes(edit router: http.Router<Text>) {
   router.read("GET /companies/:code/periods/:report", list_periods)
 }
 
-data PeriodView is Json { start: time.Date, end: time.Date, filer: Text }
+data PeriodView is Json { start: time.Date, end: time.Date, filer: Text, deadline: time.Date }
+
+// A member's period has the deadline of the group's return.
+fn view(calendar: Calendar, period: Duty) -> PeriodView {
+  Duty { span, filer } = period
+  filed_in = calendar.periods(filer, span.start).last() else panic("a filer has its own period")
+  deadline = date_of(calendar.report.terms.deadline.after(filed_in.span.end))
+  PeriodView { start: date_of(span.start), end: date_of(span.end), filer, deadline }
+}
+
 data Periods is Json { responsible: Text, periods: List<PeriodView> }
 data Window is http.Query { from: GivenDate?, through: GivenDate? }
 
@@ -32,9 +41,7 @@ fn list_periods(_: Clerk, request: Request, code: Str, report: Str, wanted: Wind
     periods = calendar.periods(code, window.end).filter(period => period.span.end >= window.start)
     Periods {
       responsible: clients.responsible_for(state, code, now),
-      periods: periods.map((Duty { span, filer }) => {
-        PeriodView { start: date_of(span.start), end: date_of(span.end), filer }
-      }),
+      periods: periods.map(period => view(calendar, period)),
     }
   })
 }

@@ -99,3 +99,13 @@ test "the duty passes a parent that isn't liable, and comes back if the chain is
       == ["2025-12-31 sub", "2026-01-31 sub", "2026-08-31 top", "2026-12-31 sub", "2027-12-31 sub"]
   })
 }
+
+test "a short period has an early deadline, and a member's has the group's" {
+  with_office(cleo => {
+    for code in ["sub", "top"] { take_on(cleo, code, "vat") }
+    expect join_group(cleo, "sub", "top", "2026-11-10", "2026-11-30").status() == 200
+    listed = cleo.get("/companies/sub/periods/vat?from=2026-10-01&through=2026-12-31")
+    expect rows(listed, "periods", "end filer deadline")
+      == ["2026-11-09 sub 2026-12-16", "2026-11-30 top 2027-02-07", "2026-12-31 sub 2027-02-07"]
+  })
+}

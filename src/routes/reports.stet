@@ -5,7 +5,7 @@ import server/http { Created, Reply, Request, Response }
 import server/verbs { Verbs }
 import /src/access { Partner }
 import /src/names { Code, Name }
-import /src/report { Basis, Frequency, Report }
+import /src/report { Basis, Frequency, Report, Terms }
 import /src/state { database }
 
 pub fn add_routes(edit router: http.Router<Text>) { router.write("POST /reports", create) }
@@ -16,6 +16,7 @@ data NewReport is Json {
   frequency: Frequency,
   basis: Basis,
   consolidated: Bool = false,
+  terms: Terms,
 }
 
 data ReportView is Json {
@@ -24,18 +25,19 @@ data ReportView is Json {
   frequency: Frequency,
   basis: Basis,
   consolidated: Bool,
+  terms: Terms,
 }
 
 fn view(code: Str, report: Report) -> ReportView {
-  Report { name, frequency, basis, consolidated } = report
-  ReportView { code, name, frequency, basis, consolidated }
+  Report { name, frequency, basis, consolidated, terms } = report
+  ReportView { code, name, frequency, basis, consolidated, terms }
 }
 
 fn create(caller: Partner, request: Request, new: NewReport) -> Response {
-  NewReport { code, name, frequency, basis, consolidated } = new
+  NewReport { code, name, frequency, basis, consolidated, terms } = new
   database.write(request, caller, (state, _) => {
     if state.reports.has(code) { fail error.conflict("that code is in use", code: "taken") }
-    report = Report { name, frequency, basis, consolidated }
+    report = Report { name, frequency, basis, consolidated, terms }
     state.reports.insert(code, report)
     Created(view(code, report)).respond()
   })

@@ -3,7 +3,8 @@ import /src/office { refusal, signed_in, with_server }
 
 with scenarios
 
-const vat = `{"code":"vat","name":"VAT return","frequency":"quarterly","basis":"calendar_year"}`
+const vat = `{"code":"vat","name":"VAT return","frequency":"quarterly","basis":"calendar_year",`
+  + `"terms":{"deadline":{"days":20}}}`
 
 test "a partner defines a report, whose code is then taken even after a crash" {
   with_server(() => {
@@ -18,7 +19,8 @@ test "a partner defines a report, whose code is then taken even after a crash" {
 
 test "a report with a bad field is refused" {
   with_server(() => {
-    (good, bad) = each((`"vat"`, `"V/T"`), ("VAT return", " "), ("quarterly", "weekly"))
+    (good, bad) =
+      each((`"vat"`, `"V/T"`), ("VAT return", " "), ("quarterly", "weekly"), ("20", "-1"))
     expect signed_in("pat").post("/reports", vat.replace(good, bad)).status() == 400
   })
 }
