@@ -7,8 +7,9 @@ SPEC.md is a brief. These are the choices that its owner is likeliest to want ot
   always cuts the year short. A year of up to 18 months, which some countries allow, can't be recorded.
 - **Does an extension follow a period that is reshaped?** No. It names a period by its first and last
   day, so the new period has its ordinary deadline until someone records an extension for it.
-- **Do public holidays move a deadline?** No, only weekends can. So the deadline shown may be earlier
-  than the law's, but not later.
+- **Can a report's frequency change?** Not once a company is liable for it, and nor can its basis or
+  whether groups file it together. Define a new report, and move the liabilities to it from a date.
+- **Do public holidays move a deadline?** No. Only a weekend can, and only to the Monday after.
 - **Does a merger pass the members of a group on to the successor?** No. Once their parent has ended,
   they file for themselves until a clerk records their new membership.
 - **Does an amendment have a deadline?** No. It stays on the list until it's completed.

@@ -1,5 +1,6 @@
 // A report, as the partners define it.
 import json { Json }
+import ./days { Day }
 import ./deadline { DeadlineRule }
 import ./names { Name }
 
@@ -19,7 +20,25 @@ pub data Report {
   basis: Basis,
   consolidated: Bool,  // whether a parent files it for the members of its group
   terms: Terms,
+  revisions: List<Revision> = [],
 }
 
 pub data Terms { deadline: DeadlineRule }
 pub Terms is Json
+
+// New terms for the periods that end on or after `from`, as when the law changes.
+pub data Revision { from: Day, terms: Terms }
+
+pub fn Report.terms_for(self, period_end: Day) -> Terms {
+  in_force = @revisions.filter(revision => revision.from <= period_end)
+  in_force.max_by(revision => revision.from)?.terms else @terms
+}
+
+pub fn Report.ordinary_deadline(self, period_end: Day) -> Day {
+  @terms_for(period_end).deadline.after(period_end)
+}
+
+// Whether the two would cut any company's life in the same way.
+pub fn Report.has_periods_of(self, other: Report) -> Bool {
+  @frequency == other.frequency and @basis == other.basis and @consolidated == other.consolidated
+}

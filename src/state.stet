@@ -13,13 +13,22 @@ pub type State {
 
 pub State is store.Tables
 
-pub data CompanyIndexes { successor: store.Index<Text>, parent: store.Index<Text> }
+pub data CompanyIndexes {
+  successor: store.Index<Text>,
+  parent: store.Index<Text>,
+  report: store.Index<Text>,
+}
 
 pub CompanyIndexes is store.Indexes<Text, Company> {
   fn add_keys(edit self, _code: Text, company: Company) {
     if company.merged_into is some(successor) { @successor.add(successor) }
     for membership in company.memberships { @parent.add(membership.parent) }
+    for liability in company.liabilities { @report.add(liability.report) }
   }
+}
+
+pub fn State.is_in_use(self, report: Str) -> Bool {
+  @companies.count_by(it => it.report, report) > 0
 }
 
 // For a code that came from a stored row. Companies are never removed.
@@ -56,6 +65,14 @@ pub State is saved_state.Stored {
 
     by_partner = reports.all_changes(before.reports, (_, _, _) => tx.role >= partner_role)
     tx.guard_rule("only a partner defines a report", by_partner)
+
+    // Otherwise one edit would reshape every client's filed periods.
+    keeps_periods = reports.all_changes(before.reports, (code, old_report, new_report) => {
+      earlier = old_report else return true
+      new_report is some(later) and (later.has_periods_of(earlier) or not after.is_in_use(code))
+    })
+
+    tx.guard_rule("a report that's in use keeps its periods", keeps_periods)
 
     tx.guard_rule(
       "there are at most 100 reports",

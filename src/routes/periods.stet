@@ -22,7 +22,7 @@ data PeriodView is Json { start: time.Date, end: time.Date, filer: Text, deadlin
 fn view(calendar: Calendar, period: Duty) -> PeriodView {
   Duty { span, filer } = period
   filed_in = calendar.periods(filer, span.start).last() else panic("a filer has its own period")
-  deadline = date_of(calendar.report.terms.deadline.after(filed_in.span.end))
+  deadline = date_of(calendar.report.ordinary_deadline(filed_in.span.end))
   PeriodView { start: date_of(span.start), end: date_of(span.end), filer, deadline }
 }
 

@@ -1,14 +1,50 @@
 // The routes that define reports.
 import error
 import json { Json }
+import time
 import server/http { Created, Reply, Request, Response }
 import server/verbs { Verbs }
-import /src/access { Partner }
+import /src/access { Clerk, Partner }
+import /src/days { GivenDate, date_of }
 import /src/names { Code, Name }
-import /src/report { Basis, Frequency, Report, Terms }
+import /src/report { Basis, Frequency, Report, Revision, Terms }
 import /src/state { database }
 
-pub fn add_routes(edit router: http.Router<Text>) { router.write("POST /reports", create) }
+pub fn add_routes(edit router: http.Router<Text>) {
+  router.read("GET /reports", list)
+  router.write("POST /reports", create)
+  router.write("PATCH /reports/:code", correct)
+  router.write("POST /reports/:code/revisions", revise)
+  router.write("DELETE /reports/:code/revisions/:from", remove_revision)
+}
+
+data ReportView is Json {
+  code: Text,
+  name: Text,
+  frequency: Frequency,
+  basis: Basis,
+  consolidated: Bool,
+  terms: Terms,
+  revisions: List<DatedTerms>,
+}
+
+data DatedTerms { from: time.Date, terms: Terms }
+
+fn view(code: Str, report: Report) -> ReportView {
+  Report { name, frequency, basis, consolidated, terms, .. } = report
+  revisions = report.revisions
+    .sorted_by(revision => revision.from)
+    .map(revision => DatedTerms { from: date_of(revision.from), terms: revision.terms })
+  ReportView { code, name, frequency, basis, consolidated, terms, revisions }
+}
+
+data Reports is Json { reports: List<ReportView> }
+
+fn list(_: Clerk, request: Request) -> Reports {
+  database.read(request, state => {
+    Reports { reports: state.reports.all().map(row => view(row.key(), row.value())) }
+  })
+}
 
 data NewReport is Json {
   code: Code,
@@ -19,20 +55,6 @@ data NewReport is Json {
   terms: Terms,
 }
 
-data ReportView is Json {
-  code: Text,
-  name: Text,
-  frequency: Frequency,
-  basis: Basis,
-  consolidated: Bool,
-  terms: Terms,
-}
-
-fn view(code: Str, report: Report) -> ReportView {
-  Report { name, frequency, basis, consolidated, terms } = report
-  ReportView { code, name, frequency, basis, consolidated, terms }
-}
-
 fn create(caller: Partner, request: Request, new: NewReport) -> Response {
   NewReport { code, name, frequency, basis, consolidated, terms } = new
   database.write(request, caller, (state, _) => {
@@ -40,5 +62,67 @@ fn create(caller: Partner, request: Request, new: NewReport) -> Response {
     report = Report { name, frequency, basis, consolidated, terms }
     state.reports.insert(code, report)
     Created(view(code, report)).respond()
+  })
+}
+
+fn change(
+  caller: Partner,
+  request: Request,
+  code: Str,
+  make_edit: fn(edit Report) fails error.Error,
+) -> Response {
+  database.write(request, caller, (state, _) => {
+    before = error.found(state.reports.get(code))
+    var report = copy before
+    make_edit(edit report)
+    if state.is_in_use(code) and not report.has_periods_of(before) {
+      fail error.conflict("companies are liable for it, so define a new report", code: "in_use")
+    }
+
+    state.reports.put(code, report)
+    http.json_of(200, view(code, report))
+  })
+}
+
+data Correction {
+  name: Name?,
+  frequency: Frequency?,
+  basis: Basis?,
+  consolidated: Bool?,
+  terms: Terms?,
+}
+
+Correction is Json { null_is_none = false }
+
+fn correct(caller: Partner, request: Request, code: Str, correction: Correction) -> Response {
+  change(caller, request, code, report => {
+    if correction.name is some(name) { report.name = name }
+    if correction.frequency is some(frequency) { report.frequency = frequency }
+    if correction.basis is some(basis) { report.basis = basis }
+    if correction.consolidated is some(consolidated) { report.consolidated = consolidated }
+    if correction.terms is some(terms) { report.terms = terms }
+  })
+}
+
+const max_revisions = 200
+
+data NewRevision is Json { from: GivenDate, terms: Terms }
+
+// A revision replaces any other from the same day.
+fn revise(caller: Partner, request: Request, code: Str, new: NewRevision) -> Response {
+  from = new.from.day_number()
+  change(caller, request, code, report => {
+    report.revisions.retain(revision => revision.from != from)
+    report.revisions.push(Revision { from, terms: new.terms })
+    if report.revisions.size > max_revisions {
+      fail error.conflict("a report can have at most {max_revisions} revisions", code: "too_many")
+    }
+  })
+}
+
+fn remove_revision(caller: Partner, request: Request, code: Str, from: time.Date) -> Response {
+  change(caller, request, code, report => {
+    at = error.found(report.revisions.find_where(revision => revision.from == from.day_number()))
+    _ = report.revisions.remove(at)
   })
 }
