@@ -3,11 +3,29 @@
 import ./company { Company }
 import ./cycle { Cycle }
 import ./days { Day, Span, distant_future }
+import ./filing { Coverage, Share }
 import ./report { Report }
 import ./year_end { december_31 }
 
+pub type Calendar {
+  pub readonly report_code: Str,
+  pub readonly report: read Report,
+  companies: read Map<Text, Company>,
+  shares: Map<Text, List<Share>> = Map(),  // the members' duties, by the parent that files them
+}
+
 // `companies` has to have whole families, as `State.families` returns them.
-pub data Calendar { report_code: Str, report: read Report, companies: read Map<Text, Company> }
+pub fn Calendar.new(report_code: Str, report: Report, companies: Map<Text, Company>) -> Calendar {
+  var calendar = Calendar { report_code, report, companies }
+  for code in companies.keys().sorted() {
+    for duty in calendar.duties(code) {
+      if duty.filer == code { continue }
+      calendar.shares.get_or_insert(duty.filer, []).push(Share { company: code, span: duty.span })
+    }
+  }
+
+  calendar
+}
 
 // Days on which a company is liable, and who files for them: the company itself, or a parent.
 pub data Duty { span: Span, filer: Text }
@@ -138,4 +156,20 @@ pub fn Calendar.periods(self, code: Str, through: Day) -> List<Duty> {
   }
 
   periods
+}
+
+// Returns those of `periods` that the company files for itself.
+pub fn Calendar.own_periods(self, code: Str, through: Day) -> List<Span> {
+  @periods(code, through)
+    .filter_map(period => if period.filer == code { period.span } else { none })
+}
+
+// Returns what a company's return for `span` has to account for.
+pub fn Calendar.coverage(self, code: Str, span: Span) -> Coverage {
+  var members = List<Share>()
+  if @shares.get(code) is some(shares) {
+    members = shares.filter_map(share => Share { ..share, span: try share.span.overlap(span) })
+  }
+
+  Coverage { company: code, report: @report_code, span, members }
 }

@@ -11,6 +11,7 @@ import server/members
 import server/saved_state
 import ./access { partner_role }
 import ./routes/companies
+import ./routes/filings
 import ./routes/periods
 import ./routes/reports
 import ./routes/staff
@@ -22,6 +23,7 @@ fn add_routes(edit router: http.Router<Text>) {
   reports.add_routes(edit router)
   companies.add_routes(edit router)
   periods.add_routes(edit router)
+  filings.add_routes(edit router)
   router.health("/healthz", () => true)
 }
 

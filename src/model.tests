@@ -168,7 +168,7 @@ test "periods agree with the model" (
   model = model_of(state)
   for who in Who.all {
     companies = state.families([who.name])
-    calendar = Calendar { report_code: "r", report: model.report, companies }
+    calendar = Calendar("r", model.report, companies)
     periods = calendar.periods(who.name, last_day)
     expect periods.map(period => (period.span, period.filer)) == model.periods(who.name)
 

@@ -8,3 +8,7 @@ pub type Code = Text
     "must be 1 to 40 lower-case letters, digits, hyphens or underscores"
 
 pub type Name = Text where it.size <= 300 and not it.is_blank(), "must be 1 to 300 bytes of text"
+
+// Free text, such as a reason or the authority's receipt number.
+pub type Remark = Text
+  where it.size <= 1_000 and not it.is_blank(), "must be 1 to 1,000 bytes of text"

@@ -95,3 +95,13 @@ pub fn join_group(
   if end is some(date) { membership = membership.put("end", date) }
   clerk.post("/companies/{code}/memberships", membership.finish())
 }
+
+// `name` is a company, a report, and a period's first and last days, with spaces between them.
+pub fn return_named(name: Str) -> json.Writer {
+  [company, report, start, end] = name.words().list() else panic("a name has four words")
+  json.object().put("company", company).put("report", report).put("start", start).put("end", end)
+}
+
+pub fn file(clerk: TestClient, name: Str, filed_on: Str) -> Reply {
+  clerk.post("/filings", return_named(name).put("filed_on", filed_on).finish())
+}

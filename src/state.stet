@@ -3,12 +3,14 @@ import server/saved_state { Tx }
 import server/store
 import ./access { partner_role }
 import ./company { Company }
+import ./filing { Filing }
 import ./report { Report }
 
 pub type State {
   pub reports: store.Table<Text, Report> = store.Table(),  // by code
   // by code
   pub companies: store.Table<Text, Company, store.InMemory, CompanyIndexes> = store.Table(),
+  pub filings: store.Table<Text, Filing, store.InMemory, FilingIndexes> = store.Table(),  // by id
 }
 
 pub State is store.Tables
@@ -24,6 +26,14 @@ pub CompanyIndexes is store.Indexes<Text, Company> {
     if company.merged_into is some(successor) { @successor.add(successor) }
     for membership in company.memberships { @parent.add(membership.parent) }
     for liability in company.liabilities { @report.add(liability.report) }
+  }
+}
+
+pub data FilingIndexes { filer: store.Index<(Text, Text)> }  // a company and a report
+
+pub FilingIndexes is store.Indexes<Text, Filing> {
+  fn add_keys(edit self, _id: Text, filing: Filing) {
+    @filer.add((filing.coverage.company, filing.coverage.report))
   }
 }
 
@@ -61,7 +71,8 @@ pub State is saved_state.Stored {
 
   // This runs after every change, whichever route made it. If a rule is broken, nothing is saved.
   fn rules(before: State, after: State, edit tx: Tx) {
-    State { reports, companies } = after  // A new table won't compile until it's listed here.
+    // A new table won't compile until it's listed here.
+    State { reports, companies, filings } = after
 
     by_partner = reports.all_changes(before.reports, (_, _, _) => tx.role >= partner_role)
     tx.guard_rule("only a partner defines a report", by_partner)
@@ -73,6 +84,9 @@ pub State is saved_state.Stored {
     })
 
     tx.guard_rule("a report that's in use keeps its periods", keeps_periods)
+
+    is_unaltered = filings.all_old_rows(before.filings, _ => false)
+    tx.guard_rule("what was filed is never rewritten or deleted", is_unaltered)
 
     tx.guard_rule(
       "there are at most 100 reports",

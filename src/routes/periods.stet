@@ -1,4 +1,4 @@
-// The routes that show periods.
+// The route that shows one company's periods.
 import error
 import json { Json }
 import time
@@ -8,22 +8,40 @@ import /src/access { Clerk }
 import /src/calendar { Calendar, Duty }
 import /src/clients
 import /src/days { GivenDate, date_of }
+import /src/returns { Return, Status, returns_of }
 import /src/state { database }
 import /src/today { today }
+import ./filings { ShareView, share_view }
 import ./spans { given_span }
 
 pub fn add_routes(edit router: http.Router<Text>) {
   router.read("GET /companies/:code/periods/:report", list_periods)
 }
 
-data PeriodView is Json { start: time.Date, end: time.Date, filer: Text, deadline: time.Date }
+data PeriodView {
+  start: time.Date,
+  end: time.Date,
+  filer: Text,
+  members: List<ShareView>,
+  deadline: time.Date,
+  status: Status,
+  filing: Text?,
+}
 
-// A member's period has the deadline of the group's return.
-fn view(calendar: Calendar, period: Duty) -> PeriodView {
+// A member's period has the deadline and the status of the group's return.
+fn view(calendar: Calendar, code: Str, period: Duty, filer_returns: [Return]) -> PeriodView {
   Duty { span, filer } = period
-  filed_in = calendar.periods(filer, span.start).last() else panic("a filer has its own period")
-  deadline = date_of(calendar.report.ordinary_deadline(filed_in.span.end))
-  PeriodView { start: date_of(span.start), end: date_of(span.end), filer, deadline }
+  part_of = filer_returns.first_where(each => each.span.contains(span))
+    else panic("each period is part of one of its filer's returns")
+  PeriodView {
+    start: date_of(span.start),
+    end: date_of(span.end),
+    filer,
+    members: calendar.coverage(code, span).members.map(share_view),
+    deadline: date_of(part_of.deadline),
+    status: part_of.status,
+    filing: part_of.filing,
+  }
 }
 
 data Periods is Json { responsible: Text, periods: List<PeriodView> }
@@ -37,11 +55,17 @@ fn list_periods(_: Clerk, request: Request, code: Str, report: Str, wanted: Wind
     definition = error.found(state.reports.get(report))
     if not state.companies.has(code) { fail error.not_found() }
     companies = state.families([code])
-    calendar = Calendar { report_code: report, report: definition, companies }
-    periods = calendar.periods(code, window.end).filter(period => period.span.end >= window.start)
-    Periods {
-      responsible: clients.responsible_for(state, code, now),
-      periods: periods.map(period => view(calendar, period)),
+    calendar = Calendar(report, definition, companies)
+    var periods = List<PeriodView>(), returns_by_filer = Map<Text, List<Return>>()
+    for period in calendar.periods(code, window.end) {
+      if period.span.end < window.start { continue }
+      filer_returns = returns_by_filer.get_or_insert_by(period.filer, () => {
+        returns_of(state, calendar, period.filer, window.end, now)
+      })
+
+      periods.push(view(calendar, code, period, filer_returns))
     }
+
+    Periods { responsible: clients.responsible_for(state, code, now), periods }
   })
 }

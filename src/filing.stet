@@ -1,0 +1,19 @@
+// The record of a return that was filed.
+import server/saved_state { Tx }
+import ./days { Day, Span }
+import ./names { Remark }
+
+// Who recorded something, and when.
+pub data Stamp { by: Text, at: Moment }
+
+pub fn stamp(tx: Tx) -> Stamp { Stamp { by: tx.user_id, at: tx.now } }
+
+// The days that a group's return has for one of its members.
+pub data Share { company: Text, span: Span }
+
+// What a return accounts for. `members` is in order of company and then of day.
+pub data Coverage { company: Text, report: Text, span: Span, members: List<Share> }
+
+pub data Submission { filed_on: Day, reference: Remark?, recorded: Stamp }
+
+pub data Filing { coverage: Coverage, submission: Submission }

@@ -1,0 +1,96 @@
+// The routes for completed filings.
+import error
+import json { Json }
+import time
+import server/http { Created, Reply, Request, Response }
+import server/verbs { Verbs }
+import /src/access { Clerk }
+import /src/days { GivenDate, date_of }
+import /src/filing { Filing, Share, Stamp, Submission, stamp }
+import /src/filings { ReturnName }
+import /src/names { Code, Remark }
+import /src/state { database }
+import /src/today { today }
+import ./paging { Paging }
+import ./spans { given_span }
+
+pub fn add_routes(edit router: http.Router<Text>) {
+  router.read("GET /companies/:code/filings", list)
+  router.read("GET /filings/:id", show)
+  router.write("POST /filings", create)
+}
+
+pub data ShareView { company: Text, start: time.Date, end: time.Date }
+
+pub fn share_view(share: Share) -> ShareView {
+  ShareView {
+    company: share.company,
+    start: date_of(share.span.start),
+    end: date_of(share.span.end),
+  }
+}
+
+data FilingView is Json {
+  id: Text,
+  company: Text,
+  report: Text,
+  start: time.Date,
+  end: time.Date,
+  members: List<ShareView>,
+  filed_on: time.Date,
+  reference: Text?,
+  recorded: Stamp,
+}
+
+fn view(id: Str, filing: Filing) -> FilingView {
+  Filing { coverage, submission } = filing
+  FilingView {
+    id,
+    company: coverage.company,
+    report: coverage.report,
+    start: date_of(coverage.span.start),
+    end: date_of(coverage.span.end),
+    members: coverage.members.map(share_view),
+    filed_on: date_of(submission.filed_on),
+    reference: submission.reference,
+    recorded: submission.recorded,
+  }
+}
+
+data FilingPage is Json { filings: List<FilingView>, next: Text? }
+
+fn list(_: Clerk, request: Request, code: Str, paging: Paging) -> FilingPage {
+  database.read(request, state => {
+    if not state.companies.has(code) { fail error.not_found() }
+    page = state.filings
+      .all_by(it => it.filer)
+      .under(code)
+      .page(paging.cursor, paging.limit, (id, filing) => view(id, filing))
+    FilingPage { filings: page.items, next: page.next }
+  })
+}
+
+fn show(_: Clerk, request: Request, id: Str) -> FilingView {
+  database.read(request, state => view(id, error.found(state.filings.get(id))))
+}
+
+data NewFiling is Json {
+  company: Code,
+  report: Code,
+  start: GivenDate,
+  end: GivenDate,
+  filed_on: GivenDate,
+  reference: Remark?,
+}
+
+fn create(caller: Clerk, request: Request, new: NewFiling) -> Response {
+  NewFiling { company, report, start, end, filed_on, reference } = new
+  name = ReturnName { company, report, span: given_span(start, end) }
+  database.write(request, caller, (state, tx) => {
+    submission = Submission { filed_on: filed_on.day_number(), reference, recorded: stamp(tx) }
+    filing = filings.file(state, name, submission, today(tx.now))
+    id = tx.new_id()
+    state.filings.insert(id, filing)
+    Created(view(id, filing)).respond()
+  })
+}
