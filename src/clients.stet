@@ -1,14 +1,19 @@
 // The rules that tie one company's record to the others.
 import error
+import server/saved_state { Tx }
+import ./amendment { Cause, Topic }
 import ./company { Company, Membership }
 import ./days { Day }
+import ./review { Findings, review_filings }
 import ./state { State }
 
 // How many entries each of a company's lists may have.
 const max_entries = 200
 
-// Saves a change to a company, or fails if it contradicts the other records.
-pub fn save(edit state: State, code: Str, company: Company) {
+// Saves a change to a company, along with the amendments that it calls for. Fails if it
+// contradicts the other companies or the reports.
+pub fn save(edit state: State, edit tx: Tx, code: Str, company: Company) -> Findings {
+  before = state.company(code)
   check_year_ends(company)
   check_liabilities(state, company)
   check_memberships(state, code, company)
@@ -19,6 +24,20 @@ pub fn save(edit state: State, code: Str, company: Company) {
   for absorbed in state.companies.all_with_key(it => it.successor, code).values() {
     check_merger(state, absorbed)
   }
+
+  review_filings(
+    edit state,
+    edit tx,
+    Cause { company: code, changed: topic(before, company) },
+    before,
+  )
+}
+
+fn topic(before: Company, after: Company) -> Topic {
+  if after.life != before.life { return :life }
+  if after.liabilities != before.liabilities { return :liability }
+  if after.memberships != before.memberships { return :membership }
+  :year_end  // Nothing else can reshape a period.
 }
 
 fn check_quota(entries: Int) {

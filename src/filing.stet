@@ -16,4 +16,9 @@ pub data Coverage { company: Text, report: Text, span: Span, members: List<Share
 
 pub data Submission { filed_on: Day, reference: Remark?, recorded: Stamp }
 
-pub data Filing { coverage: Coverage, submission: Submission }
+pub type Standing =
+  | current               // It's exactly one of the calendar's returns.
+  | needs_amending(Text)  // It no longer is, and this is its open amendment.
+
+// Only the standing ever changes.
+pub data Filing { coverage: Coverage, submission: Submission, standing: Standing = :current }

@@ -22,6 +22,10 @@ pub fn file(state: State, name: ReturnName, submission: Submission, today: Day) 
   named = returns_of(state, calendar, name.company, name.span.start, today)
       .last_where(each => each.span == name.span)
     else fail error.conflict("the company doesn't file for that period", code: "unknown_period")
+  if named.status is :needs_amending {
+    fail error.conflict("complete its amendment instead", code: "needs_amending")
+  }
+
   if named.filing is not none {
     fail error.conflict("it's already filed", code: "already_filed")
   }

@@ -2,6 +2,7 @@
 // the stored companies, but calls none of the code that cuts periods.
 import error
 import time { Date }
+import server/saved_state
 import ./calendar { Calendar }
 import ./clients
 import ./company { Company, Liability, Membership }
@@ -86,8 +87,11 @@ fn apply(edit state: State, who: Who, change: Change) {
     :leave_groups => company.memberships.clear()
   }
 
-  var changed = copy state
-  clients.save(edit changed, who.name, company) catch error.Error { status: 409, .. } { return }
+  var changed = copy state, tx = saved_state.fake_tx("cleo", Moment.epoch())
+  _ = clients.save(edit changed, edit tx, who.name, company) catch error.Error { status: 409, .. } {
+    return
+  }
+
   state = changed
 }
 

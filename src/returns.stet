@@ -2,26 +2,50 @@
 // company files for itself, and for any members of its group.
 import ./calendar { Calendar }
 import ./days { Day, Span }
+import ./filing { Filing }
 import ./state { State }
 
-pub type Status = due | missed | filed | filed_late
+pub type Status = due | missed | filed | filed_late | needs_amending
 
 pub data Return { span: Span, deadline: Day, status: Status, filing: Text? }
 
 // As much of a filing as a return's status depends on.
-data OnFile { id: Text, span: Span, filed_on: Day }
+data OnFile { id: Text, span: Span, status: OnFileStatus }
+type OnFileStatus = filed_on(Day) | needs_amending
 
+fn on_file(id: Str, filing: Filing) -> OnFile {
+  status: OnFileStatus = match filing.standing {
+    :current => :filed_on(filing.submission.filed_on)
+    :needs_amending(_) => :needs_amending
+  }
+
+  OnFile { id, span: filing.coverage.span, status }
+}
+
+// A return that lies within a contradicted filing is settled by that filing's amendment. One that
+// has any day outside it has to be filed as usual.
 fn assess(span: Span, deadline: Day, today: Day, filings: [OnFile]) -> Return {
   claim result.span == span and result.deadline == deadline
 
-  // A return can't drop off the lists without a filing.
-  spec is_unfiled = not filings.any(filing => filing.span == span)
-  claim (result.status is :due) == (is_unfiled and today <= deadline)
-  claim (result.status is :missed) == (is_unfiled and today > deadline)
+  // A return can't drop off the lists unless a filing has every one of its days.
+  claim if not filings.any(filing => filing.span.contains(span)) {
+    result.status == if today <= deadline { :due } else { :missed }
+  }
 
-  if filings.first_where(filing => filing.span == span) is some(filing) {
-    status: Status = if filing.filed_on > deadline { :filed_late } else { :filed }
-    return Return { span, deadline, status, filing: filing.id }
+  // One that was filed is never called due or missed.
+  claim if filings.any(filing => filing.span == span) { result.status is not :due | :missed }
+
+  for filing in filings {
+    if filing.span == span and filing.status is :filed_on(day) {
+      status: Status = if day > deadline { :filed_late } else { :filed }
+      return Return { span, deadline, status, filing: filing.id }
+    }
+  }
+
+  for filing in filings {
+    if filing.span.contains(span) and filing.status is :needs_amending {
+      return Return { span, deadline, status: :needs_amending, filing: filing.id }
+    }
   }
 
   Return { span, deadline, status: if today > deadline { :missed } else { :due }, filing: none }
@@ -35,12 +59,9 @@ pub fn returns_of(
   through: Day,
   today: Day,
 ) -> List<Return> {
-  filings = state.filings.all_with_key(it => it.filer, (code, calendar.report_code)).map(row => {
-    row.read(filing => {
-      OnFile { id: row.key(), span: filing.coverage.span, filed_on: filing.submission.filed_on }
-    })
-  })
-
+  filings = state.filings
+    .all_with_key(it => it.filer, (code, calendar.report_code))
+    .map(row => row.read(filing => on_file(row.key(), filing)))
   calendar.own_periods(code, through)
     .map(span => assess(span, calendar.report.ordinary_deadline(span.end), today, filings))
 }

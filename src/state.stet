@@ -2,15 +2,18 @@
 import server/saved_state { Tx }
 import server/store
 import ./access { partner_role }
+import ./amendment { Amendment }
 import ./company { Company }
 import ./filing { Filing }
 import ./report { Report }
+import ./review
 
 pub type State {
   pub reports: store.Table<Text, Report> = store.Table(),  // by code
   // by code
   pub companies: store.Table<Text, Company, store.InMemory, CompanyIndexes> = store.Table(),
   pub filings: store.Table<Text, Filing, store.InMemory, FilingIndexes> = store.Table(),  // by id
+  pub amendments: store.Table<Text, Amendment> = store.Table(),                           // by id
 }
 
 pub State is store.Tables
@@ -46,6 +49,11 @@ pub fn State.company(self, code: Str) -> Company {
   @companies.get(code) else panic("a row names a company that isn't stored")
 }
 
+// For an id that came from a stored row. Filings are never removed either.
+pub fn State.filing(self, id: Str) -> Filing {
+  @filings.get(id) else panic("a row names a filing that isn't stored")
+}
+
 // Returns these companies, and all that memberships have ever linked to them, however indirectly.
 // Nothing else can affect their periods.
 pub fn State.families(self, take codes: List<Text>) -> Map<Text, Company> {
@@ -61,6 +69,13 @@ pub fn State.families(self, take codes: List<Text>) -> Map<Text, Company> {
   found
 }
 
+fn State.is_paired(self, filing_id: Str) -> Bool {
+  :needs_amending(id) = @filings.get(filing_id)?.standing else return true
+  @amendments.get(id) is some(amendment)
+    and amendment.filing == filing_id
+    and amendment.outcome is :open
+}
+
 pub const database = saved_state.Database<State>.new()
 
 const max_reports = 100
@@ -72,7 +87,7 @@ pub State is saved_state.Stored {
   // This runs after every change, whichever route made it. If a rule is broken, nothing is saved.
   fn rules(before: State, after: State, edit tx: Tx) {
     // A new table won't compile until it's listed here.
-    State { reports, companies, filings } = after
+    State { reports, companies, filings, amendments } = after
 
     by_partner = reports.all_changes(before.reports, (_, _, _) => tx.role >= partner_role)
     tx.guard_rule("only a partner defines a report", by_partner)
@@ -85,8 +100,23 @@ pub State is saved_state.Stored {
 
     tx.guard_rule("a report that's in use keeps its periods", keeps_periods)
 
-    is_unaltered = filings.all_old_rows(before.filings, _ => false)
+    is_unaltered = filings.all_changes(before.filings, (_, old_filing, new_filing) => {
+      earlier = old_filing else return true
+      new_filing is some(later) and later == Filing { ..earlier, standing: later.standing }
+    })
+
     tx.guard_rule("what was filed is never rewritten or deleted", is_unaltered)
+
+    is_reviewed = companies.all_changes(before.companies, (code, old_company, new_company) => {
+      earlier = old_company else return true
+      new_company is not none and review.out_of_step(after, code, earlier).is_empty()
+    })
+
+    tx.guard_rule("a change that contradicts a filing marks it for amending", is_reviewed)
+
+    are_paired = filings.all_changes(before.filings, (id, _, _) => after.is_paired(id))
+      and amendments.all_old_rows(before.amendments, row => after.is_paired(row.filing))
+    tx.guard_rule("a filing that needs amending has an open amendment", are_paired)
 
     tx.guard_rule(
       "there are at most 100 reports",

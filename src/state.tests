@@ -3,6 +3,7 @@
 
 import ./company { Liability }
 import ./days { Span }
+import ./filing { Coverage, Stamp, Submission }
 import ./samples { day, terms }
 import ./year_end { december_31 }
 
@@ -49,4 +50,37 @@ test "a report that's in use keeps its periods" {
   expect broken_rule(with_acme(), state => state.reports.put("other", monthly)) is none
   expect broken_rule(with_acme(), state => state.reports.put("accounts", monthly))
     == "a report that's in use keeps its periods"
+}
+
+const recorded = Stamp { by: "cleo", at: Moment.epoch() }
+
+fn with_filing() -> State {
+  var state = with_acme()
+  state.filings.put("f", Filing {
+    coverage: Coverage { company: "acme", report: "accounts", span: year_2026, members: [] },
+    submission: Submission { filed_on: day("2027-01-05"), reference: none, recorded },
+  })
+
+  state
+}
+
+test "what was filed is never rewritten or deleted" {
+  rule = "what was filed is never rewritten or deleted"
+  expect broken_rule(with_filing(), state => state.filings.remove("f")) == rule
+  expect broken_rule(with_filing(), state => {
+    _ = state.filings.update("f", filing => { filing.coverage.span.end -= 1 })
+  }) == rule
+}
+
+fn close_early(edit state: State) {
+  _ = state.companies.update("acme", company => { company.life.end -= 1 })
+}
+
+test "a change that contradicts a filing has to raise an amendment" {
+  expect broken_rule(with_filing(), state => close_early(edit state))
+    == "a change that contradicts a filing marks it for amending"
+  expect broken_rule(with_filing(), state => {
+    close_early(edit state)
+    _ = state.filings.update("f", filing => { filing.standing = :needs_amending("a") })
+  }) == "a filing that needs amending has an open amendment"
 }

@@ -10,6 +10,7 @@ import /src/clients
 import /src/company { Company, Liability, Membership }
 import /src/days { Day, GivenDate, Span, date_of, distant_future, span_of }
 import /src/names { Code, Name }
+import /src/review { Findings }
 import /src/state { database }
 import /src/year_end { YearEnd }
 import ./paging { Paging }
@@ -94,7 +95,7 @@ fn create(caller: Clerk, request: Request, new: NewCompany) -> Response {
   })
 }
 
-data Changed is Json { company: CompanyView }
+data Changed is Json { company: CompanyView, amendments: Findings }
 
 // Every route that changes a company does it through this.
 fn change(
@@ -106,8 +107,8 @@ fn change(
   database.write(request, caller, (state, tx) => {
     var company = error.found(state.companies.get(code))
     make_edit(edit company, edit tx)
-    clients.save(edit state, code, company)
-    http.json_of(200, Changed { company: view(code, company) })
+    amendments = clients.save(edit state, edit tx, code, company)
+    http.json_of(200, Changed { company: view(code, company), amendments })
   })
 }
 

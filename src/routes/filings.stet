@@ -40,11 +40,15 @@ data FilingView is Json {
   filed_on: time.Date,
   reference: Text?,
   recorded: Stamp,
+  status: FilingStatus = :current,
+  amendment: Text? = none,
 }
 
+type FilingStatus = current | needs_amending
+
 fn view(id: Str, filing: Filing) -> FilingView {
-  Filing { coverage, submission } = filing
-  FilingView {
+  Filing { coverage, submission, standing } = filing
+  shown = FilingView {
     id,
     company: coverage.company,
     report: coverage.report,
@@ -54,6 +58,11 @@ fn view(id: Str, filing: Filing) -> FilingView {
     filed_on: date_of(submission.filed_on),
     reference: submission.reference,
     recorded: submission.recorded,
+  }
+
+  match standing {
+    :current => shown
+    :needs_amending(amendment) => FilingView { ..shown, status: :needs_amending, amendment }
   }
 }
 
