@@ -1,26 +1,25 @@
 // Records that a return was filed.
 import error
 import ./calendar { Calendar }
-import ./days { Day, Span }
-import ./filing { Filing, Submission }
+import ./days { Day }
+import ./filing { Coverage, Filing, Submission }
 import ./returns { returns_of }
 import ./state { State }
 
-// How a request names a return. It gives both ends of the period, so that it can't be taken for
-// another one if the period has just been reshaped.
-pub data ReturnName { company: Text, report: Text, span: Span }
-
-pub fn file(state: State, name: ReturnName, submission: Submission, today: Day) -> Filing {
-  report = state.reports.get(name.report)
+// The clerk says exactly what the return covered. So if the calendar has changed since they looked,
+// the filing is refused, and isn't taken to cover days that it didn't.
+pub fn file(state: State, coverage: Coverage, submission: Submission, today: Day) -> Filing {
+  Coverage { company, span, .. } = coverage
+  report = state.reports.get(coverage.report)
     else fail error.conflict("there's no such report", code: "unknown_report")
-  if not state.companies.has(name.company) {
+  if not state.companies.has(company) {
     fail error.conflict("there's no such company", code: "unknown_company")
   }
 
-  companies = state.families([name.company])
-  calendar = Calendar(name.report, report, companies)
-  named = returns_of(state, calendar, name.company, name.span.start, today)
-      .last_where(each => each.span == name.span)
+  companies = state.families([company])
+  calendar = Calendar(coverage.report, report, companies)
+  named = returns_of(state, calendar, company, span.start, today)
+      .last_where(each => each.span == span)
     else fail error.conflict("the company doesn't file for that period", code: "unknown_period")
   if named.status is :needs_amending {
     fail error.conflict("complete its amendment instead", code: "needs_amending")
@@ -30,9 +29,13 @@ pub fn file(state: State, name: ReturnName, submission: Submission, today: Day) 
     fail error.conflict("it's already filed", code: "already_filed")
   }
 
-  if not (name.span.end <= submission.filed_on <= today) {
+  if coverage != calendar.coverage(company, span) {
+    fail error.conflict("those aren't the members that it has to cover", code: "wrong_members")
+  }
+
+  if not (span.end <= submission.filed_on <= today) {
     fail error.conflict("it has to be filed between its last day and today", code: "filing_date")
   }
 
-  Filing { coverage: calendar.coverage(name.company, name.span), submission }
+  Filing { coverage, submission }
 }

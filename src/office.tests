@@ -1,6 +1,6 @@
 // Helpers for tests that run the real server on a simulated network, disk and clock. Each scene
 // begins on Monday 2027-03-01.
-import json
+import json { Json }
 import server/scenarios { Reply, TestClient, anonymous, as_user }
 import ./main
 
@@ -102,6 +102,17 @@ pub fn return_named(name: Str) -> json.Writer {
   json.object().put("company", company).put("report", report).put("start", start).put("end", end)
 }
 
-pub fn file(clerk: TestClient, name: Str, filed_on: Str) -> Reply {
-  clerk.post("/filings", return_named(name).put("filed_on", filed_on).finish())
+data Member is Json { company: Text, start: Text, end: Text }
+
+// Each of `members` is a company, and its first and last days in the return.
+pub fn file(clerk: TestClient, name: Str, filed_on: Str, members: [Str] = []) -> Reply {
+  shares = members.map(member => {
+    [company, start, end] = member.words().list() else panic("a member has three words")
+    Member { company, start, end }
+  })
+
+  clerk.post(
+    "/filings",
+    return_named(name).put("members", shares).put("filed_on", filed_on).finish(),
+  )
 }

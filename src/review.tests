@@ -49,7 +49,8 @@ test "removing a membership contradicts the former parent's filing" {
   with_office(cleo => {
     for code in ["sub", "top"] { take_on(cleo, code, "accounts") }
     id = join_group(cleo, "sub", "top", "2025-02-10").text_at("company.memberships.0.id")
-    expect file(cleo, "top accounts 2025-02-10 2025-12-31", "2026-03-01").status() == 201
+    members = ["sub 2025-02-10 2025-12-31"]
+    expect file(cleo, "top accounts 2025-02-10 2025-12-31", "2026-03-01", members).status() == 201
     expect cleo.delete("/companies/sub/memberships/{id}").int_at("amendments.raised.size") == 1
     expect periods_of(cleo, "top", "accounts", "status") == ["needs_amending", "due", "due"]
     expect periods_of(cleo, "sub", "accounts", "status") == ["missed", "due", "due"]

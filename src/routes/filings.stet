@@ -6,8 +6,8 @@ import server/http { Created, Reply, Request, Response }
 import server/verbs { Verbs }
 import /src/access { Clerk }
 import /src/days { GivenDate, date_of }
-import /src/filing { Filing, Share, Stamp, Submission, stamp }
-import /src/filings { ReturnName }
+import /src/filing { Coverage, Filing, Share, Stamp, Submission, stamp }
+import /src/filings
 import /src/names { Code, Remark }
 import /src/state { database }
 import /src/today { today }
@@ -17,8 +17,11 @@ import ./spans { given_span }
 pub fn add_routes(edit router: http.Router<Text>) {
   router.read("GET /companies/:code/filings", list)
   router.read("GET /filings/:id", show)
-  router.write("POST /filings", create)
+  router.with(room_for_members, group => group.write("POST /filings", create))
 }
+
+// A group's return lists each of its members.
+pub const room_for_members = http.Options { max_body: 2_000_000 }
 
 pub data ShareView { company: Text, start: time.Date, end: time.Date }
 
@@ -83,21 +86,32 @@ fn show(_: Clerk, request: Request, id: Str) -> FilingView {
   database.read(request, state => view(id, error.found(state.filings.get(id))))
 }
 
+pub data GivenShare { company: Code, start: GivenDate, end: GivenDate }
+
+// Returns them in the order that a Coverage has, whatever order they came in.
+pub fn given_shares(given: [GivenShare]) -> List<Share> {
+  given
+    .map(share => Share { company: share.company, span: given_span(share.start, share.end) })
+    .sorted_by(share => (share.company[..], share.span.start))
+}
+
 data NewFiling is Json {
   company: Code,
   report: Code,
   start: GivenDate,
   end: GivenDate,
+  members: List<GivenShare> = [],
   filed_on: GivenDate,
   reference: Remark?,
 }
 
 fn create(caller: Clerk, request: Request, new: NewFiling) -> Response {
-  NewFiling { company, report, start, end, filed_on, reference } = new
-  name = ReturnName { company, report, span: given_span(start, end) }
+  NewFiling { company, report, start, end, members, filed_on, reference } = new
+  span = given_span(start, end)
+  coverage = Coverage { company, report, span, members: given_shares(members) }
   database.write(request, caller, (state, tx) => {
     submission = Submission { filed_on: filed_on.day_number(), reference, recorded: stamp(tx) }
-    filing = filings.file(state, name, submission, today(tx.now))
+    filing = filings.file(state, coverage, submission, today(tx.now))
     id = tx.new_id()
     state.filings.insert(id, filing)
     Created(view(id, filing)).respond()

@@ -44,10 +44,27 @@ test "a group's return is filed by the parent, and covers its members' days" {
     expect refusal(file(cleo, "sub accounts 2026-04-01 2026-12-31", "2027-02-01"))
       == "409 unknown_period"
 
-    filed = file(cleo, "top accounts 2026-01-01 2026-12-31", "2027-02-01")
+    filed =
+      file(cleo, "top accounts 2026-01-01 2026-12-31", "2027-02-01", ["sub 2026-04-01 2026-12-31"])
     expect rows(filed, "members", "company start end") == ["sub 2026-04-01 2026-12-31"]
     expect periods_of(cleo, "sub", "accounts", "end status")
       == ["2025-12-31 missed", "2026-03-31 missed", "2026-12-31 filed", "2027-12-31 due"]
+  })
+}
+
+test "a group's filing has to list just the days that the calendar gives its members" {
+  with_office(cleo => {
+    for code in ["a", "b", "top"] { take_on(cleo, code, "vat") }
+    for code in ["a", "b"] {
+      expect join_group(cleo, code, "top", "2026-11-01").status() == 200
+    }
+
+    name = "top vat 2026-10-01 2026-12-31"
+    (a, b) = ("a 2026-11-01 2026-12-31", "b 2026-11-01 2026-12-31")
+    expect refusal(file(cleo, name, "2027-01-05", [a])) == "409 wrong_members"
+    expect refusal(file(cleo, name, "2027-01-05", [a, "b 2026-10-01 2026-12-31"]))
+      == "409 wrong_members"
+    expect file(cleo, name, "2027-01-05", [b, a]).status() == 201
   })
 }
 
