@@ -19,6 +19,12 @@ pub data Submission { filed_on: Day, reference: Remark?, recorded: Stamp }
 pub type Standing =
   | current               // It's exactly one of the calendar's returns.
   | needs_amending(Text)  // It no longer is, and this is its open amendment.
+  | amended(Text)         // This amendment has replaced it.
 
 // Only the standing ever changes.
-pub data Filing { coverage: Coverage, submission: Submission, standing: Standing = :current }
+pub data Filing {
+  coverage: Coverage,
+  submission: Submission,
+  amends: Text? = none,  // the filing that it corrects
+  standing: Standing = :current,
+}

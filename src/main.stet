@@ -10,6 +10,7 @@ import server/http
 import server/members
 import server/saved_state
 import ./access { partner_role }
+import ./routes/amendments
 import ./routes/companies
 import ./routes/filings
 import ./routes/periods
@@ -24,6 +25,7 @@ fn add_routes(edit router: http.Router<Text>) {
   companies.add_routes(edit router)
   periods.add_routes(edit router)
   filings.add_routes(edit router)
+  amendments.add_routes(edit router)
   router.health("/healthz", () => true)
 }
 

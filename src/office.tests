@@ -116,3 +116,8 @@ pub fn file(clerk: TestClient, name: Str, filed_on: Str, members: [Str] = []) ->
     return_named(name).put("members", shares).put("filed_on", filed_on).finish(),
   )
 }
+
+// Completes an amendment. `returns` is JSON.
+pub fn amend(clerk: TestClient, id: Str, returns: Str, filed_on: Str = "2027-03-01") -> Reply {
+  clerk.post("/amendments/{id}/completion", "\{\"returns\":{returns},\"filed_on\":\"{filed_on}\"}")
+}

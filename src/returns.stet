@@ -5,18 +5,21 @@ import ./days { Day, Span }
 import ./filing { Filing }
 import ./state { State }
 
-pub type Status = due | missed | filed | filed_late | needs_amending
+pub type Status = due | missed | filed | filed_late | needs_amending | amended
 
 pub data Return { span: Span, deadline: Day, status: Status, filing: Text? }
 
 // As much of a filing as a return's status depends on.
 data OnFile { id: Text, span: Span, status: OnFileStatus }
-type OnFileStatus = filed_on(Day) | needs_amending
+type OnFileStatus = filed_on(Day) | needs_amending | amended
 
-fn on_file(id: Str, filing: Filing) -> OnFile {
+// Returns none for a filing that no longer counts.
+fn on_file(id: Str, filing: Filing) -> OnFile? {
   status: OnFileStatus = match filing.standing {
+    :current if filing.amends is not none => :amended
     :current => :filed_on(filing.submission.filed_on)
     :needs_amending(_) => :needs_amending
+    :amended(_) => return none
   }
 
   OnFile { id, span: filing.coverage.span, status }
@@ -36,10 +39,14 @@ fn assess(span: Span, deadline: Day, today: Day, filings: [OnFile]) -> Return {
   claim if filings.any(filing => filing.span == span) { result.status is not :due | :missed }
 
   for filing in filings {
-    if filing.span == span and filing.status is :filed_on(day) {
-      status: Status = if day > deadline { :filed_late } else { :filed }
-      return Return { span, deadline, status, filing: filing.id }
+    if filing.span != span { continue }
+    status: Status = match filing.status {
+      :filed_on(day) => if day > deadline { :filed_late } else { :filed }
+      :amended => :amended
+      :needs_amending => continue
     }
+
+    return Return { span, deadline, status, filing: filing.id }
   }
 
   for filing in filings {
@@ -61,7 +68,7 @@ pub fn returns_of(
 ) -> List<Return> {
   filings = state.filings
     .all_with_key(it => it.filer, (code, calendar.report_code))
-    .map(row => row.read(filing => on_file(row.key(), filing)))
+    .filter_map(row => row.read(filing => on_file(row.key(), filing)))
   calendar.own_periods(code, through)
     .map(span => assess(span, calendar.report.ordinary_deadline(span.end), today, filings))
 }

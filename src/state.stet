@@ -13,7 +13,8 @@ pub type State {
   // by code
   pub companies: store.Table<Text, Company, store.InMemory, CompanyIndexes> = store.Table(),
   pub filings: store.Table<Text, Filing, store.InMemory, FilingIndexes> = store.Table(),  // by id
-  pub amendments: store.Table<Text, Amendment> = store.Table(),                           // by id
+  // by id
+  pub amendments: store.Table<Text, Amendment, store.InMemory, AmendmentIndexes> = store.Table(),
 }
 
 pub State is store.Tables
@@ -40,6 +41,14 @@ pub FilingIndexes is store.Indexes<Text, Filing> {
   }
 }
 
+pub data AmendmentIndexes { progress: store.Index<Text> }
+
+pub AmendmentIndexes is store.Indexes<Text, Amendment> {
+  fn add_keys(edit self, _id: Text, amendment: Amendment) {
+    @progress.add(amendment.outcome.progress().name)
+  }
+}
+
 pub fn State.is_in_use(self, report: Str) -> Bool {
   @companies.count_by(it => it.report, report) > 0
 }
@@ -52,6 +61,11 @@ pub fn State.company(self, code: Str) -> Company {
 // For an id that came from a stored row. Filings are never removed either.
 pub fn State.filing(self, id: Str) -> Filing {
   @filings.get(id) else panic("a row names a filing that isn't stored")
+}
+
+// The same goes for reports.
+pub fn State.report(self, code: Str) -> Report {
+  @reports.get(code) else panic("a row names a report that isn't stored")
 }
 
 // Returns these companies, and all that memberships have ever linked to them, however indirectly.

@@ -7,9 +7,9 @@ import server/verbs { Verbs }
 import /src/access { Clerk }
 import /src/days { GivenDate, date_of }
 import /src/filing { Coverage, Filing, Share, Stamp, Submission, stamp }
-import /src/filings
 import /src/names { Code, Remark }
 import /src/state { database }
+import /src/submissions
 import /src/today { today }
 import ./paging { Paging }
 import ./spans { given_span }
@@ -43,14 +43,15 @@ data FilingView is Json {
   filed_on: time.Date,
   reference: Text?,
   recorded: Stamp,
+  amends: Text?,
   status: FilingStatus = :current,
   amendment: Text? = none,
 }
 
-type FilingStatus = current | needs_amending
+type FilingStatus = current | needs_amending | amended
 
 fn view(id: Str, filing: Filing) -> FilingView {
-  Filing { coverage, submission, standing } = filing
+  Filing { coverage, submission, amends, standing } = filing
   shown = FilingView {
     id,
     company: coverage.company,
@@ -61,11 +62,13 @@ fn view(id: Str, filing: Filing) -> FilingView {
     filed_on: date_of(submission.filed_on),
     reference: submission.reference,
     recorded: submission.recorded,
+    amends,
   }
 
   match standing {
     :current => shown
     :needs_amending(amendment) => FilingView { ..shown, status: :needs_amending, amendment }
+    :amended(amendment) => FilingView { ..shown, status: :amended, amendment }
   }
 }
 
@@ -111,7 +114,7 @@ fn create(caller: Clerk, request: Request, new: NewFiling) -> Response {
   coverage = Coverage { company, report, span, members: given_shares(members) }
   database.write(request, caller, (state, tx) => {
     submission = Submission { filed_on: filed_on.day_number(), reference, recorded: stamp(tx) }
-    filing = filings.file(state, coverage, submission, today(tx.now))
+    filing = submissions.file(state, coverage, submission, today(tx.now))
     id = tx.new_id()
     state.filings.insert(id, filing)
     Created(view(id, filing)).respond()

@@ -1,0 +1,81 @@
+import tasks
+import server/scenarios { TestClient }
+import /src/office {
+  amend, close_on, end_year_on, file, join_group, periods_of, refusal, rows, take_on, with_office,
+}
+
+with scenarios
+
+// Files Acme's accounts for 2025, and then ends that year in June. Returns the amendment's id.
+fn shorten_filed_year(clerk: TestClient) -> Text {
+  take_on(clerk, "acme", "accounts")
+  expect file(clerk, "acme accounts 2025-02-10 2025-12-31", "2026-03-01").status() == 201
+  end_year_on(clerk, "acme", "2025-06-30").text_at("amendments.raised.0")
+}
+
+const short_year = `[{"start":"2025-02-10","end":"2025-06-30"}]`
+
+test "completing an amendment files the short period, and keeps the original filing" {
+  with_office(cleo => {
+    id = shorten_filed_year(cleo)
+    expect rows(cleo.get("/amendments"), "amendments", "id company end cause.changed")
+      == ["{id} acme 2025-12-31 year_end"]
+    expect cleo.get("/amendments?{each("company=other", "report=vat")}").int_at("amendments.size")
+      == 0
+    expect rows(cleo.get("/amendments/{id}"), "returns", "start end") == ["2025-02-10 2025-06-30"]
+
+    expect refusal(amend(cleo, id, short_year, each("2026-02-28", "2027-03-02")))
+      == "409 filing_date"
+    expect amend(cleo, id, short_year).text_at("status") == "completed"
+    expect cleo.get("/amendments").int_at("amendments.size") == 0
+    expect cleo.get("/amendments?status=completed").text_at("amendments.0.id") == id
+    expect periods_of(cleo, "acme", "accounts", "status") == ["amended", "due", "due"]
+    expect rows(cleo.get("/companies/acme/filings"), "filings", "end status")
+      == ["2025-12-31 amended", "2025-06-30 current"]
+
+    // The correction is a filing like any other.
+    undone = cleo.delete("/companies/acme/year-end-changes/2025-06-30")
+    expect undone.int_at("amendments.raised.size") == 1
+  })
+}
+
+test "an amendment isn't completed with returns that have been reshaped since" {
+  with_office(cleo => {
+    id = shorten_filed_year(cleo)
+    expect close_on(cleo, "acme", "2025-10-31").status() == 200
+    expect refusal(amend(cleo, id, short_year)) == "409 wrong_returns"
+    both = `[{"start":"2025-07-01","end":"2025-10-31"},{"start":"2025-02-10","end":"2025-06-30"}]`
+    expect amend(cleo, id, both).status() == 200
+    expect periods_of(cleo, "acme", "accounts", "status") == ["amended", "amended"]
+  })
+}
+
+test "after a backdated membership, the member retracts its return and the parent corrects its own" {
+  with_office(cleo => {
+    for code in ["sub", "top"] {
+      take_on(cleo, code, "accounts")
+      expect file(cleo, "{code} accounts 2025-02-10 2025-12-31", "2026-03-01").status() == 201
+    }
+
+    expect join_group(cleo, "sub", "top", "2025-02-10").status() == 200
+    for (code, size) in [("sub", 0), ("top", 1)] {
+      id = cleo.get("/amendments?company={code}").text_at("amendments.0.id")
+      shown = cleo.get("/amendments/{id}")
+      expect shown.text_at("cause.company") == "sub" and shown.int_at("returns.size") == size
+      expect amend(cleo, id, shown.json_at("returns")).status() == 200
+    }
+
+    expect periods_of(cleo, "sub", "accounts", "filer status")
+      == ["top amended", "top due", "top due"]
+  })
+}
+
+test "when two clerks complete the same amendment, only one does" {
+  with_office(cleo => {
+    id = shorten_filed_year(cleo)
+    statuses =
+      simulate(only: [], () => tasks.map_index(2, _ => amend(cleo, id, short_year).status()))
+    expect statuses.sorted() == [200, 409]
+    expect cleo.get("/companies/acme/filings").int_at("filings.size") == 2
+  })
+}

@@ -1,0 +1,87 @@
+// Records that a return was filed, or that a filing was amended.
+import error
+import server/saved_state { Tx }
+import ./amendment { Amendment }
+import ./calendar { Calendar }
+import ./days { Day, Span }
+import ./filing { Coverage, Filing, Share, Submission }
+import ./returns { returns_of }
+import ./state { State }
+
+// The clerk says exactly what the return covered. So if the calendar has changed since they looked,
+// the filing is refused, and isn't taken to cover days that it didn't.
+pub fn file(state: State, coverage: Coverage, submission: Submission, today: Day) -> Filing {
+  Coverage { company, span, .. } = coverage
+  report = state.reports.get(coverage.report)
+    else fail error.conflict("there's no such report", code: "unknown_report")
+  if not state.companies.has(company) {
+    fail error.conflict("there's no such company", code: "unknown_company")
+  }
+
+  companies = state.families([company])
+  calendar = Calendar(coverage.report, report, companies)
+  named = returns_of(state, calendar, company, span.start, today)
+      .last_where(each => each.span == span)
+    else fail error.conflict("the company doesn't file for that period", code: "unknown_period")
+  if named.status is :needs_amending {
+    fail error.conflict("complete its amendment instead", code: "needs_amending")
+  }
+
+  if named.filing is not none {
+    fail error.conflict("it's already filed", code: "already_filed")
+  }
+
+  if coverage != calendar.coverage(company, span) {
+    fail error.conflict("those aren't the members that it has to cover", code: "wrong_members")
+  }
+
+  if not (span.end <= submission.filed_on <= today) {
+    fail error.conflict("it has to be filed between its last day and today", code: "filing_date")
+  }
+
+  Filing { coverage, submission }
+}
+
+// Returns the unfiled returns that now lie within a contradicted filing. There are none if its days
+// have all become another company's duty, or nobody's, or part of a longer period.
+pub fn corrections(state: State, filing: Filing, today: Day) -> List<Coverage> {
+  Coverage { company, span, .. } = filing.coverage
+  report = state.report(filing.coverage.report)
+  companies = state.families([company])
+  calendar = Calendar(filing.coverage.report, report, companies)
+  returns_of(state, calendar, company, span.end, today)
+    .filter(each => each.status is :needs_amending and span.contains(each.span))
+    .map(each => calendar.coverage(company, each.span))
+}
+
+// Completes an amendment, which replaces its filing with its corrections. As in `file`, the clerk
+// says what they filed: each return's period and members, in order.
+pub fn amend(
+  edit state: State,
+  edit tx: Tx,
+  id: Str,
+  filed: [(Span, List<Share>)],
+  submission: Submission,
+  today: Day,
+) -> Amendment {
+  var amendment = error.found(state.amendments.get(id))
+  if amendment.outcome is not :open { fail error.conflict("it isn't open", code: "not_open") }
+  original = state.filing(amendment.filing)
+  needed = corrections(state, original, today)
+  if filed != needed.map(coverage => (coverage.span, coverage.members)) {
+    fail error.conflict("those aren't the returns that it needs", code: "wrong_returns")
+  }
+
+  if not (original.submission.filed_on <= submission.filed_on <= today) {
+    fail error.conflict("it has to be filed between the original and today", code: "filing_date")
+  }
+
+  for coverage in needed {
+    state.filings.insert(tx.new_id(), Filing { coverage, submission, amends: amendment.filing })
+  }
+
+  state.filings.put(amendment.filing, Filing { ..original, standing: :amended(id) })
+  amendment.outcome = :completed(submission)
+  state.amendments.put(id, amendment)
+  amendment
+}
