@@ -7,7 +7,8 @@ pub type Topic = life | year_end | liability | membership
 // The company may be another than the filer, such as a member of its group.
 pub data Cause { company: Text, changed: Topic }
 
-// An amendment is withdrawn if the records come to agree with its filing again.
+// An amendment is withdrawn if the records come to agree with its filing again, or if that
+// filing is voided.
 pub type Outcome = open | withdrawn(Stamp) | completed(Submission)
 
 pub type Progress = open | withdrawn | completed

@@ -16,10 +16,13 @@ pub data Coverage { company: Text, report: Text, span: Span, members: List<Share
 
 pub data Submission { filed_on: Day, reference: Remark?, recorded: Stamp }
 
+pub data Retraction { reason: Remark, recorded: Stamp }
+
 pub type Standing =
   | current               // It's exactly one of the calendar's returns.
   | needs_amending(Text)  // It no longer is, and this is its open amendment.
   | amended(Text)         // This amendment has replaced it.
+  | voided(Retraction)    // It was recorded by mistake.
 
 // Only the standing ever changes.
 pub data Filing {

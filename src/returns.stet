@@ -19,7 +19,7 @@ fn on_file(id: Str, filing: Filing) -> OnFile? {
     :current if filing.amends is not none => :amended
     :current => :filed_on(filing.submission.filed_on)
     :needs_amending(_) => :needs_amending
-    :amended(_) => return none
+    :amended(_) | :voided(_) => return none
   }
 
   OnFile { id, span: filing.coverage.span, status }

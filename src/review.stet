@@ -48,7 +48,7 @@ pub fn review_filings(edit state: State, edit tx: Tx, cause: Cause, before: Comp
   for id in out_of_step(state, cause.company, before) {
     var filing = state.filing(id)
     if filing.standing is :needs_amending(amendment) {
-      _ = state.amendments.update(amendment, row => { row.outcome = :withdrawn(stamp(tx)) })
+      state.withdraw(amendment, stamp(tx))
       findings.withdrawn.push(amendment)
       filing.standing = :current
     } else {

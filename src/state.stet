@@ -4,7 +4,7 @@ import server/store
 import ./access { partner_role }
 import ./amendment { Amendment }
 import ./company { Company }
-import ./filing { Filing }
+import ./filing { Filing, Stamp }
 import ./report { Report }
 import ./review
 
@@ -81,6 +81,11 @@ pub fn State.families(self, take codes: List<Text>) -> Map<Text, Company> {
   }
 
   found
+}
+
+pub fn State.withdraw(edit self, amendment: Str, stamp: Stamp) {
+  is_stored = @amendments.update(amendment, row => { row.outcome = :withdrawn(stamp) })
+  if not is_stored { panic("a filing names an amendment that isn't stored") }
 }
 
 fn State.is_paired(self, filing_id: Str) -> Bool {

@@ -1,10 +1,10 @@
-// Records that a return was filed, or that a filing was amended.
+// Records that a return was filed, or that a filing was amended or voided.
 import error
 import server/saved_state { Tx }
 import ./amendment { Amendment }
 import ./calendar { Calendar }
 import ./days { Day, Span }
-import ./filing { Coverage, Filing, Share, Submission }
+import ./filing { Coverage, Filing, Retraction, Share, Submission }
 import ./returns { returns_of }
 import ./state { State }
 
@@ -84,4 +84,18 @@ pub fn amend(
   amendment.outcome = :completed(submission)
   state.amendments.put(id, amendment)
   amendment
+}
+
+// Takes back a filing that was recorded by mistake, so that its period has to be filed again.
+pub fn void(edit state: State, id: Str, retraction: Retraction) -> Filing {
+  var filing = error.found(state.filings.get(id))
+  match filing.standing {
+    :current => {}
+    :needs_amending(amendment) => state.withdraw(amendment, retraction.recorded)
+    :amended(_) | :voided(_) => fail error.conflict("it no longer counts", code: "superseded")
+  }
+
+  filing.standing = :voided(retraction)
+  state.filings.put(id, filing)
+  filing
 }

@@ -4,9 +4,9 @@ import json { Json }
 import time
 import server/http { Created, Reply, Request, Response }
 import server/verbs { Verbs }
-import /src/access { Clerk }
+import /src/access { Clerk, Partner }
 import /src/days { GivenDate, date_of }
-import /src/filing { Coverage, Filing, Share, Stamp, Submission, stamp }
+import /src/filing { Coverage, Filing, Retraction, Share, Stamp, Submission, stamp }
 import /src/names { Code, Remark }
 import /src/state { database }
 import /src/submissions
@@ -18,6 +18,7 @@ pub fn add_routes(edit router: http.Router<Text>) {
   router.read("GET /companies/:code/filings", list)
   router.read("GET /filings/:id", show)
   router.with(room_for_members, group => group.write("POST /filings", create))
+  router.write("POST /filings/:id/void", void)
 }
 
 // A group's return lists each of its members.
@@ -46,9 +47,10 @@ data FilingView is Json {
   amends: Text?,
   status: FilingStatus = :current,
   amendment: Text? = none,
+  voided: Retraction? = none,
 }
 
-type FilingStatus = current | needs_amending | amended
+type FilingStatus = current | needs_amending | amended | voided
 
 fn view(id: Str, filing: Filing) -> FilingView {
   Filing { coverage, submission, amends, standing } = filing
@@ -69,6 +71,7 @@ fn view(id: Str, filing: Filing) -> FilingView {
     :current => shown
     :needs_amending(amendment) => FilingView { ..shown, status: :needs_amending, amendment }
     :amended(amendment) => FilingView { ..shown, status: :amended, amendment }
+    :voided(voided) => FilingView { ..shown, status: :voided, voided }
   }
 }
 
@@ -118,5 +121,15 @@ fn create(caller: Clerk, request: Request, new: NewFiling) -> Response {
     id = tx.new_id()
     state.filings.insert(id, filing)
     Created(view(id, filing)).respond()
+  })
+}
+
+pub data Reason is Json { reason: Remark }
+
+// Only a partner may, since this also withdraws any amendment of the filing.
+fn void(caller: Partner, request: Request, id: Str, given: Reason) -> Response {
+  database.write(request, caller, (state, tx) => {
+    retraction = Retraction { reason: given.reason, recorded: stamp(tx) }
+    http.json_of(200, view(id, submissions.void(edit state, id, retraction)))
   })
 }

@@ -1,6 +1,8 @@
 import tasks
 import server/scenarios
-import /src/office { file, join_group, periods_of, refusal, rows, take_on, with_office }
+import /src/office {
+  close_on, file, join_group, periods_of, refusal, rows, signed_in, take_on, with_office,
+}
 
 with scenarios
 
@@ -76,5 +78,34 @@ test "when two clerks record the same filing, only one is saved" {
     })
 
     expect statuses.sorted() == [201, 409]
+  })
+}
+
+const mistake = `{"reason":"It was for another client."}`
+
+test "a partner voids a filing, which is kept, and its period is missed again" {
+  with_office(cleo => {
+    take_on(cleo, "acme", "accounts")
+    name = "acme accounts 2025-02-10 2025-12-31"
+    path = "/filings/{file(cleo, name, "2026-03-01").text_at("id")}/void"
+    expect cleo.post(path, mistake).status() == 403
+
+    pat = signed_in("pat")
+    expect pat.post(path, mistake).text_at("voided.reason") == "It was for another client."
+    expect refusal(pat.post(path, mistake)) == "409 superseded"
+    expect periods_of(cleo, "acme", "accounts", "status") == ["missed", "due", "due"]
+    expect file(cleo, name, "2026-03-02").status() == 201
+    expect rows(cleo.get("/companies/acme/filings"), "filings", "status") == ["voided", "current"]
+  })
+}
+
+test "voiding a filing withdraws its amendment" {
+  with_office(cleo => {
+    take_on(cleo, "acme", "accounts")
+    id = file(cleo, "acme accounts 2025-02-10 2025-12-31", "2026-03-01").text_at("id")
+    amendment = close_on(cleo, "acme", "2025-11-30").text_at("amendments.raised.0")
+    expect signed_in("pat").post("/filings/{id}/void", mistake).status() == 200
+    expect cleo.get("/amendments/{amendment}").text_at("status") == "withdrawn"
+    expect periods_of(cleo, "acme", "accounts", "status") == ["missed"]
   })
 }
