@@ -13,6 +13,7 @@ import ./access { partner_role }
 import ./routes/amendments
 import ./routes/companies
 import ./routes/filings
+import ./routes/lists
 import ./routes/periods
 import ./routes/reports
 import ./routes/staff
@@ -26,6 +27,7 @@ fn add_routes(edit router: http.Router<Text>) {
   periods.add_routes(edit router)
   filings.add_routes(edit router)
   amendments.add_routes(edit router)
+  lists.add_routes(edit router)
   router.health("/healthz", () => true)
 }
 

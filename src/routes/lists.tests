@@ -1,0 +1,72 @@
+import server/scenarios { TestClient, kill, start, wait }
+import /src/office { file, join_group, merge, rows, signed_in, take_on, with_office }
+
+with scenarios
+
+fn listed(clerk: TestClient, path: Str) -> List<Text> {
+  rows(clerk.get(path), "returns", "deadline company report")
+}
+
+test "a return is due through its deadline, then missed, until it's filed" {
+  with_office(cleo => {
+    take_on(cleo, "acme", "accounts")
+    expect listed(cleo, "/missed") == ["2026-09-30 acme accounts"]
+    expect listed(cleo, "/due").is_empty() and listed(cleo, "/due?through=2027-09-29").is_empty()
+    expect listed(cleo, "/due?through=2027-09-30") == ["2027-09-30 acme accounts"]
+
+    wait(24h * 213)
+    later = signed_in("cleo")
+    expect later.get("/due").text_at("today") == "2027-09-30"
+    expect listed(later, "/due") == ["2027-09-30 acme accounts"]
+    wait(24h)
+    expect listed(later, "/due").is_empty()
+    expect listed(later, "/missed") == ["2026-09-30 acme accounts", "2027-09-30 acme accounts"]
+
+    expect file(later, "acme accounts 2025-02-10 2025-12-31", "2027-10-01").status() == 201
+    expect listed(later, "/missed") == ["2027-09-30 acme accounts"]
+  })
+}
+
+test "a group has one return, and a successor's list has the returns that it took over" {
+  with_office(cleo => {
+    for code in ["gone", "sub", "top"] { take_on(cleo, code, "accounts") }
+    expect join_group(cleo, "sub", "top", "2025-02-10").status() == 200
+    expect merge(cleo, "gone", "top", "2025-08-31").status() == 200
+    expect rows(cleo.get("/missed?company=top"), "returns", "deadline company responsible")
+      == ["2026-05-31 gone top", "2026-09-30 top top"]
+    expect listed(cleo, "/missed?company=gone") == ["2026-05-31 gone accounts"]
+    expect listed(cleo, each("/missed?company=sub", "/missed?report=vat")).is_empty()
+    expect cleo.get(each("/missed?company=nobody", "/due?report=tea")).status() == 404
+  })
+}
+
+test "the pages of a list add up to the whole of it, in order" {
+  with_office(cleo => {
+    for (code, report) in [("c", "vat"), ("a", "vat"), ("b", "accounts")] {
+      take_on(cleo, code, report)
+    }
+
+    whole = listed(cleo, "/missed")
+    expect whole.size == 17 and whole.is_sorted()
+
+    var paged = List<Text>(), cursor = ""
+    loop {
+      page = cleo.get("/missed?limit=3&cursor={cursor}")
+      paged.append(rows(page, "returns", "deadline company report"))
+      if not page.body.contains(`"next"`) { break }
+      cursor = page.text_at("next")
+    }
+
+    expect paged == whole
+    expect cleo.get("/missed?cursor=nonsense").status() == 400
+  })
+}
+
+test "today is the date in the office's time zone" {
+  with_office(cleo => {
+    expect cleo.get("/due").text_at("today") == "2027-03-01"
+    kill()
+    start(["TIME_ZONE=Pacific/Honolulu"])
+    expect cleo.get("/due").text_at("today") == "2027-02-28"
+  })
+}
