@@ -2,6 +2,7 @@
 import json { Json }
 import ./days { Day }
 import ./deadline { DeadlineRule }
+import ./extension { ExtensionRule }
 import ./names { Name }
 
 pub table Frequency | months: Int {
@@ -23,7 +24,7 @@ pub data Report {
   revisions: List<Revision> = [],
 }
 
-pub data Terms { deadline: DeadlineRule }
+pub data Terms { deadline: DeadlineRule, extensions: ExtensionRule? = none }
 pub Terms is Json
 
 // New terms for the periods that end on or after `from`, as when the law changes.
