@@ -38,13 +38,9 @@ pub fn find(state: State, search: Search, today: Day) -> List<Item> {
     for (company, responsible) in filers {
       // No period begins after its deadline, so this leaves none out.
       for each in returns_of(state, calendar, company, search.through, today) {
-        if each.status != search.status or each.deadline > search.through { continue }
-        place = Place {
-          deadline: each.deadline,
-          company,
-          report: report_code,
-          start: each.span.start,
-        }
+        deadline = each.deadline.current
+        if each.status != search.status or deadline > search.through { continue }
+        place = Place { deadline, company, report: report_code, start: each.span.start }
 
         if search.after is some(after) and place <= after { continue }
         items.push(Item { place, span: each.span, responsible })

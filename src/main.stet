@@ -12,6 +12,7 @@ import server/saved_state
 import ./access { partner_role }
 import ./routes/amendments
 import ./routes/companies
+import ./routes/extensions
 import ./routes/filings
 import ./routes/lists
 import ./routes/periods
@@ -28,6 +29,7 @@ fn add_routes(edit router: http.Router<Text>) {
   filings.add_routes(edit router)
   amendments.add_routes(edit router)
   lists.add_routes(edit router)
+  extensions.add_routes(edit router)
   router.health("/healthz", () => true)
 }
 

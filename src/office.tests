@@ -33,10 +33,12 @@ pub fn incorporate(clerk: TestClient, code: Str) {
 }
 
 // Defines "vat", which is due a month and 7 days after each calendar quarter, and "accounts", which
-// are due 9 months after each financial year. A parent files both for its group.
+// are due 9 months after each financial year. A parent files both for its group. Only VAT can be
+// extended: twice, and by 30 days in all.
 pub fn define_reports(partner: TestClient) {
   vat = `{"code":"vat","name":"VAT","frequency":"quarterly","basis":"calendar_year",`
-    + `"consolidated":true,"terms":{"deadline":{"months":1,"days":7}}}`
+    + `"consolidated":true,"terms":{"deadline":{"months":1,"days":7},`
+    + `"extensions":{"max_days":30,"max_count":2}}}`
   accounts = `{"code":"accounts","name":"Accounts","frequency":"yearly","basis":"financial_year",`
     + `"consolidated":true,"terms":{"deadline":{"months":9}}}`
   for report in [vat, accounts] { expect partner.post("/reports", report).status() == 201 }
@@ -120,4 +122,15 @@ pub fn file(clerk: TestClient, name: Str, filed_on: Str, members: [Str] = []) ->
 // Completes an amendment. `returns` is JSON.
 pub fn amend(clerk: TestClient, id: Str, returns: Str, filed_on: Str = "2027-03-01") -> Reply {
   clerk.post("/amendments/{id}/completion", "\{\"returns\":{returns},\"filed_on\":\"{filed_on}\"}")
+}
+
+// Each of `deadlines` is a return's name, and then the day that it's extended until.
+pub fn extend(clerk: TestClient, deadlines: [Str], requested_on: Str = "2027-02-01") -> Reply {
+  named = deadlines.map(deadline => {
+    (name, until) = deadline.cut_last(' ')
+    return_named(name).put("until", until else panic("it ends with a date")).finish()
+  })
+
+  rest = "\"reason\":\"A flood.\",\"requested_on\":\"{requested_on}\""
+  clerk.post("/extensions", "\{\"deadlines\":[{named.join(",")}],{rest}}")
 }

@@ -2,12 +2,13 @@
 // company files for itself, and for any members of its group.
 import ./calendar { Calendar }
 import ./days { Day, Span }
+import ./extension { Deadline, Grant, Target, extended_deadline }
 import ./filing { Filing }
 import ./state { State }
 
 pub type Status = due | missed | filed | filed_late | needs_amending | amended
 
-pub data Return { span: Span, deadline: Day, status: Status, filing: Text? }
+pub data Return { span: Span, deadline: Deadline, status: Status, filing: Text? }
 
 // As much of a filing as a return's status depends on.
 data OnFile { id: Text, span: Span, status: OnFileStatus }
@@ -27,12 +28,12 @@ fn on_file(id: Str, filing: Filing) -> OnFile? {
 
 // A return that lies within a contradicted filing is settled by that filing's amendment. One that
 // has any day outside it has to be filed as usual.
-fn assess(span: Span, deadline: Day, today: Day, filings: [OnFile]) -> Return {
+fn assess(span: Span, deadline: Deadline, today: Day, filings: [OnFile]) -> Return {
   claim result.span == span and result.deadline == deadline
 
   // A return can't drop off the lists unless a filing has every one of its days.
   claim if not filings.any(filing => filing.span.contains(span)) {
-    result.status == if today <= deadline { :due } else { :missed }
+    result.status == if today <= deadline.current { :due } else { :missed }
   }
 
   // One that was filed is never called due or missed.
@@ -41,7 +42,7 @@ fn assess(span: Span, deadline: Day, today: Day, filings: [OnFile]) -> Return {
   for filing in filings {
     if filing.span != span { continue }
     status: Status = match filing.status {
-      :filed_on(day) => if day > deadline { :filed_late } else { :filed }
+      :filed_on(day) => if day > deadline.current { :filed_late } else { :filed }
       :amended => :amended
       :needs_amending => continue
     }
@@ -55,7 +56,12 @@ fn assess(span: Span, deadline: Day, today: Day, filings: [OnFile]) -> Return {
     }
   }
 
-  Return { span, deadline, status: if today > deadline { :missed } else { :due }, filing: none }
+  Return {
+    span,
+    deadline,
+    status: if today > deadline.current { :missed } else { :due },
+    filing: none,
+  }
 }
 
 // Returns a company's returns whose periods begin on or before `through`, in order.
@@ -66,9 +72,30 @@ pub fn returns_of(
   through: Day,
   today: Day,
 ) -> List<Return> {
+  periods = calendar.own_periods(code, through)
+  if periods.is_empty() { return [] }
+
+  report = calendar.report_code
   filings = state.filings
-    .all_with_key(it => it.filer, (code, calendar.report_code))
+    .all_with_key(it => it.filer, (code, report))
     .filter_map(row => row.read(filing => on_file(row.key(), filing)))
-  calendar.own_periods(code, through)
-    .map(span => assess(span, calendar.report.ordinary_deadline(span.end), today, filings))
+  grants = grants_to(state, code, report)
+  periods.map(span => {
+    target = Target { company: code, report, span }
+    ordinary = calendar.report.ordinary_deadline(span.end)
+    current = extended_deadline(target, ordinary, grants)
+    times_extended = grants.count(grant => grant.target == target)
+    assess(span, Deadline { ordinary, current, times_extended }, today, filings)
+  })
+}
+
+fn grants_to(state: State, company: Str, report: Str) -> List<Grant> {
+  var grants = List<Grant>()
+  for row in state.extensions.all_with_key(it => it.filer, (company, report)) {
+    grants.append(
+      row.read(extension => extension.grants.filter(grant => grant.target.company == company))
+    )
+  }
+
+  grants
 }

@@ -1,20 +1,22 @@
 // The stored data, and the rules that every change to it has to pass.
+import error
 import server/saved_state { Tx }
 import server/store
 import ./access { partner_role }
 import ./amendment { Amendment }
 import ./company { Company }
+import ./extension { Extension }
 import ./filing { Filing, Stamp }
 import ./report { Report }
 import ./review
 
+// Reports and companies are kept by their codes, and the rest by generated ids.
 pub type State {
-  pub reports: store.Table<Text, Report> = store.Table(),  // by code
-  // by code
+  pub reports: store.Table<Text, Report> = store.Table(),
   pub companies: store.Table<Text, Company, store.InMemory, CompanyIndexes> = store.Table(),
-  pub filings: store.Table<Text, Filing, store.InMemory, FilingIndexes> = store.Table(),  // by id
-  // by id
+  pub filings: store.Table<Text, Filing, store.InMemory, FilingIndexes> = store.Table(),
   pub amendments: store.Table<Text, Amendment, store.InMemory, AmendmentIndexes> = store.Table(),
+  pub extensions: store.Table<Text, Extension, store.InMemory, ExtensionIndexes> = store.Table(),
 }
 
 pub State is store.Tables
@@ -46,6 +48,24 @@ pub data AmendmentIndexes { progress: store.Index<Text> }
 pub AmendmentIndexes is store.Indexes<Text, Amendment> {
   fn add_keys(edit self, _id: Text, amendment: Amendment) {
     @progress.add(amendment.outcome.progress().name)
+  }
+}
+
+pub data ExtensionIndexes { filer: store.Index<(Text, Text)> }
+
+pub ExtensionIndexes is store.Indexes<Text, Extension> {
+  fn add_keys(edit self, _id: Text, extension: Extension) {
+    for grant in extension.grants { @filer.add((grant.target.company, grant.target.report)) }
+  }
+}
+
+pub fn State.check_known(self, company: Str, report: Str) {
+  if not @companies.has(company) {
+    fail error.conflict("there's no such company", code: "unknown_company")
+  }
+
+  if not @reports.has(report) {
+    fail error.conflict("there's no such report", code: "unknown_report")
   }
 }
 
@@ -106,7 +126,7 @@ pub State is saved_state.Stored {
   // This runs after every change, whichever route made it. If a rule is broken, nothing is saved.
   fn rules(before: State, after: State, edit tx: Tx) {
     // A new table won't compile until it's listed here.
-    State { reports, companies, filings, amendments } = after
+    State { reports, companies, filings, amendments, extensions: _ } = after
 
     by_partner = reports.all_changes(before.reports, (_, _, _) => tx.role >= partner_role)
     tx.guard_rule("only a partner defines a report", by_partner)

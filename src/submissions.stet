@@ -12,12 +12,8 @@ import ./state { State }
 // the filing is refused, and isn't taken to cover days that it didn't.
 pub fn file(state: State, coverage: Coverage, submission: Submission, today: Day) -> Filing {
   Coverage { company, span, .. } = coverage
-  report = state.reports.get(coverage.report)
-    else fail error.conflict("there's no such report", code: "unknown_report")
-  if not state.companies.has(company) {
-    fail error.conflict("there's no such company", code: "unknown_company")
-  }
-
+  state.check_known(company, coverage.report)
+  report = state.report(coverage.report)
   companies = state.families([company])
   calendar = Calendar(coverage.report, report, companies)
   named = returns_of(state, calendar, company, span.start, today)

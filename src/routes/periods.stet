@@ -24,6 +24,7 @@ data PeriodView {
   filer: Text,
   members: List<ShareView>,
   deadline: time.Date,
+  ordinary_deadline: time.Date,  // before any extension
   status: Status,
   filing: Text?,
 }
@@ -38,7 +39,8 @@ fn view(calendar: Calendar, code: Str, period: Duty, filer_returns: [Return]) ->
     end: date_of(span.end),
     filer,
     members: calendar.coverage(code, span).members.map(share_view),
-    deadline: date_of(part_of.deadline),
+    deadline: date_of(part_of.deadline.current),
+    ordinary_deadline: date_of(part_of.deadline.ordinary),
     status: part_of.status,
     filing: part_of.filing,
   }

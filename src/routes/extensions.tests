@@ -1,0 +1,82 @@
+import tasks
+import server/scenarios { TestClient }
+import /src/office { close_on, extend, file, join_group, refusal, rows, take_on, with_office }
+
+with scenarios
+
+const last_quarter = "vat 2026-10-01 2026-12-31"  // It's due on 2027-02-07.
+
+fn deadlines(clerk: TestClient, code: Str) -> List<Text> {
+  rows(clerk.get("/companies/{code}/periods/vat?from=2026-07-01"), "periods", "deadline status")
+}
+
+const unextended: List<Text> = ["2026-11-07 missed", "2027-02-07 missed", "2027-05-07 due"]
+const extended: List<Text> = ["2026-11-07 missed", "2027-03-05 due", "2027-05-07 due"]
+
+test "an extension moves the deadlines that it names, and no others" {
+  with_office(cleo => {
+    for code in ["a", "b", "c"] { take_on(cleo, code, "vat") }
+    named = ["a {last_quarter} 2027-03-05", "b {last_quarter} 2027-03-05"]
+    expect extend(cleo, named.map(name => name[..])).status() == 201
+    expect deadlines(cleo, "a") == extended and deadlines(cleo, "b") == extended
+    expect deadlines(cleo, "c") == unextended
+    expect rows(cleo.get("/due?through=2027-03-31"), "returns", "company") == ["a", "b"]
+
+    expect file(cleo, "a {last_quarter}", "2027-03-01").status() == 201
+    expect deadlines(cleo, "a")[1] == "2027-03-05 filed"
+  })
+}
+
+test "if one deadline can't be moved, none is" {
+  with_office(cleo => {
+    for code in ["a", "b"] { take_on(cleo, code, "vat") }
+    take_on(cleo, "c", "accounts")
+    for (other, expected) in [
+      ("a {last_quarter} 2027-03-06", "400 repeated"),
+      ("z {last_quarter} 2027-03-05", "409 unknown_company"),
+      ("c {last_quarter} 2027-03-05", "409 unknown_period"),
+      ("b {last_quarter} 2027-02-07", "409 not_later"),
+      ("b {last_quarter} 2027-03-10", "409 too_long"),
+      ("b vat 2026-07-01 2026-09-30 2026-11-20", "409 requested_late"),
+      ("c accounts 2026-01-01 2026-12-31 2027-10-01", "409 not_extendable"),
+    ] {
+      reply = extend(cleo, ["a {last_quarter} 2027-03-05", other])
+      expect refusal(reply) == expected and reply.text_at("field") == "deadlines[1]"
+    }
+
+    expect refusal(extend(cleo, ["a {last_quarter} 2027-03-05"], "2027-03-02"))
+      == "409 request_date"
+    expect deadlines(cleo, "a") == unextended
+  })
+}
+
+test "a group's deadline is extended at the parent" {
+  with_office(cleo => {
+    for code in ["sub", "top"] { take_on(cleo, code, "vat") }
+    expect join_group(cleo, "sub", "top", "2025-02-10").status() == 200
+    expect refusal(extend(cleo, ["sub {last_quarter} 2027-03-05"])) == "409 unknown_period"
+    expect extend(cleo, ["top {last_quarter} 2027-03-05"]).status() == 201
+    expect deadlines(cleo, "sub") == extended
+  })
+}
+
+test "an extension doesn't follow a period that's reshaped" {
+  with_office(cleo => {
+    take_on(cleo, "acme", "vat")
+    expect extend(cleo, ["acme {last_quarter} 2027-03-05"]).status() == 201
+    expect close_on(cleo, "acme", "2026-12-20").status() == 200
+    expect deadlines(cleo, "acme") == ["2026-11-07 missed", "2027-01-27 missed"]
+  })
+}
+
+test "clerks who extend a deadline at once can't go over its limit" {
+  with_office(cleo => {
+    take_on(cleo, "acme", "vat")
+    expect extend(cleo, ["acme {last_quarter} 2027-02-20"]).status() == 201
+    replies = simulate(only: [], () => {
+      tasks.map_index(2, i => extend(cleo, ["acme {last_quarter} 2027-03-0{i + 1}"], "2027-02-20"))
+    })
+
+    expect replies.map(reply => reply.status()).sorted() == [201, 409]
+  })
+}
