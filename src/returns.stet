@@ -91,7 +91,7 @@ pub fn returns_of(
 
 fn grants_to(state: State, company: Str, report: Str) -> List<Grant> {
   var grants = List<Grant>()
-  for row in state.extensions.all_with_key(it => it.filer, (company, report)) {
+  for row in state.extensions.all_with_key(it => it.in_force, (company, report)) {
     grants.append(
       row.read(extension => extension.grants.filter(grant => grant.target.company == company))
     )

@@ -51,11 +51,17 @@ pub AmendmentIndexes is store.Indexes<Text, Amendment> {
   }
 }
 
-pub data ExtensionIndexes { filer: store.Index<(Text, Text)> }
+pub data ExtensionIndexes {
+  company: store.Index<Text>,
+  in_force: store.Index<(Text, Text)>,  // a company and a report, unless it's revoked
+}
 
 pub ExtensionIndexes is store.Indexes<Text, Extension> {
   fn add_keys(edit self, _id: Text, extension: Extension) {
-    for grant in extension.grants { @filer.add((grant.target.company, grant.target.report)) }
+    for grant in extension.grants {
+      @company.add(grant.target.company)
+      if extension.revoked is none { @in_force.add((grant.target.company, grant.target.report)) }
+    }
   }
 }
 

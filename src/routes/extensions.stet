@@ -1,4 +1,5 @@
 // The routes for extensions of deadlines.
+import error
 import json { Json }
 import time
 import server/http { Created, Reply, Request, Response }
@@ -6,18 +7,30 @@ import server/verbs { Verbs }
 import /src/access { Clerk }
 import /src/days { GivenDate, date_of }
 import /src/extension { Extension, Grant, Target }
-import /src/filing { Stamp, stamp }
+import /src/filing { Retraction, Stamp, stamp }
 import /src/granting
 import /src/names { Code, Remark }
 import /src/state { database }
 import /src/today { today }
+import ./filings { Reason }
+import ./paging { Paging }
 import ./spans { given_span }
 
 pub fn add_routes(edit router: http.Router<Text>) {
+  router.read("GET /companies/:code/extensions", list)
+  router.read("GET /extensions/:id", show)
+  router.write("POST /extensions/:id/revocation", revoke)
   router.with(http.Options { max_body: 256_000 }, group => group.write("POST /extensions", create))
 }
 
-data GrantView { company: Text, report: Text, start: time.Date, end: time.Date, until: time.Date }
+data GrantView {
+  company: Text,
+  report: Text,
+  start: time.Date,
+  end: time.Date,
+  until: time.Date,
+  lapsed: Bool? = none,
+}
 
 fn grant_view(grant: Grant) -> GrantView {
   Target { company, report, span } = grant.target
@@ -31,12 +44,39 @@ data ExtensionView is Json {
   requested_on: time.Date,
   reason: Text,
   recorded: Stamp,
+  revoked: Retraction?,
 }
 
 fn view(id: Str, extension: Extension) -> ExtensionView {
-  Extension { grants, requested_on, reason, recorded, .. } = extension
+  Extension { grants, requested_on, reason, recorded, revoked } = extension
   deadlines = grants.map(grant_view)
-  ExtensionView { id, deadlines, requested_on: date_of(requested_on), reason, recorded }
+  ExtensionView { id, deadlines, requested_on: date_of(requested_on), reason, recorded, revoked }
+}
+
+data ExtensionPage is Json { extensions: List<ExtensionView>, next: Text? }
+
+fn list(_: Clerk, request: Request, code: Str, paging: Paging) -> ExtensionPage {
+  database.read(request, state => {
+    if not state.companies.has(code) { fail error.not_found() }
+    rows = state.extensions.all_with_key(it => it.company, code)
+    page = rows.page(paging.cursor, paging.limit, (id, extension) => view(id, extension))
+    ExtensionPage { extensions: page.items, next: page.next }
+  })
+}
+
+// This also says which of its deadlines have lapsed, because their periods were reshaped.
+fn show(_: Clerk, request: Request, id: Str) -> ExtensionView {
+  now = today(Clock.now())
+  database.read(request, state => {
+    extension = error.found(state.extensions.get(id))
+    var shown = view(id, extension)
+    targets = extension.grants.map(grant => grant.target)
+    for at, deadline in granting.find_deadlines(state, targets, now) {
+      shown.deadlines[at].lapsed = deadline is none
+    }
+
+    shown
+  })
 }
 
 data GivenGrant { company: Code, report: Code, start: GivenDate, end: GivenDate, until: GivenDate }
@@ -57,5 +97,18 @@ fn create(caller: Clerk, request: Request, new: NewExtension) -> Response {
     id = tx.new_id()
     state.extensions.insert(id, extension)
     Created(view(id, extension)).respond()
+  })
+}
+
+fn revoke(caller: Clerk, request: Request, id: Str, given: Reason) -> Response {
+  database.write(request, caller, (state, tx) => {
+    var extension = error.found(state.extensions.get(id))
+    if extension.revoked is not none {
+      fail error.conflict("it's already revoked", code: "revoked")
+    }
+
+    extension.revoked = Retraction { reason: given.reason, recorded: stamp(tx) }
+    state.extensions.put(id, extension)
+    http.json_of(200, view(id, extension))
   })
 }

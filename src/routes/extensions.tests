@@ -63,9 +63,43 @@ test "a group's deadline is extended at the parent" {
 test "an extension doesn't follow a period that's reshaped" {
   with_office(cleo => {
     take_on(cleo, "acme", "vat")
-    expect extend(cleo, ["acme {last_quarter} 2027-03-05"]).status() == 201
+    path = "/extensions/{extend(cleo, ["acme {last_quarter} 2027-03-05"]).text_at("id")}"
+    expect cleo.get(path).json_at("deadlines.0.lapsed") == "false"
     expect close_on(cleo, "acme", "2026-12-20").status() == 200
     expect deadlines(cleo, "acme") == ["2026-11-07 missed", "2027-01-27 missed"]
+    expect cleo.get(path).json_at("deadlines.0.lapsed") == "true"
+  })
+}
+
+test "a revoked extension is kept, but moves nothing and doesn't count toward the limit" {
+  with_office(cleo => {
+    take_on(cleo, "acme", "vat")
+    for _ in 0..3 {
+      id = extend(cleo, ["acme {last_quarter} 2027-03-05"]).text_at("id")
+      expect cleo.post("/extensions/{id}/revocation", `{"reason":"Refused."}`).status() == 200
+      expect refusal(cleo.post("/extensions/{id}/revocation", `{"reason":"Again."}`))
+        == "409 revoked"
+    }
+
+    expect deadlines(cleo, "acme") == unextended
+    expect rows(cleo.get("/companies/acme/extensions"), "extensions", "revoked.reason")
+      == ["Refused.", "Refused.", "Refused."]
+  })
+}
+
+test "one extension of two quarters counts once for each" {
+  with_office(cleo => {
+    take_on(cleo, "acme", "vat")
+    for day in ["10", "11"] {
+      both = extend(cleo, [
+        "acme {last_quarter} 2027-02-{day}",
+        "acme vat 2027-01-01 2027-03-31 2027-05-{day}",
+      ])
+      expect both.status() == 201
+    }
+
+    expect refusal(extend(cleo, ["acme {last_quarter} 2027-02-12"])) == "409 too_often"
+    expect cleo.get("/companies/acme/extensions").int_at("extensions.size") == 2
   })
 }
 
