@@ -3,13 +3,16 @@
 import error
 import time { Date }
 import server/saved_state
+import ./agenda { Search }
 import ./calendar { Calendar }
 import ./clients
 import ./company { Company, Liability, Membership }
 import ./days { Span }
+import ./filing { Coverage, Retraction, Share, Stamp, Submission }
 import ./report { Basis, Frequency, Report }
 import ./samples { day, terms }
 import ./state { State }
+import ./submissions
 import ./year_end { YearEnd }
 
 // With few companies and few days to choose from, changes often meet or overlap.
@@ -67,7 +70,7 @@ fn first_state(frequency: Frequency, basis: Basis, consolidated: Bool) -> State 
 }
 
 // A change that's refused leaves the state as it was.
-fn apply(edit state: State, who: Who, change: Change) {
+fn apply(edit state: State, edit tx: saved_state.Tx, who: Who, change: Change) {
   var company = state.company(who.name)
   match change {
     :live(one, other) => company.life = between(one, other)
@@ -87,7 +90,7 @@ fn apply(edit state: State, who: Who, change: Change) {
     :leave_groups => company.memberships.clear()
   }
 
-  var changed = copy state, tx = saved_state.fake_tx("cleo", Moment.epoch())
+  var changed = copy state
   _ = clients.save(edit changed, edit tx, who.name, company) catch error.Error { status: 409, .. } {
     return
   }
@@ -168,7 +171,8 @@ test "periods agree with the model" (
   history: History,
 ) {
   var state = first_state(frequency, basis, consolidated)
-  for (who, change) in history { apply(edit state, who, change) }
+  var tx = saved_state.fake_tx("cleo", Moment.epoch())
+  for (who, change) in history { apply(edit state, edit tx, who, change) }
   model = model_of(state)
   for who in Who.all {
     companies = state.families([who.name])
@@ -181,5 +185,129 @@ test "periods agree with the model" (
       expect calendar.periods(period.filer, last_day)
         .any(own => own.filer == period.filer and own.span.contains(period.span))
     }
+  }
+}
+
+// Every return of every company, with the members' days that it has to cover.
+fn Model.returns(self) -> List<Coverage> {
+  periods = Who.all.map(who => (who.name, @periods(who.name)))
+  var returns = List<Coverage>()
+  for (company, own) in periods {
+    for (span, filer) in own {
+      if filer != company { continue }
+      var members = List<Share>()
+      for (member, theirs) in periods {
+        for (share, share_filer) in theirs {
+          if member != company and share_filer == company and is_in(span, share.start) {
+            members.push(Share { company: member, span: share })
+          }
+        }
+      }
+
+      returns.push(Coverage { company, report: "r", span, members })
+    }
+  }
+
+  returns
+}
+
+fn lies_within(inner: Coverage, outer: Coverage) -> Bool {
+  inner.company == outer.company
+    and is_in(outer.span, inner.span.start)
+    and is_in(outer.span, inner.span.end)
+}
+
+// The filings that haven't been amended or voided, by id.
+type OnFile = Map<Text, Coverage>
+
+fn unfiled(returns: [Coverage], on_file: OnFile) -> List<Coverage> {
+  returns.filter(
+    each => not on_file.any(
+      (_, filed) => filed == each or (lies_within(each, filed) and not returns.has(filed))
+    )
+  )
+}
+
+type Step = change(Who, Change) | file_all(Who) | amend_newest | void_oldest
+type Steps = List<Step> where it.size <= 16
+
+const long_after = day("2026-01-01")
+const recorded = Stamp { by: "cleo", at: Moment.epoch() }
+
+fn take_step(edit state: State, edit on_file: OnFile, edit tx: saved_state.Tx, step: Step) {
+  returns = model_of(state).returns()
+  submission = Submission { filed_on: long_after, reference: none, recorded }
+  match step {
+    :change(who, change) => apply(edit state, edit tx, who, change)
+    :file_all(who) => for coverage in unfiled(returns, on_file) {
+      if coverage.company != who.name { continue }
+      id = tx.new_id()
+      state.filings.insert(id, submissions.file(state, coverage, submission, long_after))
+      on_file[id] = coverage
+    }
+    :amend_newest => {
+      (id, amendment) =
+        state.amendments.all().to_list().last_where(((_, row)) => row.outcome is :open) else return
+      original = on_file.swap_remove(amendment.filing) else panic("its filing still counts")
+      needed =
+        returns.filter(each => lies_within(each, original) and not on_file.values().has(each))
+      filed = needed.map(each => (each.span, each.members))
+      _ = submissions.amend(edit state, edit tx, id, filed, submission, long_after)
+      corrections =
+        state.filings.all().to_list().filter(((_, row)) => row.amends == amendment.filing)
+      expect corrections.size == needed.size
+        and corrections.all(((_, row)) => needed.has(row.coverage))
+      for (correction, row) in corrections { on_file[correction] = row.coverage }
+    }
+    :void_oldest => {
+      id = on_file.keys().first() else return
+      _ = submissions.void(edit state, id, Retraction { reason: "A mistake.", recorded })
+      _ = on_file.swap_remove(id)
+    }
+  }
+}
+
+// Each history begins with these, so that its first change already has something to contradict.
+fn group_with_filings() -> List<Step> {
+  early = When { months_in: 2, day: :second }
+  late = When { months_in: 14, day: :last }
+  [
+    :change(:b, :join(:a, early, late)),
+    :change(:c, :join(:b, When { months_in: 7, day: :first }, late)),
+    :file_all(:a),
+    :file_all(:b),
+    :file_all(:c),
+  ]
+}
+
+test "what needs amending and what was missed agree with the model" (
+  frequency: Frequency,
+  basis: Basis,
+  consolidated: Bool,
+  steps: Steps,
+) {
+  var state = first_state(frequency, basis, consolidated), on_file = OnFile()
+  var tx = saved_state.fake_tx("cleo", Moment.epoch())
+  for step in group_with_filings() + steps {
+    take_step(edit state, edit on_file, edit tx, step)
+    returns = model_of(state).returns()
+
+    contradicted = on_file.entry_list().filter(filed => not returns.has(filed.value))
+    open = state.amendments.all().values().filter(amendment => amendment.outcome is :open)
+    expect open.map(amendment => amendment.filing).sorted()
+      == contradicted.map(filed => filed.key).sorted()
+
+    search = Search {
+      status: :missed,
+      through: long_after,
+      company: none,
+      report: none,
+      after: none,
+      limit: 1_000,
+    }
+
+    missed = agenda.find(state, search, long_after).map(item => (item.place.company, item.span))
+    expected = unfiled(returns, on_file).map(each => (each.company, each.span))
+    expect missed.size == expected.size and Set.of(missed) == Set.of(expected)
   }
 }
