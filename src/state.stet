@@ -135,22 +135,25 @@ pub State is saved_state.Stored {
     State { reports, companies, filings, amendments, extensions: _ } = after
 
     by_partner = reports.all_changes(before.reports, (_, _, _) => tx.role >= partner_role)
-    tx.guard_rule("only a partner defines a report", by_partner)
+    kept_by_partner = tx.keeps_rule("only a partner defines a report", by_partner)
+    proved require kept_by_partner
 
     // Otherwise one edit would reshape every client's filed periods.
-    keeps_periods = reports.all_changes(before.reports, (code, old_report, new_report) => {
+    same_periods = reports.all_changes(before.reports, (code, old_report, new_report) => {
       earlier = old_report else return true
       new_report is some(later) and (later.has_periods_of(earlier) or not after.is_in_use(code))
     })
 
-    tx.guard_rule("a report that's in use keeps its periods", keeps_periods)
+    kept_same_periods = tx.keeps_rule("a report that's in use keeps its periods", same_periods)
+    proved require kept_same_periods
 
     is_unaltered = filings.all_changes(before.filings, (_, old_filing, new_filing) => {
       earlier = old_filing else return true
       new_filing is some(later) and later == Filing { ..earlier, standing: later.standing }
     })
 
-    tx.guard_rule("what was filed is never rewritten or deleted", is_unaltered)
+    kept_unaltered = tx.keeps_rule("what was filed is never rewritten or deleted", is_unaltered)
+    proved require kept_unaltered
 
     is_reviewed = companies.all_changes(before.companies, (code, old_company, new_company) => {
       earlier = old_company else return true
