@@ -31,23 +31,26 @@ pub fn find(state: State, search: Search, today: Day) -> List<Item> {
         or search.company == responsible
     )
 
-  var items = List<Item>()
+  var items = List<Item>(), through = search.through
   for (report_code, report) in state.reports.all().to_list() {
     if search.report is some(wanted) and wanted != report_code { continue }
     calendar = Calendar(report_code, report, companies)
     for (company, responsible) in filers {
       // No period begins after its deadline, so this leaves none out.
-      for each in returns_of(state, calendar, company, search.through, today) {
+      for each in returns_of(state, calendar, company, through, today) {
         deadline = each.deadline.current
-        if each.status != search.status or deadline > search.through { continue }
+        if each.status != search.status or deadline > through { continue }
         place = Place { deadline, company, report: report_code, start: each.span.start }
 
         if search.after is some(after) and place <= after { continue }
         items.push(Item { place, span: each.span, responsible })
       }
 
-      // A page's memory shouldn't grow with the backlog.
-      if items.size > 2 * search.limit { keep_first(edit items, search.limit) }
+      // Once the page is full, nothing with a later deadline can get onto it.
+      if items.size > 2 * search.limit {
+        keep_first(edit items, search.limit)
+        if items.last() is some(last) { through = last.place.deadline }
+      }
     }
   }
 

@@ -34,7 +34,12 @@ pub fn out_of_step(state: State, code: Str, before: Company) -> List<Text> {
   var ids = List<Text>()
   for (report_code, report) in state.reports.all().to_list() {
     calendar = Calendar(report_code, report, companies)
-    for filer, _ in companies { ids.append(out_of_step_for(state, calendar, filer)) }
+    for filer, _ in companies {
+      // A change reaches other companies only through a group's returns.
+      if filer == code or report.consolidated {
+        ids.append(out_of_step_for(state, calendar, filer))
+      }
+    }
   }
 
   ids

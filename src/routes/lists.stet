@@ -14,8 +14,11 @@ import /src/today { today }
 import ./paging { PageSize, usual_page_size }
 
 pub fn add_routes(edit router: http.Router<Text>) {
-  router.read("GET /due", list_due)
-  router.read("GET /missed", list_missed)
+  // These go through every client's history, so they may run long, behind other requests.
+  router.with(http.Options { slow: :cut }, group => {
+    group.read("GET /due", list_due)
+    group.read("GET /missed", list_missed)
+  })
 }
 
 data Wanted is http.Query {
