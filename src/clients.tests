@@ -1,7 +1,7 @@
 import tasks
 import server/scenarios { wait }
 import ./office {
-  close_on, incorporate, join_group, merge, periods_of, refusal, take_on, with_office,
+  close_on, end_year_on, incorporate, join_group, merge, periods_of, refusal, take_on, with_office,
 }
 
 with scenarios
@@ -84,5 +84,18 @@ test "two clerks can't make a circle between them" {
     })
 
     expect statuses.sorted() == [200, 409]
+  })
+}
+
+test "a company's lists have a quota" {
+  with_office(cleo => {
+    incorporate(cleo, "acme")
+    for year in 1..=100 {
+      for day in ["06-30", "12-31"] {
+        expect end_year_on(cleo, "acme", "{2025 + year}-{day}").status() == 200
+      }
+    }
+
+    expect refusal(end_year_on(cleo, "acme", "2199-12-31")) == "409 too_many"
   })
 }

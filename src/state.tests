@@ -84,3 +84,10 @@ test "a change that contradicts a filing has to raise an amendment" {
     _ = state.filings.update("f", filing => { filing.standing = :needs_amending("a") })
   }) == "a filing that needs amending has an open amendment"
 }
+
+test "there are at most 100 reports" {
+  expect broken_rule(State {}, state => for i in 0..100 { state.reports.put("{i}", accounts()) })
+    is none
+  expect broken_rule(State {}, state => for i in 0..101 { state.reports.put("{i}", accounts()) })
+    == "There are too many reports."
+}

@@ -1,5 +1,5 @@
 #!/usr/bin/env python3
-"""Checks the built server on real sockets and files.
+"""Checks the built server on real sockets and files, with the largest inputs that it allows.
 
 It runs in an empty folder, with the program's path in PROGRAM and a free port in PORT.
 """
@@ -40,18 +40,73 @@ class Server:
         return json.loads(text)
 
 
-def data_survives_a_kill():
-    report = {"code": "vat", "name": "VAT", "frequency": "quarterly", "basis": "calendar_year"}
-    report["terms"] = {"deadline": {"days": 20}}
-    with Server() as server:
-        server.log_in()
-        server.call("POST", "/reports", report, 201)
-
-    with Server() as server:
-        server.log_in()
-        server.call("POST", "/reports", report, 409)
-        server.process.terminate()
-        assert server.process.wait(10) == 0, "the server didn't stop cleanly"
+def report(code, frequency):
+    terms = {"deadline": {"days": 20}, "extensions": {"max_days": 30, "after_deadline": True}}
+    return {
+        "code": code,
+        "name": code,
+        "frequency": frequency,
+        "basis": "financial_year",
+        "consolidated": True,
+        "terms": terms,
+    }
 
 
-data_survives_a_kill()
+def company(code, incorporated="2016-01-01"):
+    return {"code": code, "name": code, "incorporated": incorporated, "first_year_end": "12-31"}
+
+
+def file_through(server, code, last_day):
+    for period in server.call("GET", f"/companies/{code}/periods/vat?through={last_day}")["periods"]:
+        filing = {key: period[key] for key in ["start", "end", "members"]}
+        filing |= {"company": code, "report": "vat", "filed_on": period["end"]}
+        server.call("POST", "/filings", filing, 201)
+
+
+def fill_office(server):
+    """Adds as many companies as are allowed. The first 200 are a group with ten years of returns."""
+    server.call("POST", "/reports", report("vat", "quarterly"), 201)
+    for number in range(5000):
+        server.call("POST", "/companies", company(f"c{number}"), 201)
+        if number < 1200:
+            server.call("POST", f"/companies/c{number}/liabilities", {"report": "vat"})
+        if 0 < number < 200:
+            membership = {"parent": "c0", "start": "2016-01-01"}
+            server.call("POST", f"/companies/c{number}/memberships", membership)
+
+    server.call("POST", "/companies", company("one-more"), 409)
+    file_through(server, "c0", "2025-12-31")
+
+
+def try_largest_extension(server):
+    quarter = {"report": "vat", "start": "2016-01-01", "end": "2016-03-31", "until": "2016-05-01"}
+    deadlines = [quarter | {"company": f"c{number}"} for number in range(200, 1200)]
+    server.call("POST", "/extensions", {"deadlines": deadlines, "reason": "A flood."}, 201)
+    missed = server.call("GET", "/missed?limit=1000")["returns"]
+    assert [each["deadline"] for each in missed] == ["2016-05-01"] * 1000
+
+
+def try_widest_dates(server):
+    server.call("POST", "/reports", report("payroll", "monthly"), 201)
+    server.call("PATCH", "/companies/c4999", {"incorporated": "1600-01-01"})
+    server.call("POST", "/companies/c4999/liabilities", {"report": "payroll"})
+    periods = server.call("GET", "/companies/c4999/periods/payroll?through=2199-12-31")["periods"]
+    assert len(periods) == 600 * 12
+    assert len(server.call("GET", "/due?through=2199-12-31&limit=1000")["returns"]) == 1000
+
+
+with Server() as server:
+    server.log_in()
+    fill_office(server)
+    try_largest_extension(server)
+    try_widest_dates(server)
+    closed = server.call("PUT", "/companies/c1/closure", {"last_day": "2020-12-31"})
+    assert len(closed["amendments"]["raised"]) == 5 * 4
+
+# That server was killed, and all that it acknowledged is still there.
+with Server() as server:
+    server.log_in()
+    listed = server.call("GET", "/amendments")["amendments"]
+    assert [each["id"] for each in listed] == closed["amendments"]["raised"]
+    server.process.terminate()
+    assert server.process.wait(10) == 0, "the server didn't stop cleanly"
