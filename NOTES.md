@@ -23,3 +23,47 @@ SPEC.md is a brief. These are the choices that its owner is likeliest to want ot
 5. An extension moves only the deadlines that it names, and never makes one earlier.
 6. A return that nobody filed is listed as due until its deadline, and as missed after it.
 7. Only a partner defines a report's rules, and only the office's staff see or record anything.
+
+## Other rules that a user would notice
+Periods
+- A year end on a month's last day stays on the last day, as do the quarters and months that it's divided
+  into. `02-28` and `02-29` both mean the end of February.
+- A period that ends with its month counts its deadline in whole months: a month after June 30 is July 31.
+- A short period's deadline is counted from its own last day.
+- Two liabilities for one report can't share a day. If they meet, the period isn't cut there.
+- Correcting a report's `terms` moves past deadlines too. A revision leaves earlier periods alone.
+
+Groups and mergers
+- A company has one parent at a time, for all consolidated reports. Groups can be nested, but can't form
+  a circle on any day.
+- A parent that isn't liable is passed over, for the one above it. If none is liable, or the parent doesn't
+  exist on that day, the member files for itself.
+- A member's periods follow its filer's year, and have the deadline and status of the group's return. Only
+  that return is listed as due or missed, and only it can be filed or extended.
+- Members who come and go don't cut the parent's periods, and nor does absorbing another company.
+- A successor has to exist on the day after the merger. From then it's `responsible` for the absorbed
+  company's returns, which are still filed under that company's code.
+- A closed company's unfiled returns stay on the lists.
+
+Filings and amendments
+- A filing is dated from its period's last day to today. One on the deadline is on time.
+- A filing is contradicted if its period, its filer or its members' days change. It has one open amendment
+  at most, which is withdrawn if the records come to agree with it again.
+- A new period that lies within a contradicted filing `needs_amending`, and is filed by completing the
+  amendment. One with any day outside that filing is due or missed as usual.
+- An amendment with no `returns` still has to be completed, which records that its filing was taken back.
+- A period that was filed late is no longer listed as missed. Its status is `filed_late`.
+
+Extensions
+- An extension is refused as a whole if any of its deadlines can't be moved.
+- Its `until` is taken as given, even on a weekend, and stands if the report's rule is tightened later.
+- A lapsed extension applies again if its period comes back. A revoked one doesn't count toward `max_count`.
+
+Staff and limits
+- Partners can do all that clerks can, but can't change their own access.
+- A partner chooses a new account's first password. A forgotten one can't be reset, so disable the account
+  and add another.
+- Dates are in the years 1600 to 2199. A deadline is up to 60 months and 1,000 days after its period.
+- There can be 100 reports with 200 revisions each, and 5,000 companies, each with 200 liabilities, 200
+  memberships and 200 changes of year end. An extension names up to 1,000 deadlines.
+- Companies and reports can't be deleted, and their codes can't change.

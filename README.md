@@ -1,7 +1,118 @@
 # Company Filing Calendar
 
-An HTTP service that cuts each client's life into reporting periods, works out their deadlines, and
-lists what is due, what was missed and what needs amending.
+An HTTP service for one accounting office. It cuts each client's life into reporting periods, works
+out their deadlines, and lists what is due, what was missed and what needs amending. Partners define
+the reports, and clerks record what happens to the companies and what was filed.
+
+## Running it
 
     stet build
     PARTNER_NAME=pat PARTNER_PASSWORD='a long password' tmp/main
+
+Those two settings add the first partner. `TIME_ZONE` (UTC unless set, as in `Europe/Berlin`) decides
+what day it is. It listens on `HOST` and `PORT` (127.0.0.1:8080), and keeps its data in `DATA` (data/).
+
+In another shell, file a year's accounts, and then change the year end under them:
+
+```sh
+TOKEN=$(curl -s 127.0.0.1:8080/login --json '{"name":"pat","password":"a long password"}' |
+  sed 's/.*"token":"\([^"]*\)".*/\1/')
+api() { route=$1; shift; curl -s "127.0.0.1:8080$route" -H "Authorization: Bearer $TOKEN" "$@"; echo; }
+
+api /reports --json '{"code":"accounts","name":"Annual accounts","frequency":"yearly",
+  "basis":"financial_year","terms":{"deadline":{"months":9},"extensions":{"max_days":90}}}'
+api /companies --json '{"code":"acme","name":"Acme Ltd","incorporated":"2024-02-10","first_year_end":"12-31"}'
+api /companies/acme/liabilities --json '{"report":"accounts"}'
+api /filings --json '{"company":"acme","report":"accounts","start":"2024-02-10","end":"2024-12-31",
+  "filed_on":"2025-06-01"}'
+api /companies/acme/year-end-changes --json '{"year_ends_on":"2024-09-30"}'
+
+api /companies/acme/periods/accounts   # a short first period, and then years that end in September
+api /amendments                        # the filing that no longer fits
+api /missed                            # the year to 2025-09-30
+```
+
+## Routes
+
+Bodies are JSON, and a field with a `?` may be left out. Dates are `YYYY-MM-DD`, and a range includes
+both of its ends. Every route needs a token, apart from `/login` and `/healthz`, and those marked **P**
+need a partner's. A long list takes `limit` (100, and up to 1,000) and `cursor`, which is the `next` of
+the page before. A refusal is `{"error": code, "message": …}`, with 400 for a malformed request and 409
+for one that contradicts the records. A write that repeats an `Idempotency-Key` isn't done twice.
+
+| Staff | |
+|-|-|
+| `POST /login`, `POST /logout` | `name, password` to log in |
+| `PUT /me/password` | `old_password, new_password` |
+| `GET /staff` | |
+| **P** `POST /staff` | `name, password, role`, which is `clerk` or `partner` |
+| **P** `PUT /staff/:id/access` | `role, disabled` |
+
+| Reports | |
+|-|-|
+| `GET /reports` | |
+| **P** `POST /reports` | `code, name, frequency, basis, consolidated?, terms` |
+| **P** `PATCH /reports/:code` | Any of those but `code` |
+| **P** `POST /reports/:code/revisions` | `from, terms`, for the periods that end on or after `from` |
+| **P** `DELETE /reports/:code/revisions/:from` | |
+
+- `frequency` is `monthly`, `quarterly`, `half_yearly` or `yearly`, and `basis` says whether those divide
+  the `calendar_year` or the company's `financial_year`. A parent files a `consolidated` report for its group.
+- `terms.deadline` is `months?, days?, skips_weekend?`, counted from the period's last day.
+- `terms.extensions?` is `max_days` in all, `max_count?` (1), and `after_deadline?`, which lets one be
+  requested once the deadline has passed. Without it, the report's deadlines can't be extended.
+
+| Companies | |
+|-|-|
+| `GET /companies`, `GET /companies/:code` | |
+| `POST /companies` | `code, name, incorporated, first_year_end` as `MM-DD` |
+| `PATCH /companies/:code` | Any of those but `code` |
+| `POST /companies/:code/liabilities` | `report, start?, end?`. A company has periods only while it's liable |
+| `POST /companies/:code/memberships` | `parent, start, end?` |
+| `PUT` or `DELETE` either of those, at `/:id` | Corrects, ends or removes it |
+| `POST /companies/:code/year-end-changes` | `year_ends_on`. `DELETE` at `/:date` undoes it |
+| `PUT /companies/:code/closure` | `last_day, merged_into?`. `DELETE` undoes it |
+
+Each change to a company replies with the ids of the amendments that it `raised` or has `withdrawn`.
+
+| The calendar | |
+|-|-|
+| `GET /companies/:code/periods/:report` | `from?, through?` (today). Each has its `filer`, `members`, `deadline` and `status` |
+| `GET /due` | `through?` (90 days from today), `company?, report?`. The earliest deadline is first |
+| `GET /missed` | The same, for deadlines that have passed |
+| `POST /filings` | `company, report, start, end, filed_on, reference?`, and for a group its period's `members` |
+| `GET /filings/:id`, `GET /companies/:code/filings` | |
+| **P** `POST /filings/:id/void` | `reason` |
+| `GET /amendments` | `status?` (`open`, or `completed` or `withdrawn`), `company?, report?` |
+| `GET /amendments/:id` | An open one has the `returns` that have to replace its filing |
+| `POST /amendments/:id/completion` | Those `returns`, and `filed_on, reference?` |
+| `POST /extensions` | `reason, requested_on?` (today), and `deadlines`, each `company, report, start, end, until` |
+| `GET /extensions/:id`, `GET /companies/:code/extensions` | The first says which deadlines have `lapsed` |
+| `POST /extensions/:id/revocation` | `reason` |
+
+A period's `status` is `due`, `missed`, `filed`, `filed_late`, `needs_amending` or `amended`.
+
+## What's proved, and what isn't
+
+**Proved,** of calls that return:
+- Every day that a company is liable for a report is in exactly one of its periods, and no other day is
+  in any, as far ahead as they're asked for. That each period ends on the right day is only tested.
+- A duty moves only for a consolidated report, and then to the highest liable company in the chain of
+  parents, on every day of the period. So it never moves to a company that doesn't have to file.
+- A deadline is never before its period's last day. Its exact date is only tested.
+- An extension moves only the deadlines that it names, and never makes one earlier. One is allowed just
+  when it's within the report's rule. Finding the extensions, and the rule in force, is only tested.
+- A return is due until its deadline and missed after it, unless one filing has every one of its days.
+  Finding the filings, and putting the lists together, is only tested.
+- No route deletes a filing or changes what it says was filed, and none lets a clerk change a report.
+  These two take the store's library on trust.
+
+**Checked on every change to a company,** which isn't saved otherwise: each filing that the change
+contradicts is marked for amending, and has an open amendment. The check uses the same comparison as the
+code that raises amendments, so it catches a route that skips that, and not a wrong comparison.
+
+**Tested:** periods, amendments and the missed list against a separate model that goes a day at a time,
+on generated histories; mergers; who may call each route; clerks who act at once; crashes and disk
+faults; and the largest inputs, on the built server.
+
+With 800 companies, six reports and 130,000 filings over ten years, each list took about 0.1 s, in 100 MB of memory.
