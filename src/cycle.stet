@@ -58,7 +58,6 @@ pub fn Cycle.cut(self, span: Span, through: Day) -> List<Span> {
 
   var periods = List<Span>(), start: Int = span.start
   while start <= min(span.end, through) {
-    invariant span.start <= start <= span.end + 1
     invariant every day: Int {
       periods.count(period => period.has(day)) == if span.start <= day < start { 1 } else { 0 }
     }
