@@ -27,9 +27,22 @@ fn next_regular_end(date: time.Date, year_end: YearEnd, frequency: Frequency) ->
 // How one company's years are divided for one report.
 pub data Cycle { frequency: Frequency, first_year_end: YearEnd, changes: [Day] = [] }
 
+// The year end that was last set before `day`.
+spec fn Cycle.year_end_on(self, day: Int) -> YearEnd {
+  latest = @changes.first_where(one => one < day and not @changes.any(other => one < other < day))
+  if latest is some(change) { anniversary_of(date_of(change)) } else { @first_year_end }
+}
+
+// Whether a year, or a part of one, ends on `day`.
+pub spec fn Cycle.ends_on(self, day: Day) -> Bool {
+  opaque
+  @changes.has(day) or is_regular_end(date_of(day), @year_end_on(day), @frequency)
+}
+
 // Returns the last day of the part of the year that `day` is in.
 pub fn Cycle.end_from(self, day: Day) -> Day {
-  claim result >= day
+  claim result >= day and @ends_on(result)
+  claim every earlier in day..result { not @ends_on(earlier) }
   claim every change in @changes {
     if day <= change { result <= change }
   }
@@ -50,6 +63,16 @@ pub fn Cycle.cut(self, span: Span, through: Day) -> List<Span> {
   }
 
   claim every period in result { span.contains(period) }
+
+  // A period is cut short only by the ends of `span`, and never runs on past the end of its part.
+  claim every period in result {
+    (period.start == span.start or @ends_on(period.start - 1))
+      and (period.end == span.end or @ends_on(period.end))
+      and every day in period.start..period.end { not @ends_on(day) }
+  }
+
+  // No period is longer than its report's frequency.
+  claim every period in result { period.end - period.start < 31 * @frequency.months }
 
   // No period runs on past a changed year end.
   claim every period in result {

@@ -9,6 +9,10 @@ pub const december_31 = YearEnd { month: 12, day: 31 }
 
 // Returns the year end that falls on this date's anniversaries.
 pub fn anniversary_of(date: time.Date) -> YearEnd {
+  spec last_day = time.days_in_month(date.year, date.month)
+  claim result.month == date.month and min(result.day, last_day) == date.day
+  claim (result.day == 31) == (date.day == last_day)
+
   ends_month = date.day == time.days_in_month(date.year, date.month)
   YearEnd { month: date.month, day: if ends_month { 31 } else { date.day } }
 }
