@@ -30,12 +30,28 @@ pub Terms is Json
 // New terms for the periods that end on or after `from`, as when the law changes.
 pub data Revision { from: Day, terms: Terms }
 
+// Whether these are the terms of the latest revision up to that day, or the first ones if it has
+// none.
+pub spec fn Report.has_in_force(self, terms: Terms, period_end: Day) -> Bool {
+  if @revisions.all(revision => revision.from > period_end) { return terms == @terms }
+  any revision in @revisions {
+    revision.terms == terms
+      and revision.from <= period_end
+      and not @revisions.any(other => revision.from < other.from <= period_end)
+  }
+}
+
 pub fn Report.terms_for(self, period_end: Day) -> Terms {
+  claim @has_in_force(result, period_end)
+
   in_force = @revisions.filter(revision => revision.from <= period_end)
   in_force.max_by(revision => revision.from)?.terms else @terms
 }
 
 pub fn Report.ordinary_deadline(self, period_end: Day) -> Day {
+  claim @terms_for(period_end).deadline.gives(period_end, result)
+  claim result >= period_end
+
   @terms_for(period_end).deadline.after(period_end)
 }
 
