@@ -1,9 +1,10 @@
 // Cuts companies' lives into the periods of one report. Periods aren't stored. They're worked out
 // from the records each time, so they can't fall out of step with them.
-import ./company { Company }
+import ./company { Company, max_companies }
 import ./cycle { Cycle }
 import ./days { Day, Span, distant_future }
 import ./filing { Coverage, Share }
+import ./records { Records }
 import ./report { Report }
 import ./year_end { december_31 }
 
@@ -34,37 +35,18 @@ fn Calendar.company(self, code: Str) -> read Company {
   @companies.get(code) else panic("a calendar has every company that it's asked about")
 }
 
-spec fn Calendar.is_liable(self, code: Str, day: Int) -> Bool {
-  @companies.get(code) is some(company) and company.is_liable(@report_code, day)
-}
-
-// The highest liable company in the chain of parents that begins at `code`. A company that doesn't
-// exist on that day breaks the chain.
-spec fn Calendar.highest_liable(self, code: Str, day: Int, levels: Int) -> Text? {
-  claim if result is some(highest) { @is_liable(highest, day) }
-
-  company = try @companies.get(code)
-  if levels <= 0 or not company.life.has(day) { return none }
-  if @report.consolidated
-      and company.parent_on(day) is some(parent)
-      and @highest_liable(parent, day, levels - 1) is some(above) {
-    return above
-  }
-
-  if @is_liable(code, day) { code } else { none }
-}
-
-// Whether `filer` is the one who files for the company on each day of `duty`.
-spec fn Calendar.is_rightly_placed(self, code: Str, duty: Duty) -> Bool {
-  every day in duty.span.start..=duty.span.end {
-    @highest_liable(code, day, @companies.size) == duty.filer
-  }
+pub spec fn Calendar.records(self) -> Records {
+  Records { report_code: @report_code, report: @report, companies: SpecMap.of(@companies) }
 }
 
 // Returns `highest_liable` for `day`, and a day up to which that stays the same.
 fn Calendar.find_filer(self, code: Str, day: Day, levels: Int) -> (Text?, Day) {
   claim day <= result.1 <= @company(code).steady_until(day)
-  claim every later in day..=result.1 { @highest_liable(code, later, levels) == result.0 }
+  claim every later in day..=result.1 {
+    @records().has_top(code, later, levels)
+      and @records().highest_liable(code, later, levels) == result.0
+  }
+
   decreases levels
 
   if levels <= 0 { panic("a group is never a circle") }
@@ -84,20 +66,38 @@ fn Calendar.find_filer(self, code: Str, day: Day, levels: Int) -> (Text?, Day) {
 // Returns the longest runs of days on which a company is liable and has the same filer, in order.
 fn Calendar.duties(self, code: Str) -> List<Duty> {
   claim every day: Int {
-    result.count(duty => duty.span.has(day)) == if @is_liable(code, day) { 1 } else { 0 }
+    result.count(duty => duty.span.has(day)) == if @records().is_liable(code, day) { 1 } else { 0 }
   }
 
-  claim every duty in result { @is_rightly_placed(code, duty) }
+  claim every duty in result {
+    (every day in duty.span.start..=duty.span.end { @records().filer(code, day) == duty.filer })
+      and @records().filer(code, duty.span.start - 1) != duty.filer
+      and @records().filer(code, duty.span.end + 1) != duty.filer
+  }
 
   company = @company(code)
   var duties = List<Duty>(), start: Int = company.life.start
   while start <= company.life.end {
     invariant every day: Int {
       duties.count(duty => duty.span.has(day))
-        == if day < start and @is_liable(code, day) { 1 } else { 0 }
+        == if day < start and @records().is_liable(code, day) { 1 } else { 0 }
     }
 
-    (highest, end) = @find_filer(code, start, @companies.size)
+    invariant every duty in duties {
+      duty.span.end < start
+        and (every day in duty.span.start..=duty.span.end {
+          @records().filer(code, day) == duty.filer
+        })
+        and @records().filer(code, duty.span.start - 1) != duty.filer
+        and (duty.span.end + 1 == start or @records().filer(code, duty.span.end + 1) != duty.filer)
+    }
+
+    invariant every at in 0..duties.size - 1 { duties[at].span.end + 1 < start }
+    invariant if @records().filer(code, start - 1) is not none {
+      duties.last() is some(last) and last.span.end + 1 == start
+    }
+
+    (highest, end) = @find_filer(code, start, max_companies)
     if company.is_liable(@report_code, start) {
       filer = highest else panic("a liable company has a filer, if only itself")
       if duties.last() is some(last) and last.span.end + 1 == start and last.filer == filer {
@@ -114,6 +114,10 @@ fn Calendar.duties(self, code: Str) -> List<Duty> {
 }
 
 fn Calendar.cycle(self, code: Str) -> Cycle {
+  claim if @companies.has(code) {
+    every day: Day { result.ends_on(day) == @records().ends_part(code, day) }
+  }
+
   frequency = @report.frequency
   match @report.basis {
     :calendar_year => Cycle { frequency, first_year_end: december_31 }
@@ -130,15 +134,17 @@ pub fn Calendar.periods(self, code: Str, through: Day) -> List<Duty> {
   // Each day of liability is in exactly one period, and no other day is in any.
   claim every day: Int {
     if day <= through {
-      result.count(period => period.span.has(day)) == if @is_liable(code, day) { 1 } else { 0 }
+      result.count(period => period.span.has(day))
+        == if @records().is_liable(code, day) { 1 } else { 0 }
     }
   }
 
-  claim every period in result { @is_rightly_placed(code, period) }
+  // Each has the right filer, and begins and ends on the right days.
+  claim every period in result { @records().is_period(code, period.span, period.filer) }
 
   // No duty is handed to a company that doesn't have to file.
   claim every period in result {
-    every day in period.span.start..=period.span.end { @is_liable(period.filer, day) }
+    every day in period.span.start..=period.span.end { @records().is_liable(period.filer, day) }
   }
 
   duties = @duties(code)
@@ -151,6 +157,8 @@ pub fn Calendar.periods(self, code: Str, through: Day) -> List<Duty> {
       }
     }
 
+    invariant every period in periods { @records().is_period(code, period.span, period.filer) }
+
     spans = @cycle(duty.filer).cut(duty.span, through)
     periods.append(spans.map(span => Duty { span, filer: duty.filer }))
   }
@@ -160,8 +168,36 @@ pub fn Calendar.periods(self, code: Str, through: Day) -> List<Duty> {
 
 // Returns those of `periods` that the company files for itself.
 pub fn Calendar.own_periods(self, code: Str, through: Day) -> List<Span> {
-  @periods(code, through)
-    .filter_map(period => if period.filer == code { period.span } else { none })
+  claim every span in result { @records().is_period(code, span, code) }
+  claim every day: Int {
+    if day <= through {
+      result.count(span => span.has(day)) == if @records().filer(code, day) == code { 1 } else { 0 }
+    }
+  }
+
+  periods = @periods(code, through)
+  own = periods.filter_map(period => if period.filer == code { period.span } else { none })
+  prove every day: Int {
+    own.count(span => span.has(day))
+      == periods.count(period => period.filer == code and period.span.has(day))
+  }
+
+  prove every day: Int {
+    every period in periods {
+      if period.span.has(day) { @records().filer(code, day) == period.filer }
+    }
+  }
+
+  prove every day: Int {
+    if @records().filer(code, day) == code {
+      periods.count(period => period.filer == code and period.span.has(day))
+        == periods.count(period => period.span.has(day))
+    } else {
+      periods.count(period => period.filer == code and period.span.has(day)) == 0
+    }
+  }
+
+  own
 }
 
 // Returns what a company's return for `span` has to account for.

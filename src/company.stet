@@ -3,6 +3,9 @@ import ./days { Day, Span }
 import ./names { Name }
 import ./year_end { YearEnd }
 
+// How many the office may have, which also limits how deep a group can be.
+pub const max_companies = 5_000
+
 pub data Company {
   name: Name,
   life: Span,  // from its incorporation until it closes or merges

@@ -4,7 +4,7 @@ import server/saved_state { Tx }
 import server/store
 import ./access { partner_role }
 import ./amendment { Amendment }
-import ./company { Company }
+import ./company { Company, max_companies }
 import ./extension { Extension }
 import ./filing { Filing, Stamp }
 import ./report { Report }
@@ -124,7 +124,6 @@ fn State.is_paired(self, filing_id: Str) -> Bool {
 pub const database = saved_state.Database<State>.new()
 
 const max_reports = 100
-const max_companies = 5_000
 
 pub State is saved_state.Stored {
   keeps_members = true

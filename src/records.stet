@@ -1,0 +1,75 @@
+// What the companies' records mean for one report, a day at a time. Only claims use this. It's what
+// the calendar is proved against, so keep it apart from the code that cuts periods.
+import ./company { Company, max_companies }
+import ./cycle { Cycle }
+import ./days { Day, Span }
+import ./report { Report }
+import ./year_end { YearEnd }
+
+pub spec data Records { report_code: Text, report: Report, companies: SpecMap<Text, Company> }
+
+pub spec fn Records.is_liable(self, code: Str, day: Int) -> Bool {
+  @companies.get(code) is some(company)
+    and company.life.has(day)
+    and any each in company.liabilities { each.report == @report_code and each.span.has(day) }
+}
+
+// The next company up the chain that a duty can move along. One that doesn't exist on that day
+// breaks the chain.
+pub spec fn Records.parent(self, code: Str, day: Int) -> Text? {
+  company = try @companies.get(code)
+  if not @report.consolidated or not company.life.has(day) { return none }
+  company.memberships.first_where(membership => membership.span.has(day))?.parent
+}
+
+// Whether the chain that begins at `code` has at most `levels` companies, and so isn't a circle.
+pub spec fn Records.has_top(self, code: Str, day: Int, levels: Int) -> Bool {
+  decreases levels
+
+  if levels <= 0 { return false }
+  parent = @parent(code, day) else return true
+  @has_top(parent, day, levels - 1)
+}
+
+// The highest liable company in the chain that begins at `code`.
+pub spec fn Records.highest_liable(self, code: Str, day: Int, levels: Int) -> Text? {
+  claim if result is some(highest) { @is_liable(highest, day) }
+  decreases levels
+
+  if levels <= 0 { return none }
+  if @parent(code, day) is some(parent)
+      and @highest_liable(parent, day, levels - 1) is some(above) {
+    return above
+  }
+
+  if @is_liable(code, day) { code } else { none }
+}
+
+// Who files for one of a company's days, or none if it isn't liable then.
+pub spec fn Records.filer(self, code: Str, day: Int) -> Text? {
+  if not @is_liable(code, day) or not @has_top(code, day, max_companies) { return none }
+  @highest_liable(code, day, max_companies)
+}
+
+// Whether a part of the year that a company files by ends on `day`.
+pub spec fn Records.ends_part(self, filer: Str, day: Int) -> Bool {
+  company = @companies.get(filer) else return false
+  frequency = @report.frequency
+  cycle = match @report.basis {
+    :calendar_year => Cycle { frequency, first_year_end: YearEnd { month: 12, day: 31 } }
+    :financial_year => {
+      Cycle { frequency, first_year_end: company.first_year_end, changes: company.year_end_changes }
+    }
+  }
+
+  Day.of(day) is some(valid) and cycle.ends_on(valid)
+}
+
+// Whether `span` is one of a company's periods, and `filer` files for it. It has to end just where
+// the filer changes or a part of the filer's year ends, and begin just after such a day.
+pub spec fn Records.is_period(self, code: Str, span: Span, filer: Str) -> Bool {
+  (every day in span.start..=span.end { @filer(code, day) == filer })
+    and (@filer(code, span.start - 1) != filer or @ends_part(filer, span.start - 1))
+    and (@filer(code, span.end + 1) != filer or @ends_part(filer, span.end))
+    and every day in span.start..span.end { not @ends_part(filer, day) }
+}
