@@ -75,14 +75,14 @@ pub fn returns_of(
   periods = calendar.own_periods(code, through)
   if periods.is_empty() { return [] }
 
-  report = calendar.report_code
+  report = calendar.roster.report_code
   filings = state.filings
     .all_with_key(it => it.filer, (code, report))
     .filter_map(row => row.read(filing => on_file(row.key(), filing)))
   grants = grants_to(state, code, report)
   periods.map(span => {
     target = Target { company: code, report, span }
-    ordinary = calendar.report.ordinary_deadline(span.end)
+    ordinary = calendar.roster.report.ordinary_deadline(span.end)
     current = extended_deadline(target, ordinary, grants)
     times_extended = grants.count(grant => grant.target == target)
     assess(span, Deadline { ordinary, current, times_extended }, today, filings)

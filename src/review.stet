@@ -14,7 +14,8 @@ table is_out_of_step(standing: Standing, fits: Bool) -> Bool {
 }
 
 fn out_of_step_for(state: State, calendar: Calendar, code: Str) -> List<Text> {
-  filings = state.filings.all_with_key(it => it.filer, (code, calendar.report_code)).to_list()
+  filings =
+    state.filings.all_with_key(it => it.filer, (code, calendar.roster.report_code)).to_list()
   last_start = filings.map(((_, filing)) => filing.coverage.span.start).max() else return []
   periods = Set.of(calendar.own_periods(code, last_start))
   filings.filter_map(((id, filing)) => {

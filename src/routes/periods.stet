@@ -5,10 +5,11 @@ import time
 import server/http { Request }
 import server/verbs { Verbs }
 import /src/access { Clerk }
-import /src/calendar { Calendar, Duty }
+import /src/calendar { Calendar }
 import /src/clients
 import /src/days { GivenDate, date_of }
 import /src/returns { Return, Status, returns_of }
+import /src/roster { Duty }
 import /src/state { database }
 import /src/today { today }
 import ./filings { ShareView, share_view }
