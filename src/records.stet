@@ -3,6 +3,7 @@
 import ./company { Company, max_companies }
 import ./cycle { Cycle }
 import ./days { Day, Span }
+import ./filing { Share }
 import ./report { Report }
 import ./year_end { YearEnd }
 
@@ -72,4 +73,55 @@ pub spec fn Records.is_period(self, code: Str, span: Span, filer: Str) -> Bool {
     and (@filer(code, span.start - 1) != filer or @ends_part(filer, span.start - 1))
     and (@filer(code, span.end + 1) != filer or @ends_part(filer, span.end))
     and every day in span.start..span.end { not @ends_part(filer, day) }
+}
+
+// Whether `shares` has each day that `filer` files for another company within `span`, just once,
+// and no other day.
+pub spec fn Records.are_shares(self, shares: [Share], filer: Str, span: Span) -> Bool {
+  every member: Text {
+    every day: Int {
+      times_listed(shares, member, day)
+        == if span.has(day) and member != filer and @filer(member, day) == filer { 1 } else { 0 }
+    }
+  }
+}
+
+pub spec fn times_listed(shares: [Share], member: Str, day: Int) -> Int {
+  shares.count(share => share.company == member and share.span.has(day))
+}
+
+// A company that files for a member's day files for its own.
+pub proof fn filer_files_for_itself(records: Records, member: Str, day: Int) {
+  claim if records.filer(member, day) is some(filer) { records.filer(filer, day) == filer }
+
+  highest_is_its_own(records, member, day, max_companies, max_companies)
+}
+
+proof fn highest_is_its_own(records: Records, code: Str, day: Int, levels: Int, more: Int) {
+  require levels <= more
+  claim if records.has_top(code, day, levels)
+      and records.highest_liable(code, day, levels) is some(top) {
+    records.has_top(top, day, more) and records.highest_liable(top, day, more) == top
+  }
+
+  decreases levels
+
+  more_levels_agree(records, code, day, levels, more)
+  if levels > 0 and records.parent(code, day) is some(parent) {
+    highest_is_its_own(records, parent, day, levels - 1, more)
+  }
+}
+
+proof fn more_levels_agree(records: Records, code: Str, day: Int, levels: Int, more: Int) {
+  require levels <= more
+  claim if records.has_top(code, day, levels) {
+    records.has_top(code, day, more)
+      and records.highest_liable(code, day, more) == records.highest_liable(code, day, levels)
+  }
+
+  decreases levels
+
+  if levels > 0 and records.parent(code, day) is some(parent) {
+    more_levels_agree(records, parent, day, levels - 1, more - 1)
+  }
 }
