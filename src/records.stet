@@ -3,7 +3,7 @@
 import ./company { Company, max_companies }
 import ./cycle { Cycle }
 import ./days { Day, Span }
-import ./filing { Share }
+import ./filing { Coverage, Share }
 import ./report { Report }
 import ./year_end { YearEnd }
 
@@ -88,6 +88,13 @@ pub spec fn Records.are_shares(self, shares: [Share], filer: Str, span: Span) ->
 
 pub spec fn times_listed(shares: [Share], member: Str, day: Int) -> Int {
   shares.count(share => share.company == member and share.span.has(day))
+}
+
+// Whether this is one of the returns that a company has to file, with just its members' days.
+pub spec fn Records.has_return(self, coverage: Coverage) -> Bool {
+  opaque
+  @is_period(coverage.company, coverage.span, coverage.company)
+    and @are_shares(coverage.members, coverage.company, coverage.span)
 }
 
 // A company that files for a member's day files for its own.

@@ -6,6 +6,7 @@ import ./access { partner_role }
 import ./amendment { Amendment }
 import ./company { Company, max_companies }
 import ./extension { Extension }
+import ./families { are_whole_families }
 import ./filing { Filing, Stamp }
 import ./report { Report }
 import ./review
@@ -29,6 +30,16 @@ pub data CompanyIndexes {
 
 pub CompanyIndexes is store.Indexes<Text, Company> {
   fn add_keys(edit self, _code: Text, company: Company) {
+    claim every key: Text {
+      @parent.has(key)
+        == ((old @parent).has(key) or company.memberships.any(each => each.parent == key))
+    }
+
+    claim every key: Text {
+      @report.has(key)
+        == ((old @report).has(key) or company.liabilities.any(each => each.report == key))
+    }
+
     if company.merged_into is some(successor) { @successor.add(successor) }
     for membership in company.memberships { @parent.add(membership.parent) }
     for liability in company.liabilities { @report.add(liability.report) }
@@ -97,8 +108,25 @@ pub fn State.report(self, code: Str) -> Report {
 // Returns these companies, and all that memberships have ever linked to them, however indirectly.
 // Nothing else can affect their periods.
 pub fn State.families(self, take codes: List<Text>) -> Map<Text, Company> {
+  claim every code in old codes { result.has(code) }
+  claim are_whole_families(SpecMap.of(result), @companies.contents())
+
   var found = Map<Text, Company>()
   while codes.pop() is some(code) {
+    invariant every wanted in old codes { found.has(wanted) or codes.has(wanted) }
+    invariant every each: Text {
+      if found.has(each) { found.get(each) == @companies.row(each) }
+    }
+
+    invariant every member: Text {
+      if @companies.row(member) is some(row) {
+        every link in row.memberships {
+          (not found.has(member) or found.has(link.parent) or codes.has(link.parent))
+            and (not found.has(link.parent) or found.has(member) or codes.has(member))
+        }
+      }
+    }
+
     if found.has(code) { continue }
     company = @company(code)
     codes.append(company.memberships.map(membership => membership.parent))

@@ -1,0 +1,102 @@
+// Why a company's returns depend only on its own family. Only proofs use this.
+import ./company { Company, max_companies }
+import ./filing { Coverage }
+import ./records { Records }
+
+pub type Companies = SpecMap<Text, Company>
+
+// Whether `part` has some of `all`, and no membership links one of those to one of the rest.
+pub spec fn are_whole_families(part: Companies, all: Companies) -> Bool {
+  (every code: Text {
+    if part.has(code) { part.get(code) == all.get(code) }
+  })
+    and every code: Text {
+      if all.get(code) is some(company) {
+        every membership in company.memberships { part.has(membership.parent) == part.has(code) }
+      }
+    }
+}
+
+// The companies that are in `part`, or else all those that aren't.
+pub spec data Side { part: Companies, is_inside: Bool }
+
+pub spec fn Side.has(self, code: Str) -> Bool { @part.has(code) == @is_inside }
+
+// Whether no chain of parents leads into this side or out of it.
+spec fn Side.is_closed(self, records: Records) -> Bool {
+  every code: Text {
+    every day: Int {
+      if records.parent(code, day) is some(parent) { @has(parent) == @has(code) }
+    }
+  }
+}
+
+// Whether two sets of records say the same of the companies on this side.
+pub spec fn Side.is_alike(self, one: Records, other: Records) -> Bool {
+  @is_closed(one) and @is_closed(other) and every code: Text {
+    if @has(code) {
+      every day: Int {
+        one.is_liable(code, day) == other.is_liable(code, day)
+          and one.parent(code, day) == other.parent(code, day)
+          and (not one.is_liable(code, day)
+            or every end: Int { one.ends_part(code, end) == other.ends_part(code, end) })
+      }
+    }
+  }
+}
+
+// If they do, then those companies have the same returns in both, whatever the rest are like.
+pub proof fn returns_are_alike(side: Side, one: Records, other: Records) {
+  require side.is_alike(one, other)
+  claim every coverage: Coverage {
+    if side.has(coverage.company) { one.has_return(coverage) == other.has_return(coverage) }
+  }
+
+  prove every filer: Text {
+    every code: Text {
+      every day: Int {
+        if side.has(filer) {
+          (one.filer(code, day) == filer) == (other.filer(code, day) == filer)
+        }
+      }
+    }
+  } by {
+    chains_are_alike(side, one, other, code, day, max_companies)
+    chain_keeps_to_its_side(side, one, code, day, max_companies)
+    chain_keeps_to_its_side(side, other, code, day, max_companies)
+  }
+}
+
+proof fn chains_are_alike(
+  side: Side,
+  one: Records,
+  other: Records,
+  code: Str,
+  day: Int,
+  levels: Int,
+) {
+  require side.is_alike(one, other)
+  claim if side.has(code) {
+    one.has_top(code, day, levels) == other.has_top(code, day, levels)
+      and one.highest_liable(code, day, levels) == other.highest_liable(code, day, levels)
+  }
+
+  decreases levels
+
+  if levels > 0 and one.parent(code, day) is some(parent) {
+    chains_are_alike(side, one, other, parent, day, levels - 1)
+  }
+}
+
+proof fn chain_keeps_to_its_side(side: Side, records: Records, code: Str, day: Int, levels: Int) {
+  require side.is_closed(records)
+  claim if records.highest_liable(code, day, levels) is some(top) {
+    side.has(top) == side.has(code)
+  }
+
+  decreases levels
+
+  if levels > 0 and records.parent(code, day) is some(parent) {
+    chain_keeps_to_its_side(side, records, parent, day, levels - 1)
+  }
+}
