@@ -1,9 +1,7 @@
 // Why a company's returns depend only on its own family. Only proofs use this.
 import ./company { Company, max_companies }
 import ./filing { Coverage }
-import ./records { Records }
-
-pub type Companies = SpecMap<Text, Company>
+import ./records { Companies, Records }
 
 // Whether `part` has some of `all`, and no membership links one of those to one of the rest.
 pub spec fn are_whole_families(part: Companies, all: Companies) -> Bool {
@@ -15,6 +13,36 @@ pub spec fn are_whole_families(part: Companies, all: Companies) -> Bool {
         every membership in company.memberships { part.has(membership.parent) == part.has(code) }
       }
     }
+}
+
+// A calendar of whole families has the same returns for them as one of the whole office.
+pub proof fn family_is_enough(office: Records, part: Companies) {
+  require are_whole_families(part, office.companies)
+  claim every coverage: Coverage {
+    if part.has(coverage.company) {
+      Records { ..office, companies: part }.has_return(coverage) == office.has_return(coverage)
+    }
+  }
+
+  returns_are_alike(Side { part, is_inside: true }, Records { ..office, companies: part }, office)
+}
+
+// A change to one company can reach only its family, past and present, and only by a consolidated
+// report.
+pub proof fn change_stays_in_family(office: Records, part: Companies, code: Str, before: Company) {
+  require are_whole_families(part, office.companies), part.has(code)
+  require every membership in before.memberships { part.has(membership.parent) }
+
+  spec earlier = Records { ..office, companies: office.companies.with_entry(code, before) }
+  claim every coverage: Coverage {
+    if not part.has(coverage.company)
+        or (coverage.company != code and not office.report.consolidated) {
+      earlier.has_return(coverage) == office.has_return(coverage)
+    }
+  }
+
+  reached = if office.report.consolidated { part } else { Companies().with_entry(code, before) }
+  returns_are_alike(Side { part: reached, is_inside: false }, earlier, office)
 }
 
 // The companies that are in `part`, or else all those that aren't.

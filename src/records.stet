@@ -7,7 +7,9 @@ import ./filing { Coverage, Share }
 import ./report { Report }
 import ./year_end { YearEnd }
 
-pub spec data Records { report_code: Text, report: Report, companies: SpecMap<Text, Company> }
+pub type Companies = SpecMap<Text, Company>
+
+pub spec data Records { report_code: Text, report: Report, companies: Companies }
 
 pub spec fn Records.is_liable(self, code: Str, day: Int) -> Bool {
   @companies.get(code) is some(company)
@@ -95,6 +97,16 @@ pub spec fn Records.has_return(self, coverage: Coverage) -> Bool {
   opaque
   @is_period(coverage.company, coverage.span, coverage.company)
     and @are_shares(coverage.members, coverage.company, coverage.span)
+}
+
+// Whether what a filing covers is still one of the office's returns. If not, it's contradicted.
+pub spec fn is_return(
+  coverage: Coverage,
+  reports: SpecMap<Text, Report>,
+  companies: Companies,
+) -> Bool {
+  reports.get(coverage.report) is some(report)
+    and Records { report_code: coverage.report, report, companies }.has_return(coverage)
 }
 
 // A company that files for a member's day files for its own.

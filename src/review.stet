@@ -3,42 +3,165 @@ import server/saved_state { Tx }
 import ./amendment { Amendment, Cause }
 import ./calendar { Calendar }
 import ./company { Company }
-import ./filing { Standing, stamp }
+import ./days { Span }
+import ./families { change_stays_in_family, family_is_enough }
+import ./filing { Coverage, Standing, stamp }
+import ./records { Records, is_return }
 import ./state { State }
 
 // Whether a filing's standing has to change, given whether it fits the calendar.
-table is_out_of_step(standing: Standing, fits: Bool) -> Bool {
+table is_out_of_step(standing: Standing, is_fitting: Bool) -> Bool {
   :current           | false => true
   :needs_amending(_) | true  => true
   _                  | _     => false
 }
 
+// Whether this is what the company has to file for one of its own `periods`.
+fn fits(coverage: Coverage, calendar: Calendar, code: Str, periods: Set<Span>) -> Bool {
+  proved require every span: Span {
+    if periods.has(span) { calendar.records().is_period(code, span, code) }
+  }
+
+  claim if result { calendar.records().has_return(coverage) }
+
+  periods.has(coverage.span) and calendar.coverage(code, coverage.span) == coverage
+}
+
 fn out_of_step_for(state: State, calendar: Calendar, code: Str) -> List<Text> {
+  claim every id: Text {
+    if state.filings.row(id) is some(filing)
+        and filing.coverage.company == code
+        and filing.coverage.report == calendar.roster.report_code {
+      if filing.standing is :current and not calendar.records().has_return(filing.coverage) {
+        result.has(id)
+      }
+    }
+  }
+
+  claim every id in result {
+    state.filings.row(id) is some(filing)
+      and filing.coverage.company == code
+      and filing.coverage.report == calendar.roster.report_code
+      and (filing.standing is :current
+        or (filing.standing is :needs_amending(_)
+          and calendar.records().has_return(filing.coverage)))
+  }
+
   filings =
     state.filings.all_with_key(it => it.filer, (code, calendar.roster.report_code)).to_list()
+  prove every entry in filings {
+    state.filings.row(entry.0) == entry.1
+      and entry.1.coverage.company == code
+      and entry.1.coverage.report == calendar.roster.report_code
+  }
+
+  prove every id: Text {
+    if state.filings.row(id) is some(filing)
+        and filing.coverage.company == code
+        and filing.coverage.report == calendar.roster.report_code {
+      any entry in filings { entry.0 == id }
+    }
+  }
+
   last_start = filings.map(((_, filing)) => filing.coverage.span.start).max() else return []
   periods = Set.of(calendar.own_periods(code, last_start))
-  filings.filter_map(((id, filing)) => {
-    span = filing.coverage.span
-    fits = periods.has(span) and calendar.coverage(code, span) == filing.coverage
-    if is_out_of_step(filing.standing, fits) { id } else { none }
-  })
+  var ids = List<Text>()
+  for at, (id, filing) in filings {
+    invariant every entry in filings[..at] {
+      if entry.1.standing is :current and not calendar.records().has_return(entry.1.coverage) {
+        ids.has(entry.0)
+      }
+    }
+
+    invariant every each in ids {
+      state.filings.row(each) is some(row)
+        and row.coverage.company == code
+        and row.coverage.report == calendar.roster.report_code
+        and (row.standing is :current
+          or (row.standing is :needs_amending(_) and calendar.records().has_return(row.coverage)))
+    }
+
+    if is_out_of_step(filing.standing, fits(filing.coverage, calendar, code, periods)) {
+      ids.push(id)
+    }
+  }
+
+  ids
+}
+
+// Whether a current filing agreed with the records while the company `code` was as `before`, and no
+// longer does.
+spec fn is_newly_contradicted(state: State, id: Str, code: Str, before: Company) -> Bool {
+  earlier = state.companies.contents().with_entry(code, before)
+  state.filings.row(id) is some(filing)
+    and filing.standing is :current
+    and is_return(filing.coverage, state.reports.contents(), earlier)
+    and not state.agrees_with(filing.coverage)
+}
+
+spec fn may_change_standing(state: State, id: Str) -> Bool {
+  filing = state.filings.row(id) else return false
+  filing.standing is :current
+    or (filing.standing is :needs_amending(_) and state.agrees_with(filing.coverage))
 }
 
 // Returns the filings whose standing is wrong now that the company `code` is no longer as it was
 // `before`. Its former parents count too, since it may just have left their families.
-pub fn out_of_step(state: State, code: Str, before: Company) -> List<Text> {
+pub fn out_of_step(state: State, code: Str, before: Company) -> Set<Text> {
+  // It has each current filing that the change has contradicted, anywhere in the office.
+  claim every id: Text {
+    if is_newly_contradicted(state, id, code, before) { result.has(id) }
+  }
+
+  // One that needs amending is only there if it agrees with the records again.
+  claim every id: Text {
+    if result.has(id) { may_change_standing(state, id) }
+  }
+
   var affected = before.memberships.map(membership => membership.parent)
   affected.push(code)
   companies = state.families(affected)
 
-  var ids = List<Text>()
-  for (report_code, report) in state.reports.all().to_list() {
+  var ids = Set<Text>()
+  reports = state.reports.all().to_list()
+  for done, (report_code, report) in reports {
+    invariant every id: Text {
+      if ids.has(id) { may_change_standing(state, id) }
+    }
+
+    invariant every id: Text {
+      if is_newly_contradicted(state, id, code, before)
+          and reports[..done].any(((each, _)) => state.filings.row(id)?.coverage.report == each) {
+        ids.has(id)
+      }
+    }
+
+    spec office = Records { report_code, report, companies: state.companies.contents() }
+    proof family_is_enough(office, SpecMap.of(companies))
+    proof change_stays_in_family(office, SpecMap.of(companies), code, before)
+    spec earlier_ids = ids
     calendar = Calendar(report_code, report, companies)
     for filer, _ in companies {
+      invariant every id: Text {
+        if ids.has(id) { may_change_standing(state, id) }
+      }
+
+      invariant every id: Text {
+        if earlier_ids.has(id) { ids.has(id) }
+      }
+
+      invariant every id: Text {
+        if is_newly_contradicted(state, id, code, before)
+            and state.filings.row(id) is some(filing)
+            and filing.coverage.report == report_code
+            and not _rest.has(filing.coverage.company) {
+          ids.has(id)
+        }
+      }
+
       // A change reaches other companies only through a group's returns.
       if filer == code or report.consolidated {
-        ids.append(out_of_step_for(state, calendar, filer))
+        ids.extend(out_of_step_for(state, calendar, filer))
       }
     }
   }

@@ -7,7 +7,8 @@ import ./amendment { Amendment }
 import ./company { Company, max_companies }
 import ./extension { Extension }
 import ./families { are_whole_families }
-import ./filing { Filing, Stamp }
+import ./filing { Coverage, Filing, Stamp }
+import ./records { is_return }
 import ./report { Report }
 import ./review
 
@@ -135,6 +136,10 @@ pub fn State.families(self, take codes: List<Text>) -> Map<Text, Company> {
   }
 
   found
+}
+
+pub spec fn State.agrees_with(self, coverage: Coverage) -> Bool {
+  is_return(coverage, @reports.contents(), @companies.contents())
 }
 
 pub fn State.withdraw(edit self, amendment: Str, stamp: Stamp) {
