@@ -4,6 +4,7 @@ import server/saved_state { Tx }
 import ./amendment { Cause, Topic }
 import ./company { Company, Membership }
 import ./days { Day }
+import ./families { new_companies_keep_returns }
 import ./review { Findings, review_filings }
 import ./state { State }
 
@@ -13,11 +14,18 @@ const max_entries = 200
 // Saves a change to a company, along with the amendments that it calls for. Fails if it
 // contradicts the other companies or the reports.
 pub fn save(edit state: State, edit tx: Tx, code: Str, company: Company) -> Findings {
+  claim if succeeds and (old state).is_in_step() { state.is_in_step() }
+
   before = state.company(code)
   check_year_ends(company)
   check_liabilities(state, company)
   check_memberships(state, code, company)
   state.companies.put(code, company)
+  proof new_companies_keep_returns(
+    state.reports.contents(),
+    (old state).companies.contents(),
+    state.companies.contents().with_entry(code, before),
+  )
 
   // The company may be on either side of a merger.
   check_merger(state, company)

@@ -1,7 +1,7 @@
 // Why a company's returns depend only on its own family. Only proofs use this.
 import ./company { Company, max_companies }
 import ./filing { Coverage }
-import ./records { Companies, Records }
+import ./records { Companies, Records, Reports, is_return }
 
 // Whether `part` has some of `all`, and no membership links one of those to one of the rest.
 pub spec fn are_whole_families(part: Companies, all: Companies) -> Bool {
@@ -43,6 +43,70 @@ pub proof fn change_stays_in_family(office: Records, part: Companies, code: Str,
 
   reached = if office.report.consolidated { part } else { Companies().with_entry(code, before) }
   returns_are_alike(Side { part: reached, is_inside: false }, earlier, office)
+}
+
+// Whether `later` has the same companies, but for new ones that aren't yet liable or in a group.
+pub spec fn only_adds_companies(earlier: Companies, later: Companies) -> Bool {
+  every code: Text {
+    later.get(code) == earlier.get(code)
+      or (not earlier.has(code)
+        and later.get(code) is some(new)
+        and new.liabilities.is_empty()
+        and new.memberships.is_empty())
+  }
+}
+
+// Adding a company contradicts no filing.
+pub proof fn new_companies_keep_returns(reports: Reports, earlier: Companies, later: Companies) {
+  require only_adds_companies(earlier, later)
+  claim every coverage: Coverage {
+    is_return(coverage, reports, earlier) == is_return(coverage, reports, later)
+  } by {
+    if reports.get(coverage.report) is some(report) {
+      one = Records { report_code: coverage.report, report, companies: earlier }
+      returns_are_alike(Side { part: Companies(), is_inside: false }, one, Records {
+        ..one,
+        companies: later,
+      })
+    }
+  }
+}
+
+pub spec fn is_unused(report: Str, companies: Companies) -> Bool {
+  every code: Text {
+    if companies.get(code) is some(company) {
+      every each in company.liabilities { each.report != report }
+    }
+  }
+}
+
+// Nor does changing reports, if each keeps its periods or has nobody liable for it.
+pub proof fn changed_reports_keep_returns(earlier: Reports, later: Reports, companies: Companies) {
+  require every code: Text {
+    if earlier.get(code) is some(report) {
+      later.get(code) is some(changed)
+        and (changed.has_periods_of(report) or is_unused(code, companies))
+    }
+  }
+
+  claim every coverage: Coverage {
+    if is_return(coverage, earlier, companies) { is_return(coverage, later, companies) }
+  } by {
+    if earlier.get(coverage.report) is some(report)
+        and later.get(coverage.report) is some(changed) {
+      one = Records { report_code: coverage.report, report, companies }
+      if changed.has_periods_of(report) {
+        returns_are_alike(Side { part: Companies(), is_inside: false }, one, Records {
+          ..one,
+          report: changed,
+        })
+      } else {
+        prove not one.is_liable(coverage.company, coverage.span.start)
+        prove one.filer(coverage.company, coverage.span.start) is none
+        prove not one.has_return(coverage)
+      }
+    }
+  }
 }
 
 // The companies that are in `part`, or else all those that aren't.

@@ -7,6 +7,7 @@ import ./filing { Coverage, Share }
 import ./report { Report }
 import ./year_end { YearEnd }
 
+pub type Reports = SpecMap<Text, Report>
 pub type Companies = SpecMap<Text, Company>
 
 pub spec data Records { report_code: Text, report: Report, companies: Companies }
@@ -100,11 +101,8 @@ pub spec fn Records.has_return(self, coverage: Coverage) -> Bool {
 }
 
 // Whether what a filing covers is still one of the office's returns. If not, it's contradicted.
-pub spec fn is_return(
-  coverage: Coverage,
-  reports: SpecMap<Text, Report>,
-  companies: Companies,
-) -> Bool {
+pub spec fn is_return(coverage: Coverage, reports: Reports, companies: Companies) -> Bool {
+  opaque
   reports.get(coverage.report) is some(report)
     and Records { report_code: coverage.report, report, companies }.has_return(coverage)
 }

@@ -72,6 +72,8 @@ pub fn returns_of(
   through: Day,
   today: Day,
 ) -> List<Return> {
+  claim every each in result { calendar.records().is_period(code, each.span, code) }
+
   periods = calendar.own_periods(code, through)
   if periods.is_empty() { return [] }
 

@@ -173,8 +173,32 @@ pub fn out_of_step(state: State, code: Str, before: Company) -> Set<Text> {
 pub data Findings { raised: List<Text> = [], withdrawn: List<Text> = [] }
 
 pub fn review_filings(edit state: State, edit tx: Tx, cause: Cause, before: Company) -> Findings {
+  claim identical(state.reports, old state.reports)
+    and identical(state.companies, old state.companies)
+  claim every id: Text {
+    if state.filings.row(id) is some(filing) and filing.standing is :current {
+      state.agrees_with(filing.coverage)
+        or ((old state).filings.row(id) == filing
+          and not is_newly_contradicted(old state, id, cause.company, before))
+    }
+  }
+
   var findings = Findings {}
-  for id in out_of_step(state, cause.company, before) {
+  ids = out_of_step(state, cause.company, before)
+  for id in ids {
+    invariant every each: Text {
+      if _rest.has(each) { state.filings.row(each) == (old state).filings.row(each) }
+    }
+
+    invariant every each: Text {
+      if state.filings.row(each) is some(row) and row.standing is :current {
+        (old state).agrees_with(row.coverage)
+          or _rest.has(each)
+          or ((old state).filings.row(each) == row
+            and not is_newly_contradicted(old state, each, cause.company, before))
+      }
+    }
+
     var filing = state.filing(id)
     if filing.standing is :needs_amending(amendment) {
       state.withdraw(amendment, stamp(tx))

@@ -6,7 +6,7 @@ import ./access { partner_role }
 import ./amendment { Amendment }
 import ./company { Company, max_companies }
 import ./extension { Extension }
-import ./families { are_whole_families }
+import ./families { are_whole_families, is_unused }
 import ./filing { Coverage, Filing, Stamp }
 import ./records { is_return }
 import ./report { Report }
@@ -88,6 +88,8 @@ pub fn State.check_known(self, company: Str, report: Str) {
 }
 
 pub fn State.is_in_use(self, report: Str) -> Bool {
+  claim if not result { is_unused(report, @companies.contents()) }
+
   @companies.count_by(it => it.report, report) > 0
 }
 
@@ -141,6 +143,17 @@ pub fn State.families(self, take codes: List<Text>) -> Map<Text, Company> {
 pub spec fn State.agrees_with(self, coverage: Coverage) -> Bool {
   is_return(coverage, @reports.contents(), @companies.contents())
 }
+
+// Whether every current filing is exactly one of the returns that the records call for.
+pub spec fn State.is_in_step(self) -> Bool {
+  every id: Text {
+    if @filings.row(id) is some(filing) and filing.standing is :current {
+      @agrees_with(filing.coverage)
+    }
+  }
+}
+
+pub proof fn new_state_is_in_step() { claim State {}.is_in_step() }
 
 pub fn State.withdraw(edit self, amendment: Str, stamp: Stamp) {
   is_stored = @amendments.update(amendment, row => { row.outcome = :withdrawn(stamp) })
@@ -209,5 +222,10 @@ pub State is saved_state.Stored {
       companies.size() <= max_companies,
       message: "There are too many companies.",
     )
+
+    // No route leaves a filing current once the records contradict it.
+    if not tx.skips_proof {
+      proved require if before.is_in_step() { after.is_in_step() }
+    }
   }
 }

@@ -4,18 +4,28 @@ import server/saved_state { Tx }
 import ./amendment { Amendment }
 import ./calendar { Calendar }
 import ./days { Day, Span }
+import ./families { family_is_enough }
 import ./filing { Coverage, Filing, Retraction, Share, Submission }
+import ./records { Records }
 import ./returns { returns_of }
 import ./state { State }
 
 // The clerk says exactly what the return covered. So if the calendar has changed since they looked,
 // the filing is refused, and isn't taken to cover days that it didn't.
 pub fn file(state: State, coverage: Coverage, submission: Submission, today: Day) -> Filing {
+  claim if succeeds {
+    result == Filing { coverage, submission } and state.agrees_with(coverage)
+  }
+
   Coverage { company, span, .. } = coverage
   state.check_known(company, coverage.report)
   report = state.report(coverage.report)
   companies = state.families([company])
   calendar = Calendar(coverage.report, report, companies)
+  proof family_is_enough(
+    Records { report_code: coverage.report, report, companies: state.companies.contents() },
+    SpecMap.of(companies),
+  )
   named = returns_of(state, calendar, company, span.start, today)
       .last_where(each => each.span == span)
     else fail error.conflict("the company doesn't file for that period", code: "unknown_period")
@@ -41,10 +51,16 @@ pub fn file(state: State, coverage: Coverage, submission: Submission, today: Day
 // Returns the unfiled returns that now lie within a contradicted filing. There are none if its days
 // have all become another company's duty, or nobody's, or part of a longer period.
 pub fn corrections(state: State, filing: Filing, today: Day) -> List<Coverage> {
+  claim every coverage in result { state.agrees_with(coverage) }
+
   Coverage { company, span, .. } = filing.coverage
   report = state.report(filing.coverage.report)
   companies = state.families([company])
   calendar = Calendar(filing.coverage.report, report, companies)
+  proof family_is_enough(
+    Records { report_code: filing.coverage.report, report, companies: state.companies.contents() },
+    SpecMap.of(companies),
+  )
   returns_of(state, calendar, company, span.end, today)
     .filter(each => each.status is :needs_amending and span.contains(each.span))
     .map(each => calendar.coverage(company, each.span))

@@ -9,6 +9,7 @@ import /src/access { Clerk }
 import /src/clients
 import /src/company { Company, Liability, Membership }
 import /src/days { Day, GivenDate, Span, date_of, distant_future, span_of }
+import /src/families { new_companies_keep_returns }
 import /src/names { Code, Name }
 import /src/review { Findings }
 import /src/state { database }
@@ -90,7 +91,9 @@ fn create(caller: Clerk, request: Request, new: NewCompany) -> Response {
   database.write(request, caller, (state, _) => {
     if state.companies.has(code) { fail error.conflict("that code is in use", code: "taken") }
     company = Company { name, life: given_span(incorporated, none), first_year_end }
+    spec earlier = state.companies.contents()
     state.companies.insert(code, company)
+    proof new_companies_keep_returns(state.reports.contents(), earlier, state.companies.contents())
     Created(view(code, company)).respond()
   })
 }

@@ -6,6 +6,7 @@ import server/http { Created, Reply, Request, Response }
 import server/verbs { Verbs }
 import /src/access { Clerk, Partner }
 import /src/days { GivenDate, date_of }
+import /src/families { changed_reports_keep_returns }
 import /src/names { Code, Name }
 import /src/report { Basis, Frequency, Report, Revision, Terms }
 import /src/state { database }
@@ -79,7 +80,13 @@ fn change(
       fail error.conflict("companies are liable for it, so define a new report", code: "in_use")
     }
 
+    spec earlier = state.reports.contents()
     state.reports.put(code, report)
+    proof changed_reports_keep_returns(
+      earlier,
+      state.reports.contents(),
+      state.companies.contents(),
+    )
     http.json_of(200, view(code, report))
   })
 }
