@@ -153,19 +153,39 @@ pub spec fn State.is_in_step(self) -> Bool {
   }
 }
 
-pub proof fn new_state_is_in_step() { claim State {}.is_in_step() }
-
 pub fn State.withdraw(edit self, amendment: Str, stamp: Stamp) {
   is_stored = @amendments.update(amendment, row => { row.outcome = :withdrawn(stamp) })
   if not is_stored { panic("a filing names an amendment that isn't stored") }
 }
 
-fn State.is_paired(self, filing_id: Str) -> Bool {
-  :needs_amending(id) = @filings.get(filing_id)?.standing else return true
-  @amendments.get(id) is some(amendment)
-    and amendment.filing == filing_id
-    and amendment.outcome is :open
+// A filing that needs amending names its open amendment, and an amended one names its completed
+// one.
+fn State.is_filing_paired(self, id: Str) -> Bool {
+  match @filings.get(id)?.standing {
+    some(:needs_amending(named)) =>
+      @amendments.get(named) is some(row) and row.filing == id and row.outcome is :open
+    some(:amended(named)) =>
+      @amendments.get(named) is some(row) and row.filing == id and row.outcome is :completed(_)
+    some(:current) | some(:voided(_)) | none => true
+  }
 }
+
+// The same from the other side, so that no amendment is left open with nothing to amend.
+fn State.is_amendment_paired(self, id: Str) -> Bool {
+  amendment = @amendments.get(id) else return true
+  standing = @filings.get(amendment.filing)?.standing else return false
+  match amendment.outcome {
+    :open => standing is :needs_amending(named) and named == id
+    :completed(_) => standing is :amended(named) and named == id
+    :withdrawn(_) => true
+  }
+}
+
+pub spec fn State.is_paired(self) -> Bool {
+  every id: Text { @is_filing_paired(id) and @is_amendment_paired(id) }
+}
+
+pub proof fn new_state_is_valid() { claim State {}.is_in_step() and State {}.is_paired() }
 
 pub const database = saved_state.Database<State>.new()
 
@@ -200,6 +220,35 @@ pub State is saved_state.Stored {
     kept_unaltered = tx.keeps_rule("what was filed is never rewritten or deleted", is_unaltered)
     proved require kept_unaltered
 
+    voided_by_partner = filings.all_changes(before.filings, (_, _, new_filing) => {
+      new_filing?.standing is not some(:voided(_)) or tx.role >= partner_role
+    })
+
+    kept_voided_by_partner = tx.keeps_rule("only a partner voids a filing", voided_by_partner)
+    proved require kept_voided_by_partner
+
+    is_final =
+      filings.all_old_rows(before.filings, row => row.standing is :current | :needs_amending(_))
+    tx.guard_rule("a filing that's amended or voided stays so", is_final)
+
+    // A correction is never called late, so nothing else may pass for one.
+    is_correction = filings.all_changes(before.filings, (_, old_filing, new_filing) => {
+      if old_filing is not none { return true }
+      original = new_filing?.amends else return true
+      before.filings.get(original)?.standing is some(:needs_amending(_))
+        and filings.get(original)?.standing is some(:amended(_))
+    })
+
+    tx.guard_rule("a correction is filed only by completing an amendment", is_correction)
+
+    ends_once = amendments.all_changes(before.amendments, (_, old_row, new_row) => {
+      later = new_row else return false
+      earlier = old_row else return later.outcome is :open
+      earlier.outcome is :open and later == Amendment { ..earlier, outcome: later.outcome }
+    })
+
+    tx.guard_rule("an amendment begins open, ends once, and is kept", ends_once)
+
     is_reviewed = companies.all_changes(before.companies, (code, old_company, new_company) => {
       earlier = old_company else return true
       new_company is not none and review.out_of_step(after, code, earlier).is_empty()
@@ -207,9 +256,15 @@ pub State is saved_state.Stored {
 
     tx.guard_rule("a change that contradicts a filing marks it for amending", is_reviewed)
 
-    are_paired = filings.all_changes(before.filings, (id, _, _) => after.is_paired(id))
-      and amendments.all_old_rows(before.amendments, row => after.is_paired(row.filing))
-    tx.guard_rule("a filing that needs amending has an open amendment", are_paired)
+    // A pair can be broken from either side.
+    are_paired = filings.all_changes(before.filings, (id, _, _) => after.is_filing_paired(id))
+      and amendments.all_changes(before.amendments, (id, _, _) => after.is_amendment_paired(id))
+      and amendments.all_old_rows(before.amendments, row => after.is_filing_paired(row.filing))
+      and filings.all_old_rows(before.filings, row => {
+        if row.standing is :needs_amending(id) { after.is_amendment_paired(id) } else { true }
+      })
+
+    tx.guard_rule("a filing and its amendment agree", are_paired)
 
     tx.guard_rule(
       "there are at most 100 reports",
@@ -223,9 +278,15 @@ pub State is saved_state.Stored {
       message: "There are too many companies.",
     )
 
-    // No route leaves a filing current once the records contradict it.
     if not tx.skips_proof {
+      // No route leaves a filing current once the records contradict it.
       proved require if before.is_in_step() { after.is_in_step() }
+
+      // Nor can one break the rules on amendments, starting from rows that the routes have saved.
+      proved require if before.is_paired() { after.is_paired() }
+      proved require if before.is_paired() {
+        are_paired and is_final and is_correction and ends_once
+      }
     }
   }
 }

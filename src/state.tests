@@ -1,9 +1,10 @@
 // These tests break each rule in `State.rules` on purpose. The routes never do, so nothing else
 // would notice if a rule were weakened or removed.
 
+import ./amendment { Cause, Outcome }
 import ./company { Liability }
 import ./days { Span }
-import ./filing { Coverage, Stamp, Submission }
+import ./filing { Coverage, Retraction, Stamp, Standing, Submission }
 import ./samples { day, terms }
 import ./year_end { december_31 }
 
@@ -53,12 +54,13 @@ test "a report that's in use keeps its periods" {
 }
 
 const recorded = Stamp { by: "cleo", at: Moment.epoch() }
+const submission = Submission { filed_on: day("2027-01-05"), reference: none, recorded }
 
 fn with_filing() -> State {
   var state = with_acme()
   state.filings.put("f", Filing {
     coverage: Coverage { company: "acme", report: "accounts", span: year_2026, members: [] },
-    submission: Submission { filed_on: day("2027-01-05"), reference: none, recorded },
+    submission,
   })
 
   state
@@ -81,8 +83,94 @@ test "a change that contradicts a filing has to raise an amendment" {
     == "a change that contradicts a filing marks it for amending"
   expect broken_rule(with_filing(), state => {
     close_early(edit state)
-    _ = state.filings.update("f", filing => { filing.standing = :needs_amending("a") })
-  }) == "a filing that needs amending has an open amendment"
+    set_standing(edit state, :needs_amending("a"))
+  }) == "a filing and its amendment agree"
+}
+
+const cause = Cause { company: "acme", changed: :life }
+
+// Acme has closed early, so its filing "f" has the open amendment "a".
+fn with_amendment() -> State {
+  var state = with_filing()
+  close_early(edit state)
+  state.amendments.put("a", Amendment { filing: "f", cause, raised: recorded })
+  set_standing(edit state, :needs_amending("a"))
+  state
+}
+
+fn set_standing(edit state: State, standing: Standing) {
+  _ = state.filings.update("f", filing => { filing.standing = standing })
+}
+
+fn set_outcome(edit state: State, outcome: Outcome) {
+  _ = state.amendments.update("a", amendment => { amendment.outcome = outcome })
+}
+
+fn complete(edit state: State) {
+  set_standing(edit state, :amended("a"))
+  set_outcome(edit state, :completed(submission))
+}
+
+const mistake = Retraction { reason: "A mistake.", recorded }
+
+test "only a partner voids a filing" {
+  expect broken_rule(with_filing(), state => set_standing(edit state, :voided(mistake))) is none
+  expect broken_rule(with_filing(), state => set_standing(edit state, :voided(mistake)), role: 0)
+    == "only a partner voids a filing"
+}
+
+test "a filing that's amended or voided stays so" {
+  var ended = with_filing()
+  set_standing(edit ended, each(Standing.amended("a"), Standing.voided(mistake)))
+  expect broken_rule(ended, state => set_standing(edit state, :current))
+    == "a filing that's amended or voided stays so"
+}
+
+test "a filing and its amendment change together" {
+  rule = "a filing and its amendment agree"
+  expect broken_rule(with_amendment(), state => complete(edit state), role: 0) is none
+  for standing in [Standing.current, :amended("a"), :needs_amending("b"), :voided(mistake)] {
+    expect broken_rule(with_amendment(), state => set_standing(edit state, standing)) == rule
+  }
+
+  for outcome in [Outcome.withdrawn(recorded), :completed(submission)] {
+    expect broken_rule(with_amendment(), state => set_outcome(edit state, outcome)) == rule
+  }
+
+  expect broken_rule(with_filing(), state => set_standing(edit state, :amended("a"))) == rule
+  expect broken_rule(with_amendment(), state => {
+    state.amendments.put("b", Amendment { filing: each("f", "unknown"), cause, raised: recorded })
+  }) == rule
+}
+
+test "a correction is filed only by completing an amendment" {
+  correction = Filing { ..with_filing().filing("f"), amends: "f" }
+  expect broken_rule(with_amendment(), state => {
+    complete(edit state)
+    state.filings.put("g", correction)
+  }) is none
+
+  var completed = with_amendment()
+  complete(edit completed)
+  for before in [with_amendment(), completed] {
+    expect broken_rule(before, state => state.filings.put("g", correction))
+      == "a correction is filed only by completing an amendment"
+  }
+}
+
+test "an amendment begins open, ends once, and is kept" {
+  rule = "an amendment begins open, ends once, and is kept"
+  expect broken_rule(with_amendment(), state => state.amendments.remove("a")) == rule
+  expect broken_rule(with_amendment(), state => {
+    _ = state.amendments.update("a", amendment => { amendment.cause.company = "other" })
+  }) == rule
+
+  withdrawn = Amendment { filing: "f", cause, raised: recorded, outcome: :withdrawn(recorded) }
+  expect broken_rule(with_filing(), state => state.amendments.put("a", withdrawn)) == rule
+
+  var ended = with_filing()
+  ended.amendments.put("a", withdrawn)
+  expect broken_rule(ended, state => set_outcome(edit state, :open)) == rule
 }
 
 test "there are at most 100 reports" {
