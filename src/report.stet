@@ -48,8 +48,15 @@ pub fn Report.terms_for(self, period_end: Day) -> Terms {
   in_force.max_by(revision => revision.from)?.terms else @terms
 }
 
+pub spec fn Report.sets_deadline(self, period_end: Day, deadline: Day) -> Bool {
+  opaque
+  any terms: Terms {
+    @has_in_force(terms, period_end) and terms.deadline.gives(period_end, deadline)
+  }
+}
+
 pub fn Report.ordinary_deadline(self, period_end: Day) -> Day {
-  claim @terms_for(period_end).deadline.gives(period_end, result)
+  claim @sets_deadline(period_end, result)
   claim result >= period_end
 
   @terms_for(period_end).deadline.after(period_end)

@@ -4,6 +4,7 @@ import ./calendar { Calendar }
 import ./days { Day, Span }
 import ./extension { Deadline, Grant, Target, extended_deadline }
 import ./filing { Filing }
+import ./report { Report }
 import ./state { State }
 
 pub type Status = due | missed | filed | filed_late | needs_amending | amended
@@ -64,6 +65,32 @@ fn assess(span: Span, deadline: Deadline, today: Day, filings: [OnFile]) -> Retu
   }
 }
 
+// Whether an extension that hasn't been revoked has this grant.
+spec fn is_in_force(state: State, grant: Grant) -> Bool {
+  any id: Text {
+    state.extensions.row(id) is some(extension)
+      and extension.revoked is none
+      and extension.grants.has(grant)
+  }
+}
+
+// Whether a deadline is its report's own, unless extensions that name it are later, and then the
+// latest of those.
+pub spec fn is_deadline_of(
+  state: State,
+  report: Report,
+  target: Target,
+  deadline: Deadline,
+) -> Bool {
+  Deadline { ordinary, current, .. } = deadline
+  report.sets_deadline(target.span.end, ordinary)
+    and (current == ordinary
+      or (current > ordinary and is_in_force(state, Grant { target, until: current })))
+    and every until: Day {
+      if is_in_force(state, Grant { target, until }) { until <= current }
+    }
+}
+
 // Returns a company's returns whose periods begin on or before `through`, in order.
 pub fn returns_of(
   state: State,
@@ -73,6 +100,22 @@ pub fn returns_of(
   today: Day,
 ) -> List<Return> {
   claim every each in result { calendar.records().is_period(code, each.span, code) }
+  claim every day: Int {
+    if day <= through {
+      result.count(each => each.span.has(day))
+        == if calendar.records().filer(code, day) == code { 1 } else { 0 }
+    }
+  }
+
+  // An extension moves only the deadlines that it names, and never makes one earlier.
+  claim every each in result {
+    is_deadline_of(
+      state,
+      calendar.roster.report,
+      Target { company: code, report: calendar.roster.report_code, span: each.span },
+      each.deadline,
+    )
+  }
 
   periods = calendar.own_periods(code, through)
   if periods.is_empty() { return [] }
@@ -82,18 +125,48 @@ pub fn returns_of(
     .all_with_key(it => it.filer, (code, report))
     .filter_map(row => row.read(filing => on_file(row.key(), filing)))
   grants = grants_to(state, code, report)
-  periods.map(span => {
+  returns = periods.map(span => {
     target = Target { company: code, report, span }
     ordinary = calendar.roster.report.ordinary_deadline(span.end)
     current = extended_deadline(target, ordinary, grants)
     times_extended = grants.count(grant => grant.target == target)
     assess(span, Deadline { ordinary, current, times_extended }, today, filings)
   })
+
+  prove returns.map(each => each.span) == periods
+  prove every day: Int {
+    returns.count(each => each.span.has(day)) == periods.count(span => span.has(day))
+  }
+
+  returns
 }
 
 fn grants_to(state: State, company: Str, report: Str) -> List<Grant> {
+  claim every grant: Grant {
+    if grant.target.company == company and grant.target.report == report {
+      result.has(grant) == is_in_force(state, grant)
+    }
+  }
+
   var grants = List<Grant>()
   for row in state.extensions.all_with_key(it => it.in_force, (company, report)) {
+    invariant every grant in grants { is_in_force(state, grant) }
+    invariant every id: Text {
+      if _rest.rows_left().get(id) is some(left) {
+        state.extensions.row(id) == left and left.revoked is none
+      }
+    }
+
+    invariant every id: Text {
+      if state.extensions.row(id) is some(extension)
+          and extension.revoked is none
+          and not _rest.rows_left().has(id) {
+        every grant in extension.grants {
+          if grant.target.company == company and grant.target.report == report { grants.has(grant) }
+        }
+      }
+    }
+
     grants.append(
       row.read(extension => extension.grants.filter(grant => grant.target.company == company))
     )

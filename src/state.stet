@@ -70,6 +70,13 @@ pub data ExtensionIndexes {
 
 pub ExtensionIndexes is store.Indexes<Text, Extension> {
   fn add_keys(edit self, _id: Text, extension: Extension) {
+    claim every key: (Text, Text) {
+      @in_force.has(key)
+        == ((old @in_force).has(key)
+          or (extension.revoked is none
+            and extension.grants.any(each => (each.target.company, each.target.report) == key)))
+    }
+
     for grant in extension.grants {
       @company.add(grant.target.company)
       if extension.revoked is none { @in_force.add((grant.target.company, grant.target.report)) }
