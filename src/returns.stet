@@ -27,10 +27,39 @@ fn on_file(id: Str, filing: Filing) -> OnFile? {
   OnFile { id, span: filing.coverage.span, status }
 }
 
+spec fn follows_from(each: Return, filings: [OnFile], today: Day) -> Bool {
+  is_filed =
+    filings.any(filing => filing.span == each.span and filing.status is not :needs_amending)
+  match each.status {
+    :due | :missed => each.filing is none
+      and not is_filed
+      and (each.status is :due) == (today <= each.deadline.current)
+      and not filings.any(
+        filing => filing.span.contains(each.span) and filing.status is :needs_amending
+      )
+    :needs_amending => not is_filed
+      and filings.any(
+        filing => each.filing == filing.id
+          and filing.span.contains(each.span)
+          and filing.status is :needs_amending
+      )
+    :amended => filings.any(
+      filing => each.filing == filing.id and filing.span == each.span and filing.status is :amended
+    )
+    :filed | :filed_late => filings.any(
+      filing => each.filing == filing.id
+        and filing.span == each.span
+        and filing.status is :filed_on(day)
+        and (each.status is :filed) == (day <= each.deadline.current)
+    )
+  }
+}
+
 // A return that lies within a contradicted filing is settled by that filing's amendment. One that
 // has any day outside it has to be filed as usual.
 fn assess(span: Span, deadline: Deadline, today: Day, filings: [OnFile]) -> Return {
   claim result.span == span and result.deadline == deadline
+  claim follows_from(result, filings, today)
 
   // A return can't drop off the lists unless a filing has every one of its days.
   claim if not filings.any(filing => filing.span.contains(span)) {
@@ -91,6 +120,47 @@ pub spec fn is_deadline_of(
     }
 }
 
+spec fn is_by(filing: Filing, company: Str, report: Str) -> Bool {
+  filing.coverage.company == company and filing.coverage.report == report
+}
+
+// Whether this is the current filing of just that period.
+spec fn files(state: State, id: Str, target: Target) -> Bool {
+  state.filings.row(id) is some(filing)
+    and is_by(filing, target.company, target.report)
+    and filing.standing is :current
+    and filing.coverage.span == target.span
+}
+
+// Whether this is a contradicted filing that has every day of that period.
+spec fn covers_until_amended(state: State, id: Str, target: Target) -> Bool {
+  state.filings.row(id) is some(filing)
+    and is_by(filing, target.company, target.report)
+    and filing.standing is :needs_amending(_)
+    and filing.coverage.span.contains(target.span)
+}
+
+// Whether a return's status and filing are the ones that the stored filings give it.
+pub spec fn has_right_status(state: State, target: Target, each: Return, today: Day) -> Bool {
+  opaque
+  id = each.filing
+    else return each.status == (if today <= each.deadline.current { :due } else { :missed })
+      and every other: Text {
+        not files(state, other, target) and not covers_until_amended(state, other, target)
+      }
+
+  filing = state.filings.row(id) else return false
+  if files(state, id, target) {
+    if filing.amends is not none { return each.status is :amended }
+    return each.status
+      == if filing.submission.filed_on <= each.deadline.current { :filed } else { :filed_late }
+  }
+
+  each.status is :needs_amending
+    and covers_until_amended(state, id, target)
+    and every other: Text { not files(state, other, target) }
+}
+
 // Returns a company's returns whose periods begin on or before `through`, in order.
 pub fn returns_of(
   state: State,
@@ -117,20 +187,30 @@ pub fn returns_of(
     )
   }
 
+  // One that nobody filed is due until its deadline, and missed after it.
+  claim every each in result {
+    has_right_status(
+      state,
+      Target { company: code, report: calendar.roster.report_code, span: each.span },
+      each,
+      today,
+    )
+  }
+
   periods = calendar.own_periods(code, through)
   if periods.is_empty() { return [] }
 
   report = calendar.roster.report_code
-  filings = state.filings
-    .all_with_key(it => it.filer, (code, report))
-    .filter_map(row => row.read(filing => on_file(row.key(), filing)))
+  filings = filings_of(state, code, report)
   grants = grants_to(state, code, report)
   returns = periods.map(span => {
     target = Target { company: code, report, span }
     ordinary = calendar.roster.report.ordinary_deadline(span.end)
     current = extended_deadline(target, ordinary, grants)
     times_extended = grants.count(grant => grant.target == target)
-    assess(span, Deadline { ordinary, current, times_extended }, today, filings)
+    each = assess(span, Deadline { ordinary, current, times_extended }, today, filings)
+    proof status_is_right(state, target, each, today, filings)
+    each
   })
 
   prove returns.map(each => each.span) == periods
@@ -139,6 +219,66 @@ pub fn returns_of(
   }
 
   returns
+}
+
+// Whether `filings` has just what `on_file` makes of a company's filings of one report.
+spec fn are_on_file(state: State, company: Str, report: Str, filings: [OnFile]) -> Bool {
+  (every each in filings {
+    state.filings.row(each.id) is some(filing)
+      and is_by(filing, company, report)
+      and on_file(each.id, filing) == each
+  })
+    and every id: Text {
+      if state.filings.row(id) is some(filing)
+          and is_by(filing, company, report)
+          and on_file(id, filing) is some(each) {
+        filings.has(each)
+      }
+    }
+}
+
+proof fn status_is_right(
+  state: State,
+  target: Target,
+  each: Return,
+  today: Day,
+  filings: [OnFile],
+) {
+  require are_on_file(state, target.company, target.report, filings)
+  require follows_from(each, filings, today), each.span == target.span
+  claim has_right_status(state, target, each, today)
+}
+
+fn filings_of(state: State, company: Str, report: Str) -> List<OnFile> {
+  claim are_on_file(state, company, report, result)
+
+  var filings = List<OnFile>()
+  for row in state.filings.all_with_key(it => it.filer, (company, report)) {
+    invariant every each in filings {
+      state.filings.row(each.id) is some(filing)
+        and is_by(filing, company, report)
+        and on_file(each.id, filing) == each
+    }
+
+    invariant every id: Text {
+      if _rest.rows_left().get(id) is some(left) {
+        state.filings.row(id) == left and is_by(left, company, report)
+      }
+    }
+
+    invariant every id: Text {
+      if state.filings.row(id) is some(filing)
+          and is_by(filing, company, report)
+          and not _rest.rows_left().has(id)
+          and on_file(id, filing) is some(each) {
+        filings.has(each)
+      }
+    }
+
+    if row.read(filing => on_file(row.key(), filing)) is some(each) { filings.push(each) }
+  }
+
+  filings
 }
 
 fn grants_to(state: State, company: Str, report: Str) -> List<Grant> {
