@@ -8,6 +8,14 @@ import ./state { State }
 
 // Returns the deadline that each target names, or none if it's no longer a return, or never was.
 pub fn find_deadlines(state: State, targets: [Target], today: Day) -> List<Deadline?> {
+  claim result.size == targets.size
+  claim every at, target in targets {
+    if result[at] is some(deadline) {
+      state.reports.row(target.report) is some(report)
+        and report.ordinary_deadline(target.span.end) == deadline.ordinary <= deadline.current
+    }
+  }
+
   companies = state.families(targets.map(target => target.company))
   var deadlines = List.filled<Deadline?>(targets.size, none)
   for report_code in Set.of(targets.map(target => target.report)) {
@@ -38,6 +46,12 @@ fn about(at: Int, take failure: error.Error) -> error.Error {
 
 // Fails unless every deadline that the extension names can be moved.
 pub fn check(state: State, extension: Extension, today: Day) {
+  claim if succeeds {
+    every grant in extension.grants {
+      if state.allows(grant) returns is_allowed { is_allowed }
+    }
+  }
+
   if extension.requested_on > today {
     fail error.conflict("it can't have been requested in the future", code: "request_date")
   }

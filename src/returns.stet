@@ -187,6 +187,10 @@ pub fn returns_of(
     )
   }
 
+  claim every each in result {
+    each.deadline.ordinary == calendar.roster.report.ordinary_deadline(each.span.end)
+  }
+
   // One that nobody filed is due until its deadline, and missed after it.
   claim every each in result {
     has_right_status(

@@ -5,7 +5,7 @@ import server/store
 import ./access { partner_role }
 import ./amendment { Amendment }
 import ./company { Company, max_companies }
-import ./extension { Extension }
+import ./extension { Extension, Grant }
 import ./families { are_whole_families, is_unused }
 import ./filing { Coverage, Filing, Stamp }
 import ./records { is_return }
@@ -194,6 +194,13 @@ pub spec fn State.is_paired(self) -> Bool {
 
 pub proof fn new_state_is_valid() { claim State {}.is_in_step() and State {}.is_paired() }
 
+// Whether a grant is later than the ordinary deadline, by no more than its report allows.
+pub fn State.allows(self, grant: Grant) -> Bool {
+  report = @reports.get(grant.target.report) else return false
+  rule = report.terms_for(grant.target.span.end).extensions else return false
+  0 < grant.until - report.ordinary_deadline(grant.target.span.end) <= rule.max_days
+}
+
 pub const database = saved_state.Database<State>.new()
 
 const max_reports = 100
@@ -204,7 +211,7 @@ pub State is saved_state.Stored {
   // This runs after every change, whichever route made it. If a rule is broken, nothing is saved.
   fn rules(before: State, after: State, edit tx: Tx) {
     // A new table won't compile until it's listed here.
-    State { reports, companies, filings, amendments, extensions: _ } = after
+    State { reports, companies, filings, amendments, extensions } = after
 
     by_partner = reports.all_changes(before.reports, (_, _, _) => tx.role >= partner_role)
     kept_by_partner = tx.keeps_rule("only a partner defines a report", by_partner)
@@ -272,6 +279,26 @@ pub State is saved_state.Stored {
       })
 
     tx.guard_rule("a filing and its amendment agree", are_paired)
+
+    is_only_revoked = extensions.all_changes(before.extensions, (_, old_row, new_row) => {
+      earlier = old_row else return true
+      new_row is some(later)
+        and earlier.revoked is none
+        and later == Extension { ..earlier, revoked: later.revoked }
+    })
+
+    kept_only_revoked =
+      tx.keeps_rule("an extension is only ever revoked, and just once", is_only_revoked)
+    proved require kept_only_revoked
+
+    // A rule that's tightened later leaves earlier extensions alone.
+    is_allowed = extensions.all_changes(before.extensions, (_, old_row, new_row) => {
+      old_row is not none
+        or (new_row is some(new) and new.grants.all(grant => before.allows(grant)))
+    })
+
+    kept_allowed = tx.keeps_rule("an extension is no longer than its report allows", is_allowed)
+    proved require kept_allowed
 
     tx.guard_rule(
       "there are at most 100 reports",

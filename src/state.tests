@@ -4,6 +4,7 @@
 import ./amendment { Cause, Outcome }
 import ./company { Liability }
 import ./days { Span }
+import ./extension { ExtensionRule, Target }
 import ./filing { Coverage, Retraction, Stamp, Standing, Submission }
 import ./samples { day, terms }
 import ./year_end { december_31 }
@@ -171,6 +172,57 @@ test "an amendment begins open, ends once, and is kept" {
   var ended = with_filing()
   ended.amendments.put("a", withdrawn)
   expect broken_rule(ended, state => set_outcome(edit state, :open)) == rule
+}
+
+// Its accounts are due on 2027-01-20, and can be extended by ten days.
+fn extendable() -> State {
+  var state = with_acme()
+  _ = state.reports.update("accounts", report => {
+    report.terms.extensions = ExtensionRule { max_days: 10 }
+  })
+
+  state
+}
+
+fn extend(edit state: State, until: Str) {
+  grant = Grant {
+    target: Target { company: "acme", report: "accounts", span: year_2026 },
+    until: day(until),
+  }
+
+  state.extensions.put("e", Extension {
+    grants: [grant],
+    requested_on: 0,
+    reason: "A flood.",
+    recorded,
+  })
+}
+
+test "an extension is no longer than its report allows" {
+  rule = "an extension is no longer than its report allows"
+  expect broken_rule(extendable(), state => extend(edit state, each("2027-01-21", "2027-01-30")))
+    is none
+  for until in ["2027-01-20", "2027-01-31"] {
+    expect broken_rule(extendable(), state => extend(edit state, until)) == rule
+  }
+
+  expect broken_rule(with_acme(), state => extend(edit state, "2027-01-21")) == rule
+}
+
+fn set_revoked(edit state: State, revoked: Retraction?) {
+  _ = state.extensions.update("e", extension => { extension.revoked = revoked })
+}
+
+test "an extension is only ever revoked, and just once" {
+  rule = "an extension is only ever revoked, and just once"
+  var extended = with_acme()  // Its report no longer allows any.
+  extend(edit extended, "2027-01-25")
+  expect broken_rule(extended, state => set_revoked(edit state, mistake)) is none
+  expect broken_rule(extended, state => state.extensions.remove("e")) == rule
+  expect broken_rule(extended, state => extend(edit state, "2027-01-26")) == rule
+
+  set_revoked(edit extended, mistake)
+  expect broken_rule(extended, state => set_revoked(edit state, none)) == rule
 }
 
 test "there are at most 100 reports" {
