@@ -3,11 +3,12 @@
 import error
 import time { Date }
 import server/saved_state
+import ./access { partner_role }
 import ./agenda { Search }
 import ./calendar { Calendar }
 import ./clients
 import ./company { Company, Liability, Membership }
-import ./days { Span }
+import ./days { Span, span_of }
 import ./filing { Coverage, Retraction, Share, Stamp, Submission }
 import ./report { Basis, Frequency, Report }
 import ./samples { day, terms }
@@ -17,6 +18,7 @@ import ./year_end { YearEnd }
 
 // With few companies and few days to choose from, changes often meet or overlap.
 type Who = a | b | c | d
+type Which = r | s  // the reports
 type MonthsIn = Int where 0 <= it <= 17
 data When { months_in: MonthsIn, day: DayInMonth }
 
@@ -42,8 +44,10 @@ fn between(one: When, other: When) -> Span {
 
 type Change =
   | live(When, When)
-  | become_liable(When, When)
-  | drop_liabilities
+  | merge(Who, When)
+  | reopen
+  | become_liable(Which, When, When)
+  | drop_liabilities(Which)
   | end_year(When)
   | undo_year_ends
   | join(Who, When, When)
@@ -52,17 +56,23 @@ type Change =
 const first_day = day("2023-09-20")
 const last_day = day("2025-04-10")
 
-// Four companies, each liable all its life, with different year ends.
-fn first_state(frequency: Frequency, basis: Basis, consolidated: Bool) -> State {
+data Shape { frequency: Frequency, basis: Basis, consolidated: Bool }
+
+// Four companies with different year ends, each liable for both reports all its life.
+fn first_state(shapes: [Shape; 2]) -> State {
   var state = State {}
-  state.reports.put("r", Report { name: "R", frequency, basis, consolidated, terms: terms() })
+  for at, Shape { frequency, basis, consolidated } in shapes {
+    report = Report { name: "Report", frequency, basis, consolidated, terms: terms() }
+    state.reports.put(Which.all[at].name, report)
+  }
+
   life = Span { start: first_day, end: last_day }
   for at, (month, date) in [(12, 31), (2, 31), (4, 5), (1, 30)] {
     state.companies.put(Who.all[at].name, Company {
       name: "Company",
       life,
       first_year_end: YearEnd { month, day: date },
-      liabilities: [Liability { id: "", report: "r", span: life }],
+      liabilities: Which.all.map(which => Liability { id: "", report: which.name, span: life }),
     })
   }
 
@@ -74,10 +84,15 @@ fn apply(edit state: State, edit tx: saved_state.Tx, who: Who, change: Change) {
   var company = state.company(who.name)
   match change {
     :live(one, other) => company.life = between(one, other)
-    :become_liable(one, other) => {
-      company.liabilities.push(Liability { id: "", report: "r", span: between(one, other) })
+    :merge(successor, when) => {
+      company.life = span_of(company.life.start, when.day_number()) else return
+      company.merged_into = successor.name
     }
-    :drop_liabilities => company.liabilities.clear()
+    :reopen => (company.life.end, company.merged_into) = (last_day, none)
+    :become_liable(which, one, other) => {
+      company.liabilities.push(Liability { id: "", report: which.name, span: between(one, other) })
+    }
+    :drop_liabilities(which) => company.liabilities.retain(each => each.report != which.name)
     :end_year(when) => { _ = company.year_end_changes.push_unique(when.day_number()) }
     :undo_year_ends => company.year_end_changes.clear()
     :join(parent, one, other) => {
@@ -98,11 +113,10 @@ fn apply(edit state: State, edit tx: saved_state.Tx, who: Who, change: Change) {
   state = changed
 }
 
-data Model { report: Report, companies: Map<Text, Company> }
+data Model { which: Which, report: Report, companies: Map<Text, Company> }
 
-fn model_of(state: State) -> Model {
-  report = state.reports.get("r") else panic("it's defined")
-  Model { report, companies: state.companies.all().to_map() }
+fn model_of(state: State, which: Which) -> Model {
+  Model { which, report: state.report(which.name), companies: state.companies.all().to_map() }
 }
 
 fn is_in(span: Span, today: Int) -> Bool { span.start <= today and today <= span.end }
@@ -112,7 +126,10 @@ fn Model.filer(self, code: Str, today: Int) -> Text? {
   loop {
     company = try @companies.get(link)
     if not is_in(company.life, today) { return filer }
-    if company.liabilities.any(each => is_in(each.span, today)) { filer = link }
+    if company.liabilities.any(each => each.report == @which.name and is_in(each.span, today)) {
+      filer = link
+    }
+
     if filer is none or not @report.consolidated { return filer }
     link =
       company.memberships.first_where(each => is_in(each.span, today))?.parent else return filer
@@ -164,16 +181,11 @@ fn Model.periods(self, code: Str) -> List<(Span, Text)> {
 
 type History = List<(Who, Change)> where it.size <= 24
 
-test "periods agree with the model" (
-  frequency: Frequency,
-  basis: Basis,
-  consolidated: Bool,
-  history: History,
-) {
-  var state = first_state(frequency, basis, consolidated)
+test "periods agree with the model" (shapes: [Shape; 2], history: History) {
+  var state = first_state(shapes)
   var tx = saved_state.fake_tx("cleo", Moment.epoch())
   for (who, change) in history { apply(edit state, edit tx, who, change) }
-  model = model_of(state)
+  model = model_of(state, :r)
   for who in Who.all {
     companies = state.families([who.name])
     calendar = Calendar("r", model.report, companies)
@@ -204,15 +216,20 @@ fn Model.returns(self) -> List<Coverage> {
         }
       }
 
-      returns.push(Coverage { company, report: "r", span, members })
+      returns.push(Coverage { company, report: @which.name, span, members })
     }
   }
 
   returns
 }
 
+fn all_returns(state: State) -> List<Coverage> {
+  Which.all.flat_map(which => model_of(state, which).returns())
+}
+
 fn lies_within(inner: Coverage, outer: Coverage) -> Bool {
   inner.company == outer.company
+    and inner.report == outer.report
     and is_in(outer.span, inner.span.start)
     and is_in(outer.span, inner.span.end)
 }
@@ -234,8 +251,13 @@ type Steps = List<Step> where it.size <= 16
 const long_after = day("2026-01-01")
 const recorded = Stamp { by: "cleo", at: Moment.epoch() }
 
-fn take_step(edit state: State, edit on_file: OnFile, edit tx: saved_state.Tx, step: Step) {
-  returns = model_of(state).returns()
+fn take_step(
+  edit state: State,
+  edit on_file: OnFile,
+  edit tx: saved_state.Tx,
+  returns: [Coverage],
+  step: Step,
+) {
   submission = Submission { filed_on: long_after, reference: none, recorded }
   match step {
     :change(who, change) => apply(edit state, edit tx, who, change)
@@ -281,16 +303,19 @@ fn group_with_filings() -> List<Step> {
 }
 
 test "what needs amending and what was missed agree with the model" (
-  frequency: Frequency,
-  basis: Basis,
-  consolidated: Bool,
+  shapes: [Shape; 2],
   steps: Steps,
 ) {
-  var state = first_state(frequency, basis, consolidated), on_file = OnFile()
-  var tx = saved_state.fake_tx("cleo", Moment.epoch())
+  var state = first_state(shapes), on_file = OnFile(), returns = all_returns(state)
+  var tx = saved_state.fake_tx("pat", Moment.epoch(), partner_role)
   for step in group_with_filings() + steps {
-    take_step(edit state, edit on_file, edit tx, step)
-    returns = model_of(state).returns()
+    before = copy state
+    take_step(edit state, edit on_file, edit tx, returns, step)
+    if step is :change(_, _) { returns = all_returns(state) }
+
+    // A rule that refused a fair change would stop the office's work.
+    saved_state.run_rules(before, state, edit tx)
+    expect tx.broken_rule is none
 
     contradicted = on_file.entry_list().filter(filed => not returns.has(filed.value))
     open = state.amendments.all().values().filter(amendment => amendment.outcome is :open)
@@ -306,8 +331,9 @@ test "what needs amending and what was missed agree with the model" (
       limit: 1_000,
     }
 
-    missed = agenda.find(state, search, long_after).map(item => (item.place.company, item.span))
-    expected = unfiled(returns, on_file).map(each => (each.company, each.span))
+    missed = agenda.find(state, search, long_after)
+      .map(item => (item.place.company, item.place.report, item.span))
+    expected = unfiled(returns, on_file).map(each => (each.company, each.report, each.span))
     expect missed.size == expected.size and Set.of(missed) == Set.of(expected)
   }
 }
