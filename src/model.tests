@@ -3,34 +3,32 @@
 import error
 import time { Date }
 import server/saved_state
-import ./access { partner_role }
-import ./agenda { Search }
 import ./calendar { Calendar }
 import ./clients
 import ./company { Company, Liability, Membership }
 import ./days { Span, span_of }
-import ./filing { Coverage, Retraction, Share, Stamp, Submission }
+import ./deadline { DeadlineRule }
+import ./filing { Coverage, Share }
 import ./report { Basis, Frequency, Report }
 import ./samples { day, terms }
 import ./state { State }
-import ./submissions
 import ./year_end { YearEnd }
 
 // With few companies and few days to choose from, changes often meet or overlap.
-type Who = a | b | c | d
-type Which = r | s  // the reports
-type MonthsIn = Int where 0 <= it <= 17
-data When { months_in: MonthsIn, day: DayInMonth }
+pub type Who = a | b | c | d
+pub type Which = r | s  // the reports
+pub type MonthsIn = Int where 0 <= it <= 17
+pub data When { months_in: MonthsIn, day: DayInMonth }
 
-table DayInMonth | number: Int {
-  first          | 1
-  second         | 2
-  late           | 28
-  thirtieth      | 30
-  last           | 31
+pub table DayInMonth | number: Int {
+  first              | 1
+  second             | 2
+  late               | 28
+  thirtieth          | 30
+  last               | 31
 }
 
-fn When.day_number(self) -> Int {
+pub fn When.day_number(self) -> Int {
   month = Date { year: 2023, month: 10, day: 1 }.plus_months(@months_in) else panic("it's in range")
   month.with_day(@day.number).day_number()
 }
@@ -42,7 +40,7 @@ fn between(one: When, other: When) -> Span {
   }
 }
 
-type Change =
+pub type Change =
   | live(When, When)
   | merge(Who, When)
   | reopen
@@ -54,12 +52,12 @@ type Change =
   | leave_groups
 
 const first_day = day("2023-09-20")
-const last_day = day("2025-04-10")
+pub const last_day = day("2025-04-10")
 
-data Shape { frequency: Frequency, basis: Basis, consolidated: Bool }
+pub data Shape { frequency: Frequency, basis: Basis, consolidated: Bool }
 
 // Four companies with different year ends, each liable for both reports all its life.
-fn first_state(shapes: [Shape; 2]) -> State {
+pub fn first_state(shapes: [Shape; 2]) -> State {
   var state = State {}
   for at, Shape { frequency, basis, consolidated } in shapes {
     report = Report { name: "Report", frequency, basis, consolidated, terms: terms() }
@@ -80,7 +78,7 @@ fn first_state(shapes: [Shape; 2]) -> State {
 }
 
 // A change that's refused leaves the state as it was.
-fn apply(edit state: State, edit tx: saved_state.Tx, who: Who, change: Change) {
+pub fn apply(edit state: State, edit tx: saved_state.Tx, who: Who, change: Change) {
   var company = state.company(who.name)
   match change {
     :live(one, other) => company.life = between(one, other)
@@ -119,7 +117,7 @@ fn model_of(state: State, which: Which) -> Model {
   Model { which, report: state.report(which.name), companies: state.companies.all().to_map() }
 }
 
-fn is_in(span: Span, today: Int) -> Bool { span.start <= today and today <= span.end }
+pub fn is_in(span: Span, today: Int) -> Bool { span.start <= today and today <= span.end }
 
 fn Model.filer(self, code: Str, today: Int) -> Text? {
   var filer: Text? = none, link: Text = code
@@ -223,117 +221,27 @@ fn Model.returns(self) -> List<Coverage> {
   returns
 }
 
-fn all_returns(state: State) -> List<Coverage> {
+pub fn all_returns(state: State) -> List<Coverage> {
   Which.all.flat_map(which => model_of(state, which).returns())
 }
 
-fn lies_within(inner: Coverage, outer: Coverage) -> Bool {
-  inner.company == outer.company
-    and inner.report == outer.report
-    and is_in(outer.span, inner.span.start)
-    and is_in(outer.span, inner.span.end)
-}
-
-// The filings that haven't been amended or voided, by id.
-type OnFile = Map<Text, Coverage>
-
-fn unfiled(returns: [Coverage], on_file: OnFile) -> List<Coverage> {
-  returns.filter(
-    each => not on_file.any(
-      (_, filed) => filed == each or (lies_within(each, filed) and not returns.has(filed))
-    )
-  )
-}
-
-type Step = change(Who, Change) | file_all(Who) | amend_newest | void_oldest
-type Steps = List<Step> where it.size <= 16
-
-const long_after = day("2026-01-01")
-const recorded = Stamp { by: "cleo", at: Moment.epoch() }
-
-fn take_step(
-  edit state: State,
-  edit on_file: OnFile,
-  edit tx: saved_state.Tx,
-  returns: [Coverage],
-  step: Step,
-) {
-  submission = Submission { filed_on: long_after, reference: none, recorded }
-  match step {
-    :change(who, change) => apply(edit state, edit tx, who, change)
-    :file_all(who) => for coverage in unfiled(returns, on_file) {
-      if coverage.company != who.name { continue }
-      id = tx.new_id()
-      state.filings.insert(id, submissions.file(state, coverage, submission, long_after))
-      on_file[id] = coverage
+// The deadline before any extension, found by turning the calendar's pages.
+pub fn counted_deadline(rule: DeadlineRule, period_end: Int) -> Int {
+  end = Date.from_day_number(period_end)
+  var today = period_end, months_left: Int = rule.months
+  loop {
+    date = Date.from_day_number(today)
+    if months_left == 0 and (ends_month(date) or (date.day == end.day and not ends_month(end))) {
+      break
     }
-    :amend_newest => {
-      (id, amendment) =
-        state.amendments.all().to_list().last_where(((_, row)) => row.outcome is :open) else return
-      original = on_file.swap_remove(amendment.filing) else panic("its filing still counts")
-      needed =
-        returns.filter(each => lies_within(each, original) and not on_file.values().has(each))
-      filed = needed.map(each => (each.span, each.members))
-      _ = submissions.amend(edit state, edit tx, id, filed, submission, long_after)
-      corrections =
-        state.filings.all().to_list().filter(((_, row)) => row.amends == amendment.filing)
-      expect corrections.size == needed.size
-        and corrections.all(((_, row)) => needed.has(row.coverage))
-      for (correction, row) in corrections { on_file[correction] = row.coverage }
-    }
-    :void_oldest => {
-      id = on_file.keys().first() else return
-      _ = submissions.void(edit state, id, Retraction { reason: "A mistake.", recorded })
-      _ = on_file.swap_remove(id)
-    }
+
+    if ends_month(date) { months_left -= 1 }
+    today += 1
   }
+
+  today += rule.days
+  while rule.skips_weekend and (today - a_monday) % 7 >= 5 { today += 1 }
+  today
 }
 
-// Each history begins with these, so that its first change already has something to contradict.
-fn group_with_filings() -> List<Step> {
-  early = When { months_in: 2, day: :second }
-  late = When { months_in: 14, day: :last }
-  [
-    :change(:b, :join(:a, early, late)),
-    :change(:c, :join(:b, When { months_in: 7, day: :first }, late)),
-    :file_all(:a),
-    :file_all(:b),
-    :file_all(:c),
-  ]
-}
-
-test "what needs amending and what was missed agree with the model" (
-  shapes: [Shape; 2],
-  steps: Steps,
-) {
-  var state = first_state(shapes), on_file = OnFile(), returns = all_returns(state)
-  var tx = saved_state.fake_tx("pat", Moment.epoch(), partner_role)
-  for step in group_with_filings() + steps {
-    before = copy state
-    take_step(edit state, edit on_file, edit tx, returns, step)
-    if step is :change(_, _) { returns = all_returns(state) }
-
-    // A rule that refused a fair change would stop the office's work.
-    saved_state.run_rules(before, state, edit tx)
-    expect tx.broken_rule is none
-
-    contradicted = on_file.entry_list().filter(filed => not returns.has(filed.value))
-    open = state.amendments.all().values().filter(amendment => amendment.outcome is :open)
-    expect open.map(amendment => amendment.filing).sorted()
-      == contradicted.map(filed => filed.key).sorted()
-
-    search = Search {
-      status: :missed,
-      through: long_after,
-      company: none,
-      report: none,
-      after: none,
-      limit: 1_000,
-    }
-
-    missed = agenda.find(state, search, long_after)
-      .map(item => (item.place.company, item.place.report, item.span))
-    expected = unfiled(returns, on_file).map(each => (each.company, each.report, each.span))
-    expect missed.size == expected.size and Set.of(missed) == Set.of(expected)
-  }
-}
+const a_monday = day("2023-01-02")

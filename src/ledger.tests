@@ -1,0 +1,326 @@
+// The model's other half: a plain ledger of filings, extensions and terms, which is kept beside the
+// real state through generated histories. It calls none of the code that it checks.
+import error
+import server/saved_state { Tx }
+import ./access { partner_role }
+import ./agenda { Search }
+import ./calendar { Calendar }
+import ./days { Span }
+import ./deadline { DeadlineRule }
+import ./extension { Deadline, Extension, ExtensionRule, Grant, Target }
+import ./filing { Coverage, Retraction, Stamp, Submission }
+import ./granting
+import ./model {
+  Change, Shape, When, Which, Who, all_returns, apply, counted_deadline, first_state, is_in,
+  last_day,
+}
+import ./report { Revision, Terms }
+import ./returns { Status, returns_of }
+import ./samples { day, terms }
+import ./state { State }
+import ./submissions
+
+data Filed { coverage: Coverage, filed_on: Int, is_correction: Bool }
+
+data Ledger {
+  returns: List<Coverage>,
+  on_file: Map<Text, Filed> = Map(),           // those that haven't been amended or voided, by id
+  extensions: Map<Text, List<Grant>> = Map(),  // those that haven't been revoked
+  revisions: Map<(Text, Int), Terms> = Map(),  // by report and first day
+}
+
+fn lies_within(inner: Coverage, outer: Coverage) -> Bool {
+  inner.company == outer.company
+    and inner.report == outer.report
+    and is_in(outer.span, inner.span.start)
+    and is_in(outer.span, inner.span.end)
+}
+
+fn target_of(each: Coverage) -> Target {
+  Target { company: each.company, report: each.report, span: each.span }
+}
+
+fn Ledger.terms_of(self, each: Coverage) -> Terms {
+  var found = terms(), since = Int.min_value()
+  for (report, from), revised in @revisions {
+    if report == each.report and since < from <= each.span.end { (found, since) = (revised, from) }
+  }
+
+  found
+}
+
+fn Ledger.deadline(self, each: Coverage) -> Deadline {
+  ordinary = counted_deadline(@terms_of(each).deadline, each.span.end)
+  var days: List<Int> = [ordinary]
+  for _, grants in @extensions {
+    for grant in grants {
+      if grant.target == target_of(each) { days.push(grant.until) }
+    }
+  }
+
+  Deadline { ordinary, current: days.sorted()[days.size - 1], times_extended: days.size - 1 }
+}
+
+fn Ledger.status(self, each: Coverage, today: Int) -> Status {
+  deadline = @deadline(each).current
+  for _, filed in @on_file {
+    if filed.coverage != each { continue }
+    if filed.is_correction { return :amended }
+    return if filed.filed_on > deadline { :filed_late } else { :filed }
+  }
+
+  if @on_file.any(
+    (_, filed) => lies_within(each, filed.coverage) and not @returns.has(filed.coverage)
+  ) {
+    return :needs_amending
+  }
+
+  if today > deadline { :missed } else { :due }
+}
+
+// Small numbers, so that steps often pick the same return, and fall on either side of a limit.
+type Few = Int where 0 <= it <= 3
+type Offset = Int where -1 <= it <= 1
+data Pick { who: Who, which: Which, skipped: Few }
+
+data SmallTerms {
+  months: Few,
+  tens_of_days: Few,
+  skips_weekend: Bool,
+  max_days: Few,
+  max_count: Few,
+  after_deadline: Bool,
+}
+
+fn SmallTerms.terms(self) -> Terms {
+  deadline = DeadlineRule {
+    months: @months,
+    days: 10 * @tens_of_days,
+    skips_weekend: @skips_weekend,
+  }
+
+  if @max_count == 0 { return Terms { deadline } }
+  rule = ExtensionRule {
+    max_days: 1 + @max_days,
+    max_count: @max_count,
+    after_deadline: @after_deadline,
+  }
+
+  Terms { deadline, extensions: rule }
+}
+
+fn Ledger.picked(self, pick: Pick) -> Coverage? {
+  own = @returns.filter(each => each.company == pick.who.name and each.report == pick.which.name)
+  copy try own.first_items(pick.skipped + 1).last()
+}
+
+type Picks = List<Pick> where 1 <= it.size <= 3
+
+type Step =
+  | change(Who, Change)
+  | file_all(Who, Offset)  // so many days after each deadline
+  | amend_newest
+  | void_oldest
+  | extend(Picks, days: Few, requested: Offset)
+  | revoke_oldest
+  | revise(Which, When, SmallTerms)
+
+type Steps = List<Step> where it.size <= 16
+
+const long_after = day("2026-01-01")
+const recorded = Stamp { by: "cleo", at: Moment.epoch() }
+const mistake = Retraction { reason: "A mistake.", recorded }
+
+fn Ledger.file_all(edit self, edit state: State, edit tx: Tx, who: Who, days_late: Int) {
+  for coverage in copy @returns {
+    if coverage.company != who.name or @status(coverage, long_after) is not :missed { continue }
+    filed_on = max(@deadline(coverage).current + days_late, coverage.span.end)
+    submission = Submission { filed_on, reference: none, recorded }
+    id = tx.new_id()
+    state.filings.insert(id, submissions.file(state, coverage, submission, long_after))
+    @on_file[id] = Filed { coverage, filed_on, is_correction: false }
+  }
+}
+
+fn Ledger.amend_newest(edit self, edit state: State, edit tx: Tx) {
+  (id, amendment) =
+    state.amendments.all().to_list().last_where(((_, row)) => row.outcome is :open) else return
+  original = @on_file.swap_remove(amendment.filing) else panic("its filing still counts")
+  needed = @returns.filter(each => {
+    lies_within(each, original.coverage) and not @on_file.any((_, filed) => filed.coverage == each)
+  })
+
+  submission = Submission { filed_on: long_after, reference: none, recorded }
+  filed = needed.map(each => (each.span, each.members))
+  _ = submissions.amend(edit state, edit tx, id, filed, submission, long_after)
+  corrections = state.filings.all().to_list().filter(((_, row)) => row.amends == amendment.filing)
+  expect corrections.size == needed.size and corrections.all(((_, row)) => needed.has(row.coverage))
+  for (correction, row) in corrections {
+    @on_file[correction] = Filed {
+      coverage: row.coverage,
+      filed_on: long_after,
+      is_correction: true,
+    }
+  }
+}
+
+fn Ledger.may_extend(self, each: Coverage, days: Int, requested_on: Int) -> Bool {
+  rule = @terms_of(each).extensions else return false
+  Deadline { ordinary, current, times_extended } = @deadline(each)
+  days > 0
+    and current + days <= ordinary + rule.max_days
+    and times_extended < rule.max_count
+    and (rule.after_deadline or requested_on <= current)
+}
+
+// Asks for `days` more for each return, on a day near the earliest of their deadlines.
+fn Ledger.extend(
+  edit self,
+  edit state: State,
+  edit tx: Tx,
+  picks: [Pick],
+  days: Int,
+  requested: Int,
+) {
+  var named = List<Coverage>()
+  for each in picks.filter_map(pick => @picked(pick)) { _ = named.push_unique(each) }
+  requested_on = (named.map(each => @deadline(each).current).min() else return) + requested
+  grants =
+    named.map(each => Grant { target: target_of(each), until: @deadline(each).current + days })
+  extension = Extension { grants, requested_on, reason: "A flood.", recorded }
+  if not named.all(each => @may_extend(each, days, requested_on)) {
+    expect granting.check(state, extension, long_after) fails error.Error { status: 409, .. }
+    return
+  }
+
+  granting.check(state, extension, long_after)
+  id = tx.new_id()
+  state.extensions.insert(id, extension)
+  @extensions[id] = grants
+}
+
+// Takes a step in both the ledger and the state.
+fn Ledger.follow(edit self, edit state: State, edit tx: Tx, step: Step) {
+  match step {
+    :change(who, change) => {
+      apply(edit state, edit tx, who, change)
+      @returns = all_returns(state)
+    }
+    :file_all(who, days_late) => @file_all(edit state, edit tx, who, days_late)
+    :amend_newest => @amend_newest(edit state, edit tx)
+    :void_oldest => {
+      id = @on_file.keys().first() else return
+      _ = submissions.void(edit state, id, mistake)
+      _ = @on_file.swap_remove(id)
+    }
+    :extend(picks, days, requested) => @extend(edit state, edit tx, picks, days, requested)
+    :revoke_oldest => {
+      id = @extensions.keys().first() else return
+      _ = state.extensions.update(id, extension => { extension.revoked = mistake })
+      _ = @extensions.swap_remove(id)
+    }
+    :revise(which, when, small) => {
+      revision = Revision { from: when.day_number(), terms: small.terms() }
+      if @revisions.has((which.name, revision.from)) { return }
+      _ = state.reports.update(which.name, report => report.revisions.push(revision))
+      @revisions[(which.name, revision.from)] = revision.terms
+    }
+  }
+}
+
+// Each history begins with these, so that its first step already has filings to contradict and
+// deadlines that can be extended.
+fn opening_steps() -> List<Step> {
+  start = When { months_in: 0, day: :first }
+  late = When { months_in: 14, day: :last }
+  lenient = SmallTerms {
+    months: 1,
+    tens_of_days: 1,
+    skips_weekend: true,
+    max_days: 3,
+    max_count: 2,
+    after_deadline: false,
+  }
+
+  [
+    :revise(:r, start, lenient),
+    :revise(:s, start, lenient),
+    :change(:b, :join(:a, When { months_in: 2, day: :second }, late)),
+    :change(:c, :join(:b, When { months_in: 7, day: :first }, late)),
+    :file_all(:a, 0),
+    :file_all(:b, 1),
+    :file_all(:c, -1),
+    :extend(
+      [Pick { who: :a, which: :r, skipped: 1 }, Pick { who: :d, which: :r, skipped: 1 }],
+      1,
+      0,
+    ),
+  ]
+}
+
+// Takes the steps in a new office, and calls `look` after each of them.
+fn follow_history(shapes: [Shape; 2], steps: [Step], look: fn(State, Ledger)) {
+  var state = first_state(shapes), ledger = Ledger { returns: all_returns(state) }
+  var tx = saved_state.fake_tx("pat", Moment.epoch(), partner_role)
+  for step in opening_steps() + steps {
+    before = copy state
+    ledger.follow(edit state, edit tx, step)
+
+    // A rule that refused a fair change would stop the office's work.
+    saved_state.run_rules(before, state, edit tx)
+    expect tx.broken_rule is none
+    look(state, ledger)
+  }
+}
+
+test "what needs amending and what was missed agree with the model" (
+  shapes: [Shape; 2],
+  steps: Steps,
+) {
+  follow_history(shapes, steps, (state, ledger) => {
+    contradicted =
+      ledger.on_file.entry_list().filter(filed => not ledger.returns.has(filed.value.coverage))
+    open = state.amendments.all().values().filter(amendment => amendment.outcome is :open)
+    expect open.map(amendment => amendment.filing).sorted()
+      == contradicted.map(filed => filed.key).sorted()
+
+    search = Search {
+      status: :missed,
+      through: long_after,
+      company: none,
+      report: none,
+      after: none,
+      limit: 1_000,
+    }
+
+    missed = agenda.find(state, search, long_after)
+      .map(item => (item.place.company, item.place.report, item.span))
+    expected = ledger.returns
+      .filter(each => ledger.status(each, long_after) is :missed)
+      .map(each => (each.company, each.report, each.span))
+    expect missed.size == expected.size and Set.of(missed) == Set.of(expected)
+  })
+}
+
+test "each return's deadline and status agree with the model" (
+  shapes: [Shape; 2],
+  steps: Steps,
+  when: When,
+) {
+  today = when.day_number()
+  follow_history(shapes, steps, (state, ledger) => {
+    var found = List<(Span, Deadline, Status)>()
+    for which in Which.all {
+      report = state.report(which.name)
+      for who in Who.all {
+        companies = state.families([who.name])
+        returns =
+          returns_of(state, Calendar(which.name, report, companies), who.name, last_day, today)
+        found.append(returns.map(each => (each.span, each.deadline, each.status)))
+      }
+    }
+
+    expect found
+      == ledger.returns.map(each => (each.span, ledger.deadline(each), ledger.status(each, today)))
+  })
+}
