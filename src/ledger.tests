@@ -3,7 +3,7 @@
 import error
 import server/saved_state { Tx }
 import ./access { partner_role }
-import ./agenda { Search }
+import ./agenda { Item, Place, Search }
 import ./calendar { Calendar }
 import ./days { Span }
 import ./deadline { DeadlineRule }
@@ -259,7 +259,7 @@ fn opening_steps() -> List<Step> {
 }
 
 // Takes the steps in a new office, and calls `look` after each of them.
-fn follow_history(shapes: [Shape; 2], steps: [Step], look: fn(State, Ledger)) {
+fn follow_history(shapes: [Shape; 2], steps: [Step], look: fn(State, Ledger)) -> (State, Ledger) {
   var state = first_state(shapes), ledger = Ledger { returns: all_returns(state) }
   var tx = saved_state.fake_tx("pat", Moment.epoch(), partner_role)
   for step in opening_steps() + steps {
@@ -271,13 +271,15 @@ fn follow_history(shapes: [Shape; 2], steps: [Step], look: fn(State, Ledger)) {
     expect tx.broken_rule is none
     look(state, ledger)
   }
+
+  (state, ledger)
 }
 
 test "what needs amending and what was missed agree with the model" (
   shapes: [Shape; 2],
   steps: Steps,
 ) {
-  follow_history(shapes, steps, (state, ledger) => {
+  _ = follow_history(shapes, steps, (state, ledger) => {
     contradicted =
       ledger.on_file.entry_list().filter(filed => not ledger.returns.has(filed.value.coverage))
     open = state.amendments.all().values().filter(amendment => amendment.outcome is :open)
@@ -308,7 +310,7 @@ test "each return's deadline and status agree with the model" (
   when: When,
 ) {
   today = when.day_number()
-  follow_history(shapes, steps, (state, ledger) => {
+  _ = follow_history(shapes, steps, (state, ledger) => {
     var found = List<(Span, Deadline, Status)>()
     for which in Which.all {
       report = state.report(which.name)
@@ -323,4 +325,89 @@ test "each return's deadline and status agree with the model" (
     expect found
       == ledger.returns.map(each => (each.span, ledger.deadline(each), ledger.status(each, today)))
   })
+}
+
+// Follows the mergers that have taken effect.
+fn answering_for(state: State, code: Str, today: Int) -> Text {
+  company = state.company(code)
+  successor = company.merged_into else return code
+  if company.life.end < today { answering_for(state, successor, today) } else { code }
+}
+
+// A search of a list. Each of its days is at or beside one on which the list changes.
+data Question {
+  is_missed: Bool,
+  today: Edge,
+  through: Edge?,
+  company: Who?,
+  report: Which?,
+  limit: Few,
+}
+
+type Edge = deadline(Pick, Offset) | end_of_life(Who, Offset) | other(When)
+
+fn Ledger.day_at(self, state: State, edge: Edge) -> Int {
+  match edge {
+    :deadline(pick, offset) => @deadline(@picked(pick) else return last_day).current + offset
+    :end_of_life(who, offset) => state.company(who.name).life.end + offset
+    :other(when) => when.day_number()
+  }
+}
+
+// All that a search should find, on every page.
+fn Ledger.list(self, state: State, search: Search, today: Int) -> List<Item> {
+  var items = List<Item>()
+  for each in @returns {
+    Coverage { company, report, span, .. } = each
+    deadline = @deadline(each).current
+    responsible = answering_for(state, company, today)
+    if @status(each, today) != search.status or deadline > search.through { continue }
+    if search.report is some(code) and code != report { continue }
+    if search.company is some(code) and code != company and code != responsible { continue }
+    items.push(Item {
+      place: Place { deadline, company, report, start: span.start },
+      span,
+      responsible,
+    })
+  }
+
+  items.sorted_by(
+    item => (item.place.deadline, item.place.company[..], item.place.report[..], item.span.start)
+  )
+}
+
+// The pages are short, so that the search stops early.
+fn Ledger.check_pages(self, state: State, question: Question) {
+  today = @day_at(state, question.today)
+  var search = Search {
+    status: if question.is_missed { :missed } else { :due },
+    through: question.through.map(edge => @day_at(state, edge)) else long_after,
+    company: question.company.map(who => Text(who.name)),
+    report: question.report.map(which => Text(which.name)),
+    after: none,
+    limit: question.limit + 1,
+  }
+
+  whole = @list(state, search, today)
+  expect agenda.find(state, Search { ..search, limit: 1_000 }, today) == whole
+  for page in whole.chunks(search.limit).list().first_items(4) {
+    expect agenda.find(state, search, today) == page
+    search.after = page.last()?.place
+  }
+}
+
+type Questions = List<Question> where 1 <= it.size <= 6
+
+test "each page of the due and missed lists agrees with the model" (
+  shapes: [Shape; 2],
+  steps: Steps,
+  questions: Questions,
+) {
+  mergers: List<Step> = [
+    :change(:d, :merge(:c, When { months_in: 12, day: :second })),
+    :change(:c, :merge(:a, When { months_in: 15, day: :last })),
+  ]
+
+  (state, ledger) = follow_history(shapes, mergers + steps, (_, _) => {})
+  for question in questions { ledger.check_pages(state, question) }
 }
