@@ -228,8 +228,7 @@ fn Ledger.follow(edit self, edit state: State, edit tx: Tx, step: Step) {
   }
 }
 
-// Each history begins with these, so that its first step already has filings to contradict and
-// deadlines that can be extended.
+// Each history begins with a group, and with deadlines that can be extended.
 fn opening_steps() -> List<Step> {
   start = When { months_in: 0, day: :first }
   late = When { months_in: 14, day: :last }
@@ -247,9 +246,6 @@ fn opening_steps() -> List<Step> {
     :revise(:s, start, lenient),
     :change(:b, :join(:a, When { months_in: 2, day: :second }, late)),
     :change(:c, :join(:b, When { months_in: 7, day: :first }, late)),
-    :file_all(:a, 0),
-    :file_all(:b, 1),
-    :file_all(:c, -1),
     :extend(
       [Pick { who: :a, which: :r, skipped: 1 }, Pick { who: :d, which: :r, skipped: 1 }],
       1,
@@ -257,6 +253,9 @@ fn opening_steps() -> List<Step> {
     ),
   ]
 }
+
+// With these first, a history's first change already has something to contradict.
+fn filings() -> List<Step> { [:file_all(:a, 0), :file_all(:b, 1), :file_all(:c, -1)] }
 
 // Takes the steps in a new office, and calls `look` after each of them.
 fn follow_history(shapes: [Shape; 2], steps: [Step], look: fn(State, Ledger)) -> (State, Ledger) {
@@ -279,7 +278,7 @@ test "what needs amending and what was missed agree with the model" (
   shapes: [Shape; 2],
   steps: Steps,
 ) {
-  _ = follow_history(shapes, steps, (state, ledger) => {
+  _ = follow_history(shapes, filings() + steps, (state, ledger) => {
     contradicted =
       ledger.on_file.entry_list().filter(filed => not ledger.returns.has(filed.value.coverage))
     open = state.amendments.all().values().filter(amendment => amendment.outcome is :open)
@@ -310,7 +309,7 @@ test "each return's deadline and status agree with the model" (
   when: When,
 ) {
   today = when.day_number()
-  _ = follow_history(shapes, steps, (state, ledger) => {
+  _ = follow_history(shapes, filings() + steps, (state, ledger) => {
     var found = List<(Span, Deadline, Status)>()
     for which in Which.all {
       report = state.report(which.name)
@@ -408,6 +407,7 @@ test "each page of the due and missed lists agrees with the model" (
     :change(:c, :merge(:a, When { months_in: 15, day: :last })),
   ]
 
+  // Nothing is filed at first, so the lists are long and their deadlines often tie.
   (state, ledger) = follow_history(shapes, mergers + steps, (_, _) => {})
   for question in questions { ledger.check_pages(state, question) }
 }

@@ -62,6 +62,30 @@ test "the pages of a list add up to the whole of it, in order" {
   })
 }
 
+test "a page has the first of the returns that share a deadline, whichever report they're for" {
+  with_office(cleo => {
+    // Both reports are now due on the day that the year ends, and "accounts" is searched first.
+    for report in ["accounts", "vat"] {
+      same_terms = `{"frequency":"yearly","terms":{"deadline":{}}}`
+      expect signed_in("pat").patch("/reports/{report}", same_terms).status() == 200
+    }
+
+    for code in ["b", "c", "d"] { take_on(cleo, code, "accounts") }
+    take_on(cleo, "a", "vat")
+    expect listed(cleo, "/missed?limit=1") == ["2025-12-31 a vat"]
+  })
+}
+
+test "the due list looks 90 days ahead unless it's told otherwise" {
+  with_office(cleo => {
+    take_on(cleo, "acme", "accounts")
+    wait(24h * 122)
+    expect listed(signed_in("cleo"), "/due").is_empty()
+    wait(24h)
+    expect listed(signed_in("cleo"), "/due") == ["2027-09-30 acme accounts"]
+  })
+}
+
 test "today is the date in the office's time zone" {
   with_office(cleo => {
     expect cleo.get("/due").text_at("today") == "2027-03-01"
