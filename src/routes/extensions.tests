@@ -60,6 +60,19 @@ test "a group's deadline is extended at the parent" {
   })
 }
 
+test "an extension is requested today unless it says otherwise, and the ordinary deadline is still shown" {
+  with_office(cleo => {
+    take_on(cleo, "acme", "vat")
+    body = `{"reason":"A flood.","deadlines":[{"company":"acme","report":"vat",`
+      + `"start":"2027-01-01","end":"2027-03-31","until":"2027-05-20"}]}`
+    recorded = cleo.post("/extensions", body)
+    expect recorded.text_at("requested_on") == "2027-03-01"
+    expect rows(recorded, "deadlines", "start end until") == ["2027-01-01 2027-03-31 2027-05-20"]
+    shown = cleo.get("/companies/acme/periods/vat?from=2027-01-01")
+    expect rows(shown, "periods", "ordinary_deadline deadline") == ["2027-05-07 2027-05-20"]
+  })
+}
+
 test "an extension doesn't follow a period that's reshaped" {
   with_office(cleo => {
     take_on(cleo, "acme", "vat")

@@ -62,6 +62,16 @@ test "the pages of a list add up to the whole of it, in order" {
   })
 }
 
+test "the missed list can stop at an earlier deadline, and a last page that's full has no next" {
+  with_office(cleo => {
+    take_on(cleo, "acme", "vat")
+    expect listed(cleo, "/missed?through=2025-08-06") == ["2025-05-07 acme vat"]
+    page = cleo.get("/missed?through=2025-08-07&limit=2")
+    expect rows(page, "returns", "start end") == ["2025-02-10 2025-03-31", "2025-04-01 2025-06-30"]
+    expect not page.body.contains(`"next"`)
+  })
+}
+
 test "a page has the first of the returns that share a deadline, whichever report they're for" {
   with_office(cleo => {
     // Both reports are now due on the day that the year ends, and "accounts" is searched first.

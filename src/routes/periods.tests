@@ -1,6 +1,7 @@
 import server/scenarios
 import /src/office {
-  close_on, end_year_on, incorporate, join_group, periods_of, refusal, rows, take_on, with_office,
+  close_on, end_year_on, file, incorporate, join_group, periods_of, refusal, rows, take_on,
+  with_office,
 }
 
 with scenarios
@@ -107,5 +108,20 @@ test "a short period has an early deadline, and a member's has the group's" {
     listed = cleo.get("/companies/sub/periods/vat?from=2026-10-01&through=2026-12-31")
     expect rows(listed, "periods", "end filer deadline")
       == ["2026-11-09 sub 2026-12-16", "2026-11-30 top 2027-02-07", "2026-12-31 sub 2027-02-07"]
+  })
+}
+
+test "a group's filing is shown for each company, but its members only for the parent" {
+  with_office(cleo => {
+    for code in ["sub", "top"] { take_on(cleo, code, "vat") }
+    expect join_group(cleo, "sub", "top", "2026-11-10").status() == 200
+    share = "sub 2026-11-10 2026-12-31"
+    id = file(cleo, "top vat 2026-10-01 2026-12-31", "2027-01-05", [share]).text_at("id")
+
+    window = "periods/vat?from=2026-12-31&through=2026-12-31"
+    (of_top, of_sub) = (cleo.get("/companies/top/{window}"), cleo.get("/companies/sub/{window}"))
+    expect rows(of_top, "periods", "filing") == [id] and rows(of_sub, "periods", "filing") == [id]
+    expect rows(of_top, "periods.0.members", "company start end") == [share]
+    expect of_sub.int_at("periods.0.members.size") == 0
   })
 }
