@@ -22,6 +22,13 @@ import ./state { database }
 import ./today
 
 fn add_routes(edit router: http.Router<Text>) {
+  // Only the office's staff see or record anything.
+  claim before http.Router.adds(_, route, _) {
+    route.entry is :credential | :staff
+      or route.text == "POST /login"
+      or route.text == "GET /healthz"
+  }
+
   staff.add_routes(edit router)
   reports.add_routes(edit router)
   companies.add_routes(edit router)
