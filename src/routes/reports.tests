@@ -77,3 +77,15 @@ test "a revision sets the deadlines of the periods that end on or after its day"
       == ["2026-05-07", "2026-08-07", "2026-11-07", "2027-01-05"]
   })
 }
+
+test "a report has at most 200 revisions, which can still be replaced" {
+  with_office(_ => {
+    pat = signed_in("pat")
+    for year in 2000..2200 {
+      expect pat.post("/reports/vat/revisions", revision("{year}-01-01", 5)).status() == 200
+    }
+
+    expect refusal(pat.post("/reports/vat/revisions", revision("1999-01-01", 5))) == "409 too_many"
+    expect pat.post("/reports/vat/revisions", revision("2000-01-01", 6)).status() == 200
+  })
+}
