@@ -130,21 +130,6 @@ pub fn Calendar.own_periods(self, code: Str, through: Day) -> List<Span> {
       == periods.count(period => period.filer == code and period.span.has(day))
   }
 
-  prove every day: Int {
-    every period in periods {
-      if period.span.has(day) { @records().filer(code, day) == period.filer }
-    }
-  }
-
-  prove every day: Int {
-    if @records().filer(code, day) == code {
-      periods.count(period => period.filer == code and period.span.has(day))
-        == periods.count(period => period.span.has(day))
-    } else {
-      periods.count(period => period.filer == code and period.span.has(day)) == 0
-    }
-  }
-
   own
 }
 

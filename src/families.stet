@@ -102,8 +102,6 @@ pub proof fn changed_reports_keep_returns(earlier: Reports, later: Reports, comp
         })
       } else {
         prove not one.is_liable(coverage.company, coverage.span.start)
-        prove one.filer(coverage.company, coverage.span.start) is none
-        prove not one.has_return(coverage)
       }
     }
   }

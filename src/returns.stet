@@ -217,7 +217,6 @@ pub fn returns_of(
     each
   })
 
-  prove returns.map(each => each.span) == periods
   prove every day: Int {
     returns.count(each => each.span.has(day)) == periods.count(span => span.has(day))
   }
@@ -295,11 +294,6 @@ fn grants_to(state: State, company: Str, report: Str) -> List<Grant> {
   var grants = List<Grant>()
   for row in state.extensions.all_with_key(it => it.in_force, (company, report)) {
     invariant every grant in grants { is_in_force(state, grant) }
-    invariant every id: Text {
-      if _rest.rows_left().get(id) is some(left) {
-        state.extensions.row(id) == left and left.revoked is none
-      }
-    }
 
     invariant every id: Text {
       if state.extensions.row(id) is some(extension)

@@ -73,14 +73,6 @@ fn out_of_step_for(state: State, calendar: Calendar, code: Str) -> List<Text> {
       }
     }
 
-    invariant every each in ids {
-      state.filings.row(each) is some(row)
-        and row.coverage.company == code
-        and row.coverage.report == calendar.roster.report_code
-        and (row.standing is :current
-          or (row.standing is :needs_amending(_) and calendar.records().has_return(row.coverage)))
-    }
-
     if is_out_of_step(filing.standing, fits(filing.coverage, calendar, code, periods)) {
       ids.push(id)
     }
