@@ -31,3 +31,7 @@ pub data Filing {
   amends: Text? = none,  // the filing that it corrects
   standing: Standing = :current,
 }
+
+pub spec fn Filing.is_by(self, company: Str, report: Str) -> Bool {
+  @coverage.company == company and @coverage.report == report
+}

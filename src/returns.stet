@@ -1,5 +1,7 @@
 // Where each return stands: its deadline, and whether it was filed. A return is a period that a
 // company files for itself, and for any members of its group.
+part proofs/returns
+
 import ./calendar { Calendar }
 import ./days { Day, Span }
 import ./extension { Deadline, Grant, Target, extended_deadline }
@@ -25,34 +27,6 @@ fn on_file(id: Str, filing: Filing) -> OnFile? {
   }
 
   OnFile { id, span: filing.coverage.span, status }
-}
-
-spec fn follows_from(each: Return, filings: [OnFile], today: Day) -> Bool {
-  is_filed =
-    filings.any(filing => filing.span == each.span and filing.status is not :needs_amending)
-  match each.status {
-    :due | :missed => each.filing is none
-      and not is_filed
-      and (each.status is :due) == (today <= each.deadline.current)
-      and not filings.any(
-        filing => filing.span.contains(each.span) and filing.status is :needs_amending
-      )
-    :needs_amending => not is_filed
-      and filings.any(
-        filing => each.filing == filing.id
-          and filing.span.contains(each.span)
-          and filing.status is :needs_amending
-      )
-    :amended => filings.any(
-      filing => each.filing == filing.id and filing.span == each.span and filing.status is :amended
-    )
-    :filed | :filed_late => filings.any(
-      filing => each.filing == filing.id
-        and filing.span == each.span
-        and filing.status is :filed_on(day)
-        and (each.status is :filed) == (day <= each.deadline.current)
-    )
-  }
 }
 
 // A return that lies within a contradicted filing is settled by that filing's amendment. One that
@@ -120,14 +94,10 @@ pub spec fn is_deadline_of(
     }
 }
 
-spec fn is_by(filing: Filing, company: Str, report: Str) -> Bool {
-  filing.coverage.company == company and filing.coverage.report == report
-}
-
 // Whether this is the current filing of just that period.
 spec fn files(state: State, id: Str, target: Target) -> Bool {
   state.filings.row(id) is some(filing)
-    and is_by(filing, target.company, target.report)
+    and filing.is_by(target.company, target.report)
     and filing.standing is :current
     and filing.coverage.span == target.span
 }
@@ -135,7 +105,7 @@ spec fn files(state: State, id: Str, target: Target) -> Bool {
 // Whether this is a contradicted filing that has every day of that period.
 spec fn covers_until_amended(state: State, id: Str, target: Target) -> Bool {
   state.filings.row(id) is some(filing)
-    and is_by(filing, target.company, target.report)
+    and filing.is_by(target.company, target.report)
     and filing.standing is :needs_amending(_)
     and filing.coverage.span.contains(target.span)
 }
@@ -224,34 +194,6 @@ pub fn returns_of(
   returns
 }
 
-// Whether `filings` has just what `on_file` makes of a company's filings of one report.
-spec fn are_on_file(state: State, company: Str, report: Str, filings: [OnFile]) -> Bool {
-  (every each in filings {
-    state.filings.row(each.id) is some(filing)
-      and is_by(filing, company, report)
-      and on_file(each.id, filing) == each
-  })
-    and every id: Text {
-      if state.filings.row(id) is some(filing)
-          and is_by(filing, company, report)
-          and on_file(id, filing) is some(each) {
-        filings.has(each)
-      }
-    }
-}
-
-proof fn status_is_right(
-  state: State,
-  target: Target,
-  each: Return,
-  today: Day,
-  filings: [OnFile],
-) {
-  require are_on_file(state, target.company, target.report, filings)
-  require follows_from(each, filings, today), each.span == target.span
-  claim has_right_status(state, target, each, today)
-}
-
 fn filings_of(state: State, company: Str, report: Str) -> List<OnFile> {
   claim are_on_file(state, company, report, result)
 
@@ -259,19 +201,19 @@ fn filings_of(state: State, company: Str, report: Str) -> List<OnFile> {
   for row in state.filings.all_with_key(it => it.filer, (company, report)) {
     invariant every each in filings {
       state.filings.row(each.id) is some(filing)
-        and is_by(filing, company, report)
+        and filing.is_by(company, report)
         and on_file(each.id, filing) == each
     }
 
     invariant every id: Text {
       if _rest.rows_left().get(id) is some(left) {
-        state.filings.row(id) == left and is_by(left, company, report)
+        state.filings.row(id) == left and left.is_by(company, report)
       }
     }
 
     invariant every id: Text {
       if state.filings.row(id) is some(filing)
-          and is_by(filing, company, report)
+          and filing.is_by(company, report)
           and not _rest.rows_left().has(id)
           and on_file(id, filing) is some(each) {
         filings.has(each)

@@ -29,9 +29,7 @@ fn fits(coverage: Coverage, calendar: Calendar, code: Str, periods: Set<Span>) -
 
 fn out_of_step_for(state: State, calendar: Calendar, code: Str) -> List<Text> {
   claim every id: Text {
-    if state.filings.row(id) is some(filing)
-        and filing.coverage.company == code
-        and filing.coverage.report == calendar.roster.report_code {
+    if state.filings.row(id) is some(filing) and filing.is_by(code, calendar.roster.report_code) {
       if filing.standing is :current and not calendar.records().has_return(filing.coverage) {
         result.has(id)
       }
@@ -40,8 +38,7 @@ fn out_of_step_for(state: State, calendar: Calendar, code: Str) -> List<Text> {
 
   claim every id in result {
     state.filings.row(id) is some(filing)
-      and filing.coverage.company == code
-      and filing.coverage.report == calendar.roster.report_code
+      and filing.is_by(code, calendar.roster.report_code)
       and (filing.standing is :current
         or (filing.standing is :needs_amending(_)
           and calendar.records().has_return(filing.coverage)))
@@ -50,15 +47,11 @@ fn out_of_step_for(state: State, calendar: Calendar, code: Str) -> List<Text> {
   filings =
     state.filings.all_with_key(it => it.filer, (code, calendar.roster.report_code)).to_list()
   prove every entry in filings {
-    state.filings.row(entry.0) == entry.1
-      and entry.1.coverage.company == code
-      and entry.1.coverage.report == calendar.roster.report_code
+    state.filings.row(entry.0) == entry.1 and entry.1.is_by(code, calendar.roster.report_code)
   }
 
   prove every id: Text {
-    if state.filings.row(id) is some(filing)
-        and filing.coverage.company == code
-        and filing.coverage.report == calendar.roster.report_code {
+    if state.filings.row(id) is some(filing) and filing.is_by(code, calendar.roster.report_code) {
       any entry in filings { entry.0 == id }
     }
   }
