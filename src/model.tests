@@ -77,7 +77,7 @@ pub fn first_state(shapes: [Shape; 2]) -> State {
   state
 }
 
-// A change that's refused leaves the state as it was.
+// Expects the change to be saved, or refused if it makes the records inconsistent.
 pub fn apply(edit state: State, edit tx: saved_state.Tx, who: Who, change: Change) {
   var company = state.company(who.name)
   match change {
@@ -103,12 +103,56 @@ pub fn apply(edit state: State, edit tx: saved_state.Tx, who: Who, change: Chang
     :leave_groups => company.memberships.clear()
   }
 
+  var companies = state.companies.all().to_map()
+  companies[who.name] = company
   var changed = copy state
-  _ = clients.save(edit changed, edit tx, who.name, company) catch error.Error { status: 409, .. } {
+  if not are_consistent(companies) {
+    expect clients.save(edit changed, edit tx, who.name, company) fails error.Error {
+      status: 409,
+      ..,
+    }
+
     return
   }
 
+  _ = clients.save(edit changed, edit tx, who.name, company)
+  expect changed.companies.all().to_map() == companies
   state = changed
+}
+
+// Whether the office may hold these records. It has to refuse any others, and only those.
+fn are_consistent(companies: Map<Text, Company>) -> Bool {
+  for code, company in companies {
+    if company.year_end_changes.any(change => change < company.life.start) { return false }
+    if company.merged_into is some(successor)
+        and not companies.any(
+          (each, it) => each == successor and is_in(it.life, company.life.end + 1)
+        ) {
+      return false
+    }
+
+    for today in first_day..=last_day {
+      reports = company.liabilities.filter(each => is_in(each.span, today)).map(each => each.report)
+      if Set.of(reports).size < reports.size
+          or company.memberships.count(each => is_in(each.span, today)) > 1
+          or leads_into_circle(companies, code, today) {
+        return false
+      }
+    }
+  }
+
+  true
+}
+
+fn leads_into_circle(companies: Map<Text, Company>, code: Str, today: Int) -> Bool {
+  var link: Text = code
+  for _ in 0..companies.size {
+    company = companies.get(link) else panic("every parent is one of the four")
+    link =
+      company.memberships.first_where(each => is_in(each.span, today))?.parent else return false
+  }
+
+  true
 }
 
 data Model { which: Which, report: Report, companies: Map<Text, Company> }
@@ -195,6 +239,23 @@ test "periods agree with the model" (shapes: [Shape; 2], history: History) {
       expect calendar.periods(period.filer, last_day)
         .any(own => own.filer == period.filer and own.span.contains(period.span))
     }
+  }
+}
+
+type Links = List<(Who, Who, When, When)> where it.size <= 12
+
+// A history of mixed changes seldom has enough memberships to close a long circle.
+test "a membership is refused just when it would overlap another, or close a circle" (
+  links: Links,
+) {
+  shape = Shape { frequency: :yearly, basis: :calendar_year, consolidated: true }
+  var state = first_state([shape, shape])
+  var tx = saved_state.fake_tx("cleo", Moment.epoch())
+  (start, end) = (When { months_in: 2, day: :first }, When { months_in: 9, day: :last })
+  apply(edit state, edit tx, :b, :join(:a, start, end))
+  apply(edit state, edit tx, :c, :join(:b, When { months_in: 5, day: :first }, end))
+  for (who, parent, one, other) in links {
+    apply(edit state, edit tx, who, :join(parent, one, other))
   }
 }
 
