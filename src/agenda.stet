@@ -1,8 +1,12 @@
 // The office's lists of what's due and what was missed, across all of its clients.
+part proofs/agenda
+
 import ./calendar { Calendar }
 import ./clients { responsible_for }
 import ./days { Day, Span }
-import ./returns { Status, returns_of }
+import ./families { Side, returns_are_alike }
+import ./records { Companies, Records }
+import ./returns { Status, is_outstanding, outstanding }
 import ./state { State }
 
 // Where a return comes in a list. No two returns have the same place.
@@ -20,8 +24,41 @@ pub data Search {
   limit: Size,
 }
 
+spec fn Search.is_for(self, company: Str) -> Bool { @company is none or @company == company }
+
+// Whether this is a return that nobody has filed, and that belongs on the list after the cursor.
+// It leaves out which company the search is for.
+spec fn Search.wants(self, state: State, place: Place, span: Span, today: Day) -> Bool {
+  report = state.reports.row(place.report) else return false
+  office = Records { report_code: place.report, report, companies: state.companies.contents() }
+  is_outstanding(state, office, place.company, span, place.deadline)
+    and place.start == span.start
+    and place.deadline <= @through
+    and @status == (if today <= place.deadline { :due } else { :missed })
+    and (@report is none or @report == place.report)
+    and not (@after is some(after) and place <= after)
+}
+
+// Whether a page that's made from these items has the return, or is full before it gets there.
+spec fn accounts_for(items: [Item], limit: Size, place: Place, span: Span) -> Bool {
+  items.any(item => item.place == place and item.span == span)
+    or items.count(item => item.place <= place) >= limit
+}
+
 // Returns the first returns that the search finds, earliest deadline first.
 pub fn find(state: State, search: Search, today: Day) -> List<Item> {
+  claim result.size <= search.limit and is_in_order(result)
+  claim every item in result { search.wants(state, item.place, item.span, today) }
+
+  // Nothing is left off the office's list, or off that of the company which has to file it.
+  claim every place: Place {
+    every span: Span {
+      if search.wants(state, place, span, today) and search.is_for(place.company) {
+        accounts_for(result, search.limit, place, span)
+      }
+    }
+  }
+
   companies = state.companies.all().to_map()
   filers = companies.keys()
     .map(code => (code, responsible_for(state, code, today)))
@@ -31,25 +68,70 @@ pub fn find(state: State, search: Search, today: Day) -> List<Item> {
         or search.company == responsible
     )
 
+  prove every code: Text {
+    if state.companies.contents().has(code) and search.is_for(code) {
+      any filer in filers { filer.0 == code }
+    }
+  }
+
   var items = List<Item>(), through = search.through
-  for (report_code, report) in state.reports.all().to_list() {
+  reports = state.reports.all().to_list()
+  for done, (report_code, report) in reports {
+    invariant through <= search.through
+    invariant every item in items { search.wants(state, item.place, item.span, today) }
+    invariant every place: Place {
+      every span: Span {
+        if search.wants(state, place, span, today)
+            and search.is_for(place.company)
+            and (place.deadline > through or reports[..done].any(each => each.0 == place.report)) {
+          accounts_for(items, search.limit, place, span)
+        }
+      }
+    }
+
+    prove state.reports.row(report_code) == report
     if search.report is some(wanted) and wanted != report_code { continue }
     calendar = Calendar(report_code, report, companies)
-    for (company, responsible) in filers {
-      // No period begins after its deadline, so this leaves none out.
-      for each in returns_of(state, calendar, company, through, today) {
-        deadline = each.deadline.current
-        if each.status != search.status or deadline > through { continue }
-        place = Place { deadline, company, report: report_code, start: each.span.start }
-
-        if search.after is some(after) and place <= after { continue }
-        items.push(Item { place, span: each.span, responsible })
+    for at, (company, responsible) in filers {
+      invariant through <= search.through
+      invariant every item in items { search.wants(state, item.place, item.span, today) }
+      invariant every place: Place {
+        every span: Span {
+          if search.wants(state, place, span, today)
+              and search.is_for(place.company)
+              and (place.deadline > through
+                or reports[..done].any(each => each.0 == place.report)
+                or (place.report == report_code
+                  and filers[..at].any(each => each.0 == place.company))) {
+            accounts_for(items, search.limit, place, span)
+          }
+        }
       }
+
+      items.append(search.items_of(state, calendar, company, responsible, through, today))
 
       // Once the page is full, nothing with a later deadline can get onto it.
       if items.size > 2 * search.limit {
         keep_first(edit items, search.limit)
         if items.last() is some(last) { through = last.place.deadline }
+      }
+    }
+
+    prove every place: Place {
+      every span: Span {
+        if search.wants(state, place, span, today) { state.companies.contents().has(place.company) }
+      }
+    } by {
+      wanted_company_exists(search, state, place, span, today)
+    }
+
+    prove every place: Place {
+      every span: Span {
+        if search.wants(state, place, span, today)
+            and search.is_for(place.company)
+            and place.report == report_code {
+          accounts_for(items, search.limit, place, span)
+        }
       }
     }
   }
@@ -58,7 +140,77 @@ pub fn find(state: State, search: Search, today: Day) -> List<Item> {
   items
 }
 
+// Returns what the search finds of one company's returns, with deadlines up to `through`.
+fn Search.items_of(
+  self,
+  state: State,
+  calendar: Calendar,
+  company: Str,
+  responsible: Str,
+  through: Day,
+  today: Day,
+) -> List<Item> {
+  spec report_code = calendar.roster.report_code
+  proved require through <= @through and (@report is none or @report == report_code)
+  proved require state.reports.row(report_code) == calendar.roster.report
+  proved require calendar.records().companies == state.companies.contents()
+  claim every item in result { @wants(state, item.place, item.span, today) }
+  claim every place: Place {
+    every span: Span {
+      if @wants(state, place, span, today)
+          and place.deadline <= through
+          and place.company == company
+          and place.report == report_code {
+        result.any(item => item.place == place and item.span == span)
+      }
+    }
+  }
+
+  proof order_is_ignored(state, calendar)
+  unfiled = outstanding(state, calendar, company, through, today)
+  prove every place: Place {
+    every span: Span {
+      if @wants(state, place, span, today)
+          and place.deadline <= through
+          and place.company == company
+          and place.report == report_code {
+        any each in unfiled {
+          each.span == span and each.deadline.current == place.deadline and each.status == @status
+        }
+      }
+    }
+  } by {
+    prove is_outstanding(state, calendar.records(), company, span, place.deadline)
+  }
+
+  unfiled.filter_map(each => {
+    place = Place {
+      deadline: each.deadline.current,
+      company,
+      report: calendar.roster.report_code,
+      start: each.span.start,
+    }
+
+    if each.status != @status or (@after is some(after) and place <= after) { return none }
+    Item { place, span: each.span, responsible }
+  })
+}
+
+spec fn is_in_order(items: [Item]) -> Bool {
+  every at in 0..items.size {
+    every earlier in 0..at { items[earlier].place <= items[at].place }
+  }
+}
+
 fn keep_first(edit items: List<Item>, limit: Size) {
+  claim items.size == min(limit, (old items).size) and is_in_order(items)
+  claim every item in items { (old items).has(item) }
+  claim every place: Place {
+    every span: Span {
+      if accounts_for(old items, limit, place, span) { accounts_for(items, limit, place, span) }
+    }
+  }
+
   items.sort_with((one, other) => one.place < other.place)
   items.truncate(limit)
 }

@@ -1,5 +1,6 @@
 // Why a company's returns depend only on its own family. Only proofs use this.
 import ./company { Company, max_companies }
+import ./days { Span }
 import ./filing { Coverage }
 import ./records { Companies, Records, Reports, is_return }
 
@@ -140,6 +141,14 @@ pub proof fn returns_are_alike(side: Side, one: Records, other: Records) {
   require side.is_alike(one, other)
   claim every coverage: Coverage {
     if side.has(coverage.company) { one.has_return(coverage) == other.has_return(coverage) }
+  }
+
+  claim every code: Text {
+    every span: Span {
+      if side.has(code) {
+        one.is_period(code, span, code) == other.is_period(code, span, code)
+      }
+    }
   }
 
   prove every filer: Text {

@@ -6,6 +6,7 @@ import ./calendar { Calendar }
 import ./days { Day, Span }
 import ./extension { Deadline, Grant, Target, extended_deadline }
 import ./filing { Filing }
+import ./records { Records }
 import ./report { Report }
 import ./state { State }
 
@@ -110,14 +111,38 @@ spec fn covers_until_amended(state: State, id: Str, target: Target) -> Bool {
     and filing.coverage.span.contains(target.span)
 }
 
+spec fn is_unfiled(state: State, target: Target) -> Bool {
+  every id: Text {
+    not files(state, id, target) and not covers_until_amended(state, id, target)
+  }
+}
+
+// Whether a company has a return for `span` that nobody has filed, and this is its deadline.
+pub spec fn is_outstanding(
+  state: State,
+  records: Records,
+  code: Str,
+  span: Span,
+  deadline: Day,
+) -> Bool {
+  opaque
+  target = Target { company: code, report: records.report_code, span }
+  records.is_period(code, span, code)
+    and is_unfiled(state, target)
+    and records.report.ordinary_deadline(span.end) returns _
+    and is_deadline_of(state, records.report, target, Deadline {
+      ordinary: records.report.ordinary_deadline(span.end),
+      current: deadline,
+      times_extended: 0,
+    })
+}
+
 // Whether a return's status and filing are the ones that the stored filings give it.
 pub spec fn has_right_status(state: State, target: Target, each: Return, today: Day) -> Bool {
   opaque
   id = each.filing
     else return each.status == (if today <= each.deadline.current { :due } else { :missed })
-      and every other: Text {
-        not files(state, other, target) and not covers_until_amended(state, other, target)
-      }
+      and is_unfiled(state, target)
 
   filing = state.filings.row(id) else return false
   if files(state, id, target) {
@@ -158,7 +183,8 @@ pub fn returns_of(
   }
 
   claim every each in result {
-    each.deadline.ordinary == calendar.roster.report.ordinary_deadline(each.span.end)
+    calendar.roster.report.ordinary_deadline(each.span.end) returns _
+      and each.deadline.ordinary == calendar.roster.report.ordinary_deadline(each.span.end)
   }
 
   // One that nobody filed is due until its deadline, and missed after it.
@@ -192,6 +218,52 @@ pub fn returns_of(
   }
 
   returns
+}
+
+// Returns those that nobody has filed, and whose deadlines are on or before `through`.
+pub fn outstanding(
+  state: State,
+  calendar: Calendar,
+  code: Str,
+  through: Day,
+  today: Day,
+) -> List<Return> {
+  claim every each in result {
+    is_outstanding(state, calendar.records(), code, each.span, each.deadline.current)
+      and each.deadline.current <= through
+      and each.status == if today <= each.deadline.current { :due } else { :missed }
+  }
+
+  claim every span: Span {
+    every deadline: Day {
+      if deadline <= through and is_outstanding(state, calendar.records(), code, span, deadline) {
+        any each in result { each.span == span and each.deadline.current == deadline }
+      }
+    }
+  }
+
+  // No period begins after its deadline, so this leaves none out.
+  var found = returns_of(state, calendar, code, through, today)
+  prove every each in found {
+    tells_if_outstanding(state, calendar.records(), code, each, today)
+  } by {
+    return_tells(state, calendar.records(), code, each, today)
+  }
+
+  prove every span: Span {
+    every deadline: Day {
+      if deadline <= through and is_outstanding(state, calendar.records(), code, span, deadline) {
+        any each in found { each.span == span }
+      }
+    }
+  } by {
+    unfold is_outstanding(state, calendar.records(), code, span, deadline)
+    prove span.end <= deadline
+    period_is_found(calendar.records(), code, span, found)
+  }
+
+  found.retain(each => each.status is :due | :missed and each.deadline.current <= through)
+  found
 }
 
 fn filings_of(state: State, company: Str, report: Str) -> List<OnFile> {

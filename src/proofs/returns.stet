@@ -57,3 +57,45 @@ proof fn status_is_right(
   require follows_from(each, filings, today), each.span == target.span
   claim has_right_status(state, target, each, today)
 }
+
+// Whether a return is due or missed just if it's outstanding, and then has that deadline.
+spec fn tells_if_outstanding(
+  state: State,
+  records: Records,
+  code: Str,
+  each: Return,
+  today: Day,
+) -> Bool {
+  if each.status is not :due | :missed {
+    return every deadline: Day {
+      not is_outstanding(state, records, code, each.span, deadline)
+    }
+  }
+
+  (each.status is :due) == (today <= each.deadline.current)
+    and is_outstanding(state, records, code, each.span, each.deadline.current)
+    and every deadline: Day {
+      if is_outstanding(state, records, code, each.span, deadline) {
+        deadline == each.deadline.current
+      }
+    }
+}
+
+proof fn return_tells(state: State, records: Records, code: Str, each: Return, today: Day) {
+  spec target = Target { company: code, report: records.report_code, span: each.span }
+
+  require records.is_period(code, each.span, code), has_right_status(state, target, each, today)
+  require is_deadline_of(state, records.report, target, each.deadline)
+  require records.report.ordinary_deadline(each.span.end) returns _
+  require records.report.ordinary_deadline(each.span.end) == each.deadline.ordinary
+
+  claim tells_if_outstanding(state, records, code, each, today)
+}
+
+// Two of a company's periods that share a day are the same one.
+proof fn period_is_found(records: Records, code: Str, span: Span, found: [Return]) {
+  require records.is_period(code, span, code)
+  require every each in found { records.is_period(code, each.span, code) }
+  require found.count(each => each.span.has(span.start)) == 1
+  claim any each in found { each.span == span }
+}
