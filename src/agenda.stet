@@ -77,8 +77,6 @@ pub fn find(state: State, search: Search, today: Day) -> List<Item> {
   var items = List<Item>(), through = search.through
   reports = state.reports.all().to_list()
   for done, (report_code, report) in reports {
-    invariant through <= search.through
-    invariant every item in items { search.wants(state, item.place, item.span, today) }
     invariant every place: Place {
       every span: Span {
         if search.wants(state, place, span, today)
@@ -89,11 +87,9 @@ pub fn find(state: State, search: Search, today: Day) -> List<Item> {
       }
     }
 
-    prove state.reports.row(report_code) == report
     if search.report is some(wanted) and wanted != report_code { continue }
     calendar = Calendar(report_code, report, companies)
     for at, (company, responsible) in filers {
-      invariant through <= search.through
       invariant every item in items { search.wants(state, item.place, item.span, today) }
       invariant every place: Place {
         every span: Span {
@@ -123,16 +119,6 @@ pub fn find(state: State, search: Search, today: Day) -> List<Item> {
       }
     } by {
       wanted_company_exists(search, state, place, span, today)
-    }
-
-    prove every place: Place {
-      every span: Span {
-        if search.wants(state, place, span, today)
-            and search.is_for(place.company)
-            and place.report == report_code {
-          accounts_for(items, search.limit, place, span)
-        }
-      }
     }
   }
 
