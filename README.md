@@ -94,25 +94,51 @@ A period's `status` is `due`, `missed`, `filed`, `filed_late`, `needs_amending` 
 
 ## What's proved, and what isn't
 
-**Proved,** of calls that return:
+The proofs are about calls that return, so they don't rule out a request that panics or is refused.
+They take the libraries on trust, including the store's, and stop short of reading a request, writing
+its reply and knowing today's date. The code and its claims share `date_of`, `Span.has`,
+`Span.contains` and the months in each frequency, which are only tested.
+
+**Proved of the calendar,** against the day-by-day meaning of the records in src/records.stet:
 - Every day that a company is liable for a report is in exactly one of its periods, and no other day is
-  in any, as far ahead as they're asked for. That each period ends on the right day is only tested.
+  in any, as far ahead as they're asked for. A period ends just where its filer changes, its liability
+  ends or a part of its filer's year does.
 - A duty moves only for a consolidated report, and then to the highest liable company in the chain of
-  parents, on every day of the period. So it never moves to a company that doesn't have to file.
-- A deadline is never before its period's last day. Its exact date is only tested.
-- An extension moves only the deadlines that it names, and never makes one earlier. One is allowed just
-  when it's within the report's rule. Finding the extensions, and the rule in force, is only tested.
-- A return is due until its deadline and missed after it, unless one filing has every one of its days.
-  Finding the filings, and putting the lists together, is only tested.
-- No route deletes a filing or changes what it says was filed, and none lets a clerk change a report.
-  These two take the store's library on trust.
+  parents. Each day that leaves a member is in exactly one of that company's returns, which lists the
+  member for it once. That a circle of memberships is refused is only tested.
+- A return's deadline is the exact date that the terms in force give it, unless extensions that name it
+  and aren't revoked are later. Then it's the latest of those.
+- A return's status is the one that the stored filings give it. So it's due until its deadline and
+  missed after it, unless it's filed or lies within a filing that needs amending.
+- A page of the due or missed list has only such returns, in order. It leaves none out after its cursor,
+  unless it's full before it gets there. It's only tested that none is listed twice, and that a company's
+  list has the returns of those that it has absorbed, and nobody else's.
 
-**Checked on every change to a company,** which isn't saved otherwise: each filing that the change
-contradicts is marked for amending, and has an open amendment. The check uses the same comparison as the
-code that raises amendments, so it catches a route that skips that, and not a wrong comparison.
+**Proved of every route:**
+- No filing is left current once the records contradict it. One that needs amending has exactly one open
+  amendment, and it's `amended` only by a completed one. It's only tested that no amendment is raised
+  needlessly, that one is withdrawn when the records agree again, and that it asks for all of the
+  returns that it should.
+- An amendment ends once and is kept, and a correction is filed only by completing one. A filing that's
+  amended or voided stays so.
+- No filing is deleted, and what it says was filed never changes. Only a partner voids one.
+- Only a partner changes a report, and one that's in use keeps its periods.
+- An extension is no longer than its report allowed when it was recorded. After that it can only be
+  revoked, and just once. The decision on `max_count` and `after_deadline` is proved too, but counting the
+  earlier extensions, and that the route obeys that decision, are only tested.
+- All but `/login` and `/healthz` need a token. That only a partner manages the staff is only tested.
 
-**Tested:** periods, amendments and the missed list against a separate model that goes a day at a time,
-on generated histories; mergers; who may call each route; clerks who act at once; crashes and disk
+The first two are proved of an empty store, and to be kept by each change. Nothing rechecks rows that an
+earlier version saved.
+
+**Checked on every change,** which isn't saved otherwise: the limits of 100 reports and 5,000 companies.
+The rest of `State.rules` runs then too, behind the proofs. Its check for contradicted filings only looks
+at changes to companies.
+
+**Tested** against a separate model that goes a day at a time, on generated histories of four companies
+and two reports: which changes to a company are refused, periods, deadlines, revisions, extensions,
+statuses, amendments, and the pages of the due and missed lists. The model doesn't go through HTTP. Other
+tests do, for requests and replies; who may call each route; clerks who act at once; crashes and disk
 faults; and the largest inputs, on the built server.
 
 With 800 companies, six reports and 130,000 filings over ten years, each list took about 0.1 s, in 100 MB of memory.
