@@ -3,6 +3,7 @@
 
 It runs in an empty folder, with the program's path in PROGRAM and a free port in PORT.
 """
+import datetime
 import http.client
 import json
 import os
@@ -12,8 +13,8 @@ LOGIN = {"name": "pat", "password": "a long password"}
 
 
 class Server:
-    def __init__(self):
-        settings = {"PARTNER_NAME": LOGIN["name"], "PARTNER_PASSWORD": LOGIN["password"]}
+    def __init__(self, data="data"):
+        settings = {"PARTNER_NAME": LOGIN["name"], "PARTNER_PASSWORD": LOGIN["password"], "DATA": data}
         with open("server.log", "a") as log:
             self.process = subprocess.Popen(
                 [os.environ["PROGRAM"]], env=os.environ | settings, stdout=subprocess.PIPE, stderr=log
@@ -95,6 +96,25 @@ def try_widest_dates(server):
     assert len(server.call("GET", "/due?through=2199-12-31&limit=1000")["returns"]) == 1000
 
 
+def days_after(date, days):
+    return str(datetime.date.fromisoformat(date) + datetime.timedelta(days))
+
+
+def try_years_of_extensions(server):
+    """Every month for twenty years, one extension gives 1,000 clients another day."""
+    server.call("POST", "/reports", report("vat", "monthly"), 201)
+    codes = [f"c{number}" for number in range(1000)]
+    for code in codes:
+        server.call("POST", "/companies", company(code, "2006-01-01"), 201)
+        server.call("POST", f"/companies/{code}/liabilities", {"report": "vat"})
+
+    for period in server.call("GET", "/companies/c0/periods/vat?through=2025-12-31")["periods"]:
+        month = {"report": "vat", "start": period["start"], "end": period["end"]}
+        month["until"] = days_after(period["deadline"], 1)
+        deadlines = [month | {"company": code} for code in codes]
+        server.call("POST", "/extensions", {"deadlines": deadlines, "reason": "As usual."}, 201)
+
+
 with Server() as server:
     server.log_in()
     fill_office(server)
@@ -110,3 +130,7 @@ with Server() as server:
     assert [each["id"] for each in listed] == closed["amendments"]["raised"]
     server.process.terminate()
     assert server.process.wait(10) == 0, "the server didn't stop cleanly"
+
+with Server("extensions") as server:
+    server.log_in()
+    try_years_of_extensions(server)
