@@ -42,7 +42,8 @@ class Server:
 
 
 def report(code, frequency):
-    terms = {"deadline": {"days": 20}, "extensions": {"max_days": 30, "after_deadline": True}}
+    extensions = {"max_days": 30, "max_count": 10, "after_deadline": True}
+    terms = {"deadline": {"days": 20}, "extensions": extensions}
     return {
         "code": code,
         "name": code,
@@ -100,19 +101,36 @@ def days_after(date, days):
     return str(datetime.date.fromisoformat(date) + datetime.timedelta(days))
 
 
-def try_years_of_extensions(server):
-    """Every month for twenty years, one extension gives 1,000 clients another day."""
-    server.call("POST", "/reports", report("vat", "monthly"), 201)
-    codes = [f"c{number}" for number in range(1000)]
+def try_many_extensions(server, companies, reports, months_at_once, months, times):
+    """Gives each of the first `months` deadlines another day, `times` over, 1,000 at a time."""
+    assert companies * reports * months_at_once == 1000
+    codes = [f"c{number}" for number in range(companies)]
+    report_codes = [f"r{number}" for number in range(reports)]
+    for report_code in report_codes:
+        server.call("POST", "/reports", report(report_code, "monthly"), 201)
     for code in codes:
         server.call("POST", "/companies", company(code, "2006-01-01"), 201)
-        server.call("POST", f"/companies/{code}/liabilities", {"report": "vat"})
+        for report_code in report_codes:
+            server.call("POST", f"/companies/{code}/liabilities", {"report": report_code})
 
-    for period in server.call("GET", "/companies/c0/periods/vat?through=2025-12-31")["periods"]:
-        month = {"report": "vat", "start": period["start"], "end": period["end"]}
-        month["until"] = days_after(period["deadline"], 1)
-        deadlines = [month | {"company": code} for code in codes]
-        server.call("POST", "/extensions", {"deadlines": deadlines, "reason": "As usual."}, 201)
+    path = f"/companies/{codes[-1]}/periods/{report_codes[-1]}?through=2099-12-31"
+    periods = server.call("GET", path)["periods"]
+    for first in range(0, months, months_at_once):
+        for days in range(1, times + 1):
+            deadlines = [
+                {"company": code, "report": report_code, "start": period["start"], "end": period["end"]}
+                | {"until": days_after(period["deadline"], days)}
+                for code in codes
+                for report_code in report_codes
+                for period in periods[first : first + months_at_once]
+            ]
+            server.call("POST", "/extensions", {"deadlines": deadlines, "reason": "As usual."}, 201)
+
+    expected = [days_after(each["deadline"], times) for each in periods[:months]]
+    expected += [each["deadline"] for each in periods[months:]]
+    assert [each["deadline"] for each in server.call("GET", path)["periods"]] == expected
+    missed = server.call("GET", f"/missed?through={expected[0]}&limit=1000")["returns"]
+    assert [each["deadline"] for each in missed] == [expected[0]] * companies * reports
 
 
 with Server() as server:
@@ -131,6 +149,13 @@ with Server() as server:
     server.process.terminate()
     assert server.process.wait(10) == 0, "the server didn't stop cleanly"
 
-with Server("extensions") as server:
-    server.log_in()
-    try_years_of_extensions(server)
+# The largest extension is accepted however it's made up, and however many came before it.
+for number, shape in enumerate([
+    dict(companies=1000, reports=1, months_at_once=1, months=240, times=1),
+    dict(companies=10, reports=100, months_at_once=1, months=24, times=2),
+    dict(companies=50, reports=2, months_at_once=10, months=240, times=3),
+    dict(companies=1, reports=1, months_at_once=1000, months=1000, times=10),
+]):
+    with Server(f"extensions-{number}") as server:
+        server.log_in()
+        try_many_extensions(server, **shape)
