@@ -5,6 +5,7 @@ import ./calendar { Calendar }
 import ./clients { responsible_for }
 import ./days { Day, Span }
 import ./families { Side, returns_are_alike }
+import ./grants { Grants }
 import ./records { Companies, Records }
 import ./returns { Status, is_outstanding, outstanding }
 import ./state { State }
@@ -89,6 +90,7 @@ pub fn find(state: State, search: Search, today: Day) -> List<Item> {
 
     if search.report is some(wanted) and wanted != report_code { continue }
     calendar = Calendar(report_code, report, companies)
+    grants = Grants(state, report_code, filers.map(((code, _)) => code))
     for at, (company, responsible) in filers {
       invariant every item in items { search.wants(state, item.place, item.span, today) }
       invariant every place: Place {
@@ -104,7 +106,7 @@ pub fn find(state: State, search: Search, today: Day) -> List<Item> {
         }
       }
 
-      items.append(search.items_of(state, calendar, company, responsible, through, today))
+      items.append(search.items_of(state, calendar, grants, company, responsible, through, today))
 
       // Once the page is full, nothing with a later deadline can get onto it.
       if items.size > 2 * search.limit {
@@ -131,6 +133,7 @@ fn Search.items_of(
   self,
   state: State,
   calendar: Calendar,
+  grants: Grants,
   company: Str,
   responsible: Str,
   through: Day,
@@ -140,6 +143,7 @@ fn Search.items_of(
   proved require through <= @through and (@report is none or @report == report_code)
   proved require state.reports.row(report_code) == calendar.roster.report
   proved require calendar.records().companies == state.companies.contents()
+  proved require grants.has_all_to(state, company, report_code)
   claim every item in result { @wants(state, item.place, item.span, today) }
   claim every place: Place {
     every span: Span {
@@ -153,7 +157,7 @@ fn Search.items_of(
   }
 
   proof order_is_ignored(state, calendar)
-  unfiled = outstanding(state, calendar, company, through, today)
+  unfiled = outstanding(state, calendar, grants, company, through, today)
   prove every place: Place {
     every span: Span {
       if @wants(state, place, span, today)

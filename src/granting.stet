@@ -3,11 +3,11 @@ import error
 import ./calendar { Calendar }
 import ./days { Day }
 import ./extension { Deadline, Extension, Refusal, Target, refusal }
-import ./returns { returns_of }
+import ./grants { Grants }
 import ./state { State }
 
 // Returns the deadline that each target names, or none if it's no longer a return, or never was.
-pub fn find_deadlines(state: State, targets: [Target], today: Day) -> List<Deadline?> {
+pub fn find_deadlines(state: State, targets: [Target]) -> List<Deadline?> {
   claim result.size == targets.size
   claim every at, target in targets {
     if result[at] is some(deadline) {
@@ -16,15 +16,18 @@ pub fn find_deadlines(state: State, targets: [Target], today: Day) -> List<Deadl
     }
   }
 
-  companies = state.families(targets.map(target => target.company))
+  codes = targets.map(target => target.company)
+  companies = state.families(codes)
   var deadlines = List.filled<Deadline?>(targets.size, none)
   for report_code in Set.of(targets.map(target => target.report)) {
     report = state.report(report_code)
     calendar = Calendar(report_code, report, companies)
+    grants = Grants(state, report_code, codes)
     for at, target in targets {
       if target.report != report_code { continue }
-      returns = returns_of(state, calendar, target.company, target.span.start, today)
-      deadlines[at] = returns.last_where(each => each.span == target.span)?.deadline
+      if calendar.own_periods(target.company, target.span.start).has(target.span) {
+        deadlines[at] = grants.deadline(report, target)
+      }
     }
   }
 
@@ -65,7 +68,7 @@ pub fn check(state: State, extension: Extension, today: Day) {
     state.check_known(target.company, target.report) catch e { fail about(at, e) }
   }
 
-  for at, found in find_deadlines(state, targets, today) {
+  for at, found in find_deadlines(state, targets) {
     deadline = found
       else fail about(at, error.conflict("it doesn't file for that period", code: "unknown_period"))
 

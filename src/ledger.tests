@@ -10,6 +10,7 @@ import ./deadline { DeadlineRule }
 import ./extension { Deadline, Extension, ExtensionRule, Grant, Target }
 import ./filing { Coverage, Retraction, Stamp, Submission }
 import ./granting
+import ./grants { Grants }
 import ./model {
   Change, Shape, When, Which, Who, all_returns, apply, counted_deadline, first_state, is_in,
   last_day,
@@ -315,8 +316,9 @@ test "each return's deadline and status agree with the model" (
       report = state.report(which.name)
       for who in Who.all {
         companies = state.families([who.name])
-        returns =
-          returns_of(state, Calendar(which.name, report, companies), who.name, last_day, today)
+        calendar = Calendar(which.name, report, companies)
+        grants = Grants(state, which.name, [who.name])
+        returns = returns_of(state, calendar, grants, who.name, last_day, today)
         found.append(returns.map(each => (each.span, each.deadline, each.status)))
       }
     }

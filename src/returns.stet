@@ -4,10 +4,10 @@ part proofs/returns
 
 import ./calendar { Calendar }
 import ./days { Day, Span }
-import ./extension { Deadline, Grant, Target, extended_deadline }
+import ./extension { Deadline, Target }
 import ./filing { Filing }
+import ./grants { Grants, is_deadline_of }
 import ./records { Records }
-import ./report { Report }
 import ./state { State }
 
 pub type Status = due | missed | filed | filed_late | needs_amending | amended
@@ -67,32 +67,6 @@ fn assess(span: Span, deadline: Deadline, today: Day, filings: [OnFile]) -> Retu
     status: if today > deadline.current { :missed } else { :due },
     filing: none,
   }
-}
-
-// Whether an extension that hasn't been revoked has this grant.
-spec fn is_in_force(state: State, grant: Grant) -> Bool {
-  any id: Text {
-    state.extensions.row(id) is some(extension)
-      and extension.revoked is none
-      and extension.grants.has(grant)
-  }
-}
-
-// Whether a deadline is its report's own, unless extensions that name it are later, and then the
-// latest of those.
-pub spec fn is_deadline_of(
-  state: State,
-  report: Report,
-  target: Target,
-  deadline: Deadline,
-) -> Bool {
-  Deadline { ordinary, current, .. } = deadline
-  report.sets_deadline(target.span.end, ordinary)
-    and (current == ordinary
-      or (current > ordinary and is_in_force(state, Grant { target, until: current })))
-    and every until: Day {
-      if is_in_force(state, Grant { target, until }) { until <= current }
-    }
 }
 
 // Whether this is the current filing of just that period.
@@ -160,10 +134,12 @@ pub spec fn has_right_status(state: State, target: Target, each: Return, today: 
 pub fn returns_of(
   state: State,
   calendar: Calendar,
+  grants: Grants,
   code: Str,
   through: Day,
   today: Day,
 ) -> List<Return> {
+  proved require grants.has_all_to(state, code, calendar.roster.report_code)
   claim every each in result { calendar.records().is_period(code, each.span, code) }
   claim every day: Int {
     if day <= through {
@@ -202,13 +178,9 @@ pub fn returns_of(
 
   report = calendar.roster.report_code
   filings = filings_of(state, code, report)
-  grants = grants_to(state, code, report)
   returns = periods.map(span => {
     target = Target { company: code, report, span }
-    ordinary = calendar.roster.report.ordinary_deadline(span.end)
-    current = extended_deadline(target, ordinary, grants)
-    times_extended = grants.count(grant => grant.target == target)
-    each = assess(span, Deadline { ordinary, current, times_extended }, today, filings)
+    each = assess(span, grants.deadline(calendar.roster.report, target), today, filings)
     proof status_is_right(state, target, each, today, filings)
     each
   })
@@ -224,10 +196,12 @@ pub fn returns_of(
 pub fn outstanding(
   state: State,
   calendar: Calendar,
+  grants: Grants,
   code: Str,
   through: Day,
   today: Day,
 ) -> List<Return> {
+  proved require grants.has_all_to(state, code, calendar.roster.report_code)
   claim every each in result {
     is_outstanding(state, calendar.records(), code, each.span, each.deadline.current)
       and each.deadline.current <= through
@@ -243,7 +217,7 @@ pub fn outstanding(
   }
 
   // No period begins after its deadline, so this leaves none out.
-  var found = returns_of(state, calendar, code, through, today)
+  var found = returns_of(state, calendar, grants, code, through, today)
   prove every each in found {
     tells_if_outstanding(state, calendar.records(), code, each, today)
   } by {
@@ -296,33 +270,4 @@ fn filings_of(state: State, company: Str, report: Str) -> List<OnFile> {
   }
 
   filings
-}
-
-fn grants_to(state: State, company: Str, report: Str) -> List<Grant> {
-  claim every grant: Grant {
-    if grant.target.company == company and grant.target.report == report {
-      result.has(grant) == is_in_force(state, grant)
-    }
-  }
-
-  var grants = List<Grant>()
-  for row in state.extensions.all_with_key(it => it.in_force, (company, report)) {
-    invariant every grant in grants { is_in_force(state, grant) }
-
-    invariant every id: Text {
-      if state.extensions.row(id) is some(extension)
-          and extension.revoked is none
-          and not _rest.rows_left().has(id) {
-        every grant in extension.grants {
-          if grant.target.company == company and grant.target.report == report { grants.has(grant) }
-        }
-      }
-    }
-
-    grants.append(
-      row.read(extension => extension.grants.filter(grant => grant.target.company == company))
-    )
-  }
-
-  grants
 }

@@ -6,6 +6,7 @@ import ./calendar { Calendar }
 import ./days { Day, Span }
 import ./families { family_is_enough }
 import ./filing { Coverage, Filing, Retraction, Share, Submission }
+import ./grants { Grants }
 import ./records { Records }
 import ./returns { returns_of }
 import ./state { State }
@@ -26,7 +27,8 @@ pub fn file(state: State, coverage: Coverage, submission: Submission, today: Day
     Records { report_code: coverage.report, report, companies: state.companies.contents() },
     SpecMap.of(companies),
   )
-  named = returns_of(state, calendar, company, span.start, today)
+  grants = Grants(state, coverage.report, [company])
+  named = returns_of(state, calendar, grants, company, span.start, today)
       .last_where(each => each.span == span)
     else fail error.conflict("the company doesn't file for that period", code: "unknown_period")
   if named.status is :needs_amending {
@@ -61,7 +63,8 @@ pub fn corrections(state: State, filing: Filing, today: Day) -> List<Coverage> {
     Records { report_code: filing.coverage.report, report, companies: state.companies.contents() },
     SpecMap.of(companies),
   )
-  returns_of(state, calendar, company, span.end, today)
+  grants = Grants(state, filing.coverage.report, [company])
+  returns_of(state, calendar, grants, company, span.end, today)
     .filter(each => each.status is :needs_amending and span.contains(each.span))
     .map(each => calendar.coverage(company, each.span))
 }

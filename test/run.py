@@ -149,7 +149,7 @@ with Server() as server:
     server.process.terminate()
     assert server.process.wait(10) == 0, "the server didn't stop cleanly"
 
-# The largest extension is accepted however it's made up, and however many came before it.
+# The largest extension is accepted however it's made up, and after twenty years of them.
 for number, shape in enumerate([
     dict(companies=1000, reports=1, months_at_once=1, months=240, times=1),
     dict(companies=10, reports=100, months_at_once=1, months=24, times=2),

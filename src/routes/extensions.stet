@@ -66,12 +66,11 @@ fn list(_: Clerk, request: Request, code: Str, paging: Paging) -> ExtensionPage 
 
 // This also says which of its deadlines have lapsed, because their periods were reshaped.
 fn show(_: Clerk, request: Request, id: Str) -> ExtensionView {
-  now = today(Clock.now())
   database.read(request, state => {
     extension = error.found(state.extensions.get(id))
     var shown = view(id, extension)
     targets = extension.grants.map(grant => grant.target)
-    for at, deadline in granting.find_deadlines(state, targets, now) {
+    for at, deadline in granting.find_deadlines(state, targets) {
       shown.deadlines[at].lapsed = deadline is none
     }
 

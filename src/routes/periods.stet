@@ -8,6 +8,7 @@ import /src/access { Clerk }
 import /src/calendar { Calendar }
 import /src/clients
 import /src/days { GivenDate, date_of }
+import /src/grants { Grants }
 import /src/returns { Return, Status, returns_of }
 import /src/roster { Duty }
 import /src/state { database }
@@ -63,7 +64,8 @@ fn list_periods(_: Clerk, request: Request, code: Str, report: Str, wanted: Wind
     for period in calendar.periods(code, window.end) {
       if period.span.end < window.start { continue }
       filer_returns = returns_by_filer.get_or_insert_by(period.filer, () => {
-        returns_of(state, calendar, period.filer, window.end, now)
+        grants = Grants(state, report, [period.filer])
+        returns_of(state, calendar, grants, period.filer, window.end, now)
       })
 
       periods.push(view(calendar, code, period, filer_returns))
