@@ -1,7 +1,8 @@
 import tasks
 import server/scenarios { TestClient }
 import /src/office {
-  amend, close_on, end_year_on, file, join_group, periods_of, refusal, rows, take_on, with_office,
+  amend, close_on, end_year_on, file, join_group, merge, periods_of, refusal, rows, take_on,
+  with_office,
 }
 
 with scenarios
@@ -77,5 +78,21 @@ test "when two clerks complete the same amendment, only one does" {
       simulate(only: [], () => tasks.map_index(2, _ => amend(cleo, id, short_year).status()))
     expect statuses.sorted() == [200, 409]
     expect cleo.get("/companies/acme/filings").int_at("filings.size") == 2
+  })
+}
+
+test "a successor's list has the amendments of the company that it absorbed" {
+  with_office(cleo => {
+    for code in ["gone", "top"] { take_on(cleo, code, "accounts") }
+    expect file(cleo, "gone accounts 2025-02-10 2025-12-31", "2026-03-01").status() == 201
+    id = merge(cleo, "gone", "top", "2025-08-31").text_at("amendments.raised.0")
+    expect rows(cleo.get("/amendments?company={each("gone", "top")}"), "amendments", "id") == [id]
+  })
+}
+
+test "a mistyped code isn't told that nothing needs amending" {
+  with_office(cleo => {
+    _ = shorten_filed_year(cleo)
+    expect cleo.get("/amendments?{each("company=acne", "report=acounts")}").status() == 404
   })
 }
