@@ -1,5 +1,5 @@
 import server/scenarios { TestClient, kill, start, wait }
-import /src/office { file, join_group, merge, rows, signed_in, take_on, with_office }
+import /src/office { end_year_on, file, join_group, merge, rows, signed_in, take_on, with_office }
 
 with scenarios
 
@@ -102,5 +102,57 @@ test "today is the date in the office's time zone" {
     kill()
     start(["TIME_ZONE=Pacific/Honolulu"])
     expect cleo.get("/due").text_at("today") == "2027-02-28"
+  })
+}
+
+// "a" has merged into "b", which merges into "c" at the end of today. "d" is on its own.
+fn with_mergers(scene: fn(TestClient)) {
+  with_office(cleo => {
+    for code in ["a", "b", "c", "d"] {
+      take_on(cleo, code, "accounts")
+      expect cleo.post("/companies/{code}/liabilities", `{"report":"vat"}`).status() == 200
+      expect file(cleo, "{code} accounts 2025-02-10 2025-12-31", "2026-03-01").status() == 201
+      expect end_year_on(cleo, code, "2025-06-30").int_at("amendments.raised.size") == 1
+    }
+
+    expect merge(cleo, "a", "b", "2027-02-15").status() == 200
+    expect merge(cleo, "b", "c", "2027-03-01").status() == 200
+    scene(cleo)
+  })
+}
+
+const lists = [("/due", "returns"), ("/missed", "returns"), ("/amendments", "amendments")]
+
+test "each of a company's lists has its own part of the office's, and what it has taken over" {
+  with_mergers(cleo => {
+    (path, list) = each(lists)
+
+    // Whose rows are on the lists of "a", "b", "c" and "d", today and then tomorrow.
+    for companies in [["a", "a b", "c", "d"], ["a", "b", "a b c", "d"]] {
+      whole = rows(cleo.get(path), list, "company report start")
+      for at, code in ["a", "b", "c", "d"] {
+        for report in ["", "accounts", "vat"] {
+          expected = whole.filter(row => {
+            companies[at].words().any(company => row.starts_with("{company} {report}"))
+          })
+
+          expect report != "" or not expected.is_empty()
+          found = cleo.get("{path}?company={code}&report={report}")
+          expect rows(found, list, "company report start") == expected
+        }
+      }
+
+      wait(24h)
+    }
+  })
+}
+
+test "every list refuses a code that it doesn't know" {
+  with_mergers(cleo => {
+    for (path, _) in lists {
+      for filter in ["company=z", "report=tea", "company=a&report=tea", "company=z&report=vat"] {
+        expect cleo.get("{path}?{filter}").status() == 404
+      }
+    }
   })
 }
