@@ -90,6 +90,9 @@ Each change to a company replies with the ids of the amendments that it `raised`
 | `GET /extensions/:id`, `GET /companies/:code/extensions` | The first says which deadlines have `lapsed` |
 | `POST /extensions/:id/revocation` | `reason` |
 
+On the lists of what's due, missed or to be amended, a `company` also gets the rows of the companies
+that it has absorbed and now answers for. An unknown `company` or `report` gets 404.
+
 A period's `status` is `due`, `missed`, `filed`, `filed_late`, `needs_amending` or `amended`.
 
 ## What's proved, and what isn't

@@ -6,6 +6,7 @@ import server/http { Request, Response }
 import server/verbs { Verbs }
 import /src/access { Clerk }
 import /src/amendment { Amendment, Cause, Progress }
+import /src/clients { responsible_for }
 import /src/days { Day, GivenDate, date_of }
 import /src/filing { Coverage, Stamp, Submission, stamp }
 import /src/names { Code, Remark }
@@ -13,6 +14,7 @@ import /src/state { State, database }
 import /src/submissions
 import /src/today { today }
 import ./filings { GivenShare, ShareView, given_shares, room_for_members, share_view }
+import ./lists { check_filters }
 import ./paging { PageSize, usual_page_size }
 import ./spans { given_span }
 
@@ -66,13 +68,21 @@ data Wanted is http.Query {
 
 data AmendmentPage is Json { amendments: List<AmendmentView>, next: Text? }
 
+// A company's list also has the amendments of the companies that it has absorbed.
 fn list(_: Clerk, request: Request, wanted: Wanted) -> AmendmentPage {
+  now = today(Clock.now())
   database.read(request, state => {
+    check_filters(state, wanted.company, wanted.report)
     rows = state.amendments.all_with_key(it => it.progress, wanted.status.name)
     page = rows.page(wanted.cursor, wanted.limit, (id, amendment) => {
       shown = view(state, id, amendment)
-      if wanted.company is some(company) and company != shown.company { return none }
       if wanted.report is some(report) and report != shown.report { return none }
+      if wanted.company is some(company)
+          and company != shown.company
+          and company != responsible_for(state, shown.company, now) {
+        return none
+      }
+
       shown
     })
 

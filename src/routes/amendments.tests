@@ -1,8 +1,8 @@
 import tasks
 import server/scenarios { TestClient }
 import /src/office {
-  amend, close_on, end_year_on, file, join_group, merge, periods_of, refusal, rows, take_on,
-  with_office,
+  amend, close_on, end_year_on, file, incorporate, join_group, merge, periods_of, refusal, rows,
+  take_on, with_office,
 }
 
 with scenarios
@@ -19,6 +19,7 @@ const short_year = `[{"start":"2025-02-10","end":"2025-06-30"}]`
 test "completing an amendment files the short period, and keeps the original filing" {
   with_office(cleo => {
     id = shorten_filed_year(cleo)
+    incorporate(cleo, "other")
     expect rows(cleo.get("/amendments"), "amendments", "id company end cause.changed")
       == ["{id} acme 2025-12-31 year_end"]
     expect cleo.get("/amendments?{each("company=other", "report=vat")}").int_at("amendments.size")

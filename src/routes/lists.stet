@@ -9,7 +9,7 @@ import /src/agenda { Item, Place, Search }
 import /src/days { Day, GivenDate, date_of }
 import /src/names { Code }
 import /src/returns { Status }
-import /src/state { database }
+import /src/state { State, database }
 import /src/today { today }
 import ./paging { PageSize, usual_page_size }
 
@@ -60,9 +60,7 @@ fn list(request: Request, wanted: Wanted, status: Status, through: Day, now: Day
   }
 
   database.read(request, state => {
-    // An empty list would be good news, so a mistyped code mustn't give one.
-    if company is some(code) and not state.companies.has(code) { fail error.not_found() }
-    if report is some(code) and not state.reports.has(code) { fail error.not_found() }
+    check_filters(state, company, report)
 
     // One more than a page shows whether another page follows.
     search = Search { status, through, company, report, after, limit: limit + 1 }
@@ -73,6 +71,12 @@ fn list(request: Request, wanted: Wanted, status: Status, through: Day, now: Day
       next: if items.size > limit { cursor_at(items[limit - 1].place) } else { none },
     }
   })
+}
+
+// An empty list would be good news, so a mistyped code mustn't give one.
+pub fn check_filters(state: State, company: Code?, report: Code?) {
+  if company is some(code) and not state.companies.has(code) { fail error.not_found() }
+  if report is some(code) and not state.reports.has(code) { fail error.not_found() }
 }
 
 fn view(item: Item) -> ItemView {
