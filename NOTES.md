@@ -5,6 +5,18 @@ SPEC.md is a brief. These are the choices that its owner is likeliest to want ot
 
 - **Can a financial year be made longer?** The brief names only short periods, so a changed year end
   always cuts the year short. A year of up to 18 months, which some countries allow, can't be recorded.
+- **Is a return that was filed on time missed if its period grows?** Yes, even by a day, as when an
+  incorporation is corrected. Its amendment asks for no returns, and filing it again after the deadline
+  is `filed_late`. The amendment could ask for the longer return instead, which would then be `amended`.
+- **Can a completed amendment be undone?** No. If it was completed by mistake, a partner can void the
+  correction, but the period is then due or missed, and not `needs_amending`, and filing it again may be
+  `filed_late`. Voiding could bring back the original filing and its amendment instead.
+- **Does revoking an extension affect a later one?** No. The second stands, even if it was only requested
+  in time because of the first. And `requested_on` is taken on trust, however long ago it is.
+- **How large can a group be?** Each change to a company rechecks the filings of all that memberships link
+  it to, and is refused with 422 `over_cpu` if that takes a second. So is a change that would make the
+  group smaller. It took about 460,000 filings in one group: 640 members that had each filed six monthly
+  reports for ten years. An office that could get near that needs a narrower check.
 - **Does an extension follow a period that is reshaped?** No. It names a period by its first and last
   day, so the new period has its ordinary deadline until someone records an extension for it.
 - **Can a report's frequency change?** Not once a company is liable for it, and nor can its basis or
@@ -27,7 +39,8 @@ SPEC.md is a brief. These are the choices that its owner is likeliest to want ot
 ## Other rules that a user would notice
 Periods
 - A year end on a month's last day stays on the last day, as do the quarters and months that it's divided
-  into. `02-28` and `02-29` both mean the end of February.
+  into. As a `first_year_end`, `02-28` and `02-29` both mean the end of February. A year end that's
+  changed to February 28 of a leap year stays on the 28th.
 - A period that ends with its month counts its deadline in whole months: a month after June 30 is July 31.
 - A short period's deadline is counted from its own last day.
 - Two liabilities for one report can't share a day. If they meet, the period isn't cut there.

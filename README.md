@@ -69,7 +69,7 @@ for one that contradicts the records. A write that repeats an `Idempotency-Key` 
 | `PATCH /companies/:code` | Any of those but `code` |
 | `POST /companies/:code/liabilities` | `report, start?, end?`. A company has periods only while it's liable |
 | `POST /companies/:code/memberships` | `parent, start, end?` |
-| `PUT` or `DELETE` either of those, at `/:id` | Corrects, ends or removes it |
+| `PUT` or `DELETE` either of those, at `/:id` | Replaces or removes it. To end one, send its other fields too |
 | `POST /companies/:code/year-end-changes` | `year_ends_on`. `DELETE` at `/:date` undoes it |
 | `PUT /companies/:code/closure` | `last_day, merged_into?`. `DELETE` undoes it |
 
@@ -112,7 +112,8 @@ its reply and knowing today's date. The code and its claims share `date_of`, `Sp
 - A return's deadline is the exact date that the terms in force give it, unless extensions that name it
   and aren't revoked are later. Then it's the latest of those.
 - A return's status is the one that the stored filings give it. So it's due until its deadline and
-  missed after it, unless it's filed or lies within a filing that needs amending.
+  missed after it, unless it's filed or lies within a filing that needs amending. That a member's period
+  shows the deadline and status of its group's return is only tested.
 - A page of the due or missed list has only such returns, in order. It leaves none out after its cursor,
   unless it's full before it gets there. It's only tested that none is listed twice, and that a company's
   list has the returns of those that it has absorbed, and nobody else's.
@@ -120,11 +121,12 @@ its reply and knowing today's date. The code and its claims share `date_of`, `Sp
 **Proved of every route:**
 - No filing is left current once the records contradict it. One that needs amending has exactly one open
   amendment, and it's `amended` only by a completed one. It's only tested that no amendment is raised
-  needlessly, that one is withdrawn when the records agree again, and that it asks for all of the
-  returns that it should.
+  needlessly, that one is withdrawn when the records agree again, that it asks for all of the returns
+  that it should, and that the list of amendments shows it.
 - An amendment ends once and is kept, and a correction is filed only by completing one. A filing that's
   amended or voided stays so.
-- No filing is deleted, and what it says was filed never changes. Only a partner voids one.
+- No filing is deleted, and what it says was filed never changes. Only a partner voids one. That a
+  return can't be filed twice, or with an impossible date, is only tested.
 - Only a partner changes a report, and one that's in use keeps its periods.
 - An extension is no longer than its report allowed when it was recorded. After that it can only be
   revoked, and just once. The decision on `max_count` and `after_deadline` is proved too, but counting the
