@@ -1,5 +1,5 @@
 import tasks
-import server/scenarios { TestClient }
+import server/scenarios { Reply, TestClient }
 import /src/office {
   amend, close_on, end_year_on, file, incorporate, join_group, merge, periods_of, refusal, rows,
   take_on, with_office,
@@ -95,5 +95,81 @@ test "a mistyped code isn't told that nothing needs amending" {
   with_office(cleo => {
     _ = shorten_filed_year(cleo)
     expect cleo.get("/amendments?{each("company=acne", "report=acounts")}").status() == 404
+  })
+}
+
+fn incorporate_on(clerk: TestClient, date: Str) -> Reply {
+  clerk.patch("/companies/acme", json.object().put("incorporated", date).finish())
+}
+
+fn take_on_acme(clerk: TestClient) {
+  take_on(clerk, "acme", "accounts")
+  expect incorporate_on(clerk, "2025-02-01").status() == 200
+}
+
+// Files it on time, and returns the filing's id.
+fn file_first_year(clerk: TestClient) -> Text {
+  file(clerk, "acme accounts 2025-02-01 2025-12-31", "2026-03-01").text_at("id")
+}
+
+// Acme's periods that end before 2026, with their statuses.
+fn early_periods(clerk: TestClient) -> List<Text> {
+  rows(
+    clerk.get("/companies/acme/periods/accounts?through=2025-07-01"),
+    "periods",
+    "start end status",
+  )
+}
+
+fn missed(clerk: TestClient) -> List<Text> { rows(clerk.get("/missed"), "returns", "start end") }
+
+fn open_amendments(clerk: TestClient) -> List<Text> {
+  rows(clerk.get("/amendments"), "amendments", "id")
+}
+
+fn asked_for(clerk: TestClient, id: Str) -> List<Text> {
+  rows(clerk.get("/amendments/{id}"), "returns", "start end")
+}
+
+fn amend_as_asked(clerk: TestClient, id: Str) {
+  returns = clerk.get("/amendments/{id}").json_at("returns")
+  expect amend(clerk, id, returns, "2026-12-01").status() == 200
+}
+
+test "a filed period that grows at its start needs amending, and isn't missed" {
+  with_office(cleo => {
+    take_on_acme(cleo)
+    _ = file_first_year(cleo)
+    id = incorporate_on(cleo, "2025-01-31").text_at("amendments.raised.0")
+    expect early_periods(cleo) == ["2025-01-31 2025-12-31 needs_amending"]
+    expect open_amendments(cleo) == [id] and asked_for(cleo, id) == ["2025-01-31 2025-12-31"]
+    expect missed(cleo).is_empty()
+    expect refusal(file(cleo, "acme accounts 2025-01-31 2025-12-31", "2026-12-01"))
+      == "409 needs_amending"
+
+    amend_as_asked(cleo, id)
+    expect early_periods(cleo) == ["2025-01-31 2025-12-31 amended"]
+  })
+}
+
+test "when a period grows at its start, a new one before it is still missed" {
+  with_office(cleo => {
+    take_on_acme(cleo)
+    _ = file_first_year(cleo)
+    id = incorporate_on(cleo, "2024-12-20").text_at("amendments.raised.0")
+    expect early_periods(cleo)
+      == ["2024-12-20 2024-12-31 missed", "2025-01-01 2025-12-31 needs_amending"]
+    expect asked_for(cleo, id) == ["2025-01-01 2025-12-31"]
+  })
+}
+
+test "a filed period that grows at its end is missed" {
+  with_office(cleo => {
+    take_on_acme(cleo)
+    expect end_year_on(cleo, "acme", "2025-06-30").status() == 200
+    expect file(cleo, "acme accounts 2025-02-01 2025-06-30", "2026-03-01").status() == 201
+    id = cleo.delete("/companies/acme/year-end-changes/2025-06-30").text_at("amendments.raised.0")
+    expect early_periods(cleo) == ["2025-02-01 2025-12-31 missed"]
+    expect asked_for(cleo, id).is_empty()
   })
 }
