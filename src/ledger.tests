@@ -16,7 +16,7 @@ import ./model {
   last_day,
 }
 import ./report { Revision, Terms }
-import ./returns { Status, returns_of }
+import ./returns { Return, Status, returns_of }
 import ./samples { day, terms }
 import ./state { State }
 import ./submissions
@@ -30,11 +30,11 @@ data Ledger {
   revisions: Map<(Text, Int), Terms> = Map(),  // by report and first day
 }
 
-fn lies_within(inner: Coverage, outer: Coverage) -> Bool {
-  inner.company == outer.company
-    and inner.report == outer.report
-    and is_in(outer.span, inner.span.start)
-    and is_in(outer.span, inner.span.end)
+// Whether a return lies within what was filed, or has the same last day and starts earlier.
+fn replaces(each: Coverage, filed: Coverage) -> Bool {
+  lies_within = is_in(filed.span, each.span.start) and is_in(filed.span, each.span.end)
+  has_grown = each.span.end == filed.span.end and each.span.start < filed.span.start
+  each.company == filed.company and each.report == filed.report and (lies_within or has_grown)
 }
 
 fn target_of(each: Coverage) -> Target {
@@ -71,7 +71,7 @@ fn Ledger.status(self, each: Coverage, today: Int) -> Status {
   }
 
   if @on_file.any(
-    (_, filed) => lies_within(each, filed.coverage) and not @returns.has(filed.coverage)
+    (_, filed) => replaces(each, filed.coverage) and not @returns.has(filed.coverage)
   ) {
     return :needs_amending
   }
@@ -148,7 +148,7 @@ fn Ledger.amend_newest(edit self, edit state: State, edit tx: Tx) {
     state.amendments.all().to_list().last_where(((_, row)) => row.outcome is :open) else return
   original = @on_file.swap_remove(amendment.filing) else panic("its filing still counts")
   needed = @returns.filter(each => {
-    lies_within(each, original.coverage) and not @on_file.any((_, filed) => filed.coverage == each)
+    replaces(each, original.coverage) and not @on_file.any((_, filed) => filed.coverage == each)
   })
 
   submission = Submission { filed_on: long_after, reference: none, recorded }
@@ -304,6 +304,41 @@ test "what needs amending and what was missed agree with the model" (
   })
 }
 
+// Each return that the real calendar has, in the model's order.
+fn real_returns(state: State, today: Int) -> List<(Target, Return)> {
+  var found = List<(Target, Return)>()
+  for which in Which.all {
+    report = state.report(which.name)
+    for who in Who.all {
+      companies = state.families([who.name])
+      calendar = Calendar(which.name, report, companies)
+      grants = Grants(state, which.name, [who.name])
+      for each in returns_of(state, calendar, grants, who.name, last_day, today) {
+        found.push((Target { company: who.name, report: which.name, span: each.span }, each))
+      }
+    }
+  }
+
+  found
+}
+
+test "the open amendments ask for just the returns that need amending" (
+  shapes: [Shape; 2],
+  steps: Steps,
+) {
+  _ = follow_history(shapes, filings() + steps, (state, _) => {
+    asked_for = state.amendments
+      .all_with_key(it => it.progress, "open")
+      .values()
+      .flat_map(open => submissions.corrections(state, state.filing(open.filing), long_after))
+      .map(target_of)
+    waiting = real_returns(state, long_after)
+      .filter(((_, each)) => each.status is :needs_amending)
+      .map(((target, _)) => target)
+    expect Set.of(asked_for) == Set.of(waiting)
+  })
+}
+
 test "each return's deadline and status agree with the model" (
   shapes: [Shape; 2],
   steps: Steps,
@@ -311,19 +346,7 @@ test "each return's deadline and status agree with the model" (
 ) {
   today = when.day_number()
   _ = follow_history(shapes, filings() + steps, (state, ledger) => {
-    var found = List<(Span, Deadline, Status)>()
-    for which in Which.all {
-      report = state.report(which.name)
-      for who in Who.all {
-        companies = state.families([who.name])
-        calendar = Calendar(which.name, report, companies)
-        grants = Grants(state, which.name, [who.name])
-        returns = returns_of(state, calendar, grants, who.name, last_day, today)
-        found.append(returns.map(each => (each.span, each.deadline, each.status)))
-      }
-    }
-
-    expect found
+    expect real_returns(state, today).map(((_, each)) => (each.span, each.deadline, each.status))
       == ledger.returns.map(each => (each.span, ledger.deadline(each), ledger.status(each, today)))
   })
 }

@@ -36,13 +36,18 @@ fn assess(span: Span, deadline: Deadline, today: Day, filings: [OnFile]) -> Retu
   claim result.span == span and result.deadline == deadline
   claim follows_from(result, filings, today)
 
-  // A return can't drop off the lists unless a filing has every one of its days.
-  claim if not filings.any(filing => filing.span.contains(span)) {
+  // A return can't drop off the lists unless a filing has every one of its days, or ends with it.
+  claim if not filings.any(filing => filing.span.contains(span) or filing.span.end == span.end) {
     result.status == if today <= deadline.current { :due } else { :missed }
   }
 
   // One that was filed is never called due or missed.
   claim if filings.any(filing => filing.span == span) { result.status is not :due | :missed }
+
+  // Nor is it while its filing waits to be amended, wherever its first day has moved to.
+  claim if filings.any(filing => filing.span.end == span.end and filing.status is :needs_amending) {
+    result.status is not :due | :missed
+  }
 
   for filing in filings {
     if filing.span != span { continue }
@@ -77,12 +82,12 @@ spec fn files(state: State, id: Str, target: Target) -> Bool {
     and filing.coverage.span == target.span
 }
 
-// Whether this is a contradicted filing that has every day of that period.
+// Whether this is a contradicted filing that has every day of that period, or the same last day.
 spec fn covers_until_amended(state: State, id: Str, target: Target) -> Bool {
   state.filings.row(id) is some(filing)
     and filing.is_by(target.company, target.report)
     and filing.standing is :needs_amending(_)
-    and filing.coverage.span.contains(target.span)
+    and (filing.coverage.span.contains(target.span) or filing.coverage.span.end == target.span.end)
 }
 
 spec fn is_unfiled(state: State, target: Target) -> Bool {
