@@ -5,9 +5,6 @@ SPEC.md is a brief. These are the choices that its owner is likeliest to want ot
 
 - **Can a financial year be made longer?** The brief names only short periods, so a changed year end
   always cuts the year short. A year of up to 18 months, which some countries allow, can't be recorded.
-- **Is a return that was filed on time missed if its period grows?** Yes, even by a day, as when an
-  incorporation is corrected. Its amendment asks for no returns, and filing it again after the deadline
-  is `filed_late`. The amendment could ask for the longer return instead, which would then be `amended`.
 - **Can a completed amendment be undone?** No. If it was completed by mistake, a partner can void the
   correction, but the period is then due or missed, and not `needs_amending`, and filing it again may be
   `filed_late`. Voiding could bring back the original filing and its amendment instead.
@@ -35,6 +32,7 @@ SPEC.md is a brief. These are the choices that its owner is likeliest to want ot
 5. An extension moves only the deadlines that it names, and never makes one earlier.
 6. A return that nobody filed is listed as due until its deadline, and as missed after it.
 7. Only a partner defines a report's rules, and only the office's staff see or record anything.
+8. Each return that `needs_amending` is among the `returns` of an open amendment on the list.
 
 ## Other rules that a user would notice
 Periods
@@ -62,8 +60,9 @@ Filings and amendments
 - A filing is dated from its period's last day to today. One on the deadline is on time.
 - A filing is contradicted if its period, its filer or its members' days change. It has one open amendment
   at most, which is withdrawn if the records come to agree with it again.
-- A new period that lies within a contradicted filing `needs_amending`, and is filed by completing the
-  amendment. One with any day outside that filing is due or missed as usual.
+- A return that lies within a contradicted filing, or has the same last day and starts earlier,
+  `needs_amending` unless it has a current filing of its own. It's filed by completing the amendment, and
+  is then `amended`. Any other return with a day outside that filing is due or missed as usual.
 - An amendment with no `returns` still has to be completed, which records that its filing was taken back.
 - A period that was filed late is no longer listed as missed. Its status is `filed_late`.
 

@@ -112,8 +112,8 @@ its reply and knowing today's date. The code and its claims share `date_of`, `Sp
 - A return's deadline is the exact date that the terms in force give it, unless extensions that name it
   and aren't revoked are later. Then it's the latest of those.
 - A return's status is the one that the stored filings give it. So it's due until its deadline and
-  missed after it, unless it's filed or lies within a filing that needs amending. That a member's period
-  shows the deadline and status of its group's return is only tested.
+  missed after it, unless it's filed, or a filing that needs amending has all of its days or the same last
+  day. That a member's period shows the deadline and status of its group's return is only tested.
 - A page of the due or missed list has only such returns, in order. It leaves none out after its cursor,
   unless it's full before it gets there. It's only tested that none is listed twice, and that a company's
   list has the returns of those that it has absorbed, and nobody else's.

@@ -5,7 +5,6 @@ import server/saved_state { Tx }
 import ./access { partner_role }
 import ./agenda { Item, Place, Search }
 import ./calendar { Calendar }
-import ./days { Span }
 import ./deadline { DeadlineRule }
 import ./extension { Deadline, Extension, ExtensionRule, Grant, Target }
 import ./filing { Coverage, Retraction, Stamp, Submission }

@@ -30,8 +30,12 @@ fn on_file(id: Str, filing: Filing) -> OnFile? {
   OnFile { id, span: filing.coverage.span, status }
 }
 
-// A return that lies within a contradicted filing is settled by that filing's amendment. One that
-// has any day outside it has to be filed as usual.
+// Whether the return for `span` is left to the amendment of a contradicted filing of `filed`. It is
+// if it lies within that, or has only grown at its start. Any other has to be filed as usual.
+pub fn falls_to_amendment(span: Span, filed: Span) -> Bool {
+  filed.contains(span) or filed.end == span.end
+}
+
 fn assess(span: Span, deadline: Deadline, today: Day, filings: [OnFile]) -> Return {
   claim result.span == span and result.deadline == deadline
   claim follows_from(result, filings, today)
@@ -61,7 +65,7 @@ fn assess(span: Span, deadline: Deadline, today: Day, filings: [OnFile]) -> Retu
   }
 
   for filing in filings {
-    if filing.span.contains(span) and filing.status is :needs_amending {
+    if falls_to_amendment(span, filing.span) and filing.status is :needs_amending {
       return Return { span, deadline, status: :needs_amending, filing: filing.id }
     }
   }

@@ -8,7 +8,7 @@ import ./families { family_is_enough }
 import ./filing { Coverage, Filing, Retraction, Share, Submission }
 import ./grants { Grants }
 import ./records { Records }
-import ./returns { returns_of }
+import ./returns { falls_to_amendment, returns_of }
 import ./state { State }
 
 // The clerk says exactly what the return covered. So if the calendar has changed since they looked,
@@ -50,8 +50,8 @@ pub fn file(state: State, coverage: Coverage, submission: Submission, today: Day
   Filing { coverage, submission }
 }
 
-// Returns the unfiled returns that now lie within a contradicted filing. There are none if its days
-// have all become another company's duty, or nobody's, or part of a longer period.
+// Returns the unfiled returns that have to replace a contradicted filing. There are none if its
+// days have all become another company's duty, or nobody's, or part of a period that ends later.
 pub fn corrections(state: State, filing: Filing, today: Day) -> List<Coverage> {
   claim every coverage in result { state.agrees_with(coverage) }
 
@@ -65,7 +65,7 @@ pub fn corrections(state: State, filing: Filing, today: Day) -> List<Coverage> {
   )
   grants = Grants(state, filing.coverage.report, [company])
   returns_of(state, calendar, grants, company, span.end, today)
-    .filter(each => each.status is :needs_amending and span.contains(each.span))
+    .filter(each => each.status is :needs_amending and falls_to_amendment(each.span, span))
     .map(each => calendar.coverage(company, each.span))
 }
 

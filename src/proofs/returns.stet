@@ -10,12 +10,12 @@ spec fn follows_from(each: Return, filings: [OnFile], today: Day) -> Bool {
       and not is_filed
       and (each.status is :due) == (today <= each.deadline.current)
       and not filings.any(
-        filing => filing.span.contains(each.span) and filing.status is :needs_amending
+        filing => falls_to_amendment(each.span, filing.span) and filing.status is :needs_amending
       )
     :needs_amending => not is_filed
       and filings.any(
         filing => each.filing == filing.id
-          and filing.span.contains(each.span)
+          and falls_to_amendment(each.span, filing.span)
           and filing.status is :needs_amending
       )
     :amended => filings.any(
