@@ -2,7 +2,7 @@ import tasks
 import server/scenarios { Reply, TestClient }
 import /src/office {
   amend, close_on, end_year_on, file, incorporate, join_group, merge, periods_of, refusal, rows,
-  take_on, with_office,
+  signed_in, take_on, with_office,
 }
 
 with scenarios
@@ -171,5 +171,110 @@ test "a filed period that grows at its end is missed" {
     id = cleo.delete("/companies/acme/year-end-changes/2025-06-30").text_at("amendments.raised.0")
     expect early_periods(cleo) == ["2025-02-01 2025-12-31 missed"]
     expect asked_for(cleo, id).is_empty()
+  })
+}
+
+fn void(partner: TestClient, filing: Str) {
+  reply = partner.post("/filings/{filing}/void", `{"reason":"The reference was wrong."}`)
+  expect reply.text_at("id") == filing and reply.text_at("status") == "voided"
+}
+
+// One field of each of Acme's filings, oldest first.
+fn filings(clerk: TestClient, field: Str) -> List<Text> {
+  rows(clerk.get("/companies/acme/filings"), "filings", field)
+}
+
+// Files Acme's first year, ends a year on each of these days, and completes the amendment. Returns
+// the ids of that filing and of its corrections.
+fn correct_first_year(clerk: TestClient, year_ends: [Str]) -> (Text, List<Text>) {
+  take_on_acme(clerk)
+  original = file_first_year(clerk)
+  for date in year_ends { expect end_year_on(clerk, "acme", date).status() == 200 }
+  amend_as_asked(clerk, open_amendments(clerk)[0])
+  (original, filings(clerk, "id").filter(id => id != original))
+}
+
+fn amendment_of(clerk: TestClient, filing: Str) -> Text {
+  clerk.get("/filings/{filing}").text_at("amendment")
+}
+
+fn undo_september(clerk: TestClient) -> Reply {
+  clerk.delete("/companies/acme/year-end-changes/2025-09-30")
+}
+
+test "voiding a correction brings back the filing that it amends, with a new amendment" {
+  with_office(cleo => {
+    (original, corrections) = correct_first_year(cleo, ["2025-09-30"])
+    first = amendment_of(cleo, original)
+    void(signed_in("pat"), corrections[0])
+    expect early_periods(cleo) == ["2025-02-01 2025-09-30 needs_amending"]
+    expect missed(cleo).is_empty() and filings(cleo, "status") == ["needs_amending", "voided"]
+
+    id = amendment_of(cleo, original)
+    pat = cleo.get("/filings/{corrections[0]}").text_at("voided.recorded.by")
+    expect rows(cleo.get("/amendments"), "amendments", "id cause.company cause.changed raised.by")
+      == ["{id} acme year_end {pat}"]
+    expect asked_for(cleo, id) == ["2025-02-01 2025-09-30"]
+    expect cleo.get("/amendments/{first}").text_at("status") == "completed"
+
+    amend_as_asked(cleo, id)
+    expect early_periods(cleo) == ["2025-02-01 2025-09-30 amended"]
+  })
+}
+
+test "a filing that was brought back is current once the records agree with it" {
+  with_office(cleo => {
+    (original, corrections) = correct_first_year(cleo, ["2025-09-30"])
+    void(signed_in("pat"), corrections[0])
+    id = amendment_of(cleo, original)
+    expect undo_september(cleo).json_at("amendments.withdrawn") == "[\"{id}\"]"
+    expect filings(cleo, "status") == ["current", "voided"]
+    expect early_periods(cleo) == ["2025-02-01 2025-12-31 filed"]
+  })
+}
+
+test "voiding two corrections in turn raises one amendment, which comes to ask for both" {
+  with_office(cleo => {
+    (original, corrections) = correct_first_year(cleo, ["2025-06-30", "2025-12-31"])
+    pat = signed_in("pat")
+    void(pat, corrections[0])
+    expect early_periods(cleo)
+      == ["2025-02-01 2025-06-30 needs_amending", "2025-07-01 2025-12-31 amended"]
+    id = amendment_of(cleo, original)
+    expect asked_for(cleo, id) == ["2025-02-01 2025-06-30"]
+
+    void(pat, corrections[1])
+    expect open_amendments(cleo) == [id]
+    expect asked_for(cleo, id) == ["2025-02-01 2025-06-30", "2025-07-01 2025-12-31"]
+  })
+}
+
+test "a voided filing isn't brought back" {
+  with_office(cleo => {
+    (original, corrections) = correct_first_year(cleo, ["2025-06-30", "2025-12-31"])
+    pat = signed_in("pat")
+    for id in [corrections[0], original, corrections[1]] { void(pat, id) }
+    expect filings(cleo, "status") == ["voided", "voided", "voided"]
+    expect open_amendments(cleo).is_empty()
+    expect missed(cleo) == ["2025-02-01 2025-06-30", "2025-07-01 2025-12-31"]
+  })
+}
+
+test "a filing isn't brought back if another's amendment takes the voided correction's return" {
+  with_office(cleo => {
+    (_, corrections) = correct_first_year(cleo, ["2025-09-30"])
+    expect undo_september(cleo).status() == 200
+    again = file_first_year(cleo)
+    expect end_year_on(cleo, "acme", "2025-09-30").status() == 200
+    expect filings(cleo, "status") == ["amended", "current", "needs_amending"]
+
+    void(signed_in("pat"), corrections[0])
+    expect filings(cleo, "status") == ["amended", "voided", "needs_amending"]
+    id = amendment_of(cleo, again)
+    expect open_amendments(cleo) == [id] and asked_for(cleo, id) == ["2025-02-01 2025-09-30"]
+
+    expect undo_september(cleo).status() == 200
+    expect early_periods(cleo) == ["2025-02-01 2025-12-31 filed"]
+    expect filings(cleo, "status") == ["amended", "voided", "current"]
   })
 }
