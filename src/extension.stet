@@ -1,10 +1,14 @@
 // Extensions of deadlines, and the rules for granting them.
 import ./days { Day, Span }
-import ./filing { Retraction, Stamp }
+import ./filing { Coverage, Retraction, Stamp }
 import ./names { Remark }
 
 // Names one deadline. It has both ends of the period, so a reshaped period isn't the same one.
 pub data Target { company: Text, report: Text, span: Span }
+
+pub fn Target.of(coverage: Coverage) -> Target {
+  Target { company: coverage.company, report: coverage.report, span: coverage.span }
+}
 
 pub data Grant { target: Target, until: Day }
 

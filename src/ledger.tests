@@ -4,6 +4,7 @@ import error
 import server/saved_state { Tx }
 import ./access { partner_role }
 import ./agenda { Item, Place, Search }
+import ./amendment { Amendment, Cause }
 import ./calendar { Calendar }
 import ./deadline { DeadlineRule }
 import ./extension { Deadline, Extension, ExtensionRule, Grant, Target }
@@ -20,13 +21,14 @@ import ./samples { day, terms }
 import ./state { State }
 import ./submissions
 
-data Filed { coverage: Coverage, filed_on: Int, is_correction: Bool }
+data Filed { coverage: Coverage, filed_on: Int, amends: Text? = none }
 
 data Ledger {
   returns: List<Coverage>,
-  on_file: Map<Text, Filed> = Map(),           // those that haven't been amended or voided, by id
-  extensions: Map<Text, List<Grant>> = Map(),  // those that haven't been revoked
-  revisions: Map<(Text, Int), Terms> = Map(),  // by report and first day
+  on_file: Map<Text, Filed> = Map(),            // those that haven't been amended or voided, by id
+  replaced: Map<Text, (Filed, Cause)> = Map(),  // those that have been amended, and why
+  extensions: Map<Text, List<Grant>> = Map(),   // those that haven't been revoked
+  revisions: Map<(Text, Int), Terms> = Map(),   // by report and first day
 }
 
 // Whether a return lies within what was filed, or has the same last day and starts earlier.
@@ -65,7 +67,7 @@ fn Ledger.status(self, each: Coverage, today: Int) -> Status {
   deadline = @deadline(each).current
   for _, filed in @on_file {
     if filed.coverage != each { continue }
-    if filed.is_correction { return :amended }
+    if filed.amends is not none { return :amended }
     return if filed.filed_on > deadline { :filed_late } else { :filed }
   }
 
@@ -121,6 +123,7 @@ type Step =
   | file_all(Who, Offset)  // so many days after each deadline
   | amend_newest
   | void_oldest
+  | void_correction(skipped: Few)
   | extend(Picks, days: Few, requested: Offset)
   | revoke_oldest
   | revise(Which, When, SmallTerms)
@@ -138,7 +141,7 @@ fn Ledger.file_all(edit self, edit state: State, edit tx: Tx, who: Who, days_lat
     submission = Submission { filed_on, reference: none, recorded }
     id = tx.new_id()
     state.filings.insert(id, submissions.file(state, coverage, submission, long_after))
-    @on_file[id] = Filed { coverage, filed_on, is_correction: false }
+    @on_file[id] = Filed { coverage, filed_on }
   }
 }
 
@@ -152,16 +155,29 @@ fn Ledger.amend_newest(edit self, edit state: State, edit tx: Tx) {
 
   submission = Submission { filed_on: long_after, reference: none, recorded }
   filed = needed.map(each => (each.span, each.members))
+  before = copy state.filings
   _ = submissions.amend(edit state, edit tx, id, filed, submission, long_after)
-  corrections = state.filings.all().to_list().filter(((_, row)) => row.amends == amendment.filing)
+  corrections = state.filings.all().to_list().filter(((key, _)) => not before.has(key))
   expect corrections.size == needed.size and corrections.all(((_, row)) => needed.has(row.coverage))
+  @replaced[amendment.filing] = (original, amendment.cause)
   for (correction, row) in corrections {
     @on_file[correction] = Filed {
       coverage: row.coverage,
       filed_on: long_after,
-      is_correction: true,
+      amends: amendment.filing,
     }
   }
+}
+
+fn Ledger.void(edit self, edit state: State, id: Str) {
+  _ = submissions.void(edit state, id, mistake)
+  voided = @on_file.swap_remove(id) else panic("it still counted")
+  amended = voided.amends else return
+  if not @returns.has(voided.coverage) { return }
+  if @status(voided.coverage, long_after) is not :due | :missed { return }
+  (original, cause) = @replaced.swap_remove(amended) else return
+  @on_file[amended] = original
+  expect state.amendments.all().values().has(Amendment { filing: amended, cause, raised: recorded })
 }
 
 fn Ledger.may_extend(self, each: Coverage, days: Int, requested_on: Int) -> Bool {
@@ -208,10 +224,10 @@ fn Ledger.follow(edit self, edit state: State, edit tx: Tx, step: Step) {
     }
     :file_all(who, days_late) => @file_all(edit state, edit tx, who, days_late)
     :amend_newest => @amend_newest(edit state, edit tx)
-    :void_oldest => {
-      id = @on_file.keys().first() else return
-      _ = submissions.void(edit state, id, mistake)
-      _ = @on_file.swap_remove(id)
+    :void_oldest => @void(edit state, @on_file.keys().sorted().first() else return)
+    :void_correction(skipped) => {
+      ids = @on_file.keys().sorted().filter(id => @on_file.get(id)?.amends is not none)
+      @void(edit state, ids.last_items(skipped + 1).first() else return)
     }
     :extend(picks, days, requested) => @extend(edit state, edit tx, picks, days, requested)
     :revoke_oldest => {
@@ -274,33 +290,35 @@ fn follow_history(shapes: [Shape; 2], steps: [Step], look: fn(State, Ledger)) ->
   (state, ledger)
 }
 
+fn check_lists(state: State, ledger: Ledger) {
+  contradicted =
+    ledger.on_file.entry_list().filter(filed => not ledger.returns.has(filed.value.coverage))
+  open = state.amendments.all().values().filter(amendment => amendment.outcome is :open)
+  expect open.map(amendment => amendment.filing).sorted()
+    == contradicted.map(filed => filed.key).sorted()
+
+  search = Search {
+    status: :missed,
+    through: long_after,
+    company: none,
+    report: none,
+    after: none,
+    limit: 1_000,
+  }
+
+  missed = agenda.find(state, search, long_after)
+    .map(item => (item.place.company, item.place.report, item.span))
+  expected = ledger.returns
+    .filter(each => ledger.status(each, long_after) is :missed)
+    .map(each => (each.company, each.report, each.span))
+  expect missed.size == expected.size and Set.of(missed) == Set.of(expected)
+}
+
 test "what needs amending and what was missed agree with the model" (
   shapes: [Shape; 2],
   steps: Steps,
 ) {
-  _ = follow_history(shapes, filings() + steps, (state, ledger) => {
-    contradicted =
-      ledger.on_file.entry_list().filter(filed => not ledger.returns.has(filed.value.coverage))
-    open = state.amendments.all().values().filter(amendment => amendment.outcome is :open)
-    expect open.map(amendment => amendment.filing).sorted()
-      == contradicted.map(filed => filed.key).sorted()
-
-    search = Search {
-      status: :missed,
-      through: long_after,
-      company: none,
-      report: none,
-      after: none,
-      limit: 1_000,
-    }
-
-    missed = agenda.find(state, search, long_after)
-      .map(item => (item.place.company, item.place.report, item.span))
-    expected = ledger.returns
-      .filter(each => ledger.status(each, long_after) is :missed)
-      .map(each => (each.company, each.report, each.span))
-    expect missed.size == expected.size and Set.of(missed) == Set.of(expected)
-  })
+  _ = follow_history(shapes, filings() + steps, check_lists)
 }
 
 // Each return that the real calendar has, in the model's order.
@@ -321,20 +339,71 @@ fn real_returns(state: State, today: Int) -> List<(Target, Return)> {
   found
 }
 
+fn check_nothing_is_lost(state: State) {
+  asked_for = state.amendments
+    .all_with_key(it => it.progress, "open")
+    .values()
+    .flat_map(open => submissions.corrections(state, state.filing(open.filing), long_after))
+    .map(target_of)
+  waiting = real_returns(state, long_after)
+    .filter(((_, each)) => each.status is :needs_amending)
+    .map(((target, _)) => target)
+  expect Set.of(asked_for) == Set.of(waiting)
+}
+
 test "the open amendments ask for just the returns that need amending" (
   shapes: [Shape; 2],
   steps: Steps,
 ) {
-  _ = follow_history(shapes, filings() + steps, (state, _) => {
-    asked_for = state.amendments
-      .all_with_key(it => it.progress, "open")
-      .values()
-      .flat_map(open => submissions.corrections(state, state.filing(open.filing), long_after))
-      .map(target_of)
-    waiting = real_returns(state, long_after)
-      .filter(((_, each)) => each.status is :needs_amending)
-      .map(((target, _)) => target)
-    expect Set.of(asked_for) == Set.of(waiting)
+  _ = follow_history(shapes, filings() + steps, (state, _) => check_nothing_is_lost(state))
+}
+
+// Mixed steps seldom come back to one filing, so these all rework the same company's year.
+type Rework =
+  | cut(quarter: Few)
+  | uncut
+  | add_member
+  | drop_member
+  | refile
+  | amend
+  | void_oldest
+  | void_correction(Few)
+
+fn Rework.step(self) -> Step {
+  match self {
+    :cut(quarter) => :change(:a, :end_year(When { months_in: 5 + 3 * quarter, day: :last }))
+    :uncut => :change(:a, :undo_year_ends)
+    :add_member => {
+      :change(:d, :join(:a, When { months_in: 4, day: :first }, When { months_in: 6, day: :last }))
+    }
+    :drop_member => :change(:d, :leave_groups)
+    :refile => :file_all(:a, 0)
+    :amend => :amend_newest
+    :void_oldest => :void_oldest
+    :void_correction(skipped) => :void_correction(skipped)
+  }
+}
+
+type Reworks = List<Rework> where it.size <= 30
+
+test "a year that's amended and voided over and over agrees with the model" (reworks: Reworks) {
+  shape = Shape { frequency: :yearly, basis: :financial_year, consolidated: true }
+  corrected_year: List<Step> = [
+    :change(:a, :live(When { months_in: 3, day: :first }, When { months_in: 14, day: :last })),
+    :change(:a, :drop_liabilities(:s)),
+    :file_all(:a, 0),
+    Rework.cut(1).step(),
+    :amend_newest,
+  ]
+
+  steps = corrected_year + reworks.map(rework => rework.step())
+  _ = follow_history([shape, shape], steps, (state, ledger) => {
+    check_lists(state, ledger)
+    check_nothing_is_lost(state)
+
+    // No return has two current filings.
+    current = state.filings.all().values().filter(filing => filing.standing is :current)
+    expect Set.of(current.map(filing => target_of(filing.coverage))).size == current.size
   })
 }
 

@@ -86,15 +86,19 @@ spec fn files(state: State, id: Str, target: Target) -> Bool {
     and filing.coverage.span == target.span
 }
 
-// Whether this is a contradicted filing that has every day of that period, or the same last day.
-spec fn covers_until_amended(state: State, id: Str, target: Target) -> Bool {
-  state.filings.row(id) is some(filing)
-    and filing.is_by(target.company, target.report)
-    and filing.standing is :needs_amending(_)
+// Whether a filing has every day of that period, or the same last day.
+pub spec fn covers(filing: Filing, target: Target) -> Bool {
+  filing.is_by(target.company, target.report)
     and (filing.coverage.span.contains(target.span) or filing.coverage.span.end == target.span.end)
 }
 
-spec fn is_unfiled(state: State, target: Target) -> Bool {
+spec fn covers_until_amended(state: State, id: Str, target: Target) -> Bool {
+  state.filings.row(id) is some(filing)
+    and filing.standing is :needs_amending(_)
+    and covers(filing, target)
+}
+
+pub spec fn is_unfiled(state: State, target: Target) -> Bool {
   every id: Text {
     not files(state, id, target) and not covers_until_amended(state, id, target)
   }

@@ -4,11 +4,12 @@ import server/saved_state { Tx }
 import ./amendment { Amendment }
 import ./calendar { Calendar }
 import ./days { Day, Span }
+import ./extension { Target }
 import ./families { family_is_enough }
 import ./filing { Coverage, Filing, Retraction, Share, Submission }
 import ./grants { Grants }
 import ./records { Records }
-import ./returns { falls_to_amendment, returns_of }
+import ./returns { covers, falls_to_amendment, is_unfiled, returns_of }
 import ./state { State }
 
 // The clerk says exactly what the return covered. So if the calendar has changed since they looked,
@@ -103,6 +104,17 @@ pub fn amend(
 
 // Takes back a filing that was recorded by mistake, so that its period has to be filed again.
 pub fn void(edit state: State, id: Str, retraction: Retraction) -> Filing {
+  // A correction's return isn't left due or missed while what we first filed for it stands.
+  claim if succeeds
+      and (old state).filings.row(id) is some(correction)
+      and correction.standing is :current
+      and correction.amends is some(amended)
+      and (old state).filings.row(amended) is some(original)
+      and original.standing is :amended(_) | :needs_amending(_)
+      and covers(original, Target.of(correction.coverage)) {
+    not is_unfiled(state, Target.of(correction.coverage))
+  }
+
   var filing = error.found(state.filings.get(id))
   match filing.standing {
     :current => {}
