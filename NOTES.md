@@ -5,9 +5,6 @@ SPEC.md is a brief. These are the choices that its owner is likeliest to want ot
 
 - **Can a financial year be made longer?** The brief names only short periods, so a changed year end
   always cuts the year short. A year of up to 18 months, which some countries allow, can't be recorded.
-- **Can a completed amendment be undone?** No. If it was completed by mistake, a partner can void the
-  correction, but the period is then due or missed, and not `needs_amending`, and filing it again may be
-  `filed_late`. Voiding could bring back the original filing and its amendment instead.
 - **Does revoking an extension affect a later one?** No. The second stands, even if it was only requested
   in time because of the first. And `requested_on` is taken on trust, however long ago it is.
 - **How large can a group be?** Each change to a company rechecks the filings of all that memberships link
@@ -27,7 +24,8 @@ SPEC.md is a brief. These are the choices that its owner is likeliest to want ot
 1. For each report, every day that a company is liable is in exactly one of its periods, and no
    other day is in any.
 2. A duty never vanishes into a group. It moves only to a parent that is itself liable on that day.
-3. What we filed is never rewritten or deleted.
+3. What we filed is never rewritten or deleted. A voided filing stays voided, and an amended one comes
+   back only when a partner voids one of its corrections.
 4. When a change no longer agrees with a filing, that same change raises an amendment.
 5. An extension moves only the deadlines that it names, and never makes one earlier.
 6. A return that nobody filed is listed as due until its deadline, and as missed after it.
@@ -64,6 +62,11 @@ Filings and amendments
   `needs_amending` unless it has a current filing of its own. It's filed by completing the amendment, and
   is then `amended`. Any other return with a day outside that filing is due or missed as usual.
 - An amendment with no `returns` still has to be completed, which records that its filing was taken back.
+- If voiding a `current` correction would leave its return due or missed, the filing that it `amends`
+  `needs_amending` again, unless that was voided too. Its new amendment is like any other. It has the
+  `cause` of the one that last replaced the filing, and is `raised` by the partner who voids.
+- A completed amendment stays completed, and voiding one of its corrections leaves the others as they are.
+  Only the request that voids a correction can bring a filing back.
 - A period that was filed late is no longer listed as missed. Its status is `filed_late`.
 
 Extensions

@@ -169,8 +169,8 @@ fn Ledger.amend_newest(edit self, edit state: State, edit tx: Tx) {
   }
 }
 
-fn Ledger.void(edit self, edit state: State, id: Str) {
-  _ = submissions.void(edit state, id, mistake)
+fn Ledger.void(edit self, edit state: State, edit tx: Tx, id: Str) {
+  _ = submissions.void(edit state, edit tx, id, mistake)
   voided = @on_file.swap_remove(id) else panic("it still counted")
   amended = voided.amends else return
   if not @returns.has(voided.coverage) { return }
@@ -224,10 +224,10 @@ fn Ledger.follow(edit self, edit state: State, edit tx: Tx, step: Step) {
     }
     :file_all(who, days_late) => @file_all(edit state, edit tx, who, days_late)
     :amend_newest => @amend_newest(edit state, edit tx)
-    :void_oldest => @void(edit state, @on_file.keys().sorted().first() else return)
+    :void_oldest => @void(edit state, edit tx, @on_file.keys().sorted().first() else return)
     :void_correction(skipped) => {
       ids = @on_file.keys().sorted().filter(id => @on_file.get(id)?.amends is not none)
-      @void(edit state, ids.last_items(skipped + 1).first() else return)
+      @void(edit state, edit tx, ids.last_items(skipped + 1).first() else return)
     }
     :extend(picks, days, requested) => @extend(edit state, edit tx, picks, days, requested)
     :revoke_oldest => {

@@ -253,6 +253,16 @@ pub fn outstanding(
   found
 }
 
+// Whether a return has a current filing, or is left to an amendment. If not, it's due or missed.
+pub fn is_accounted_for(state: State, target: Target) -> Bool {
+  claim result == not is_unfiled(state, target)
+
+  filings_of(state, target.company, target.report).any(filing => match filing.status {
+    :filed_on(_) | :amended => filing.span == target.span
+    :needs_amending => falls_to_amendment(target.span, filing.span)
+  })
+}
+
 fn filings_of(state: State, company: Str, report: Str) -> List<OnFile> {
   claim are_on_file(state, company, report, result)
 

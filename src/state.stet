@@ -177,14 +177,14 @@ fn State.is_filing_paired(self, id: Str) -> Bool {
   }
 }
 
-// The same from the other side, so that no amendment is left open with nothing to amend.
+// The same from the other side, so that no amendment is left open with nothing to amend. A
+// completed one's filing may have been brought back since.
 fn State.is_amendment_paired(self, id: Str) -> Bool {
   amendment = @amendments.get(id) else return true
   standing = @filings.get(amendment.filing)?.standing else return false
   match amendment.outcome {
     :open => standing is :needs_amending(named) and named == id
-    :completed(_) => standing is :amended(named) and named == id
-    :withdrawn(_) => true
+    :completed(_) | :withdrawn(_) => true
   }
 }
 
@@ -199,6 +199,16 @@ pub fn State.allows(self, grant: Grant) -> Bool {
   report = @reports.get(grant.target.report) else return false
   rule = report.terms_for(grant.target.span.end).extensions else return false
   0 < grant.until - report.ordinary_deadline(grant.target.span.end) <= rule.max_days
+}
+
+// Whether a change voids a current correction of the filing `original`.
+fn voids_correction_of(before: State, after: State, original: Str) -> Bool {
+  not after.filings.all_changes(before.filings, (_, old_filing, new_filing) => {
+    not (old_filing is some(earlier)
+      and earlier.amends == original
+      and earlier.standing is :current
+      and new_filing?.standing is some(:voided(_)))
+  })
 }
 
 pub const database = saved_state.Database<State>.new()
@@ -241,9 +251,15 @@ pub State is saved_state.Stored {
     kept_voided_by_partner = tx.keeps_rule("only a partner voids a filing", voided_by_partner)
     proved require kept_voided_by_partner
 
-    is_final =
-      filings.all_old_rows(before.filings, row => row.standing is :current | :needs_amending(_))
-    tx.guard_rule("a filing that's amended or voided stays so", is_final)
+    stays_voided = filings.all_old_rows(before.filings, row => row.standing is not :voided(_))
+    tx.guard_rule("a voided filing stays voided", stays_voided)
+
+    stays_amended = filings.all_changes(before.filings, (id, old_filing, new_filing) => {
+      if old_filing?.standing is not some(:amended(_)) { return true }
+      new_filing?.standing is some(:needs_amending(_)) and voids_correction_of(before, after, id)
+    })
+
+    tx.guard_rule("an amended filing comes back only when its correction is voided", stays_amended)
 
     // A correction is never called late, so nothing else may pass for one.
     is_correction = filings.all_changes(before.filings, (_, old_filing, new_filing) => {
@@ -273,6 +289,11 @@ pub State is saved_state.Stored {
     // A pair can be broken from either side.
     are_paired = filings.all_changes(before.filings, (id, _, _) => after.is_filing_paired(id))
       and amendments.all_changes(before.amendments, (id, _, _) => after.is_amendment_paired(id))
+      and amendments.all_changes(before.amendments, (id, _, new_row) => {
+        row = new_row else return true
+        row.outcome is not :completed(_)
+          or (filings.get(row.filing)?.standing is some(:amended(named)) and named == id)
+      })
       and amendments.all_old_rows(before.amendments, row => after.is_filing_paired(row.filing))
       and filings.all_old_rows(before.filings, row => {
         if row.standing is :needs_amending(id) { after.is_amendment_paired(id) } else { true }
@@ -319,7 +340,7 @@ pub State is saved_state.Stored {
       // Nor can one break the rules on amendments, starting from rows that the routes have saved.
       proved require if before.is_paired() { after.is_paired() }
       proved require if before.is_paired() {
-        are_paired and is_final and is_correction and ends_once
+        are_paired and stays_voided and stays_amended and is_correction and ends_once
       }
     }
   }

@@ -120,11 +120,58 @@ test "only a partner voids a filing" {
     == "only a partner voids a filing"
 }
 
-test "a filing that's amended or voided stays so" {
-  var ended = with_filing()
-  set_standing(edit ended, each(Standing.amended("a"), Standing.voided(mistake)))
-  expect broken_rule(ended, state => set_standing(edit state, :current))
-    == "a filing that's amended or voided stays so"
+// The amendment "a" has replaced "f" with the correction "g".
+fn with_correction() -> State {
+  var state = with_amendment()
+  complete(edit state)
+  state.filings.put("g", Filing { ..with_filing().filing("f"), amends: "f" })
+  state
+}
+
+fn void_correction(edit state: State) {
+  _ = state.filings.update("g", filing => { filing.standing = :voided(mistake) })
+}
+
+fn bring_back(edit state: State) {
+  state.amendments.put("b", Amendment { filing: "f", cause, raised: recorded })
+  set_standing(edit state, :needs_amending("b"))
+}
+
+fn void_and_bring_back(edit state: State) {
+  void_correction(edit state)
+  bring_back(edit state)
+}
+
+test "a voided filing stays voided" {
+  rule = "a voided filing stays voided"
+  var voided = with_correction()
+  set_standing(edit voided, :voided(mistake))
+  expect broken_rule(voided, state => set_standing(edit state, :current)) == rule
+  expect broken_rule(voided, void_and_bring_back) == rule
+}
+
+test "an amended filing comes back only when a partner voids its correction" {
+  rule = "an amended filing comes back only when its correction is voided"
+  expect broken_rule(with_correction(), void_and_bring_back) is none
+  expect broken_rule(with_correction(), void_and_bring_back, role: 0)
+    == "only a partner voids a filing"
+  expect broken_rule(with_correction(), bring_back) == rule
+  expect broken_rule(with_correction(), state => {
+    if each(false, true) { void_correction(edit state) }
+    set_standing(edit state, :current)
+  }) == rule
+
+  // It has to be this filing's correction, and a current one.
+  var other = with_correction()
+  correction = other.filing("g")
+  other.filings.put(
+    "g",
+    each(
+      Filing { ..correction, amends: "e" },
+      Filing { ..correction, standing: :needs_amending("c") },
+    ),
+  )
+  expect broken_rule(other, void_and_bring_back) == rule
 }
 
 test "a filing and its amendment change together" {
@@ -137,6 +184,11 @@ test "a filing and its amendment change together" {
   for outcome in [Outcome.withdrawn(recorded), :completed(submission)] {
     expect broken_rule(with_amendment(), state => set_outcome(edit state, outcome)) == rule
   }
+
+  expect broken_rule(with_amendment(), state => {
+    set_outcome(edit state, :completed(submission))
+    set_standing(edit state, each(Standing.current, Standing.voided(mistake)))
+  }) == rule
 
   expect broken_rule(with_filing(), state => set_standing(edit state, :amended("a"))) == rule
   expect broken_rule(with_amendment(), state => {

@@ -6,10 +6,10 @@ import ./calendar { Calendar }
 import ./days { Day, Span }
 import ./extension { Target }
 import ./families { family_is_enough }
-import ./filing { Coverage, Filing, Retraction, Share, Submission }
+import ./filing { Coverage, Filing, Retraction, Share, Stamp, Submission }
 import ./grants { Grants }
 import ./records { Records }
-import ./returns { covers, falls_to_amendment, is_unfiled, returns_of }
+import ./returns { covers, falls_to_amendment, is_accounted_for, is_unfiled, returns_of }
 import ./state { State }
 
 // The clerk says exactly what the return covered. So if the calendar has changed since they looked,
@@ -102,8 +102,9 @@ pub fn amend(
   amendment
 }
 
-// Takes back a filing that was recorded by mistake, so that its period has to be filed again.
-pub fn void(edit state: State, id: Str, retraction: Retraction) -> Filing {
+// Takes back a filing that was recorded by mistake, so that its period has to be filed again, or
+// amended again if the filing was a correction.
+pub fn void(edit state: State, edit tx: Tx, id: Str, retraction: Retraction) -> Filing {
   // A correction's return isn't left due or missed while what we first filed for it stands.
   claim if succeeds
       and (old state).filings.row(id) is some(correction)
@@ -115,14 +116,32 @@ pub fn void(edit state: State, id: Str, retraction: Retraction) -> Filing {
     not is_unfiled(state, Target.of(correction.coverage))
   }
 
-  var filing = error.found(state.filings.get(id))
+  filing = error.found(state.filings.get(id))
   match filing.standing {
     :current => {}
     :needs_amending(amendment) => state.withdraw(amendment, retraction.recorded)
     :amended(_) | :voided(_) => fail error.conflict("it no longer counts", code: "superseded")
   }
 
-  filing.standing = :voided(retraction)
-  state.filings.put(id, filing)
-  filing
+  voided = Filing { ..filing, standing: :voided(retraction) }
+  state.filings.put(id, voided)
+  if filing.standing is :current
+      and filing.amends is some(original)
+      and not is_accounted_for(state, Target.of(filing.coverage)) {
+    bring_back(edit state, edit tx, original, retraction.recorded)
+  }
+
+  voided
+}
+
+// If a filing is amended, this gives it a new amendment, with the cause of the one that replaced
+// it.
+fn bring_back(edit state: State, edit tx: Tx, id: Str, raised: Stamp) {
+  filing = state.filing(id)
+  :amended(completed) = filing.standing else return
+  cause = state.amendments.get(completed)?.cause
+    else panic("a filing names an amendment that isn't stored")
+  amendment = tx.new_id()
+  state.amendments.insert(amendment, Amendment { filing: id, cause, raised })
+  state.filings.put(id, Filing { ..filing, standing: :needs_amending(amendment) })
 }

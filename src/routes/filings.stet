@@ -126,10 +126,10 @@ fn create(caller: Clerk, request: Request, new: NewFiling) -> Response {
 
 pub data Reason is Json { reason: Remark }
 
-// Only a partner may, since this also withdraws any amendment of the filing.
+// Only a partner may, since this can also withdraw an amendment, or bring back an amended filing.
 fn void(caller: Partner, request: Request, id: Str, given: Reason) -> Response {
   database.write(request, caller, (state, tx) => {
     retraction = Retraction { reason: given.reason, recorded: stamp(tx) }
-    http.json_of(200, view(id, submissions.void(edit state, id, retraction)))
+    http.json_of(200, view(id, submissions.void(edit state, edit tx, id, retraction)))
   })
 }
