@@ -31,6 +31,7 @@ SPEC.md is a brief. These are the choices that its owner is likeliest to want ot
 6. A return that nobody filed is listed as due until its deadline, and as missed after it.
 7. Only a partner defines a report's rules, and only the office's staff see or record anything.
 8. Each return that `needs_amending` is among the `returns` of an open amendment on the list.
+9. No return has two current filings.
 
 ## Other rules that a user would notice
 Periods

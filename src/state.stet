@@ -5,6 +5,7 @@ import server/store
 import ./access { partner_role }
 import ./amendment { Amendment }
 import ./company { Company, max_companies }
+import ./days { Day }
 import ./extension { Extension, Grant }
 import ./families { are_whole_families, is_unused }
 import ./filing { Coverage, Filing, Stamp }
@@ -47,11 +48,18 @@ pub CompanyIndexes is store.Indexes<Text, Company> {
   }
 }
 
-pub data FilingIndexes { filer: store.Index<(Text, Text)> }  // a company and a report
+pub data FilingIndexes {
+  filer: store.Index<(Text, Text)>,         // a company and a report
+  current: store.Index<(Text, Text, Day)>,  // those, and a current filing's last day
+}
 
 pub FilingIndexes is store.Indexes<Text, Filing> {
   fn add_keys(edit self, _id: Text, filing: Filing) {
-    @filer.add((filing.coverage.company, filing.coverage.report))
+    Coverage { company, report, span, .. } = filing.coverage
+    @filer.add((company, report))
+
+    // The store refuses any change that would leave a return with two current filings.
+    if filing.standing is :current { @current.add_unique((company, report, span.end)) }
   }
 }
 

@@ -75,6 +75,13 @@ test "what was filed is never rewritten or deleted" {
   }) == rule
 }
 
+test "a return has just one current filing" {
+  state = with_filing()
+  again = state.filing("f")
+  expect state.filings.has_conflict("g", each(again, Filing { ..again, amends: "e" }))
+  expect not state.filings.has_conflict("g", Filing { ..again, standing: :needs_amending("a") })
+}
+
 fn close_early(edit state: State) {
   _ = state.companies.update("acme", company => { company.life.end -= 1 })
 }
