@@ -79,7 +79,7 @@ fn assess(span: Span, deadline: Deadline, today: Day, filings: [OnFile]) -> Retu
 }
 
 // Whether this is the current filing of just that period.
-spec fn files(state: State, id: Str, target: Target) -> Bool {
+pub spec fn files(state: State, id: Str, target: Target) -> Bool {
   state.filings.row(id) is some(filing)
     and filing.is_by(target.company, target.report)
     and filing.standing is :current

@@ -93,7 +93,7 @@ proof fn return_tells(state: State, records: Records, code: Str, each: Return, t
 }
 
 // Two of a company's periods that share a day are the same one.
-proof fn period_is_found(records: Records, code: Str, span: Span, found: [Return]) {
+pub proof fn period_is_found(records: Records, code: Str, span: Span, found: [Return]) {
   require records.is_period(code, span, code)
   require every each in found { records.is_period(code, each.span, code) }
   require found.count(each => each.span.has(span.start)) == 1
