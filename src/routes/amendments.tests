@@ -278,3 +278,45 @@ test "a filing isn't brought back if another's amendment takes the voided correc
     expect filings(cleo, "status") == ["amended", "voided", "current"]
   })
 }
+
+test "a filing comes back with the cause of the amendment that last replaced it" {
+  with_office(cleo => {
+    (original, corrections) = correct_first_year(cleo, ["2025-09-30"])
+    pat = signed_in("pat")
+    void(pat, corrections[0])
+    expect undo_september(cleo).status() == 200
+    amend_as_asked(cleo, incorporate_on(cleo, "2025-01-31").text_at("amendments.raised.0"))
+    void(pat, filings(cleo, "id")[2])
+    expect rows(cleo.get("/amendments"), "amendments", "filing cause.changed")
+      == ["{original} life"]
+  })
+}
+
+test "voiding a correction that itself needs amending brings nothing back" {
+  with_office(cleo => {
+    (_, corrections) = correct_first_year(cleo, ["2025-09-30"])
+    expect end_year_on(cleo, "acme", "2025-06-30").status() == 200
+    void(signed_in("pat"), corrections[0])
+    expect filings(cleo, "status") == ["amended", "voided"] and open_amendments(cleo).is_empty()
+  })
+}
+
+test "voiding a correction's own correction brings back only the first correction" {
+  with_office(cleo => {
+    _ = correct_first_year(cleo, ["2025-09-30"])
+    amend_as_asked(cleo, incorporate_on(cleo, "2025-01-31").text_at("amendments.raised.0"))
+    void(signed_in("pat"), filings(cleo, "id")[2])
+    expect filings(cleo, "status") == ["amended", "needs_amending", "voided"]
+    expect early_periods(cleo) == ["2025-01-31 2025-09-30 needs_amending"]
+  })
+}
+
+test "when a filing's two corrections are voided at once, it comes back once" {
+  with_office(cleo => {
+    (original, corrections) = correct_first_year(cleo, ["2025-06-30", "2025-12-31"])
+    pat = signed_in("pat")
+    _ = simulate(only: [], () => tasks.map_index(2, i => void(pat, corrections[i])))
+    id = amendment_of(cleo, original)
+    expect open_amendments(cleo) == [id] and asked_for(cleo, id).size == 2
+  })
+}
