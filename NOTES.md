@@ -1,24 +1,8 @@
 # Notes
 
 ## Open questions
-SPEC.md is a brief. These are the choices that its owner is likeliest to want otherwise.
-
 - **Can a financial year be made longer?** The brief names only short periods, so a changed year end
   always cuts the year short. A year of up to 18 months, which some countries allow, can't be recorded.
-- **Does revoking an extension affect a later one?** No. The second stands, even if it was only requested
-  in time because of the first. And `requested_on` is taken on trust, however long ago it is.
-- **How large can a group be?** Each change to a company rechecks the filings of all that memberships link
-  it to, and is refused with 422 `over_cpu` if that takes a second. So is a change that would make the
-  group smaller. It took about 460,000 filings in one group: 640 members that had each filed six monthly
-  reports for ten years. An office that could get near that needs a narrower check.
-- **Does an extension follow a period that is reshaped?** No. It names a period by its first and last
-  day, so the new period has its ordinary deadline until someone records an extension for it.
-- **Can a report's frequency change?** Not once a company is liable for it, and nor can its basis or
-  whether groups file it together. Define a new report, and move the liabilities to it from a date.
-- **Do public holidays move a deadline?** No. Only a weekend can, and only to the Monday after.
-- **Does a merger pass the members of a group on to the successor?** No. Once their parent has ended,
-  they file for themselves until a clerk records their new membership.
-- **Does an amendment have a deadline?** No. It stays on the list until it's completed.
 
 ## Rules that must always hold
 1. For each report, every day that a company is liable is in exactly one of its periods, and no
@@ -42,6 +26,9 @@ Periods
 - A short period's deadline is counted from its own last day.
 - Two liabilities for one report can't share a day. If they meet, the period isn't cut there.
 - Correcting a report's `terms` moves past deadlines too. A revision leaves earlier periods alone.
+- Once a company is liable for a report, its frequency can't change, and nor can its basis or whether groups
+  file it together. Define a new report, and move the liabilities to it from a date.
+- Public holidays don't move a deadline. Only a weekend can, and only to the Monday after.
 
 Groups and mergers
 - A company has one parent at a time, for all consolidated reports. Groups can be nested, but can't form
@@ -53,6 +40,8 @@ Groups and mergers
 - Members who come and go don't cut the parent's periods, and nor does absorbing another company.
 - A successor has to exist on the day after the merger. From then it's `responsible` for the absorbed
   company's returns, which are still filed under that company's code.
+- A merger doesn't pass a group's members on to the successor. Once their parent has ended, they file for
+  themselves until a clerk records their new membership.
 - A closed company's unfiled returns stay on the lists.
 
 Filings and amendments
@@ -68,12 +57,17 @@ Filings and amendments
   `cause` of the one that last replaced the filing, and is `raised` by the partner who voids.
 - A completed amendment stays completed, and voiding one of its corrections leaves the others as they are.
   Only the request that voids a correction can bring a filing back.
+- An amendment has no deadline. It stays on the list until it's completed or withdrawn.
 - A period that was filed late is no longer listed as missed. Its status is `filed_late`.
 
 Extensions
 - An extension is refused as a whole if any of its deadlines can't be moved.
 - Its `until` is taken as given, even on a weekend, and stands if the report's rule is tightened later.
-- A lapsed extension applies again if its period comes back. A revoked one doesn't count toward `max_count`.
+- It names a period by its first and last day, and lapses if that's reshaped. The new period has its ordinary
+  deadline until someone extends it. A lapsed extension applies again if its period comes back.
+- A revoked one doesn't count toward `max_count`. A later one stands, even if it was only requested in time
+  because of the revoked one.
+- `requested_on` is taken on trust, however long ago it is.
 
 Staff and limits
 - Partners can do all that clerks can, but can't change their own access.
@@ -82,4 +76,5 @@ Staff and limits
 - Dates are in the years 1600 to 2199. A deadline is up to 60 months and 1,000 days after its period.
 - There can be 100 reports with 200 revisions each, and 5,000 companies, each with 200 liabilities, 200
   memberships and 200 changes of year end. An extension names up to 1,000 deadlines.
+- A group with too many filings can't be changed, even to make it smaller. README.md gives the limit.
 - Companies and reports can't be deleted, and their codes can't change.

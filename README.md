@@ -75,6 +75,11 @@ for one that contradicts the records. A write that repeats an `Idempotency-Key` 
 
 Each change to a company replies with the ids of the amendments that it `raised` or has `withdrawn`.
 
+**A group is limited to about 460,000 filings,** which is 640 members with six monthly reports for ten
+years. Each change to a company rechecks the filings of all that memberships link it to, and is refused
+with 422 `over_cpu` if that takes a second, so the number depends on the machine. Even a change that
+would make the group smaller is then refused.
+
 | The calendar | |
 |-|-|
 | `GET /companies/:code/periods/:report` | `from?, through?` (today). Each has its `filer`, `members`, `deadline` and `status` |
