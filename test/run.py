@@ -101,6 +101,29 @@ def days_after(date, days):
     return str(datetime.date.fromisoformat(date) + datetime.timedelta(days))
 
 
+def try_most_corrections(server):
+    """Cuts a filed year at as many year ends as are allowed, amends it, and voids each correction."""
+    server.call("POST", "/reports", report("accounts", "yearly"), 201)
+    server.call("POST", "/companies/c4998/liabilities", {"report": "accounts"})
+    year = {"company": "c4998", "report": "accounts", "start": "2016-01-01", "end": "2016-12-31"}
+    original = server.call("POST", "/filings", year | {"filed_on": "2017-01-05"}, 201)["id"]
+    for days in range(200):
+        change = {"year_ends_on": days_after(year["end"], -days)}
+        server.call("POST", "/companies/c4998/year-end-changes", change)
+
+    def amendment():
+        return "/amendments/" + server.call("GET", f"/filings/{original}")["amendment"]
+
+    returns = server.call("GET", amendment())["returns"]
+    assert len(returns) == 200
+    completion = {"returns": returns, "filed_on": "2018-01-05"}
+    server.call("POST", amendment() + "/completion", completion)
+    for correction in server.call("GET", "/companies/c4998/filings?limit=1000")["filings"][1:]:
+        server.call("POST", f"/filings/{correction['id']}/void", {"reason": "A mistake."})
+    assert server.call("GET", amendment())["returns"] == returns
+    server.call("POST", amendment() + "/completion", completion)
+
+
 def try_many_extensions(server, companies, reports, months_at_once, months, times):
     """Gives each of the first `months` deadlines another day, `times` over, 1,000 at a time."""
     assert companies * reports * months_at_once == 1000
@@ -138,6 +161,7 @@ with Server() as server:
     fill_office(server)
     try_largest_extension(server)
     try_widest_dates(server)
+    try_most_corrections(server)
     closed = server.call("PUT", "/companies/c1/closure", {"last_day": "2020-12-31"})
     assert len(closed["amendments"]["raised"]) == 5 * 4
 
