@@ -87,7 +87,7 @@ would make the group smaller is then refused.
 | `GET /missed` | The same, for deadlines that have passed |
 | `POST /filings` | `company, report, start, end, filed_on, reference?`, and for a group its period's `members` |
 | `GET /filings/:id`, `GET /companies/:code/filings` | |
-| **P** `POST /filings/:id/void` | `reason` |
+| **P** `POST /filings/:id/void` | `reason`. Voiding a correction can bring back the filing that it `amends`, with a new amendment |
 | `GET /amendments` | `status?` (`open`, or `completed` or `withdrawn`), `company?, report?` |
 | `GET /amendments/:id` | An open one has the `returns` that have to replace its filing |
 | `POST /amendments/:id/completion` | Those `returns`, and `filed_on, reference?` |
@@ -123,15 +123,22 @@ its reply and knowing today's date. The code and its claims share `date_of`, `Sp
   unless it's full before it gets there. It's only tested that none is listed twice, and that a company's
   list has the returns of those that it has absorbed, and nobody else's.
 
+**Proved of amending and voiding:**
+- The returns that an open amendment asks for are just those with no current filing that lie within its
+  filing or have the same last day. So they include each one that `needs_amending` because of that filing.
+  That completing it files all of them is only tested.
+- Voiding a current correction doesn't leave its return due or missed, if the filing that it amends is
+  amended or needs amending, and has all of its days or the same last day. It's only tested that nothing is
+  brought back needlessly, and that the new amendment has the right `cause` and `raised`.
+
 **Proved of every route:**
 - No filing is left current once the records contradict it. One that needs amending has exactly one open
   amendment, and it's `amended` only by a completed one. It's only tested that no amendment is raised
-  needlessly, that one is withdrawn when the records agree again, that it asks for all of the returns
-  that it should, and that the list of amendments shows it.
-- An amendment ends once and is kept, and a correction is filed only by completing one. A filing that's
-  amended or voided stays so.
+  needlessly, that one is withdrawn when the records agree again, and that the list of amendments shows it.
+- An amendment ends once and is kept, and a correction is filed only by completing one. A voided filing
+  stays voided. An amended one comes back only in a change that voids a current correction of it.
 - No filing is deleted, and what it says was filed never changes. Only a partner voids one. That a
-  return can't be filed twice, or with an impossible date, is only tested.
+  return can't be filed with an impossible date is only tested.
 - Only a partner changes a report, and one that's in use keeps its periods.
 - An extension is no longer than its report allowed when it was recorded. After that it can only be
   revoked, and just once. The decision on `max_count` and `after_deadline` is proved too, but counting the
@@ -141,14 +148,14 @@ its reply and knowing today's date. The code and its claims share `date_of`, `Sp
 The first two are proved of an empty store, and to be kept by each change. Nothing rechecks rows that an
 earlier version saved.
 
-**Checked on every change,** which isn't saved otherwise: the limits of 100 reports and 5,000 companies.
-The rest of `State.rules` runs then too, behind the proofs. Its check for contradicted filings only looks
-at changes to companies.
+**Checked on every change,** which isn't saved otherwise: that no return has two current filings, and the
+limits of 100 reports and 5,000 companies. The rest of `State.rules` runs then too, behind the proofs. Its
+check for contradicted filings only looks at changes to companies.
 
 **Tested** against a separate model that goes a day at a time, on generated histories of four companies
 and two reports: which changes to a company are refused, periods, deadlines, revisions, extensions,
-statuses, amendments, and the pages of the due and missed lists. The model doesn't go through HTTP. Other
-tests do, for requests and replies; who may call each route; clerks who act at once; crashes and disk
-faults; and the largest inputs, on the built server.
+statuses, amendments, voiding, and the pages of the due and missed lists. The model doesn't go through
+HTTP. Other tests do, for requests and replies; who may call each route; clerks who act at once; crashes
+and disk faults; and the largest inputs, on the built server.
 
 With 800 companies, six reports and 130,000 filings over ten years, each list took about 0.1 s, in 100 MB of memory.
