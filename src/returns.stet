@@ -244,7 +244,6 @@ pub fn outstanding(
       }
     }
   } by {
-    unfold is_outstanding(state, calendar.records(), code, span, deadline)
     prove span.end <= deadline
     prove calendar.records().filer(code, span.start) == code
     period_is_found(calendar.records(), code, span, found)
