@@ -1,12 +1,14 @@
 # Notes
 
 ## Open questions
-- **Can a financial year be made longer?** The brief names only short periods, so a changed year end
-  always cuts the year short. A year of up to 18 months, which some countries allow, can't be recorded.
+- **Should `long_years` be free to change on a report that it doesn't affect?** The ticket makes no
+  exception, so a quarterly report also gets `in_use` while a company that's liable for it has a long year.
+- **Can a year end be dropped if the company closed before it?** We take it that it can, since a closure
+  only cuts a long year. So a closure never causes `nothing_to_lengthen`.
 
 ## Rules that must always hold
 1. For each report, every day that a company is liable is in exactly one of its periods, and no
-   other day is in any.
+   other day is in any. That goes for the days of a long year too.
 2. A duty never vanishes into a group. It moves only to a parent that is itself liable on that day.
 3. What we filed is never rewritten or deleted. A voided filing stays voided, and an amended one comes
    back only when a partner voids one of its corrections.
@@ -16,6 +18,8 @@
 7. Only a partner defines a report's rules, and only the office's staff see or record anything.
 8. Each return that `needs_amending` is among the `returns` of an open amendment on the list.
 9. No return has two current filings.
+10. No financial year is longer than 18 months, whatever is recorded, corrected or undone.
+11. Changing a report, even its `long_years`, never reshapes a period.
 
 ## Other rules that a user would notice
 Periods
@@ -29,6 +33,22 @@ Periods
 - Once a company is liable for a report, its frequency can't change, and nor can its basis or whether groups
   file it together. Define a new report, and move the liabilities to it from a date.
 - Public holidays don't move a deadline. Only a weekend can, and only to the Monday after.
+
+Long years
+- A change that `lengthens` drops the last year end before it, and that year runs on to the change. It's a
+  long year even if it's a first year of under 12 months. Which end is dropped follows from the records as they stand.
+- Any change to a company is refused if it would leave a long year with no year end to drop, or only a
+  recorded one (`nothing_to_lengthen`), or over 18 months, even if the company closes sooner (`year_too_long`).
+  The earliest such year gives the code. A change of year end before the incorporation is `before_incorporation` first.
+- A year's first N months end just before the same day of the month, N months after its first day, or on
+  that month's last day if it has no such day.
+- Only yearly reports by the financial year follow a long year. A `split` one cuts it after 12 months,
+  counted from the year's first day, whenever the liability or the membership starts.
+- A member follows its filer's long years, and its own only while it files for itself.
+- A report's `long_years` can't change while a company with a liability for it has a long year, even one
+  that's outside that liability's days.
+- Where a filed year is lengthened, the longer return is due or missed by its own deadline, and the
+  amendment has no returns.
 
 Groups and mergers
 - A company has one parent at a time, for all consolidated reports. Groups can be nested, but can't form
