@@ -3,6 +3,7 @@ import error
 import server/saved_state { Tx }
 import ./amendment { Cause, Topic }
 import ./company { Company, Membership }
+import ./cycle { Flaw }
 import ./days { Day }
 import ./families { new_companies_keep_returns }
 import ./review { Findings, review_filings }
@@ -54,10 +55,19 @@ fn check_quota(entries: Int) {
   }
 }
 
+table reason_for(flaw: Flaw) -> Literal {
+  :nothing_to_lengthen => "a long year needs a year end to drop that isn't a recorded change"
+  :year_too_long       => "a year can't be longer than 18 months"
+}
+
 fn check_year_ends(company: Company) {
   check_quota(company.year_end_changes.size)
   if company.year_end_changes.any(change => change < company.life.start) {
     fail error.conflict("a year can't end before the incorporation", code: "before_incorporation")
+  }
+
+  if company.years().first_flaw() is some(flaw) {
+    fail error.conflict("{reason_for(flaw)}", code: "{flaw}")
   }
 }
 

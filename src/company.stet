@@ -1,4 +1,5 @@
 // What the clerks have recorded about one company.
+import ./cycle { Cycle }
 import ./days { Day, Span }
 import ./names { Name }
 import ./year_end { YearEnd }
@@ -12,6 +13,7 @@ pub data Company {
   merged_into: Text? = none,
   first_year_end: YearEnd,
   year_end_changes: List<Day> = [],  // A year ends on each, and later ones on its anniversaries.
+  lengthened: List<Day> = [],        // those of them that drop the year end before them
   liabilities: List<Liability> = [],
   memberships: List<Membership> = [],  // No two share a day.
 }
@@ -20,6 +22,17 @@ pub data Company {
 pub data Liability { id: Text, report: Text, span: Span }
 
 pub data Membership { id: Text, parent: Text, span: Span }
+
+// Its own financial years, whoever files for it.
+pub fn Company.years(self) -> Cycle {
+  Cycle {
+    frequency: :yearly,
+    first_year_end: @first_year_end,
+    changes: @year_end_changes,
+    lengthened: @lengthened,
+    incorporated: @life.start,
+  }
+}
 
 pub fn Company.is_liable(self, report: Str, day: Int) -> Bool {
   @life.has(day) and @liabilities.any(each => each.report == report and each.span.has(day))

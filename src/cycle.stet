@@ -1,6 +1,6 @@
 // Where a report's periods end when nothing else cuts them short.
 import time
-import ./days { Day, Span, date_of }
+import ./days { Day, Span, date_of, distant_past, end_of_months }
 import ./report { Frequency }
 import ./year_end { YearEnd, anniversary_of }
 
@@ -24,8 +24,28 @@ fn next_regular_end(date: time.Date, year_end: YearEnd, frequency: Frequency) ->
   month.with_day(year_end.day)
 }
 
+// Returns the last regular end before `date`.
+fn previous_regular_end(date: time.Date, year_end: YearEnd, frequency: Frequency) -> time.Date {
+  claim result < date and is_regular_end(result, year_end, frequency)
+  claim every other: time.Date {
+    if result < other < date { not is_regular_end(other, year_end, frequency) }
+  }
+
+  months = (date.month - year_end.month).floor_mod(frequency.months)
+  is_to_come = months == 0 and date.day <= year_end.day
+  month = date.plus_months(if is_to_come { -frequency.months } else { -months })
+    else panic("no request reaches the year 0")
+  month.with_day(year_end.day)
+}
+
 // How one company's years are divided for one report.
-pub data Cycle { frequency: Frequency, first_year_end: YearEnd, changes: [Day] = [] }
+pub data Cycle {
+  frequency: Frequency,
+  first_year_end: YearEnd,
+  changes: [Day] = [],
+  lengthened: [Day] = [],  // those of `changes` that end a long year, if the cycle is yearly
+  incorporated: Day = distant_past,
+}
 
 // The year end that was last set before `day`.
 spec fn Cycle.year_end_on(self, day: Int) -> YearEnd {
@@ -33,10 +53,82 @@ spec fn Cycle.year_end_on(self, day: Int) -> YearEnd {
   if latest is some(change) { anniversary_of(date_of(change)) } else { @first_year_end }
 }
 
+// Whether a year, or a part of one, would end on `day` if no change lengthened.
+spec fn Cycle.usually_ends_on(self, day: Day) -> Bool {
+  opaque
+  @changes.has(day) or is_regular_end(date_of(day), @year_end_on(day), @frequency)
+}
+
+// Whether `year` runs on to a change that lengthens, past just one year end, which isn't a change.
+spec fn Cycle.is_long_year(self, year: Span) -> Bool {
+  opaque
+  @changes.has(year.end)
+    and @lengthened.has(year.end)
+    and year.start >= @incorporated
+    and (year.start == @incorporated or @usually_ends_on(year.start - 1))
+    and any dropped in year.start..year.end {
+      not @changes.has(dropped)
+        and @usually_ends_on(dropped)
+        and every day in year.start..year.end { day == dropped or not @usually_ends_on(day) }
+    }
+}
+
 // Whether a year, or a part of one, ends on `day`.
 pub spec fn Cycle.ends_on(self, day: Day) -> Bool {
   opaque
-  @changes.has(day) or is_regular_end(date_of(day), @year_end_on(day), @frequency)
+  @usually_ends_on(day)
+    and not any year: Span { @is_long_year(year) and year.start <= day < year.end }
+}
+
+fn Cycle.usual_end_from(self, day: Day) -> Day {
+  claim result >= day and @usually_ends_on(result)
+  claim every earlier in day..result { not @usually_ends_on(earlier) }
+
+  latest_change = @changes.filter(change => change < day).max()
+  year_end = latest_change.map(change => anniversary_of(date_of(change))) else @first_year_end
+  regular_end = next_regular_end(date_of(day), year_end, @frequency).day_number()
+  next_change = @changes.filter(change => change >= day).min() else return regular_end
+  min(regular_end, next_change)
+}
+
+fn Cycle.usual_end_before(self, day: Day) -> Day {
+  claim result < day and @usually_ends_on(result)
+  claim every later in result + 1..day { not @usually_ends_on(later) }
+
+  latest_change = @changes.filter(change => change < day).max()
+  year_end = latest_change.map(change => anniversary_of(date_of(change))) else @first_year_end
+  regular_end = previous_regular_end(date_of(day), year_end, @frequency).day_number()
+  max(regular_end, latest_change else return regular_end)
+}
+
+// Returns the year that runs on to `change`, or none if there's no year end that it could drop.
+fn Cycle.long_year_to(self, change: Day) -> Span? {
+  dropped = @usual_end_before(change)
+  if dropped < @incorporated or @changes.has(dropped) { return none }
+  Span { start: max(@usual_end_before(dropped) + 1, @incorporated), end: change }
+}
+
+// Returns the long year that `day` is in, if it's in one.
+fn Cycle.long_year_on(self, day: Day) -> Span? {
+  if @lengthened.is_empty() { return none }
+  next_change = try @changes.filter(change => change >= day).min()
+  if not @lengthened.has(next_change) { return none }
+  year = try @long_year_to(next_change)
+  if year.has(day) { year } else { none }
+}
+
+pub type Flaw = nothing_to_lengthen | year_too_long
+
+const max_year_months = 18
+
+// Returns what's wrong with the earliest long year that can't be recorded, if there is one.
+pub fn Cycle.first_flaw(self) -> Flaw? {
+  for change in @lengthened.sorted() {
+    year = @long_year_to(change) else return :nothing_to_lengthen
+    if year.end > end_of_months(year.start, max_year_months) { return :year_too_long }
+  }
+
+  none
 }
 
 // Returns the last day of the part of the year that `day` is in.
@@ -47,11 +139,8 @@ pub fn Cycle.end_from(self, day: Day) -> Day {
     if day <= change { result <= change }
   }
 
-  latest_change = @changes.filter(change => change < day).max()
-  year_end = latest_change.map(change => anniversary_of(date_of(change))) else @first_year_end
-  regular_end = next_regular_end(date_of(day), year_end, @frequency).day_number()
-  next_change = @changes.filter(change => change >= day).min() else return regular_end
-  min(regular_end, next_change)
+  year = @long_year_on(day) else return @usual_end_from(day)
+  year.end
 }
 
 // Divides `span` into periods, and leaves out those that begin after `through`.
@@ -71,8 +160,11 @@ pub fn Cycle.cut(self, span: Span, through: Day) -> List<Span> {
       and every day in period.start..period.end { not @ends_on(day) }
   }
 
-  // No period is longer than its report's frequency.
-  claim every period in result { period.end - period.start < 31 * @frequency.months }
+  // No period is longer than its report's frequency, unless it's within a long year.
+  claim every period in result {
+    period.end - period.start < 31 * @frequency.months
+      or any year: Span { @is_long_year(year) and year.contains(period) }
+  }
 
   // No period runs on past a changed year end.
   claim every period in result {

@@ -36,3 +36,21 @@ pub fn Span.steady_until(self, day: Day) -> Day {
 pub fn span_of(start: Day, end: Day) -> Span? {
   if start <= end { Span { start, end } } else { none }
 }
+
+// Whether `day` is before the same day of the month as `first`, `months` later. If that month has
+// no such day, then all of it is.
+pub spec fn is_within_months(first: Day, day: Day, months: Int) -> Bool {
+  opaque
+  (start, date) = (date_of(first), date_of(day))
+  passed = (date.year - start.year) * 12 + date.month - start.month
+  passed < months or (passed == months and date.day < start.day)
+}
+
+// Returns the last day of the `months` that begin on `first`.
+pub fn end_of_months(first: Day, months: Int) -> Day {
+  claim every day: Day { (day <= result) == is_within_months(first, day, months) }
+
+  start = date_of(first)
+  later = start.plus_months(months) else panic("no request reaches the year 9999")
+  if later.day < start.day { later.day_number() } else { later.day_number() - 1 }
+}

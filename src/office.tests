@@ -77,6 +77,11 @@ pub fn end_year_on(clerk: TestClient, code: Str, date: Str) -> Reply {
   clerk.post("/companies/{code}/year-end-changes", change)
 }
 
+pub fn lengthen_to(clerk: TestClient, code: Str, date: Str) -> Reply {
+  change = json.object().put("year_ends_on", date).put("lengthens", true).finish()
+  clerk.post("/companies/{code}/year-end-changes", change)
+}
+
 pub fn close_on(clerk: TestClient, code: Str, last_day: Str) -> Reply {
   clerk.put("/companies/{code}/closure", json.object().put("last_day", last_day).finish())
 }

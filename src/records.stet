@@ -61,6 +61,13 @@ pub spec fn Records.ends_part(self, filer: Str, day: Int) -> Bool {
   frequency = @report.frequency
   cycle = match @report.basis {
     :calendar_year => Cycle { frequency, first_year_end: YearEnd { month: 12, day: 31 } }
+    :financial_year if frequency is :yearly => Cycle {
+      frequency,
+      first_year_end: company.first_year_end,
+      changes: company.year_end_changes,
+      lengthened: company.lengthened,
+      incorporated: company.life.start,
+    }
     :financial_year => {
       Cycle { frequency, first_year_end: company.first_year_end, changes: company.year_end_changes }
     }

@@ -46,6 +46,7 @@ data CompanyView is Json {
   merged_into: Text?,
   first_year_end: YearEnd,
   year_end_changes: List<time.Date>,
+  lengthened: List<time.Date>,
   liabilities: List<LiabilityView>,
   memberships: List<MembershipView>,
 }
@@ -62,6 +63,7 @@ fn view(code: Str, company: Company) -> CompanyView {
     merged_into: company.merged_into,
     first_year_end: company.first_year_end,
     year_end_changes: company.year_end_changes.sorted().map(date_of),
+    lengthened: company.lengthened.sorted().map(date_of),
     liabilities: company.liabilities.map((Liability { id, report, span }) => {
       LiabilityView { id, report, start: shown_start(span), end: shown_end(span) }
     }),
@@ -150,18 +152,23 @@ fn reopen(caller: Clerk, request: Request, code: Str) -> Response {
   })
 }
 
-data YearEndChange is Json { year_ends_on: GivenDate }
+data YearEndChange is Json { year_ends_on: GivenDate, lengthens: Bool = false }
 
+// For a date that's already recorded, this replaces whether it lengthens.
 fn change_year_end(caller: Clerk, request: Request, code: Str, given: YearEndChange) -> Response {
+  day = given.year_ends_on.day_number()
   change(caller, request, code, (company, _) => {
-    _ = company.year_end_changes.push_unique(given.year_ends_on.day_number())
+    _ = company.year_end_changes.push_unique(day)
+    company.lengthened.retain(each => each != day)
+    if given.lengthens { company.lengthened.push(day) }
   })
 }
 
 fn undo_year_end_change(caller: Clerk, request: Request, code: Str, date: time.Date) -> Response {
   change(caller, request, code, (company, _) => {
     at = error.found(company.year_end_changes.find(date.day_number()))
-    _ = company.year_end_changes.remove(at)
+    day = company.year_end_changes.remove(at)
+    company.lengthened.retain(each => each != day)
   })
 }
 

@@ -1,0 +1,148 @@
+// Long years, as the office's staff see them. Today is 2027-01-06 in each of these tests.
+import json
+import server/scenarios { Reply, TestClient, move_clock }
+import ./office {
+  close_on, end_year_on, lengthen_to, periods_of, refusal, rows, signed_in, with_server,
+}
+
+with scenarios
+
+const reports: List<Text> = [
+  `{"code":"accounts","name":"Accounts","frequency":"yearly","basis":"financial_year",`
+    + `"consolidated":true,"terms":{"deadline":{"months":9},"extensions":{"max_days":120}}}`,
+  `{"code":"vat","name":"VAT","frequency":"quarterly","basis":"financial_year",`
+    + `"terms":{"deadline":{"months":1}}}`,
+]
+
+fn add_company(clerk: TestClient, code: Str, incorporated: Str, year_end: Str, liable_for: Str) {
+  company = json.object()
+    .put("code", code)
+    .put("name", code)
+    .put("incorporated", incorporated)
+    .put("first_year_end", year_end)
+  expect clerk.post("/companies", company.finish()).status() == 201
+  for report in liable_for.words() {
+    liability = json.object().put("report", report).finish()
+    expect clerk.post("/companies/{code}/liabilities", liability).status() == 200
+  }
+}
+
+// Gives the scene a partner.
+fn with_clients(scene: fn(TestClient)) {
+  with_server(() => {
+    move_clock(-24h * 54)
+    pat = signed_in("pat")
+    for report in reports { expect pat.post("/reports", report).status() == 201 }
+    add_company(pat, "acme", "2024-01-01", "12-31", "accounts vat")
+    add_company(pat, "newco", "2025-03-10", "03-31", "accounts vat")
+    scene(pat)
+  })
+}
+
+fn undo(clerk: TestClient, code: Str, date: Str) -> Reply {
+  clerk.delete("/companies/{code}/year-end-changes/{date}")
+}
+
+// All of a company's changes of year end, and then those that lengthen.
+fn changes_of(clerk: TestClient, code: Str) -> Text {
+  shown = clerk.get("/companies/{code}")
+  "{shown.json_at("year_end_changes")} {shown.json_at("lengthened")}"
+}
+
+test "a lengthened year runs on to its new end, and later ones end on the anniversaries" {
+  with_clients(pat => {
+    expect lengthen_to(pat, "acme", "2026-03-31").status() == 200
+    expect changes_of(pat, "acme") == `["2026-03-31"] ["2026-03-31"]`
+    expect periods_of(pat, "acme", "accounts", "start end deadline") == [
+      "2024-01-01 2024-12-31 2025-09-30",
+      "2025-01-01 2026-03-31 2026-12-31",
+      "2026-04-01 2027-03-31 2027-12-31",
+    ]
+
+    expect periods_of(pat, "acme", "vat", "start end")[7..9]
+      == ["2025-10-01 2025-12-31", "2026-01-01 2026-03-31"]
+  })
+}
+
+test "a long first year begins with the incorporation" {
+  with_clients(pat => {
+    missed = "/missed?company=newco&report=accounts"
+    expect rows(pat.get(missed), "returns", "end") == ["2025-03-31", "2026-03-31"]
+    expect lengthen_to(pat, "newco", "2026-03-31").status() == 200
+    expect periods_of(pat, "newco", "accounts", "start end")[0] == "2025-03-10 2026-03-31"
+    expect rows(pat.get(missed), "returns", "end") == ["2026-03-31"]
+    expect periods_of(pat, "newco", "vat", "start end")[0] == "2025-03-10 2025-03-31"
+  })
+}
+
+test "a long year needs a year end to drop, and has at most 18 months" {
+  with_clients(pat => {
+    expect refusal(lengthen_to(pat, "acme", "2026-07-01")) == "409 year_too_long"
+    for date in ["2024-01-01", "2024-09-30", "2024-12-31"] {
+      expect refusal(lengthen_to(pat, "acme", date)) == "409 nothing_to_lengthen"
+    }
+
+    expect refusal(lengthen_to(pat, "acme", "2023-12-31")) == "409 before_incorporation"
+    expect changes_of(pat, "acme") == "[] []"
+    expect lengthen_to(pat, "acme", "2026-06-30").status() == 200
+
+    add_company(pat, "late", "2024-08-31", "06-30", "")
+    expect refusal(lengthen_to(pat, "late", "2026-03-01")) == "409 year_too_long"
+    expect lengthen_to(pat, "late", "2026-02-28").status() == 200
+  })
+}
+
+test "which year end is dropped follows from the records, which can't spoil a long year" {
+  with_clients(pat => {
+    expect lengthen_to(pat, "acme", "2026-03-31").status() == 200
+    expect refusal(pat.patch("/companies/acme", `{"first_year_end":"06-30"}`))
+      == "409 year_too_long"
+    expect refusal(end_year_on(pat, "acme", "2025-06-30")) == "409 nothing_to_lengthen"
+    expect refusal(pat.patch("/companies/acme", `{"incorporated":"2026-01-01"}`))
+      == "409 nothing_to_lengthen"
+    expect pat.patch("/companies/acme", `{"first_year_end":"10-31"}`).status() == 200
+    expect periods_of(pat, "acme", "accounts", "start end")[1] == "2024-11-01 2026-03-31"
+  })
+}
+
+test "a change isn't undone if that would make a later year too long" {
+  with_clients(pat => {
+    expect end_year_on(pat, "acme", "2024-06-30").status() == 200
+    expect lengthen_to(pat, "acme", "2026-09-30").status() == 200
+    expect refusal(undo(pat, "acme", "2024-06-30")) == "409 year_too_long"
+    expect undo(pat, "acme", "2026-09-30").status() == 200
+    expect changes_of(pat, "acme") == `["2024-06-30"] []`
+  })
+}
+
+test "posting a date again replaces whether it lengthens" {
+  with_clients(pat => {
+    expect end_year_on(pat, "acme", "2025-03-31").status() == 200
+    for date in ["2026-06-30", "2025-03-31", "2025-03-31"] {
+      expect lengthen_to(pat, "acme", date).status() == 200
+    }
+
+    expect changes_of(pat, "acme") == `["2025-03-31","2026-06-30"] ["2025-03-31","2026-06-30"]`
+    expect end_year_on(pat, "acme", "2026-06-30").status() == 200
+    expect changes_of(pat, "acme") == `["2025-03-31","2026-06-30"] ["2025-03-31"]`
+  })
+}
+
+test "the earliest year that's wrong gives the code, whichever was recorded first" {
+  with_clients(pat => {
+    // Each refused change would also leave the later year wrong in the other way.
+    expect lengthen_to(pat, "acme", "2027-03-31").status() == 200
+    expect refusal(lengthen_to(pat, "acme", "2026-07-31")) == "409 year_too_long"
+    expect refusal(lengthen_to(pat, "acme", "2024-06-30")) == "409 nothing_to_lengthen"
+  })
+}
+
+test "a closure cuts a long year, but doesn't excuse one that's too long" {
+  with_clients(pat => {
+    last_day = each("2025-06-30", "2026-01-31")
+    expect close_on(pat, "acme", last_day).status() == 200
+    expect refusal(lengthen_to(pat, "acme", "2026-07-01")) == "409 year_too_long"
+    expect lengthen_to(pat, "acme", "2026-06-30").status() == 200
+    expect periods_of(pat, "acme", "accounts", "end") == ["2024-12-31", last_day]
+  })
+}
