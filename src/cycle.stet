@@ -1,7 +1,7 @@
 // Where a report's periods end when nothing else cuts them short.
 import time
-import ./days { Day, Span, date_of, distant_past, end_of_months }
-import ./report { Frequency }
+import ./days { Day, Span, date_of, distant_past, end_of_months, is_within_months }
+import ./report { Frequency, LongYears }
 import ./year_end { YearEnd, anniversary_of }
 
 // Whether a date is the end of a year, or of one of the parts that `frequency` divides it into.
@@ -45,6 +45,7 @@ pub data Cycle {
   changes: [Day] = [],
   lengthened: [Day] = [],  // those of `changes` that end a long year, if the cycle is yearly
   incorporated: Day = distant_past,
+  long_years: LongYears = :whole,
 }
 
 // The year end that was last set before `day`.
@@ -73,9 +74,20 @@ spec fn Cycle.is_long_year(self, year: Span) -> Bool {
     }
 }
 
+// Whether `day` is the last of a long year's first 12 months, and the year goes on after it.
+spec fn Cycle.ends_twelve_months(self, day: Day) -> Bool {
+  any year: Span {
+    @is_long_year(year)
+      and year.start <= day < year.end
+      and is_within_months(year.start, day, 12)
+      and not is_within_months(year.start, day + 1, 12)
+  }
+}
+
 // Whether a year, or a part of one, ends on `day`.
 pub spec fn Cycle.ends_on(self, day: Day) -> Bool {
   opaque
+  if @long_years is :split and @ends_twelve_months(day) { return true }
   @usually_ends_on(day)
     and not any year: Span { @is_long_year(year) and year.start <= day < year.end }
 }
@@ -140,7 +152,9 @@ pub fn Cycle.end_from(self, day: Day) -> Day {
   }
 
   year = @long_year_on(day) else return @usual_end_from(day)
-  year.end
+  if @long_years is :whole { return year.end }
+  split = end_of_months(year.start, 12)
+  if day <= split { min(split, year.end) } else { year.end }
 }
 
 // Divides `span` into periods, and leaves out those that begin after `through`.

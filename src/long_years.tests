@@ -10,6 +10,8 @@ with scenarios
 const reports: List<Text> = [
   `{"code":"accounts","name":"Accounts","frequency":"yearly","basis":"financial_year",`
     + `"consolidated":true,"terms":{"deadline":{"months":9},"extensions":{"max_days":120}}}`,
+  `{"code":"tax","name":"Tax","frequency":"yearly","basis":"financial_year",`
+    + `"long_years":"split","terms":{"deadline":{"months":12}}}`,
   `{"code":"vat","name":"VAT","frequency":"quarterly","basis":"financial_year",`
     + `"terms":{"deadline":{"months":1}}}`,
 ]
@@ -33,8 +35,8 @@ fn with_clients(scene: fn(TestClient)) {
     move_clock(-24h * 54)
     pat = signed_in("pat")
     for report in reports { expect pat.post("/reports", report).status() == 201 }
-    add_company(pat, "acme", "2024-01-01", "12-31", "accounts vat")
-    add_company(pat, "newco", "2025-03-10", "03-31", "accounts vat")
+    add_company(pat, "acme", "2024-01-01", "12-31", "accounts tax vat")
+    add_company(pat, "newco", "2025-03-10", "03-31", "accounts tax vat")
     scene(pat)
   })
 }
@@ -59,6 +61,8 @@ test "a lengthened year runs on to its new end, and later ones end on the annive
       "2026-04-01 2027-03-31 2027-12-31",
     ]
 
+    expect periods_of(pat, "acme", "tax", "start end deadline")[1..3]
+      == ["2025-01-01 2025-12-31 2026-12-31", "2026-01-01 2026-03-31 2027-03-31"]
     expect periods_of(pat, "acme", "vat", "start end")[7..9]
       == ["2025-10-01 2025-12-31", "2026-01-01 2026-03-31"]
   })
@@ -71,6 +75,8 @@ test "a long first year begins with the incorporation" {
     expect lengthen_to(pat, "newco", "2026-03-31").status() == 200
     expect periods_of(pat, "newco", "accounts", "start end")[0] == "2025-03-10 2026-03-31"
     expect rows(pat.get(missed), "returns", "end") == ["2026-03-31"]
+    expect periods_of(pat, "newco", "tax", "start end deadline status")[..2]
+      == ["2025-03-10 2026-03-09 2027-03-09 due", "2026-03-10 2026-03-31 2027-03-31 due"]
     expect periods_of(pat, "newco", "vat", "start end")[0] == "2025-03-10 2025-03-31"
   })
 }
@@ -102,6 +108,8 @@ test "which year end is dropped follows from the records, which can't spoil a lo
       == "409 nothing_to_lengthen"
     expect pat.patch("/companies/acme", `{"first_year_end":"10-31"}`).status() == 200
     expect periods_of(pat, "acme", "accounts", "start end")[1] == "2024-11-01 2026-03-31"
+    expect periods_of(pat, "acme", "tax", "start end")[1..3]
+      == ["2024-11-01 2025-10-31", "2025-11-01 2026-03-31"]
   })
 }
 
@@ -144,5 +152,32 @@ test "a closure cuts a long year, but doesn't excuse one that's too long" {
     expect refusal(lengthen_to(pat, "acme", "2026-07-01")) == "409 year_too_long"
     expect lengthen_to(pat, "acme", "2026-06-30").status() == 200
     expect periods_of(pat, "acme", "accounts", "end") == ["2024-12-31", last_day]
+  })
+}
+
+test "a report keeps long years whole unless it says otherwise" {
+  with_clients(pat => {
+    expect rows(pat.get("/reports"), "reports", "code long_years")
+      == ["accounts whole", "tax split", "vat whole"]
+  })
+}
+
+test "a long year of up to 12 months isn't split" {
+  with_clients(pat => {
+    end = each("2025-12-31", "2026-03-09")
+    expect lengthen_to(pat, "newco", end).status() == 200
+    expect periods_of(pat, "newco", "tax", "start end")[0] == "2025-03-10 {end}"
+    expect periods_of(pat, "newco", "tax", "end") == periods_of(pat, "newco", "accounts", "end")
+  })
+}
+
+test "a long year is split 12 months after its first day, whenever the liability starts" {
+  with_clients(pat => {
+    add_company(pat, "late", "2025-03-10", "03-31", "")
+    expect pat.post("/companies/late/liabilities", `{"report":"tax","start":"2025-09-01"}`).status()
+      == 200
+    expect lengthen_to(pat, "late", "2026-03-31").status() == 200
+    expect periods_of(pat, "late", "tax", "start end")
+      == ["2025-09-01 2026-03-09", "2026-03-10 2026-03-31", "2026-04-01 2027-03-31"]
   })
 }

@@ -67,6 +67,7 @@ pub spec fn Records.ends_part(self, filer: Str, day: Int) -> Bool {
       changes: company.year_end_changes,
       lengthened: company.lengthened,
       incorporated: company.life.start,
+      long_years: @report.long_years,
     }
     :financial_year => {
       Cycle { frequency, first_year_end: company.first_year_end, changes: company.year_end_changes }

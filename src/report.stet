@@ -15,11 +15,15 @@ pub table Frequency | months: Int {
 // The year that a report's periods divide.
 pub type Basis = calendar_year | financial_year
 
+// Whether a long year is one period, or is cut after its first 12 months.
+pub type LongYears = whole | split
+
 pub data Report {
   name: Name,
   frequency: Frequency,
   basis: Basis,
   consolidated: Bool,  // whether a parent files it for the members of its group
+  long_years: LongYears = :whole,
   terms: Terms,
   revisions: List<Revision> = [],
 }
@@ -62,7 +66,7 @@ pub fn Report.ordinary_deadline(self, period_end: Day) -> Day {
   @terms_for(period_end).deadline.after(period_end)
 }
 
-// Whether the two would cut any company's life in the same way.
+// Whether the two would cut any company's life in the same way, apart from its long years.
 pub fn Report.has_periods_of(self, other: Report) -> Bool {
   @frequency == other.frequency and @basis == other.basis and @consolidated == other.consolidated
 }

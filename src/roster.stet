@@ -101,7 +101,9 @@ pub fn Roster.cycle(self, code: Str) -> Cycle {
   frequency = @report.frequency
   match @report.basis {
     :calendar_year => Cycle { frequency, first_year_end: december_31 }
-    :financial_year if frequency is :yearly => @company(code).years()
+    :financial_year if frequency is :yearly => {
+      Cycle { ..@company(code).years(), long_years: @report.long_years }
+    }
     :financial_year => {
       company = @company(code)
       Cycle { frequency, first_year_end: company.first_year_end, changes: company.year_end_changes }

@@ -8,7 +8,7 @@ import /src/access { Clerk, Partner }
 import /src/days { GivenDate, date_of }
 import /src/families { changed_reports_keep_returns }
 import /src/names { Code, Name }
-import /src/report { Basis, Frequency, Report, Revision, Terms }
+import /src/report { Basis, Frequency, LongYears, Report, Revision, Terms }
 import /src/state { database }
 
 pub fn add_routes(edit router: http.Router<Text>) {
@@ -25,6 +25,7 @@ data ReportView is Json {
   frequency: Frequency,
   basis: Basis,
   consolidated: Bool,
+  long_years: LongYears,
   terms: Terms,
   revisions: List<DatedTerms>,
 }
@@ -32,11 +33,11 @@ data ReportView is Json {
 data DatedTerms { from: time.Date, terms: Terms }
 
 fn view(code: Str, report: Report) -> ReportView {
-  Report { name, frequency, basis, consolidated, terms, .. } = report
+  Report { name, frequency, basis, consolidated, long_years, terms, .. } = report
   revisions = report.revisions
     .sorted_by(revision => revision.from)
     .map(revision => DatedTerms { from: date_of(revision.from), terms: revision.terms })
-  ReportView { code, name, frequency, basis, consolidated, terms, revisions }
+  ReportView { code, name, frequency, basis, consolidated, long_years, terms, revisions }
 }
 
 data Reports is Json { reports: List<ReportView> }
@@ -53,14 +54,15 @@ data NewReport is Json {
   frequency: Frequency,
   basis: Basis,
   consolidated: Bool = false,
+  long_years: LongYears = :whole,
   terms: Terms,
 }
 
 fn create(caller: Partner, request: Request, new: NewReport) -> Response {
-  NewReport { code, name, frequency, basis, consolidated, terms } = new
+  NewReport { code, name, frequency, basis, consolidated, long_years, terms } = new
   database.write(request, caller, (state, _) => {
     if state.reports.has(code) { fail error.conflict("that code is in use", code: "taken") }
-    report = Report { name, frequency, basis, consolidated, terms }
+    report = Report { name, frequency, basis, consolidated, long_years, terms }
     state.reports.insert(code, report)
     Created(view(code, report)).respond()
   })
