@@ -81,12 +81,21 @@ pub spec fn is_unused(report: Str, companies: Companies) -> Bool {
   }
 }
 
+pub spec fn has_no_long_years(report: Str, companies: Companies) -> Bool {
+  every code: Text {
+    if companies.get(code) is some(company) and not company.lengthened.is_empty() {
+      every each in company.liabilities { each.report != report }
+    }
+  }
+}
+
 // Nor does changing reports, if each keeps its periods or has nobody liable for it.
 pub proof fn changed_reports_keep_returns(earlier: Reports, later: Reports, companies: Companies) {
   require every code: Text {
     if earlier.get(code) is some(report) {
       later.get(code) is some(changed)
         and (changed.has_periods_of(report) or is_unused(code, companies))
+        and (changed.long_years == report.long_years or has_no_long_years(code, companies))
     }
   }
 

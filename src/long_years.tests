@@ -1,5 +1,6 @@
 // Long years, as the office's staff see them. Today is 2027-01-06 in each of these tests.
 import json
+import tasks
 import server/scenarios { Reply, TestClient, move_clock }
 import ./office {
   close_on, end_year_on, lengthen_to, periods_of, refusal, rows, signed_in, with_server,
@@ -179,5 +180,54 @@ test "a long year is split 12 months after its first day, whenever the liability
     expect lengthen_to(pat, "late", "2026-03-31").status() == 200
     expect periods_of(pat, "late", "tax", "start end")
       == ["2025-09-01 2026-03-09", "2026-03-10 2026-03-31", "2026-04-01 2027-03-31"]
+  })
+}
+
+fn set_long_years(partner: TestClient, report: Str, long_years: Str) -> Reply {
+  partner.patch("/reports/{report}", json.object().put("long_years", long_years).finish())
+}
+
+test "long_years can be changed on a report that's in use, unless it has a long year" {
+  with_clients(pat => {
+    for long_years in ["whole", "split"] {
+      expect set_long_years(pat, "tax", long_years).text_at("long_years") == long_years
+    }
+
+    expect lengthen_to(pat, "acme", "2026-03-31").status() == 200
+    expect refusal(set_long_years(pat, "tax", "whole")) == "409 in_use"
+    expect refusal(set_long_years(pat, "vat", "split")) == "409 in_use"
+    expect set_long_years(pat, "tax", "split").status() == 200
+    expect pat.patch("/reports/tax", `{"name":"Levy"}`).text_at("long_years") == "split"
+
+    expect undo(pat, "acme", "2026-03-31").status() == 200
+    expect set_long_years(pat, "tax", "whole").status() == 200
+    expect set_long_years(pat, "tax", "half").status() == 400
+  })
+}
+
+test "a long year holds long_years only on the reports that its company has a liability for" {
+  with_clients(pat => {
+    add_company(pat, "other", "2024-01-01", "12-31", "accounts")
+    expect lengthen_to(pat, "other", "2026-03-31").status() == 200
+    expect set_long_years(pat, "tax", "whole").status() == 200
+    expect pat.post("/companies/other/liabilities", `{"report":"tax","end":"2024-06-30"}`).status()
+      == 200
+    expect refusal(set_long_years(pat, "tax", "split")) == "409 in_use"
+  })
+}
+
+test "a change of long_years that races with a lengthening either comes first or is refused" {
+  with_clients(pat => {
+    statuses = simulate(only: [], () => tasks.map_index(2, i => {
+      if i == 0 { return lengthen_to(pat, "acme", "2026-03-31").status() }
+      set_long_years(pat, "tax", "whole").status()
+    }))
+
+    end = periods_of(pat, "acme", "tax", "end")[1]
+    if statuses == [200, 200] {
+      expect end == "2026-03-31"
+    } else {
+      expect statuses == [200, 409] and end == "2025-12-31"
+    }
   })
 }

@@ -7,7 +7,7 @@ import ./amendment { Amendment }
 import ./company { Company, max_companies }
 import ./days { Day }
 import ./extension { Extension, Grant }
-import ./families { are_whole_families, is_unused }
+import ./families { are_whole_families, has_no_long_years, is_unused }
 import ./filing { Coverage, Filing, Stamp }
 import ./records { is_return }
 import ./report { Report }
@@ -28,6 +28,7 @@ pub data CompanyIndexes {
   successor: store.Index<Text>,
   parent: store.Index<Text>,
   report: store.Index<Text>,
+  long_year_report: store.Index<Text>,  // the same, for a company that has a long year
 }
 
 pub CompanyIndexes is store.Indexes<Text, Company> {
@@ -42,9 +43,19 @@ pub CompanyIndexes is store.Indexes<Text, Company> {
         == ((old @report).has(key) or company.liabilities.any(each => each.report == key))
     }
 
+    claim every key: Text {
+      @long_year_report.has(key)
+        == ((old @long_year_report).has(key)
+          or (not company.lengthened.is_empty()
+            and company.liabilities.any(each => each.report == key)))
+    }
+
     if company.merged_into is some(successor) { @successor.add(successor) }
     for membership in company.memberships { @parent.add(membership.parent) }
     for liability in company.liabilities { @report.add(liability.report) }
+    if not company.lengthened.is_empty() {
+      for liability in company.liabilities { @long_year_report.add(liability.report) }
+    }
   }
 }
 
@@ -106,6 +117,13 @@ pub fn State.is_in_use(self, report: Str) -> Bool {
   claim if not result { is_unused(report, @companies.contents()) }
 
   @companies.count_by(it => it.report, report) > 0
+}
+
+// Whether a company with a liability for this report has a long year.
+pub fn State.has_long_years(self, report: Str) -> Bool {
+  claim if not result { has_no_long_years(report, @companies.contents()) }
+
+  @companies.count_by(it => it.long_year_report, report) > 0
 }
 
 // For a code that came from a stored row. Companies are never removed.
@@ -238,7 +256,9 @@ pub State is saved_state.Stored {
     // Otherwise one edit would reshape every client's filed periods.
     same_periods = reports.all_changes(before.reports, (code, old_report, new_report) => {
       earlier = old_report else return true
-      new_report is some(later) and (later.has_periods_of(earlier) or not after.is_in_use(code))
+      later = new_report else return false
+      (later.has_periods_of(earlier) or not after.is_in_use(code))
+        and (later.long_years == earlier.long_years or not after.has_long_years(code))
     })
 
     kept_same_periods = tx.keeps_rule("a report that's in use keeps its periods", same_periods)

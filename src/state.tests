@@ -54,6 +54,22 @@ test "a report that's in use keeps its periods" {
     == "a report that's in use keeps its periods"
 }
 
+test "a report keeps its long_years only while a company that's liable for it has a long year" {
+  split = Report { ..accounts(), long_years: :split }
+  var before = with_acme()
+  expect broken_rule(before, state => state.reports.put("accounts", split)) is none
+  lengthen(edit before, "2027-03-31")
+  expect broken_rule(before, state => state.reports.put("accounts", split))
+    == "a report that's in use keeps its periods"
+}
+
+fn lengthen(edit state: State, date: Str) {
+  _ = state.companies.update("acme", company => {
+    company.year_end_changes.push(day(date))
+    company.lengthened.push(day(date))
+  })
+}
+
 const recorded = Stamp { by: "cleo", at: Moment.epoch() }
 const submission = Submission { filed_on: day("2027-01-05"), reference: none, recorded }
 

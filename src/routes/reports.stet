@@ -82,6 +82,10 @@ fn change(
       fail error.conflict("companies are liable for it, so define a new report", code: "in_use")
     }
 
+    if report.long_years != before.long_years and state.has_long_years(code) {
+      fail error.conflict("a company that's liable for it has a long year", code: "in_use")
+    }
+
     spec earlier = state.reports.contents()
     state.reports.put(code, report)
     proof changed_reports_keep_returns(
@@ -98,6 +102,7 @@ data Correction {
   frequency: Frequency?,
   basis: Basis?,
   consolidated: Bool?,
+  long_years: LongYears?,
   terms: Terms?,
 }
 
@@ -109,6 +114,7 @@ fn correct(caller: Partner, request: Request, code: Str, correction: Correction)
     if correction.frequency is some(frequency) { report.frequency = frequency }
     if correction.basis is some(basis) { report.basis = basis }
     if correction.consolidated is some(consolidated) { report.consolidated = consolidated }
+    if correction.long_years is some(long_years) { report.long_years = long_years }
     if correction.terms is some(terms) { report.terms = terms }
   })
 }
