@@ -3,7 +3,8 @@ import json
 import tasks
 import server/scenarios { Reply, TestClient, move_clock }
 import ./office {
-  close_on, end_year_on, lengthen_to, periods_of, refusal, rows, signed_in, with_server,
+  close_on, end_year_on, extend, file, join_group, lengthen_to, periods_of, refusal, rows,
+  signed_in, with_server,
 }
 
 with scenarios
@@ -229,5 +230,92 @@ test "a change of long_years that races with a lengthening either comes first or
     } else {
       expect statuses == [200, 409] and end == "2025-12-31"
     }
+  })
+}
+
+// Returns the one amendment that a change raised.
+fn raised_by(clerk: TestClient, change: Reply) -> Reply {
+  expect change.int_at("amendments.raised.size") == 1
+  clerk.get("/amendments/{change.text_at("amendments.raised.0")}")
+}
+
+test "a long year that ends with a filed one is that filing's correction" {
+  with_clients(pat => {
+    expect file(pat, "newco accounts 2025-04-01 2026-03-31", "2026-06-01").status() == 201
+    amendment = raised_by(pat, lengthen_to(pat, "newco", "2026-03-31"))
+    expect rows(amendment, "returns", "start end") == ["2025-03-10 2026-03-31"]
+    expect periods_of(pat, "newco", "accounts", "start end status")[0]
+      == "2025-03-10 2026-03-31 needs_amending"
+  })
+}
+
+test "lengthening a filed year raises an amendment with no returns, until it's undone" {
+  with_clients(pat => {
+    for report in ["accounts", "tax"] {
+      expect file(pat, "acme {report} 2025-01-01 2025-12-31", "2026-03-01").status() == 201
+    }
+
+    amendment = raised_by(pat, lengthen_to(pat, "acme", "2026-06-30"))
+    expect amendment.text_at("report") == "accounts" and amendment.int_at("returns.size") == 0
+    expect amendment.text_at("cause.changed") == "year_end"
+    expect periods_of(pat, "acme", "accounts", "start end status deadline")[1]
+      == "2025-01-01 2026-06-30 due 2027-03-31"
+    expect periods_of(pat, "acme", "tax", "start end status")[1] == "2025-01-01 2025-12-31 filed"
+
+    expect end_year_on(pat, "acme", "2026-06-30").status() == 200
+    expect pat.get("/amendments/{amendment.text_at("id")}").text_at("status") == "withdrawn"
+    expect changes_of(pat, "acme") == `["2026-06-30"] []`
+    expect periods_of(pat, "acme", "accounts", "start end status")[1..3]
+      == ["2025-01-01 2025-12-31 filed", "2026-01-01 2026-06-30 due"]
+  })
+}
+
+test "undoing a filed long year raises an amendment" {
+  with_clients(pat => {
+    expect lengthen_to(pat, "acme", "2026-03-31").status() == 200
+    expect file(pat, "acme accounts 2025-01-01 2026-03-31", "2026-06-01").status() == 201
+    amendment = raised_by(pat, undo(pat, "acme", "2026-03-31"))
+    expect rows(amendment, "returns", "start end") == ["2025-01-01 2025-12-31"]
+  })
+}
+
+test "a member follows its filer's long year" {
+  with_clients(pat => {
+    add_company(pat, "sub", "2024-01-01", "12-31", "accounts")
+    expect join_group(pat, "sub", "acme", "2025-07-01").status() == 200
+    expect lengthen_to(pat, "acme", "2026-03-31").status() == 200
+    expect periods_of(pat, "sub", "accounts", "start end filer")[1..3]
+      == ["2025-01-01 2025-06-30 sub", "2025-07-01 2026-03-31 acme"]
+    expect rows(
+      pat.get("/companies/acme/periods/accounts"),
+      "periods.1.members",
+      "company start end",
+    ) == ["sub 2025-07-01 2026-03-31"]
+  })
+}
+
+test "a member follows its own long year only while it files for itself" {
+  with_clients(pat => {
+    add_company(pat, "sub", "2024-01-01", "09-30", "accounts")
+    expect lengthen_to(pat, "sub", "2026-03-31").status() == 200
+    expect join_group(pat, "sub", "acme", "2024-12-01", "2025-01-31").status() == 200
+    expect periods_of(pat, "sub", "accounts", "end filer")[1..5]
+      == ["2024-11-30 sub", "2024-12-31 acme", "2025-01-31 acme", "2026-03-31 sub"]
+  })
+}
+
+test "an extension lapses while its year is lengthened" {
+  with_clients(pat => {
+    id = extend(pat, ["acme accounts 2025-01-01 2025-12-31 2027-01-20"], "2026-09-01").text_at("id")
+    extended = "2025-12-31 due 2027-01-20"
+    expect periods_of(pat, "acme", "accounts", "end status deadline")[1] == extended
+
+    expect lengthen_to(pat, "acme", "2026-03-31").status() == 200
+    expect pat.get("/extensions/{id}").json_at("deadlines.0.lapsed") == "true"
+    expect periods_of(pat, "acme", "accounts", "end status deadline")[1]
+      == "2026-03-31 missed 2026-12-31"
+
+    expect undo(pat, "acme", "2026-03-31").status() == 200
+    expect periods_of(pat, "acme", "accounts", "end status deadline")[1] == extended
   })
 }
