@@ -5,8 +5,8 @@ import server/access_test { Customer }
 import server/request_search
 import server/scenarios { Reply, TestClient }
 import ./office {
-  amend, define_reports, end_year_on, extend, file, hire, join_group, merge, rows, signed_in,
-  take_on, with_office, with_server,
+  amend, define_reports, end_year_on, extend, file, hire, join_group, lengthen_to, merge, rows,
+  signed_in, take_on, with_office, with_server,
 }
 
 with scenarios
@@ -25,7 +25,8 @@ fn define_spare_report(partner: TestClient, code: Str) {
       + `{"deadline":{"days":5,"skips_weekend":true},`
       + `"extensions":{"max_days":5,"max_count":2,"after_deadline":true}}}`
   expect partner.post("/reports", report.replace("CODE", code)).status() == 201
-  correction = `{"frequency":"monthly","basis":"financial_year","consolidated":false}`
+  correction =
+    `{"frequency":"monthly","basis":"financial_year","consolidated":false,"long_years":"split"}`
   expect partner.patch("/reports/{code}", correction).status() == 200
 }
 
@@ -43,6 +44,7 @@ fn set_up_clerk(name: Str) -> Customer {
   terms = `{"from":"2027-06-30","terms":{"deadline":{"days":20}}}`
   expect pat.post("/reports/vat/revisions", terms).status() == 200
   expect end_year_on(clerk, top, "2026-06-30").status() == 200
+  expect lengthen_to(clerk, sub, "2026-03-31").status() == 200
   expect extend(clerk, ["{top} vat 2026-10-01 2026-12-31 2027-03-05"]).status() == 201
   for code in [top, sub, gone] {
     expect file(clerk, "{code} vat 2026-07-01 2026-09-30", "2026-10-05").status() == 201

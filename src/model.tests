@@ -9,7 +9,7 @@ import ./company { Company, Liability, Membership }
 import ./days { Span, span_of }
 import ./deadline { DeadlineRule }
 import ./filing { Coverage, Share }
-import ./report { Basis, Frequency, Report }
+import ./report { Basis, Frequency, LongYears, Report }
 import ./samples { day, terms }
 import ./state { State }
 import ./year_end { YearEnd }
@@ -28,8 +28,9 @@ pub table DayInMonth | number: Int {
   last               | 31
 }
 
-pub fn When.day_number(self) -> Int {
-  month = Date { year: 2023, month: 10, day: 1 }.plus_months(@months_in) else panic("it's in range")
+pub fn When.day_number(self, months_later: Int = 0) -> Int {
+  month = Date { year: 2023, month: 10, day: 1 }.plus_months(@months_in + months_later)
+    else panic("it's in range")
   month.with_day(@day.number).day_number()
 }
 
@@ -47,6 +48,7 @@ pub type Change =
   | become_liable(Which, When, When)
   | drop_liabilities(Which)
   | end_year(When)
+  | lengthen(When)
   | undo_year_ends
   | join(Who, When, When)
   | leave_groups
@@ -54,13 +56,18 @@ pub type Change =
 const first_day = day("2023-09-20")
 pub const last_day = day("2025-04-10")
 
-pub data Shape { frequency: Frequency, basis: Basis, consolidated: Bool }
+pub data Shape {
+  frequency: Frequency,
+  basis: Basis,
+  consolidated: Bool,
+  long_years: LongYears = :whole,
+}
 
 // Four companies with different year ends, each liable for both reports all its life.
 pub fn first_state(shapes: [Shape; 2]) -> State {
   var state = State {}
-  for at, Shape { frequency, basis, consolidated } in shapes {
-    report = Report { name: "Report", frequency, basis, consolidated, terms: terms() }
+  for at, Shape { frequency, basis, consolidated, long_years } in shapes {
+    report = Report { name: "Report", frequency, basis, consolidated, long_years, terms: terms() }
     state.reports.put(Which.all[at].name, report)
   }
 
@@ -77,7 +84,12 @@ pub fn first_state(shapes: [Shape; 2]) -> State {
   state
 }
 
-// Expects the change to be saved, or refused if it makes the records inconsistent.
+fn record_year_end(edit company: Company, end: Int, lengthens: Bool) {
+  _ = company.year_end_changes.push_unique(end)
+  company.lengthened.retain(each => each != end)
+  if lengthens { company.lengthened.push(end) }
+}
+
 pub fn apply(edit state: State, edit tx: saved_state.Tx, who: Who, change: Change) {
   var company = state.company(who.name)
   match change {
@@ -91,8 +103,12 @@ pub fn apply(edit state: State, edit tx: saved_state.Tx, who: Who, change: Chang
       company.liabilities.push(Liability { id: "", report: which.name, span: between(one, other) })
     }
     :drop_liabilities(which) => company.liabilities.retain(each => each.report != which.name)
-    :end_year(when) => { _ = company.year_end_changes.push_unique(when.day_number()) }
-    :undo_year_ends => company.year_end_changes.clear()
+    :end_year(when) => record_year_end(edit company, when.day_number(), lengthens: false)
+    :lengthen(when) => record_year_end(edit company, when.day_number(), lengthens: true)
+    :undo_year_ends => {
+      company.year_end_changes.clear()
+      company.lengthened.clear()
+    }
     :join(parent, one, other) => {
       company.memberships.push(Membership {
         id: "",
@@ -103,6 +119,11 @@ pub fn apply(edit state: State, edit tx: saved_state.Tx, who: Who, change: Chang
     :leave_groups => company.memberships.clear()
   }
 
+  offer(edit state, edit tx, who, company)
+}
+
+// Expects the company to be saved, or refused if it makes the records inconsistent.
+fn offer(edit state: State, edit tx: saved_state.Tx, who: Who, company: Company) {
   var companies = state.companies.all().to_map()
   companies[who.name] = company
   var changed = copy state
@@ -124,6 +145,7 @@ pub fn apply(edit state: State, edit tx: saved_state.Tx, who: Who, change: Chang
 fn are_consistent(companies: Map<Text, Company>) -> Bool {
   for code, company in companies {
     if company.year_end_changes.any(change => change < company.life.start) { return false }
+    if long_years_of(company) is :refused(_) { return false }
     if company.merged_into is some(successor)
         and not companies.any(
           (each, it) => each == successor and is_in(it.life, company.life.end + 1)
@@ -155,10 +177,22 @@ fn leads_into_circle(companies: Map<Text, Company>, code: Str, today: Int) -> Bo
   true
 }
 
-data Model { which: Which, report: Report, companies: Map<Text, Company> }
+data Model {
+  which: Which,
+  report: Report,
+  companies: Map<Text, Company>,
+  long_years: List<(Text, Span)>,
+}
 
 fn model_of(state: State, which: Which) -> Model {
-  Model { which, report: state.report(which.name), companies: state.companies.all().to_map() }
+  companies = state.companies.all().to_map()
+  var long_years = List<(Text, Span)>()
+  for code, company in companies {
+    :years(years) = long_years_of(company) else panic("it would have been refused")
+    for year in years { long_years.push((code, year)) }
+  }
+
+  Model { which, report: state.report(which.name), companies, long_years }
 }
 
 pub fn is_in(span: Span, today: Int) -> Bool { span.start <= today and today <= span.end }
@@ -180,9 +214,10 @@ fn Model.filer(self, code: Str, today: Int) -> Text? {
 
 fn ends_month(date: Date) -> Bool { date.plus_days(1)?.day == 1 }
 
-fn Model.ends_period(self, filer: Str, today: Int) -> Bool {
+// Whether a period would end today if no change lengthened.
+fn usually_ends(company: Company, basis: Basis, frequency: Frequency, today: Int) -> Bool {
   var month = 12, day_of_month = 31
-  if @report.basis is :financial_year and @companies.get(filer) is some(company) {
+  if basis is :financial_year {
     (month, day_of_month) = (company.first_year_end.month, company.first_year_end.day)
     for change in company.year_end_changes.sorted() {
       if change == today { return true }
@@ -193,7 +228,7 @@ fn Model.ends_period(self, filer: Str, today: Int) -> Bool {
   }
 
   date = Date.from_day_number(today)
-  parts = match @report.frequency {
+  parts = match frequency {
     :monthly => 12
     :quarterly => 4
     :half_yearly => 2
@@ -204,9 +239,55 @@ fn Model.ends_period(self, filer: Str, today: Int) -> Bool {
     and (date.day == day_of_month or (date.day < day_of_month and ends_month(date)))
 }
 
-fn Model.periods(self, code: Str) -> List<(Span, Text)> {
+// The last day of a year's first months, found by turning the calendar's pages.
+fn counted_months(start: Int, months: Int) -> Int {
+  var today = start, months_left = months
+  loop {
+    if ends_month(Date.from_day_number(today)) { months_left -= 1 }
+    is_same_day = Date.from_day_number(today + 1).day == Date.from_day_number(start).day
+    if months_left < 0 or (months_left == 0 and is_same_day) { return today }
+    today += 1
+  }
+}
+
+type Lengthening = years(List<Span>) | refused(code: Text)
+
+// Lives through a company's years, and joins two whenever a change lengthens.
+fn long_years_of(company: Company) -> Lengthening {
+  var years = List<Span>(), start: Int = company.life.start, previous_start: Int? = none
+  for today in company.life.start..=(company.lengthened.max() else return :years([])) {
+    if company.lengthened.has(today) {
+      if company.year_end_changes.has(start - 1) { return :refused("nothing_to_lengthen") }
+      start = previous_start else return :refused("nothing_to_lengthen")
+      if today > counted_months(start, 18) { return :refused("year_too_long") }
+      years.push(Span { start, end: today })
+    }
+
+    if usually_ends(company, :financial_year, :yearly, today) {
+      previous_start = start
+      start = today + 1
+    }
+  }
+
+  :years(years)
+}
+
+fn Model.ends_period(self, filer: Str, today: Int) -> Bool {
+  if @report.basis is :financial_year and @report.frequency is :yearly {
+    for (code, year) in @long_years {
+      if code != filer or not is_in(year, today) { continue }
+      return today == year.end
+        or (@report.long_years is :split and today == counted_months(year.start, 12))
+    }
+  }
+
+  company = @companies.get(filer) else panic("every filer is one of the four")
+  usually_ends(company, @report.basis, @report.frequency, today)
+}
+
+fn Model.periods(self, code: Str, through: Int = last_day) -> List<(Span, Text)> {
   var periods = List<(Span, Text)>(), start = first_day
-  for today in first_day..=last_day {
+  for today in first_day..=through {
     filer = @filer(code, today) else {
       start = today + 1
       continue
@@ -238,6 +319,61 @@ test "periods agree with the model" (shapes: [Shape; 2], history: History) {
     for period in periods {
       expect calendar.periods(period.filer, last_day)
         .any(own => own.filer == period.filer and own.span.contains(period.span))
+    }
+  }
+}
+
+// Mixed histories are too short for several long years, so these are of one company, over six
+// years. They end in 2029, and so have two leap days.
+type Era = Int where 0 <= it <= 3
+
+type YearChange =
+  | end_year(Era, When, lengthens: Bool)
+  | undo_oldest
+  | incorporate(When)
+  | first_year_end(time.Month, DayInMonth)
+
+type YearChanges = List<YearChange> where it.size <= 16
+
+fn change_years(edit company: Company, change: YearChange) {
+  match change {
+    :end_year(era, when, lengthens) =>
+      record_year_end(edit company, when.day_number(18 * era), lengthens)
+    :undo_oldest => {
+      if company.year_end_changes.is_empty() { return }
+      oldest = company.year_end_changes.remove(0)
+      company.lengthened.retain(each => each != oldest)
+    }
+    :incorporate(when) => company.life.start = when.day_number()
+    :first_year_end(month, date) => company.first_year_end = YearEnd { month, day: date.number }
+  }
+}
+
+test "long years, and why they're refused, agree with the model" (changes: YearChanges) {
+  whole = Shape { frequency: :yearly, basis: :financial_year, consolidated: false }
+  var state = first_state([whole, Shape { ..whole, long_years: :split }])
+  var tx = saved_state.fake_tx("cleo", Moment.epoch())
+  through = day("2030-12-31")
+  _ = state.companies.update("a", company => {
+    company.life.end = through
+    for edit liability in company.liabilities { liability.span.end = through }
+  })
+
+  for change in changes {
+    var company = state.company("a")
+    change_years(edit company, change)
+    if company.year_end_changes.all(each => each >= company.life.start)
+        and long_years_of(company) is :refused(code) {
+      expect company.years().first_flaw().map(flaw => Text(flaw.name)) == code
+    }
+
+    offer(edit state, edit tx, :a, company)
+    for which in Which.all {
+      model = model_of(state, which)
+      periods = Calendar(which.name, model.report, model.companies).periods("a", through)
+      expect periods.map(period => (period.span, period.filer)) == model.periods("a", through)
+      months = if model.report.long_years is :split { 12 } else { 18 }
+      expect periods.all(period => period.span.end <= counted_months(period.span.start, months))
     }
   }
 }
