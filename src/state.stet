@@ -264,6 +264,13 @@ pub State is saved_state.Stored {
     kept_same_periods = tx.keeps_rule("a report that's in use keeps its periods", same_periods)
     proved require kept_same_periods
 
+    sound_years = companies.all_changes(before.companies, (_, _, new_company) => {
+      company = new_company else return true
+      company.years().first_flaw() is none
+    })
+
+    tx.guard_rule("a long year drops a year end, and has at most 18 months", sound_years)
+
     is_unaltered = filings.all_changes(before.filings, (_, old_filing, new_filing) => {
       earlier = old_filing else return true
       new_filing is some(later) and later == Filing { ..earlier, standing: later.standing }

@@ -63,6 +63,12 @@ test "a report keeps its long_years only while a company that's liable for it ha
     == "a report that's in use keeps its periods"
 }
 
+test "a long year drops a year end, and has at most 18 months" {
+  expect broken_rule(with_acme(), state => lengthen(edit state, "2027-06-30")) is none
+  expect broken_rule(with_acme(), state => lengthen(edit state, each("2026-12-31", "2027-07-01")))
+    == "a long year drops a year end, and has at most 18 months"
+}
+
 fn lengthen(edit state: State, date: Str) {
   _ = state.companies.update("acme", company => {
     company.year_end_changes.push(day(date))
