@@ -1,7 +1,7 @@
 // Checks an extension against the calendar and the reports' rules.
 import error
 import ./calendar { Calendar }
-import ./days { Day }
+import ./days { Day, Span }
 import ./extension { Deadline, Extension, Refusal, Target, refusal }
 import ./grants { Grants }
 import ./state { State }
@@ -23,15 +23,32 @@ pub fn find_deadlines(state: State, targets: [Target]) -> List<Deadline?> {
     report = state.report(report_code)
     calendar = Calendar(report_code, report, companies)
     grants = Grants(state, report_code, codes)
+    var periods_by_filer = Map<Text, List<Span>>()
     for at, target in targets {
       if target.report != report_code { continue }
-      if calendar.own_periods(target.company, target.span.start).has(target.span) {
-        deadlines[at] = grants.deadline(report, target)
-      }
+      periods = periods_by_filer.get_or_insert_by(target.company, () => {
+        calendar.own_periods(target.company, latest_start(targets, target))
+      })
+
+      if periods.has(target.span) { deadlines[at] = grants.deadline(report, target) }
     }
   }
 
   deadlines
+}
+
+// The first day of the latest period that's named for the same company and report as `target`.
+fn latest_start(targets: [Target], target: Target) -> Day {
+  var latest = target.span.start
+  for other in targets {
+    if other.span.start > latest
+        and other.company == target.company
+        and other.report == target.report {
+      latest = other.span.start
+    }
+  }
+
+  latest
 }
 
 table reason_for(refused: Refusal) -> Literal {

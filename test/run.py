@@ -124,6 +124,33 @@ def try_most_corrections(server):
     server.call("POST", amendment() + "/completion", completion)
 
 
+def try_most_long_years(server):
+    """Gives the oldest company as many long years as are allowed, and extends 1,000 of its returns."""
+    path = "/companies/c4997"
+    server.call("POST", "/reports", report("tax", "yearly") | {"long_years": "split"}, 201)
+    server.call("PATCH", path, {"incorporated": "1600-01-01"})
+    for code in ["accounts", "tax"]:
+        server.call("POST", path + "/liabilities", {"report": code})
+    for year in range(1900, 2200, 3):
+        for end in [f"{year + 1}-06-30", f"{year + 2}-12-31"]:
+            server.call("POST", path + "/year-end-changes", {"year_ends_on": end, "lengthens": True})
+
+    server.call("PATCH", path, {"first_year_end": "12-30"})  # June has no 31st, so that's 18 months too.
+    assert server.call("PATCH", path, {"first_year_end": "12-29"}, 409)["error"] == "year_too_long"
+    assert server.call("PATCH", "/reports/tax", {"long_years": "whole"}, 409)["error"] == "in_use"
+    deadlines = []
+    for code, count in [("accounts", 300 + 200), ("tax", 300 + 400)]:
+        periods = server.call("GET", f"{path}/periods/{code}?through=2199-12-31")["periods"]
+        assert len(periods) == count
+        deadlines += [
+            {"company": "c4997", "report": code, "start": period["start"], "end": period["end"]}
+            | {"until": days_after(period["deadline"], 1)}
+            for period in periods[:-1]
+        ]
+
+    server.call("POST", "/extensions", {"deadlines": deadlines[-1000:], "reason": "A flood."}, 201)
+
+
 def try_many_extensions(server, companies, reports, months_at_once, months, times):
     """Gives each of the first `months` deadlines another day, `times` over, 1,000 at a time."""
     assert companies * reports * months_at_once == 1000
@@ -162,6 +189,7 @@ with Server() as server:
     try_largest_extension(server)
     try_widest_dates(server)
     try_most_corrections(server)
+    try_most_long_years(server)
     closed = server.call("PUT", "/companies/c1/closure", {"last_day": "2020-12-31"})
     assert len(closed["amendments"]["raised"]) == 5 * 4
 
