@@ -1,7 +1,8 @@
 // Cuts companies' lives into the periods of one report. Periods aren't stored. They're worked out
 // from the records each time, so they can't fall out of step with them.
 import ./company { Company }
-import ./days { Day, Span, distant_future }
+import ./cycle { most_months }
+import ./days { Day, Span, distant_future, is_within_months }
 import ./filing { Coverage, Share }
 import ./records { Records, filer_files_for_itself, times_listed }
 import ./report { Report }
@@ -93,6 +94,14 @@ pub fn Calendar.periods(self, code: Str, through: Day) -> List<Duty> {
   // No duty is handed to a company that doesn't have to file.
   claim every period in result {
     every day in period.span.start..=period.span.end { @records().is_liable(period.filer, day) }
+  }
+
+  // None is longer than 18 months, or than 12 for a report that splits long years.
+  claim every period in result {
+    if @records().companies.get(period.filer) is some(filer)
+        and filer.years().has_no_overlong_year() {
+      is_within_months(period.span.start, period.span.end, most_months(@roster.report.long_years))
+    }
   }
 
   duties = @roster.duties(code)

@@ -16,6 +16,7 @@ const max_entries = 200
 // contradicts the other companies or the reports.
 pub fn save(edit state: State, edit tx: Tx, code: Str, company: Company) -> Findings {
   claim if succeeds and (old state).is_in_step() { state.is_in_step() }
+  claim if succeeds and (old state).has_no_overlong_year() { state.has_no_overlong_year() }
 
   before = state.company(code)
   check_year_ends(company)

@@ -95,6 +95,8 @@ pub spec fn Cycle.ends_on(self, day: Day) -> Bool {
 fn Cycle.usual_end_from(self, day: Day) -> Day {
   claim result >= day and @usually_ends_on(result)
   claim every earlier in day..result { not @usually_ends_on(earlier) }
+  claim result - day < 31 * @frequency.months
+  claim is_within_months(day, result, 12)
 
   latest_change = @changes.filter(change => change < day).max()
   year_end = latest_change.map(change => anniversary_of(date_of(change))) else @first_year_end
@@ -115,6 +117,12 @@ fn Cycle.usual_end_before(self, day: Day) -> Day {
 
 // Returns the year that runs on to `change`, or none if there's no year end that it could drop.
 fn Cycle.long_year_to(self, change: Day) -> Span? {
+  claim if @changes.has(change) and @lengthened.has(change) {
+    every year: Span {
+      (result == year) == (@is_long_year(year) and year.end == change)
+    }
+  }
+
   dropped = @usual_end_before(change)
   if dropped < @incorporated or @changes.has(dropped) { return none }
   Span { start: max(@usual_end_before(dropped) + 1, @incorporated), end: change }
@@ -122,11 +130,29 @@ fn Cycle.long_year_to(self, change: Day) -> Span? {
 
 // Returns the long year that `day` is in, if it's in one.
 fn Cycle.long_year_on(self, day: Day) -> Span? {
+  claim every year: Span { (result == year) == (@is_long_year(year) and year.has(day)) }
+
   if @lengthened.is_empty() { return none }
   next_change = try @changes.filter(change => change >= day).min()
   if not @lengthened.has(next_change) { return none }
   year = try @long_year_to(next_change)
   if year.has(day) { year } else { none }
+}
+
+proof fn long_years_are_apart(cycle: Cycle, one: Span, other: Span) {
+  require cycle.is_long_year(one), cycle.is_long_year(other)
+  claim one == other or one.end < other.start or other.end < one.start
+}
+
+pub spec fn Cycle.has_no_overlong_year(self) -> Bool {
+  every year: Span {
+    if @is_long_year(year) { is_within_months(year.start, year.end, 18) }
+  }
+}
+
+// How long a period can be.
+pub spec fn most_months(long_years: LongYears) -> Int {
+  if long_years is :split { 12 } else { 18 }
 }
 
 pub type Flaw = nothing_to_lengthen | year_too_long
@@ -135,6 +161,17 @@ const max_year_months = 18
 
 // Returns what's wrong with the earliest long year that can't be recorded, if there is one.
 pub fn Cycle.first_flaw(self) -> Flaw? {
+  claim if result is none { @has_no_overlong_year() }
+
+  // Nothing else is refused.
+  claim if @lengthened.all(change => @changes.has(change)) {
+    (result is none) == every change in @lengthened {
+      any year: Span {
+        @is_long_year(year) and year.end == change and is_within_months(year.start, change, 18)
+      }
+    }
+  }
+
   for change in @lengthened.sorted() {
     year = @long_year_to(change) else return :nothing_to_lengthen
     if year.end > end_of_months(year.start, max_year_months) { return :year_too_long }
@@ -145,13 +182,25 @@ pub fn Cycle.first_flaw(self) -> Flaw? {
 
 // Returns the last day of the part of the year that `day` is in.
 pub fn Cycle.end_from(self, day: Day) -> Day {
+  require day >= @incorporated
   claim result >= day and @ends_on(result)
   claim every earlier in day..result { not @ends_on(earlier) }
   claim every change in @changes {
     if day <= change { result <= change }
   }
 
+  claim if @has_no_overlong_year() { is_within_months(day, result, most_months(@long_years)) }
+
   year = @long_year_on(day) else return @usual_end_from(day)
+  prove @is_long_year(year)
+  prove every other: Span {
+    if @is_long_year(other) and other.start <= year.end and year.start <= other.end {
+      other == year
+    }
+  } by {
+    long_years_are_apart(self, year, other)
+  }
+
   if @long_years is :whole { return year.end }
   split = end_of_months(year.start, 12)
   if day <= split { min(split, year.end) } else { year.end }
@@ -178,6 +227,12 @@ pub fn Cycle.cut(self, span: Span, through: Day) -> List<Span> {
   claim every period in result {
     period.end - period.start < 31 * @frequency.months
       or any year: Span { @is_long_year(year) and year.contains(period) }
+  }
+
+  claim if @has_no_overlong_year() {
+    every period in result {
+      is_within_months(period.start, period.end, most_months(@long_years))
+    }
   }
 
   // No period runs on past a changed year end.

@@ -98,15 +98,18 @@ pub fn Roster.cycle(self, code: Str) -> Cycle {
     every day: Day { result.ends_on(day) == @records().ends_part(code, day) }
   }
 
-  frequency = @report.frequency
+  claim if @companies.get(code) is some(company) and company.years().has_no_overlong_year() {
+    result.has_no_overlong_year()
+  }
+
+  claim result.long_years == @report.long_years
+
+  Report { frequency, long_years, .. } = @report
   match @report.basis {
-    :calendar_year => Cycle { frequency, first_year_end: december_31 }
-    :financial_year if frequency is :yearly => {
-      Cycle { ..@company(code).years(), long_years: @report.long_years }
-    }
+    :calendar_year => Cycle { frequency, first_year_end: december_31, long_years }
     :financial_year => {
-      company = @company(code)
-      Cycle { frequency, first_year_end: company.first_year_end, changes: company.year_end_changes }
+      years = Cycle { ..@company(code).years(), long_years }
+      if frequency is :yearly { years } else { Cycle { ..years, frequency, lengthened: [] } }
     }
   }
 }

@@ -218,7 +218,15 @@ pub spec fn State.is_paired(self) -> Bool {
   every id: Text { @is_filing_paired(id) and @is_amendment_paired(id) }
 }
 
-pub proof fn new_state_is_valid() { claim State {}.is_in_step() and State {}.is_paired() }
+pub spec fn State.has_no_overlong_year(self) -> Bool {
+  every code: Text {
+    if @companies.row(code) is some(company) { company.years().has_no_overlong_year() }
+  }
+}
+
+pub proof fn new_state_is_valid() {
+  claim State {}.is_in_step() and State {}.is_paired() and State {}.has_no_overlong_year()
+}
 
 // Whether a grant is later than the ordinary deadline, by no more than its report allows.
 pub fn State.allows(self, grant: Grant) -> Bool {
@@ -371,6 +379,9 @@ pub State is saved_state.Stored {
     if not tx.skips_proof {
       // No route leaves a filing current once the records contradict it.
       proved require if before.is_in_step() { after.is_in_step() }
+
+      // Nor does one leave a company with a year of over 18 months.
+      proved require if before.has_no_overlong_year() { after.has_no_overlong_year() }
 
       // Nor can one break the rules on amendments, starting from rows that the routes have saved.
       proved require if before.is_paired() { after.is_paired() }
