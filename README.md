@@ -51,13 +51,16 @@ for one that contradicts the records. A write that repeats an `Idempotency-Key` 
 | Reports | |
 |-|-|
 | `GET /reports` | |
-| **P** `POST /reports` | `code, name, frequency, basis, consolidated?, terms` |
+| **P** `POST /reports` | `code, name, frequency, basis, consolidated?, long_years?, terms` |
 | **P** `PATCH /reports/:code` | Any of those but `code` |
 | **P** `POST /reports/:code/revisions` | `from, terms`, for the periods that end on or after `from` |
 | **P** `DELETE /reports/:code/revisions/:from` | |
 
 - `frequency` is `monthly`, `quarterly`, `half_yearly` or `yearly`, and `basis` says whether those divide
   the `calendar_year` or the company's `financial_year`. A parent files a `consolidated` report for its group.
+- `long_years` is `whole` unless given, or `split`, which cuts a long year after its first 12 months. It affects
+  only yearly reports by the financial year. Changing it gets 409 `in_use` while a company with a liability
+  for the report has a long year.
 - `terms.deadline` is `months?, days?, skips_weekend?`, counted from the period's last day.
 - `terms.extensions?` is `max_days` in all, `max_count?` (1), and `after_deadline?`, which lets one be
   requested once the deadline has passed. Without it, the report's deadlines can't be extended.
@@ -70,8 +73,12 @@ for one that contradicts the records. A write that repeats an `Idempotency-Key` 
 | `POST /companies/:code/liabilities` | `report, start?, end?`. A company has periods only while it's liable |
 | `POST /companies/:code/memberships` | `parent, start, end?` |
 | `PUT` or `DELETE` either of those, at `/:id` | Replaces or removes it. To end one, send its other fields too |
-| `POST /companies/:code/year-end-changes` | `year_ends_on`. `DELETE` at `/:date` undoes it |
+| `POST /companies/:code/year-end-changes` | `year_ends_on, lengthens?`. Posting a date again replaces it, and `DELETE` at `/:date` undoes it |
 | `PUT /companies/:code/closure` | `last_day, merged_into?`. `DELETE` undoes it |
+
+A change of year end cuts the year short, unless it `lengthens`. Then the year end before it is dropped, and
+that year runs on, for up to 18 months in all. A company's `lengthened` has those of its `year_end_changes`.
+Any change that would spoil a long year gets 409 `nothing_to_lengthen` or `year_too_long`.
 
 Each change to a company replies with the ids of the amendments that it `raised` or has `withdrawn`.
 
@@ -105,12 +112,13 @@ A period's `status` is `due`, `missed`, `filed`, `filed_late`, `needs_amending` 
 The proofs are about calls that return, so they don't rule out a request that panics or is refused.
 They take the libraries on trust, including the store's, and stop short of reading a request, writing
 its reply and knowing today's date. The code and its claims share `date_of`, `Span.has`,
-`Span.contains` and the months in each frequency, which are only tested.
+`Span.contains`, `Company.years` and the months in each frequency, which are only tested.
 
 **Proved of the calendar,** against the day-by-day meaning of the records in src/records.stet:
 - Every day that a company is liable for a report is in exactly one of its periods, and no other day is
   in any, as far ahead as they're asked for. A period ends just where its filer changes, its liability
-  ends or a part of its filer's year does.
+  ends or a part of its filer's year does. That includes long years, whole or split.
+- No period is longer than 18 months, or 12 for a `split` report, given the limit on long years below.
 - A duty moves only for a consolidated report, and then to the highest liable company in the chain of
   parents. Each day that leaves a member is in exactly one of that company's returns, which lists the
   member for it once. That a circle of memberships is refused is only tested.
@@ -137,15 +145,18 @@ its reply and knowing today's date. The code and its claims share `date_of`, `Sp
   needlessly, that one is withdrawn when the records agree again, and that the list of amendments shows it.
 - An amendment ends once and is kept, and a correction is filed only by completing one. A voided filing
   stays voided. An amended one comes back only in a change that voids a current correction of it.
+- No company is left with a long year of over 18 months. The check on long years is proved to pass just
+  those that have a year end to drop and fit that limit. Which code a refusal gets is only tested.
 - No filing is deleted, and what it says was filed never changes. Only a partner voids one. That a
   return can't be filed with an impossible date is only tested.
-- Only a partner changes a report, and one that's in use keeps its periods.
+- Only a partner changes a report, and one that's in use keeps its periods. Its `long_years` can't change
+  while a liable company has a long year. That it can change otherwise is only tested.
 - An extension is no longer than its report allowed when it was recorded. After that it can only be
   revoked, and just once. The decision on `max_count` and `after_deadline` is proved too, but counting the
   earlier extensions, and that the route obeys that decision, are only tested.
 - All but `/login` and `/healthz` need a token. That only a partner manages the staff is only tested.
 
-The first two are proved of an empty store, and to be kept by each change. Nothing rechecks rows that an
+The first three are proved of an empty store, and to be kept by each change. Nothing rechecks rows that an
 earlier version saved.
 
 **Checked on every change,** which isn't saved otherwise: that no return has two current filings, and the
@@ -153,7 +164,7 @@ limits of 100 reports and 5,000 companies. The rest of `State.rules` runs then t
 check for contradicted filings only looks at changes to companies.
 
 **Tested** against a separate model that goes a day at a time, on generated histories of four companies
-and two reports: which changes to a company are refused, periods, deadlines, revisions, extensions,
+and two reports: which changes to a company are refused, periods, long years, deadlines, revisions, extensions,
 statuses, amendments, voiding, and the pages of the due and missed lists. The model doesn't go through
 HTTP. Other tests do, for requests and replies; who may call each route; clerks who act at once; crashes
 and disk faults; and the largest inputs, on the built server.
