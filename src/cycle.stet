@@ -92,6 +92,7 @@ pub spec fn Cycle.ends_on(self, day: Day) -> Bool {
     and not any year: Span { @is_long_year(year) and year.start <= day < year.end }
 }
 
+// Returns what `end_from` would if no change lengthened.
 fn Cycle.usual_end_from(self, day: Day) -> Day {
   claim result >= day and @usually_ends_on(result)
   claim every earlier in day..result { not @usually_ends_on(earlier) }
@@ -137,11 +138,6 @@ fn Cycle.long_year_on(self, day: Day) -> Span? {
   if not @lengthened.has(next_change) { return none }
   year = try @long_year_to(next_change)
   if year.has(day) { year } else { none }
-}
-
-proof fn long_years_are_apart(cycle: Cycle, one: Span, other: Span) {
-  require cycle.is_long_year(one), cycle.is_long_year(other)
-  claim one == other or one.end < other.start or other.end < one.start
 }
 
 pub spec fn Cycle.has_no_overlong_year(self) -> Bool {
@@ -193,12 +189,12 @@ pub fn Cycle.end_from(self, day: Day) -> Day {
 
   year = @long_year_on(day) else return @usual_end_from(day)
   prove @is_long_year(year)
+
+  // Long years never overlap.
   prove every other: Span {
     if @is_long_year(other) and other.start <= year.end and year.start <= other.end {
       other == year
     }
-  } by {
-    long_years_are_apart(self, year, other)
   }
 
   if @long_years is :whole { return year.end }

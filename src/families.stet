@@ -170,6 +170,8 @@ pub proof fn returns_are_alike(side: Side, one: Records, other: Records) {
     }
   } by {
     chains_are_alike(side, one, other, code, day, max_companies)
+
+    // In neither does a company on the other side file through this one.
     chain_keeps_to_its_side(side, one, code, day, max_companies)
     chain_keeps_to_its_side(side, other, code, day, max_companies)
   }

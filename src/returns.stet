@@ -244,6 +244,7 @@ pub fn outstanding(
       }
     }
   } by {
+    // The period begins by `through`, so it was cut.
     prove span.end <= deadline
     prove calendar.records().filer(code, span.start) == code
     period_is_found(calendar.records(), code, span, found)
