@@ -1,10 +1,10 @@
 # Notes
 
 ## Open questions
-- **Should `long_years` be free to change on a report that it doesn't affect?** The ticket makes no
-  exception, so a quarterly report also gets `in_use` while a company that's liable for it has a long year.
-- **Can a year end be dropped if the company closed before it?** We take it that it can, since a closure
-  only cuts a long year. So a closure never causes `nothing_to_lengthen`.
+- **Should a company be deletable once its filings are voided and its extensions revoked?** We refuse with
+  `in_use`. Those records are kept for good under its code, so the next company with that code would inherit them.
+- **Should a company be deletable if its group's filing lists it as a member?** We allow it, since that filing is
+  the parent's. It needs amending, as it would if the membership were removed.
 
 ## Rules that must always hold
 1. For each report, every day that a company is liable is in exactly one of its periods, and no
@@ -20,6 +20,8 @@
 9. No return has two current filings.
 10. No financial year is longer than 18 months, whatever is recorded, corrected or undone.
 11. Changing a report, even its `long_years`, never reshapes a period.
+12. No company is ever left with a parent or a successor that isn't on record.
+13. A company that's entered under a deleted one's code inherits nothing from it.
 
 ## Other rules that a user would notice
 Periods
@@ -40,13 +42,14 @@ Long years
 - Any change to a company is refused if it would leave a long year with no year end to drop, or only a
   recorded one (`nothing_to_lengthen`), or over 18 months, even if the company closes sooner (`year_too_long`).
   The earliest such year gives the code. A change of year end before the incorporation is `before_incorporation` first.
+- A year end can be dropped even if the company closed before it, so a closure never causes `nothing_to_lengthen`.
 - A year's first N months end just before the same day of the month, N months after its first day, or on
   that month's last day if it has no such day.
 - Only yearly reports by the financial year follow a long year. A `split` one cuts it after 12 months,
   counted from the year's first day, whenever the liability or the membership starts.
 - A member follows its filer's long years, and its own only while it files for itself.
 - A report's `long_years` can't change while a company with a liability for it has a long year, even one
-  that's outside that liability's days.
+  that's outside that liability's days, and even if the report is of a kind that long years don't affect.
 - Where a filed year is lengthened, the longer return is due or missed by its own deadline, and the
   amendment has no returns.
 
@@ -89,6 +92,15 @@ Extensions
   because of the revoked one.
 - `requested_on` is taken on trust, however long ago it is.
 
+Deleting a company
+- A company is `in_use` if another has merged into it or is recorded to, if it has a filing of its own, even a
+  voided one, or if an extension names it, even a revoked or lapsed one.
+- A deletion raises and withdraws amendments on other companies' filings, as any change does. Their `cause` has
+  the deleted code, and `changed` is `deletion`.
+- A filing that lists a deleted member keeps that code, and never agrees with the records again, even if a new
+  company has the same code and days. Its amendment has to be completed, or the filing voided.
+- An amendment's `cause` keeps the code that the company had at the time.
+
 Staff and limits
 - Partners can do all that clerks can, but can't change their own access.
 - A partner chooses a new account's first password. A forgotten one can't be reset, so disable the account
@@ -96,5 +108,6 @@ Staff and limits
 - Dates are in the years 1600 to 2199. A deadline is up to 60 months and 1,000 days after its period.
 - There can be 100 reports with 200 revisions each, and 5,000 companies, each with 200 liabilities, 200
   memberships and 200 changes of year end. An extension names up to 1,000 deadlines.
-- A group with too many filings can't be changed, even to make it smaller. README.md gives the limit.
-- Companies and reports can't be deleted, and their codes can't change.
+- A group with too many filings can't be changed, even to make it smaller or to delete one of its companies.
+  README.md gives the limit.
+- Reports can't be deleted, and neither a report's code nor a company's can change.
