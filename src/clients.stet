@@ -39,7 +39,7 @@ pub fn save(edit state: State, edit tx: Tx, code: Str, company: Company) -> Find
     edit state,
     edit tx,
     Cause { company: code, changed: topic(before, company) },
-    before,
+    Map.of_pairs([(Text(code), before)]),
   )
 }
 

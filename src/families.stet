@@ -28,21 +28,25 @@ pub proof fn family_is_enough(office: Records, part: Companies) {
   returns_are_alike(Side { part, is_inside: true }, Records { ..office, companies: part }, office)
 }
 
-// A change to one company can reach only its family, past and present, and only by a consolidated
-// report.
-pub proof fn change_stays_in_family(office: Records, part: Companies, code: Str, before: Company) {
-  require are_whole_families(part, office.companies), part.has(code)
-  require every membership in before.memberships { part.has(membership.parent) }
+// A change to some companies can reach only their families, past and present, and only by a
+// consolidated report. `before` has them as they were.
+pub proof fn change_stays_in_family(office: Records, part: Companies, before: Companies) {
+  require are_whole_families(part, office.companies)
+  require every code: Text {
+    if before.get(code) is some(company) {
+      part.has(code) and every membership in company.memberships { part.has(membership.parent) }
+    }
+  }
 
-  spec earlier = Records { ..office, companies: office.companies.with_entry(code, before) }
+  spec earlier = Records { ..office, companies: office.companies.union(before) }
   claim every coverage: Coverage {
-    if not part.has(coverage.company)
-        or (coverage.company != code and not office.report.consolidated) {
+    if not before.has(coverage.company)
+        and not (part.has(coverage.company) and office.report.consolidated) {
       earlier.has_return(coverage) == office.has_return(coverage)
     }
   }
 
-  reached = if office.report.consolidated { part } else { Companies().with_entry(code, before) }
+  reached = if office.report.consolidated { part.union(before) } else { before }
   returns_are_alike(Side { part: reached, is_inside: false }, earlier, office)
 }
 

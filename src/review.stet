@@ -74,10 +74,10 @@ fn out_of_step_for(state: State, calendar: Calendar, code: Str) -> List<Text> {
   ids
 }
 
-// Whether a current filing agreed with the records while the company `code` was as `before`, and no
+// Whether a current filing agreed with the records while some companies were as `before`, and no
 // longer does.
-spec fn is_newly_contradicted(state: State, id: Str, code: Str, before: Company) -> Bool {
-  earlier = state.companies.contents().with_entry(code, before)
+spec fn is_newly_contradicted(state: State, id: Str, before: Map<Text, Company>) -> Bool {
+  earlier = state.companies.contents().union(SpecMap.of(before))
   state.filings.row(id) is some(filing)
     and filing.standing is :current
     and is_return(filing.coverage, state.reports.contents(), earlier)
@@ -90,12 +90,24 @@ spec fn may_change_standing(state: State, id: Str) -> Bool {
     or (filing.standing is :needs_amending(_) and state.agrees_with(filing.coverage))
 }
 
-// Returns the filings whose standing is wrong now that the company `code` is no longer as it was
-// `before`. Its former parents count too, since it may just have left their families.
-pub fn out_of_step(state: State, code: Str, before: Company) -> Set<Text> {
+// Those of the changed companies that are still on record. Their former parents count too, since
+// they may just have left those families.
+fn affected_by(state: State, before: Map<Text, Company>) -> List<Text> {
+  var codes = Set<Text>()
+  for code, company in before {
+    codes.add(code)
+    codes.extend(company.memberships.map(membership => membership.parent))
+  }
+
+  codes.keys().filter(code => state.companies.has(code))
+}
+
+// Returns the filings whose standing is wrong now that some companies have been edited or removed.
+// `before` has those as they were.
+pub fn out_of_step(state: State, before: Map<Text, Company>) -> Set<Text> {
   // It has each current filing that the change has contradicted, anywhere in the office.
   claim every id: Text {
-    if is_newly_contradicted(state, id, code, before) { result.has(id) }
+    if is_newly_contradicted(state, id, before) { result.has(id) }
   }
 
   // One that needs amending is only there if it agrees with the records again.
@@ -103,9 +115,7 @@ pub fn out_of_step(state: State, code: Str, before: Company) -> Set<Text> {
     if result.has(id) { may_change_standing(state, id) }
   }
 
-  var affected = before.memberships.map(membership => membership.parent)
-  affected.push(code)
-  companies = state.families(affected)
+  companies = state.families(affected_by(state, before))
 
   var ids = Set<Text>()
   reports = state.reports.all().to_list()
@@ -115,7 +125,7 @@ pub fn out_of_step(state: State, code: Str, before: Company) -> Set<Text> {
     }
 
     invariant every id: Text {
-      if is_newly_contradicted(state, id, code, before)
+      if is_newly_contradicted(state, id, before)
           and reports[..done].any(((each, _)) => state.filings.row(id)?.coverage.report == each) {
         ids.has(id)
       }
@@ -123,7 +133,7 @@ pub fn out_of_step(state: State, code: Str, before: Company) -> Set<Text> {
 
     spec office = Records { report_code, report, companies: state.companies.contents() }
     proof family_is_enough(office, SpecMap.of(companies))
-    proof change_stays_in_family(office, SpecMap.of(companies), code, before)
+    proof change_stays_in_family(office, SpecMap.of(companies), SpecMap.of(before))
     spec earlier_ids = ids
     calendar = Calendar(report_code, report, companies)
     for filer, _ in companies {
@@ -136,7 +146,7 @@ pub fn out_of_step(state: State, code: Str, before: Company) -> Set<Text> {
       }
 
       invariant every id: Text {
-        if is_newly_contradicted(state, id, code, before)
+        if is_newly_contradicted(state, id, before)
             and state.filings.row(id) is some(filing)
             and filing.coverage.report == report_code
             and not _rest.has(filing.coverage.company) {
@@ -145,7 +155,7 @@ pub fn out_of_step(state: State, code: Str, before: Company) -> Set<Text> {
       }
 
       // A change reaches other companies only through a group's returns.
-      if filer == code or report.consolidated {
+      if before.has(filer) or report.consolidated {
         ids.extend(out_of_step_for(state, calendar, filer))
       }
     }
@@ -157,19 +167,24 @@ pub fn out_of_step(state: State, code: Str, before: Company) -> Set<Text> {
 // The ids of the amendments that one change affected.
 pub data Findings { raised: List<Text> = [], withdrawn: List<Text> = [] }
 
-pub fn review_filings(edit state: State, edit tx: Tx, cause: Cause, before: Company) -> Findings {
+pub fn review_filings(
+  edit state: State,
+  edit tx: Tx,
+  cause: Cause,
+  before: Map<Text, Company>,
+) -> Findings {
   claim identical(state.reports, old state.reports)
     and identical(state.companies, old state.companies)
   claim every id: Text {
     if state.filings.row(id) is some(filing) and filing.standing is :current {
       state.agrees_with(filing.coverage)
         or ((old state).filings.row(id) == filing
-          and not is_newly_contradicted(old state, id, cause.company, before))
+          and not is_newly_contradicted(old state, id, before))
     }
   }
 
   var findings = Findings {}
-  ids = out_of_step(state, cause.company, before)
+  ids = out_of_step(state, before)
   for id in ids {
     invariant every each: Text {
       if _rest.has(each) { state.filings.row(each) == (old state).filings.row(each) }
@@ -180,7 +195,7 @@ pub fn review_filings(edit state: State, edit tx: Tx, cause: Cause, before: Comp
         (old state).agrees_with(row.coverage)
           or _rest.has(each)
           or ((old state).filings.row(each) == row
-            and not is_newly_contradicted(old state, each, cause.company, before))
+            and not is_newly_contradicted(old state, each, before))
       }
     }
 

@@ -245,6 +245,17 @@ fn voids_correction_of(before: State, after: State, original: Str) -> Bool {
   })
 }
 
+// The companies that a change has edited or removed, as they were before it.
+fn changed_companies(before: State, after: State) -> Map<Text, Company> {
+  var changed = Map<Text, Company>()
+  _ = after.companies.all_changes(before.companies, (code, old_company, _) => {
+    if old_company is some(earlier) { changed[code] = earlier }
+    true
+  })
+
+  changed
+}
+
 pub const database = saved_state.Database<State>.new()
 
 const max_reports = 100
@@ -322,11 +333,11 @@ pub State is saved_state.Stored {
 
     tx.guard_rule("an amendment begins open, ends once, and is kept", ends_once)
 
-    is_reviewed = companies.all_changes(before.companies, (code, old_company, new_company) => {
-      earlier = old_company else return true
-      new_company is not none and review.out_of_step(after, code, earlier).is_empty()
-    })
-
+    // They're reviewed together, so that a group is gone through once however many of it changed.
+    changed = changed_companies(before, after)
+    is_reviewed = changed.is_empty()
+      or (changed.all((code, _) => companies.has(code))
+        and review.out_of_step(after, changed).is_empty())
     tx.guard_rule("a change that contradicts a filing marks it for amending", is_reviewed)
 
     // A pair can be broken from either side.

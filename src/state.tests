@@ -117,6 +117,16 @@ test "a change that contradicts a filing has to raise an amendment" {
   }) == "a filing and its amendment agree"
 }
 
+test "a change to several companies is checked against the filings of each" {
+  var before = with_filing()
+  other = each("able", "zeta")
+  before.companies.put(other, before.company("acme"))
+  expect broken_rule(before, state => {
+    _ = state.companies.update(other, company => { company.name = "Other" })
+    close_early(edit state)
+  }) == "a change that contradicts a filing marks it for amending"
+}
+
 const cause = Cause { company: "acme", changed: :life }
 
 // Acme has closed early, so its filing "f" has the open amendment "a".
