@@ -2,9 +2,10 @@
 import ./filing { Stamp, Submission }
 
 // Which part of a company's record was changed. `life` is its incorporation, closure or merger.
-pub type Topic = life | year_end | liability | membership
+pub type Topic = life | year_end | liability | membership | deletion
 
-// The company may be another than the filer, such as a member of its group.
+// The company may be another than the filer, such as a member of its group. It may have been
+// deleted since.
 pub data Cause { company: Text, changed: Topic }
 
 // An amendment is withdrawn if the records come to agree with its filing again, or if that

@@ -7,7 +7,7 @@ import ./cycle { Flaw }
 import ./days { Day }
 import ./families { new_companies_keep_returns }
 import ./review { Findings, review_filings }
-import ./state { State }
+import ./state { Hold, State }
 
 // How many entries each of a company's lists may have.
 const max_entries = 200
@@ -41,6 +41,28 @@ pub fn save(edit state: State, edit tx: Tx, code: Str, company: Company) -> Find
     Cause { company: code, changed: topic(before, company) },
     Map.of_pairs([(Text(code), before)]),
   )
+}
+
+// Deletes a company and the memberships of its group, and raises or withdraws amendments to
+// match. Fails if a record that has to be kept would be left to the next company with its code.
+pub fn delete(edit state: State, edit tx: Tx, code: Str) -> Findings {
+  if state.hold_on(code) is some(hold) { fail error.conflict("{why_kept(hold)}", code: "in_use") }
+
+  var before = state.companies.all_with_key(it => it.parent, code).to_map()
+  for member, company in before {
+    memberships = company.memberships.filter(each => each.parent != code)
+    state.companies.put(member, Company { ..company, memberships })
+  }
+
+  before[code] = state.company(code)
+  state.companies.remove(code)
+  review_filings(edit state, edit tx, Cause { company: code, changed: :deletion }, before)
+}
+
+table why_kept(hold: Hold) -> Literal {
+  :merger    => "another company has merged into it"
+  :filing    => "it has filings, which are kept even if they're voided"
+  :extension => "an extension names it, and is kept even if it's revoked"
 }
 
 fn topic(before: Company, after: Company) -> Topic {

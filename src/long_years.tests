@@ -3,8 +3,8 @@ import json
 import tasks
 import server/scenarios { Reply, TestClient, move_clock }
 import ./office {
-  close_on, end_year_on, extend, file, join_group, lengthen_to, periods_of, refusal, rows,
-  signed_in, with_server,
+  add_company, close_on, end_year_on, extend, file, join_group, lengthen_to, periods_of, refusal,
+  rows, signed_in, with_server,
 }
 
 with scenarios
@@ -17,19 +17,6 @@ const reports: List<Text> = [
   `{"code":"vat","name":"VAT","frequency":"quarterly","basis":"financial_year",`
     + `"terms":{"deadline":{"months":1}}}`,
 ]
-
-fn add_company(clerk: TestClient, code: Str, incorporated: Str, year_end: Str, liable_for: Str) {
-  company = json.object()
-    .put("code", code)
-    .put("name", code)
-    .put("incorporated", incorporated)
-    .put("first_year_end", year_end)
-  expect clerk.post("/companies", company.finish()).status() == 201
-  for report in liable_for.words() {
-    liability = json.object().put("report", report).finish()
-    expect clerk.post("/companies/{code}/liabilities", liability).status() == 200
-  }
-}
 
 // Gives the scene a partner.
 fn with_clients(scene: fn(TestClient)) {

@@ -59,6 +59,7 @@ fn set_up_clerk(name: Str) -> Customer {
       (clerk, "POST PATCH DELETE /reports/*"),
       (clerk, "POST PUT /staff/*"),
       (clerk, "POST /filings/:id/void"),
+      (clerk, "DELETE /companies/:code"),
     ],
   }
 }

@@ -61,6 +61,26 @@ pub fn take_on(clerk: TestClient, code: Str, report: Str) {
   expect clerk.post("/companies/{code}/liabilities", liability).status() == 200
 }
 
+// `liable_for` has the codes of its reports, with spaces between them.
+pub fn add_company(
+  clerk: TestClient,
+  code: Str,
+  incorporated: Str,
+  year_end: Str,
+  liable_for: Str,
+) {
+  company = json.object()
+    .put("code", code)
+    .put("name", code)
+    .put("incorporated", incorporated)
+    .put("first_year_end", year_end)
+  expect clerk.post("/companies", company.finish()).status() == 201
+  for report in liable_for.words() {
+    liability = json.object().put("report", report).finish()
+    expect clerk.post("/companies/{code}/liabilities", liability).status() == 200
+  }
+}
+
 // Has a line for each item of a list in a reply, with the fields that `fields` names.
 pub fn rows(reply: Reply, list: Str, fields: Str) -> List<Text> {
   List.filled_by(reply.int_at("{list}.size"), at => {

@@ -126,12 +126,22 @@ pub fn State.has_long_years(self, report: Str) -> Bool {
   @companies.count_by(it => it.long_year_report, report) > 0
 }
 
-// For a code that came from a stored row. Companies are never removed.
+// A record that keeps a company from being deleted.
+pub type Hold = merger | filing | extension
+
+pub fn State.hold_on(self, code: Str) -> Hold? {
+  if @companies.count_by(it => it.successor, code) > 0 { return :merger }
+  if @filings.all_by(it => it.filer).under(code).count() > 0 { return :filing }
+  if @extensions.count_by(it => it.company, code) > 0 { return :extension }
+  none
+}
+
+// For a stored parent, successor, filer or extended company. None of those is ever removed.
 pub fn State.company(self, code: Str) -> Company {
   @companies.get(code) else panic("a row names a company that isn't stored")
 }
 
-// For an id that came from a stored row. Filings are never removed either.
+// For an id that came from a stored row. Filings are never removed.
 pub fn State.filing(self, id: Str) -> Filing {
   @filings.get(id) else panic("a row names a filing that isn't stored")
 }
@@ -335,9 +345,7 @@ pub State is saved_state.Stored {
 
     // They're reviewed together, so that a group is gone through once however many of it changed.
     changed = changed_companies(before, after)
-    is_reviewed = changed.is_empty()
-      or (changed.all((code, _) => companies.has(code))
-        and review.out_of_step(after, changed).is_empty())
+    is_reviewed = changed.is_empty() or review.out_of_step(after, changed).is_empty()
     tx.guard_rule("a change that contradicts a filing marks it for amending", is_reviewed)
 
     // A pair can be broken from either side.

@@ -5,7 +5,7 @@ import time
 import server/http { Created, Reply, Request, Response }
 import server/saved_state { Tx }
 import server/verbs { Verbs }
-import /src/access { Clerk }
+import /src/access { Clerk, Partner }
 import /src/clients
 import /src/company { Company, Liability, Membership }
 import /src/days { Day, GivenDate, Span, date_of, distant_future, span_of }
@@ -22,6 +22,7 @@ pub fn add_routes(edit router: http.Router<Text>) {
   router.read("GET /companies/:code", show)
   router.write("POST /companies", create)
   router.write("PATCH /companies/:code", correct)
+  router.write("DELETE /companies/:code", delete)
 
   router.write("PUT /companies/:code/closure", close)
   router.write("DELETE /companies/:code/closure", reopen)
@@ -102,7 +103,7 @@ fn create(caller: Clerk, request: Request, new: NewCompany) -> Response {
 
 data Changed is Json { company: CompanyView, amendments: Findings }
 
-// Every route that changes a company does it through this.
+// Every route that edits a company does it through this.
 fn change(
   caller: Clerk,
   request: Request,
@@ -113,6 +114,14 @@ fn change(
     var company = error.found(state.companies.get(code))
     make_edit(edit company, edit tx)
     amendments = clients.save(edit state, edit tx, code, company)
+    http.json_of(200, Changed { company: view(code, company), amendments })
+  })
+}
+
+fn delete(caller: Partner, request: Request, code: Str) -> Response {
+  database.write(request, caller, (state, tx) => {
+    company = error.found(state.companies.get(code))
+    amendments = clients.delete(edit state, edit tx, code)
     http.json_of(200, Changed { company: view(code, company), amendments })
   })
 }

@@ -1,0 +1,163 @@
+// Deleting a company, as the office's staff see it. Today is 2027-01-06 in each of these tests.
+import server/scenarios { TestClient, anonymous, kill, move_clock, start }
+import ./office {
+  add_company, close_on, extend, file, join_group, lengthen_to, merge, periods_of, refusal, rows,
+  hire, signed_in, with_server,
+}
+
+with scenarios
+
+const accounts =
+  `{"code":"accounts","name":"Accounts","frequency":"yearly","basis":"financial_year",`
+    + `"consolidated":true,"terms":{"deadline":{"months":9},"extensions":{"max_days":120}}}`
+
+// Gives the scene a partner. The company "acne" is a duplicate of "acme".
+fn with_duplicate(scene: fn(TestClient)) {
+  with_server(() => {
+    move_clock(-24h * 54)
+    pat = signed_in("pat")
+    expect pat.post("/reports", accounts).status() == 201
+    for code in ["acme", "acne"] { add_company(pat, code, "2024-01-01", "12-31", "accounts") }
+    add_company(pat, "sub", "2024-07-01", "06-30", "accounts")
+    scene(pat)
+  })
+}
+
+test "a deleted company leaves every list, and its code is unknown" {
+  with_duplicate(pat => {
+    expect pat.get("/missed").int_at("returns.size") == 5
+    last_stood = pat.get("/companies/acne").body
+    deleted = pat.delete("/companies/acne")
+    expect deleted.status() == 200 and deleted.json_at("company") == last_stood
+    expect deleted.json_at("amendments") == `{"raised":[],"withdrawn":[]}`
+    expect rows(pat.get("/companies"), "companies", "code") == ["acme", "sub"]
+    expect rows(pat.get("/missed"), "returns", "company end")
+      == ["acme 2024-12-31", "sub 2025-06-30", "acme 2025-12-31"]
+    expect rows(pat.get("/due?through=2027-12-31"), "returns", "company") == ["sub", "acme"]
+    for part in ["", "/filings", "/extensions", "/periods/accounts"] {
+      expect pat.get("/companies/acne{part}").status() == 404
+    }
+
+    for list in ["due", "missed", "amendments"] {
+      expect pat.get("/{list}?company=acne").status() == 404
+    }
+
+    expect pat.delete("/companies/acne").status() == 404
+    expect refusal(join_group(pat, "sub", "acne", "2025-01-01")) == "409 unknown_company"
+    expect refusal(merge(pat, "sub", "acne", "2025-12-31")) == "409 unknown_company"
+  })
+}
+
+test "only a partner deletes a company" {
+  with_duplicate(pat => {
+    _ = hire(pat, "cleo", "clerk")
+    expect signed_in("cleo").delete("/companies/acne").status() == 403
+    expect anonymous().delete("/companies/acne").status() == 401
+    expect pat.get("/companies/acne").status() == 200
+  })
+}
+
+test "a deleted company stays gone, and its code starts afresh" {
+  with_duplicate(pat => {
+    expect lengthen_to(pat, "acne", "2026-03-31").status() == 200
+    expect close_on(pat, "acne", "2026-10-31").status() == 200
+    expect pat.delete("/companies/acne").status() == 200
+    kill()
+    start([])
+    expect pat.get("/companies/acne").status() == 404
+
+    add_company(pat, "acne", "2025-03-10", "03-31", "")
+    expect pat.get("/companies/acne").body
+      == `{"code":"acne","name":"acne","incorporated":"2025-03-10","first_year_end":"03-31",`
+        + `"year_end_changes":[],"lengthened":[],"liabilities":[],"memberships":[]}`
+    expect periods_of(pat, "acne", "accounts", "start").is_empty()
+
+    // Its long year no longer holds the report.
+    expect pat.patch("/reports/accounts", `{"long_years":"split"}`).status() == 200
+  })
+}
+
+test "memberships of a deleted company's group go, and the others stay" {
+  with_duplicate(pat => {
+    expect join_group(pat, "sub", "acne", "2025-01-01", "2025-12-31").status() == 200
+    second = join_group(pat, "sub", "acme", "2026-01-01").json_at("company.memberships.1")
+    expect pat.delete("/companies/acne").status() == 200
+    expect pat.get("/companies/sub").json_at("memberships") == "[{second}]"
+    expect periods_of(pat, "sub", "accounts", "start end filer deadline status")[..3] == [
+      "2024-07-01 2025-06-30 sub 2026-03-31 missed",
+      "2025-07-01 2025-12-31 sub 2026-09-30 missed",
+      "2026-01-01 2026-12-31 acme 2027-09-30 due",
+    ]
+  })
+}
+
+// From 2025, sub is in acne's group and acne is in acme's.
+fn nest(clerk: TestClient) {
+  expect join_group(clerk, "sub", "acne", "2025-01-01").status() == 200
+  expect join_group(clerk, "acne", "acme", "2025-01-01").status() == 200
+}
+
+test "a deleted company's members aren't passed on to its parent" {
+  with_duplicate(pat => {
+    nest(pat)
+    periods = "/companies/acme/periods/accounts"
+    expect rows(pat.get(periods), "periods.1.members", "company") == ["acne", "sub"]
+    expect pat.delete("/companies/acne").text_at("company.memberships.0.parent") == "acme"
+    expect pat.get(periods).int_at("periods.1.members.size") == 0
+    expect pat.get("/companies/sub").int_at("memberships.size") == 0
+    expect periods_of(pat, "sub", "accounts", "start end filer status deadline")[1]
+      == "2025-07-01 2026-06-30 sub due 2027-03-31"
+  })
+}
+
+test "a successor can't be deleted before the company that merged into it" {
+  with_duplicate(pat => {
+    merged = merge(pat, "sub", "acne", "2025-12-31").json_at("company")
+    refused = pat.delete("/companies/acne")
+    expect refusal(refused) == "409 in_use" and refused.text_at("message").contains("merged")
+    expect pat.get("/companies/sub").body == merged
+    expect pat.get("/missed?company=acne").int_at("returns.size") == 4
+    expect pat.delete("/companies/sub").status() == 200
+    expect rows(pat.get("/missed?company=acne"), "returns", "company") == ["acne", "acne"]
+    expect pat.delete("/companies/acne").status() == 200
+  })
+}
+
+const mistake = `{"reason":"A mistake."}`
+
+test "a company with a filing can't be deleted, even once that's voided" {
+  with_duplicate(pat => {
+    nest(pat)
+    id = file(pat, "acne accounts 2024-01-01 2024-12-31", "2025-03-01").text_at("id")
+    if each(false, true) {
+      expect pat.post("/filings/{id}/void", mistake).status() == 200
+    }
+
+    before = pat.get("/companies").body
+    refused = pat.delete("/companies/acne")
+    expect refusal(refused) == "409 in_use" and refused.text_at("message").contains("filings")
+    expect pat.get("/companies").body == before
+
+    // A code that only begins the same way isn't held.
+    add_company(pat, "acn", "2024-01-01", "12-31", "accounts")
+    expect pat.delete("/companies/acn").status() == 200
+  })
+}
+
+test "a company that an extension names can't be deleted, even once that's revoked" {
+  with_duplicate(pat => {
+    deadlines = [
+      "acme accounts 2025-01-01 2025-12-31 2027-01-20",
+      "acne accounts 2025-01-01 2025-12-31 2027-01-20",
+    ]
+
+    path = "/extensions/{extend(pat, deadlines, "2026-09-01").text_at("id")}"
+    if each(false, true) {
+      expect pat.post("{path}/revocation", mistake).status() == 200
+    }
+
+    refused = pat.delete("/companies/acne")
+    expect refusal(refused) == "409 in_use" and refused.text_at("message").contains("extension")
+    expect rows(pat.get(path), "deadlines", "company") == ["acme", "acne"]
+  })
+}
