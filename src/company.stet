@@ -16,6 +16,10 @@ pub data Company {
   lengthened: List<Day> = [],        // those of them that drop the year end before them
   liabilities: List<Liability> = [],
   memberships: List<Membership> = [],  // No two share a day.
+
+  // An id that was made as it was entered, and so sorts after that of every earlier filing. It's ""
+  // for a company from before any could be deleted.
+  entry_id: Text = "",
 }
 
 // The company has to account for these days in a report, as far as they're within its life.

@@ -1,8 +1,8 @@
 // Deleting a company, as the office's staff see it. Today is 2027-01-06 in each of these tests.
 import server/scenarios { TestClient, anonymous, kill, move_clock, start }
 import ./office {
-  add_company, close_on, extend, file, join_group, lengthen_to, merge, periods_of, refusal, rows,
-  hire, signed_in, with_server,
+  add_company, amend, close_on, extend, file, join_group, lengthen_to, merge, periods_of, refusal,
+  rows, hire, signed_in, with_server,
 }
 
 with scenarios
@@ -159,5 +159,81 @@ test "a company that an extension names can't be deleted, even once that's revok
     refused = pat.delete("/companies/acne")
     expect refusal(refused) == "409 in_use" and refused.text_at("message").contains("extension")
     expect rows(pat.get(path), "deadlines", "company") == ["acme", "acne"]
+  })
+}
+
+const group_year = "acme accounts 2025-01-01 2025-12-31"
+
+test "a deletion raises and withdraws amendments on other companies' filings" {
+  with_duplicate(pat => {
+    own = file(pat, "sub accounts 2024-07-01 2025-06-30", "2025-09-01").text_at("id")
+    nest(pat)
+    on_own = pat.get("/filings/{own}").text_at("amendment")
+    members = ["acne 2025-01-01 2025-12-31", "sub 2025-01-01 2025-12-31"]
+    filed = file(pat, group_year, "2026-03-01", members)
+
+    deleted = pat.delete("/companies/acne")
+    expect deleted.json_at("amendments.withdrawn") == "[\"{on_own}\"]"
+    expect pat.get("/filings/{own}").text_at("status") == "current"
+    expect deleted.int_at("amendments.raised.size") == 1
+    id = deleted.text_at("amendments.raised.0")
+    amendment = pat.get("/amendments/{id}")
+    expect amendment.json_at("cause") == `{"company":"acne","changed":"deletion"}`
+    expect amendment.json_at("returns")
+      == `[{"start":"2025-01-01","end":"2025-12-31","members":[]}]`
+
+    expect amend(pat, id, amendment.json_at("returns"), "2027-01-06").status() == 200
+    expect periods_of(pat, "acme", "accounts", "status")[1] == "amended"
+    expect pat.get("/filings/{filed.text_at("id")}").json_at("members") == filed.json_at("members")
+  })
+}
+
+// Has acme file 2025 for itself and acne. Returns the path of acne's membership.
+fn file_for_acne(clerk: TestClient) -> Text {
+  id = join_group(clerk, "acne", "acme", "2025-01-01").text_at("company.memberships.0.id")
+  expect file(clerk, group_year, "2026-03-01", ["acne 2025-01-01 2025-12-31"]).status() == 201
+  "/companies/acne/memberships/{id}"
+}
+
+// Completes the one open amendment.
+fn complete_amendment(clerk: TestClient) {
+  [id] = rows(clerk.get("/amendments"), "amendments", "id") else panic("just one is open")
+  returns = clerk.get("/amendments/{id}").json_at("returns")
+  expect amend(clerk, id, returns, "2027-01-06").status() == 200
+}
+
+test "what a group filed for a deleted member doesn't count for the next company with its code" {
+  with_duplicate(pat => {
+    membership = file_for_acne(pat)
+    if each(false, true) { expect pat.delete(membership).status() == 200 }
+    expect pat.delete("/companies/acne").status() == 200
+    kill()
+    start([])
+
+    add_company(pat, "acne", "2024-01-01", "12-31", "accounts")
+    expect join_group(pat, "acne", "acme", "2025-01-01").int_at("amendments.withdrawn.size") == 0
+    expect periods_of(pat, "acne", "accounts", "filer status")[1] == "acme needs_amending"
+    expect pat.get("/amendments?company=acne").int_at("amendments.size") == 0
+
+    // The correction is for the new company, so its own amendment can be withdrawn as usual.
+    complete_amendment(pat)
+    expect periods_of(pat, "acne", "accounts", "filer status")[1] == "acme amended"
+    expect close_on(pat, "acne", "2025-06-30").int_at("amendments.raised.size") == 1
+    expect pat.delete("/companies/acne/closure").int_at("amendments.withdrawn.size") == 1
+  })
+}
+
+test "nor does it count if that filing was amended, and is brought back" {
+  with_duplicate(pat => {
+    expect pat.delete(file_for_acne(pat)).status() == 200
+    complete_amendment(pat)
+    correction = pat.get("/companies/acme/filings").text_at("filings.1.id")
+    expect pat.delete("/companies/acne").status() == 200
+    add_company(pat, "acne", "2024-01-01", "12-31", "accounts")
+    expect pat.post("/filings/{correction}/void", mistake).status() == 200
+
+    expect join_group(pat, "acne", "acme", "2025-01-01").int_at("amendments.withdrawn.size") == 0
+    expect rows(pat.get("/companies/acme/filings"), "filings", "status")
+      == ["needs_amending", "voided"]
   })
 }

@@ -66,9 +66,12 @@ fn out_of_step_for(state: State, calendar: Calendar, code: Str) -> List<Text> {
       }
     }
 
-    if is_out_of_step(filing.standing, fits(filing.coverage, calendar, code, periods)) {
-      ids.push(id)
+    if not is_out_of_step(filing.standing, fits(filing.coverage, calendar, code, periods)) {
+      continue
     }
+
+    // What was filed for a deleted member doesn't count for the next company with its code.
+    if filing.standing is :current or not state.lists_deleted_member(id, filing) { ids.push(id) }
   }
 
   ids

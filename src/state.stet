@@ -136,6 +136,15 @@ pub fn State.hold_on(self, code: Str) -> Hold? {
   none
 }
 
+// Whether the filing `id` lists a member that has since been deleted, even if another company has
+// that code now.
+pub fn State.lists_deleted_member(self, id: Str, filing: Filing) -> Bool {
+  filing.coverage.members.any(share => {
+    entry_id = @companies.get(share.company)?.entry_id else return true
+    entry_id > id
+  })
+}
+
 // For a stored parent, successor, filer or extended company. None of those is ever removed.
 pub fn State.company(self, code: Str) -> Company {
   @companies.get(code) else panic("a row names a company that isn't stored")

@@ -91,9 +91,15 @@ data NewCompany is Json { code: Code, name: Name, incorporated: GivenDate, first
 
 fn create(caller: Clerk, request: Request, new: NewCompany) -> Response {
   NewCompany { code, name, incorporated, first_year_end } = new
-  database.write(request, caller, (state, _) => {
+  database.write(request, caller, (state, tx) => {
     if state.companies.has(code) { fail error.conflict("that code is in use", code: "taken") }
-    company = Company { name, life: given_span(incorporated, none), first_year_end }
+    company = Company {
+      name,
+      life: given_span(incorporated, none),
+      first_year_end,
+      entry_id: tx.new_id(),
+    }
+
     spec earlier = state.companies.contents()
     state.companies.insert(code, company)
     proof new_companies_keep_returns(state.reports.contents(), earlier, state.companies.contents())
