@@ -309,6 +309,31 @@ pub State is saved_state.Stored {
 
     tx.guard_rule("a long year drops a year end, and has at most 18 months", sound_years)
 
+    // A link can be broken by saving the company at one end, or by removing the one at the other.
+    are_linked = companies.all_changes(before.companies, (code, _, new_company) => {
+      company = new_company
+        else return companies.count_by(it => it.parent, code) == 0
+          and companies.count_by(it => it.successor, code) == 0
+      company.memberships.all(membership => companies.has(membership.parent))
+        and (company.merged_into.map(successor => companies.has(successor)) else true)
+    })
+
+    tx.guard_rule("every parent and successor is on record", are_linked)
+
+    leaves_nothing = companies.all_changes(before.companies, (code, _, new_company) => {
+      new_company is not none or after.hold_on(code) is none
+    })
+
+    tx.guard_rule("a deleted company leaves no filing or extension", leaves_nothing)
+
+    is_for_same_members = filings.all_changes(before.filings, (id, old_filing, new_filing) => {
+      if old_filing is none { return true }
+      later = new_filing else return true
+      later.standing is not :current or not after.lists_deleted_member(id, later)
+    })
+
+    tx.guard_rule("a filing for a deleted member is never current again", is_for_same_members)
+
     is_unaltered = filings.all_changes(before.filings, (_, old_filing, new_filing) => {
       earlier = old_filing else return true
       new_filing is some(later) and later == Filing { ..earlier, standing: later.standing }

@@ -2,10 +2,10 @@
 // would notice if a rule were weakened or removed.
 
 import ./amendment { Cause, Outcome }
-import ./company { Liability }
+import ./company { Liability, Membership }
 import ./days { Span }
 import ./extension { ExtensionRule, Target }
-import ./filing { Coverage, Retraction, Stamp, Standing, Submission }
+import ./filing { Coverage, Retraction, Share, Stamp, Standing, Submission }
 import ./samples { day, terms }
 import ./year_end { december_31 }
 
@@ -314,6 +314,65 @@ test "an extension is only ever revoked, and just once" {
 
   set_revoked(edit extended, mistake)
   expect broken_rule(extended, state => set_revoked(edit state, none)) == rule
+}
+
+// A copy of acme that's in its group.
+fn member() -> Company {
+  membership = Membership { id: "m", parent: "acme", span: year_2026 }
+  Company { ..with_acme().company("acme"), memberships: [membership] }
+}
+
+test "every parent and successor is on record" {
+  rule = "every parent and successor is on record"
+  linked = each(member(), Company { ..member(), memberships: [], merged_into: "acme" })
+  expect broken_rule(State {}, state => state.companies.put("sub", linked)) == rule
+  expect broken_rule(with_acme(), state => state.companies.put("sub", linked)) is none
+
+  var before = with_acme()
+  before.companies.put("sub", linked)
+  expect broken_rule(before, state => state.companies.remove("acme")) == rule
+  expect broken_rule(before, state => state.companies.remove("sub")) is none
+}
+
+test "a deleted company leaves no filing or extension" {
+  var extended = with_acme()
+  extend(edit extended, "2027-01-25")
+  expect broken_rule(with_acme(), state => state.companies.remove("acme")) is none
+  expect broken_rule(each(with_filing(), extended), state => state.companies.remove("acme"))
+    == "a deleted company leaves no filing or extension"
+}
+
+// Acme's filing "f" lists its member "sub".
+fn with_group_filing() -> State {
+  var state = with_filing()
+  state.companies.put("sub", member())
+  _ = state.filings.update("f", filing => {
+    filing.coverage.members.push(Share { company: "sub", span: year_2026 })
+  })
+
+  state
+}
+
+test "deleting a member has to raise an amendment on its group's filing" {
+  expect broken_rule(with_group_filing(), state => state.companies.remove("sub"))
+    == "a change that contradicts a filing marks it for amending"
+}
+
+// Enters "sub" with this id, and withdraws the amendment of "f".
+fn withdraw_for(edit state: State, entry_id: Str) {
+  state.companies.put("sub", Company { ..member(), entry_id })
+  set_outcome(edit state, :withdrawn(recorded))
+  set_standing(edit state, :current)
+}
+
+test "a filing for a deleted member is never current again" {
+  var before = with_group_filing()
+  before.companies.remove("sub")
+  before.amendments.put("a", Amendment { filing: "f", cause, raised: recorded })
+  set_standing(edit before, :needs_amending("a"))
+  expect broken_rule(before, state => withdraw_for(edit state, each("", "e"))) is none
+  expect broken_rule(before, state => withdraw_for(edit state, "g"))
+    == "a filing for a deleted member is never current again"
 }
 
 test "there are at most 100 reports" {
