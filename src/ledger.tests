@@ -13,7 +13,7 @@ import ./granting
 import ./grants { Grants }
 import ./model {
   Change, Shape, When, Which, Who, all_returns, apply, counted_deadline, first_state, is_in,
-  last_day,
+  last_day, reenter,
 }
 import ./report { Revision, Terms }
 import ./returns { Return, Status, returns_of }
@@ -25,10 +25,11 @@ data Filed { coverage: Coverage, filed_on: Int, amends: Text? = none }
 
 data Ledger {
   returns: List<Coverage>,
-  on_file: Map<Text, Filed> = Map(),            // those that haven't been amended or voided, by id
+  on_file: Map<Text, Filed> = Map(),  // those that haven't been amended or voided, by id
   replaced: Map<Text, (Filed, Cause)> = Map(),  // those that have been amended, and why
-  extensions: Map<Text, List<Grant>> = Map(),   // those that haven't been revoked
-  revisions: Map<(Text, Int), Terms> = Map(),   // by report and first day
+  extensions: Map<Text, List<Grant>> = Map(),  // those that haven't been revoked
+  revisions: Map<(Text, Int), Terms> = Map(),  // by report and first day
+  with_papers: Set<Text> = Set(),  // the companies that have ever had a filing or an extension
 }
 
 // Whether a return lies within what was filed, or has the same last day and starts earlier.
@@ -127,6 +128,7 @@ type Step =
   | extend(Picks, days: Few, requested: Offset)
   | revoke_oldest
   | revise(Which, When, SmallTerms)
+  | reenter(Who)  // It's deleted, and its code is used again.
 
 type Steps = List<Step> where it.size <= 16
 
@@ -142,6 +144,7 @@ fn Ledger.file_all(edit self, edit state: State, edit tx: Tx, who: Who, days_lat
     id = tx.new_id()
     state.filings.insert(id, submissions.file(state, coverage, submission, long_after))
     @on_file[id] = Filed { coverage, filed_on }
+    @with_papers.add(who.name)
   }
 }
 
@@ -213,6 +216,21 @@ fn Ledger.extend(
   id = tx.new_id()
   state.extensions.insert(id, extension)
   @extensions[id] = grants
+  @with_papers.extend(named.map(each => each.company))
+}
+
+// The ledger gives a deleted member a name that no company has, so no return matches this again.
+fn Filed.strike_out(edit self, who: Who) {
+  for edit share in @coverage.members {
+    if share.company == who.name { share.company = "deleted" }
+  }
+}
+
+fn Ledger.reenter(edit self, edit state: State, edit tx: Tx, who: Who) {
+  if not reenter(edit state, edit tx, who, @with_papers.has(who.name)) { return }
+  for _, edit filed in @on_file { filed.strike_out(who) }
+  for _, edit replaced in @replaced { replaced.0.strike_out(who) }
+  @returns = all_returns(state)
 }
 
 // Takes a step in both the ledger and the state.
@@ -241,13 +259,22 @@ fn Ledger.follow(edit self, edit state: State, edit tx: Tx, step: Step) {
       _ = state.reports.update(which.name, report => report.revisions.push(revision))
       @revisions[(which.name, revision.from)] = revision.terms
     }
+    :reenter(who) => @reenter(edit state, edit tx, who)
   }
+}
+
+// Puts b in a's group, and c in b's.
+fn grouping() -> List<Step> {
+  late = When { months_in: 14, day: :last }
+  [
+    :change(:b, :join(:a, When { months_in: 2, day: :second }, late)),
+    :change(:c, :join(:b, When { months_in: 7, day: :first }, late)),
+  ]
 }
 
 // Each history begins with a group, and with deadlines that can be extended.
 fn opening_steps() -> List<Step> {
   start = When { months_in: 0, day: :first }
-  late = When { months_in: 14, day: :last }
   lenient = SmallTerms {
     months: 1,
     tens_of_days: 1,
@@ -257,17 +284,9 @@ fn opening_steps() -> List<Step> {
     after_deadline: false,
   }
 
-  [
-    :revise(:r, start, lenient),
-    :revise(:s, start, lenient),
-    :change(:b, :join(:a, When { months_in: 2, day: :second }, late)),
-    :change(:c, :join(:b, When { months_in: 7, day: :first }, late)),
-    :extend(
-      [Pick { who: :a, which: :r, skipped: 1 }, Pick { who: :d, which: :r, skipped: 1 }],
-      1,
-      0,
-    ),
-  ]
+  revisions: List<Step> = [:revise(:r, start, lenient), :revise(:s, start, lenient)]
+  picks = [Pick { who: :a, which: :r, skipped: 1 }, Pick { who: :d, which: :r, skipped: 1 }]
+  revisions + grouping() + [Step.extend(picks, 1, 0)]
 }
 
 // With these first, a history's first change already has something to contradict.
@@ -404,6 +423,33 @@ test "a year that's amended and voided over and over agrees with the model" (rew
     // No return has two current filings.
     current = state.filings.all().values().filter(filing => filing.standing is :current)
     expect Set.of(current.map(filing => target_of(filing.coverage))).size == current.size
+  })
+}
+
+// In mixed histories most companies have filings, and a new one seldom joins on the old one's days.
+type Regrouping = reenter(Who) | regroup | leave_groups(Who) | file(Who) | amend | void_correction
+
+fn Regrouping.steps(self) -> List<Step> {
+  match self {
+    :reenter(who) => [:reenter(who)]
+    :regroup => grouping()
+    :leave_groups(who) => [:change(who, :leave_groups)]
+    :file(who) => [:file_all(who, 0)]
+    :amend => [:amend_newest]
+    :void_correction => [:void_correction(0)]
+  }
+}
+
+type Regroupings = List<Regrouping> where it.size <= 12
+
+test "a group whose members are deleted and entered again agrees with the model" (
+  shape: Shape,
+  regroupings: Regroupings,
+) {
+  steps = [Step.file_all(:a, 0)] + regroupings.flat_map(each => each.steps()) + grouping()
+  _ = follow_history([Shape { ..shape, consolidated: true }, shape], steps, (state, ledger) => {
+    check_lists(state, ledger)
+    check_nothing_is_lost(state)
   })
 }
 

@@ -71,17 +71,19 @@ pub fn first_state(shapes: [Shape; 2]) -> State {
     state.reports.put(Which.all[at].name, report)
   }
 
-  life = Span { start: first_day, end: last_day }
-  for at, (month, date) in [(12, 31), (2, 31), (4, 5), (1, 30)] {
-    state.companies.put(Who.all[at].name, Company {
-      name: "Company",
-      life,
-      first_year_end: YearEnd { month, day: date },
-      liabilities: Which.all.map(which => Liability { id: "", report: which.name, span: life }),
-    })
-  }
-
+  for who in Who.all { state.companies.put(who.name, first_record(who)) }
   state
+}
+
+fn first_record(who: Who) -> Company {
+  life = Span { start: first_day, end: last_day }
+  (month, date) = [(12, 31), (2, 31), (4, 5), (1, 30)][Int(who)]
+  Company {
+    name: "Company",
+    life,
+    first_year_end: YearEnd { month, day: date },
+    liabilities: Which.all.map(which => Liability { id: "", report: which.name, span: life }),
+  }
 }
 
 fn record_year_end(edit company: Company, end: Int, lengthens: Bool) {
@@ -139,6 +141,28 @@ fn offer(edit state: State, edit tx: saved_state.Tx, who: Who, company: Company)
   _ = clients.save(edit changed, edit tx, who.name, company)
   expect changed.companies.all().to_map() == companies
   state = changed
+}
+
+// Deletes a company, and enters another under its code, so that there are still four. Returns false
+// if that's refused, as it has to be if the company has a filing or an extension, or is a
+// successor.
+pub fn reenter(edit state: State, edit tx: saved_state.Tx, who: Who, has_papers: Bool) -> Bool {
+  before = copy state
+  var companies = state.companies.all().to_map()
+  if has_papers or companies.any((_, company) => company.merged_into == who.name) {
+    expect clients.delete(edit state, edit tx, who.name) fails error.Error { status: 409, .. }
+    return false
+  }
+
+  _ = companies.swap_remove(who.name)
+  for _, edit company in companies { company.memberships.retain(each => each.parent != who.name) }
+  _ = clients.delete(edit state, edit tx, who.name)
+  expect state.companies.all().to_map() == companies
+  saved_state.run_rules(before, state, edit tx)
+  expect tx.broken_rule is none
+
+  state.companies.insert(who.name, Company { ..first_record(who), entry_id: tx.new_id() })
+  true
 }
 
 // Whether the office may hold these records. It has to refuse any others, and only those.
