@@ -1,4 +1,5 @@
 // Deleting a company, as the office's staff see it. Today is 2027-01-06 in each of these tests.
+import tasks
 import server/scenarios { TestClient, anonymous, kill, move_clock, start }
 import ./office {
   add_company, amend, close_on, extend, file, join_group, lengthen_to, merge, periods_of, refusal,
@@ -235,5 +236,52 @@ test "nor does it count if that filing was amended, and is brought back" {
     expect join_group(pat, "acne", "acme", "2025-01-01").int_at("amendments.withdrawn.size") == 0
     expect rows(pat.get("/companies/acme/filings"), "filings", "status")
       == ["needs_amending", "voided"]
+  })
+}
+
+test "a deletion that races with a new use of the company never leaves that dangling" {
+  with_duplicate(pat => {
+    _ = hire(pat, "cleo", "clerk")
+    cleo = signed_in("cleo")
+    use = each("join", "merge", "file", "extend")
+    statuses = simulate(only: [], () => tasks.map_index(2, i => {
+      if i == 0 { return pat.delete("/companies/acne").status() }
+      reply = match use {
+        "join" => join_group(cleo, "sub", "acne", "2025-01-01")
+        "merge" => merge(cleo, "sub", "acne", "2025-12-31")
+        "file" => file(cleo, "acne accounts 2024-01-01 2024-12-31", "2025-03-01")
+        else => extend(cleo, ["acne accounts 2025-01-01 2025-12-31 2027-01-20"], "2026-09-01")
+      }
+
+      reply.status()
+    }))
+
+    if statuses == [200, 409] or (use == "join" and statuses == [200, 200]) {
+      expect pat.get("/companies/acne").status() == 404
+      expect not pat.get("/companies/sub").contains("acne")
+    } else {
+      expect use != "join" and statuses == [409, if use == "merge" { 200 } else { 201 }]
+      expect pat.get("/companies/acne").status() == 200
+    }
+  })
+}
+
+test "whatever fails, a company goes with its group's memberships and amendments or not at all" {
+  with_duplicate(pat => {
+    nest(pat)
+    members = ["acne 2025-01-01 2025-12-31", "sub 2025-01-01 2025-12-31"]
+    expect file(pat, group_year, "2026-03-01", members).status() == 201
+    once = pat.with_header("idempotency-key", "once")
+    reply = simulate(() => once.delete("/companies/acne"))
+    is_gone = pat.get("/companies/acne").status() == 404
+    if reply.end is :status(200) { expect is_gone }
+    expect pat.get("/companies/sub").int_at("memberships.size") == if is_gone { 0 } else { 1 }
+    expect pat.get("/amendments").int_at("amendments.size") == if is_gone { 1 } else { 0 }
+
+    // A partner who got no reply tries again, and a late try spares the next company with the code.
+    expect once.delete("/companies/acne").status() == 200
+    add_company(pat, "acne", "2025-03-10", "03-31", "")
+    expect once.delete("/companies/acne").status() == 200
+    expect pat.get("/companies/acne").status() == 200
   })
 }
