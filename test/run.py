@@ -151,6 +151,30 @@ def try_most_long_years(server):
     server.call("POST", "/extensions", {"deadlines": deadlines[-1000:], "reason": "A flood."}, 201)
 
 
+def try_largest_deletion(server):
+    """Deletes a member and then the parent of a group that has as many companies as are allowed."""
+    members = [f"c{number}" for number in range(1, 5000)]
+    server.call("POST", "/companies", company("c0"), 201)
+    for code in members:
+        server.call("POST", "/companies", company(code), 201)
+        server.call("POST", f"/companies/{code}/memberships", {"parent": "c0", "start": "2016-01-01"})
+
+    # Its parent isn't liable at first, so c1 files for itself.
+    server.call("POST", "/reports", report("vat", "monthly"), 201)
+    server.call("POST", "/companies/c1/liabilities", {"report": "vat"})
+    file_through(server, "c1", "2025-12-31")
+    raised = server.call("POST", "/companies/c0/liabilities", {"report": "vat"})["amendments"]["raised"]
+    assert len(raised) == 10 * 12
+
+    # A deletion makes room for just one more.
+    server.call("DELETE", "/companies/" + members.pop())
+    server.call("POST", "/companies", company("one-more"), 201)
+    server.call("POST", "/companies", company("two-more"), 409)
+
+    assert server.call("DELETE", "/companies/c0")["amendments"]["withdrawn"] == raised
+    assert all(server.call("GET", f"/companies/{code}")["memberships"] == [] for code in members)
+
+
 def try_many_extensions(server, companies, reports, months_at_once, months, times):
     """Gives each of the first `months` deadlines another day, `times` over, 1,000 at a time."""
     assert companies * reports * months_at_once == 1000
@@ -200,6 +224,10 @@ with Server() as server:
     assert [each["id"] for each in listed] == closed["amendments"]["raised"]
     server.process.terminate()
     assert server.process.wait(10) == 0, "the server didn't stop cleanly"
+
+with Server("deletion") as server:
+    server.log_in()
+    try_largest_deletion(server)
 
 # The largest extension is accepted however it's made up, and after twenty years of them.
 for number, shape in enumerate([
