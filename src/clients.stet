@@ -5,7 +5,8 @@ import ./amendment { Cause, Topic }
 import ./company { Company, Membership }
 import ./cycle { Flaw }
 import ./days { Day }
-import ./families { new_companies_keep_returns }
+import ./families { has_no_members, new_companies_keep_returns }
+import ./records { Companies }
 import ./review { Findings, review_filings }
 import ./state { Hold, State }
 
@@ -19,6 +20,7 @@ pub fn save(edit state: State, edit tx: Tx, code: Str, company: Company) -> Find
   claim if succeeds and (old state).has_no_overlong_year() { state.has_no_overlong_year() }
 
   before = state.company(code)
+  changed = Map.of_pairs([(Text(code), before)])
   check_year_ends(company)
   check_liabilities(state, company)
   check_memberships(state, code, company)
@@ -26,7 +28,7 @@ pub fn save(edit state: State, edit tx: Tx, code: Str, company: Company) -> Find
   proof new_companies_keep_returns(
     state.reports.contents(),
     (old state).companies.contents(),
-    state.companies.contents().with_entry(code, before),
+    state.companies.contents().union(SpecMap.of(changed)),
   )
 
   // The company may be on either side of a merger.
@@ -39,24 +41,75 @@ pub fn save(edit state: State, edit tx: Tx, code: Str, company: Company) -> Find
     edit state,
     edit tx,
     Cause { company: code, changed: topic(before, company) },
-    Map.of_pairs([(Text(code), before)]),
+    changed,
   )
 }
 
 // Deletes a company and the memberships of its group, and raises or withdraws amendments to
 // match. Fails if a record that has to be kept would be left to the next company with its code.
 pub fn delete(edit state: State, edit tx: Tx, code: Str) -> Findings {
-  if state.hold_on(code) is some(hold) { fail error.conflict("{why_kept(hold)}", code: "in_use") }
-
-  var before = state.companies.all_with_key(it => it.parent, code).to_map()
-  for member, company in before {
-    memberships = company.memberships.filter(each => each.parent != code)
-    state.companies.put(member, Company { ..company, memberships })
+  claim fails == (old state).is_held(code)
+  claim if succeeds {
+    is_removal(code, (old state).companies.contents(), state.companies.contents())
   }
 
-  before[code] = state.company(code)
-  state.companies.remove(code)
+  claim if succeeds and (old state).is_in_step() { state.is_in_step() }
+
+  if state.hold_on(code) is some(hold) { fail error.conflict("{why_kept(hold)}", code: "in_use") }
+  before = remove(edit state, code)
+  proof new_companies_keep_returns(
+    state.reports.contents(),
+    (old state).companies.contents(),
+    state.companies.contents().union(SpecMap.of(before)),
+  )
+
   review_filings(edit state, edit tx, Cause { company: code, changed: :deletion }, before)
+}
+
+spec fn has_left(parent: Str, was: Company, now: Company) -> Bool {
+  Company { ..now, memberships: was.memberships } == was
+    and now.memberships == was.memberships.filter(each => each.parent != parent)
+}
+
+// Whether just that company and the memberships of its group have gone, and all else is as it was.
+spec fn is_removal(code: Str, earlier: Companies, later: Companies) -> Bool {
+  not later.has(code) and every other: Text {
+    if other != code {
+      later.has(other) == earlier.has(other)
+        and if earlier.get(other) is some(was) and later.get(other) is some(now) {
+          has_left(code, was, now)
+        }
+    }
+  }
+}
+
+// Returns the company and its members as they were.
+fn remove(edit state: State, code: Str) -> Map<Text, Company> {
+  claim identical(state, State { ..old state, companies: state.companies })
+  claim is_removal(code, (old state).companies.contents(), state.companies.contents())
+  claim has_no_members(code, state.companies.contents())
+  claim every each: Text {
+    (result.get(each) else state.companies.row(each)) == (old state).companies.row(each)
+  }
+
+  company = state.company(code)
+  var before = state.companies.all_with_key(it => it.parent, code).to_map()
+  for member, record in before {
+    invariant every each: Text {
+      if before.get(each) is some(was) and not _rest.has(each) {
+        state.companies.row(each) is some(now) and has_left(code, was, now)
+      } else {
+        state.companies.row(each) == (old state).companies.row(each)
+      }
+    }
+
+    memberships = record.memberships.filter(each => each.parent != code)
+    state.companies.put(member, Company { ..record, memberships })
+  }
+
+  state.companies.remove(code)
+  before[code] = company
+  before
 }
 
 table why_kept(hold: Hold) -> Literal {

@@ -28,13 +28,23 @@ pub proof fn family_is_enough(office: Records, part: Companies) {
   returns_are_alike(Side { part, is_inside: true }, Records { ..office, companies: part }, office)
 }
 
+pub spec fn has_no_members(parent: Str, companies: Companies) -> Bool {
+  every code: Text {
+    if companies.get(code) is some(company) {
+      every each in company.memberships { each.parent != parent }
+    }
+  }
+}
+
 // A change to some companies can reach only their families, past and present, and only by a
-// consolidated report. `before` has them as they were.
+// consolidated report. `before` has them as they were, including any that it removed.
 pub proof fn change_stays_in_family(office: Records, part: Companies, before: Companies) {
   require are_whole_families(part, office.companies)
   require every code: Text {
     if before.get(code) is some(company) {
-      part.has(code) and every membership in company.memberships { part.has(membership.parent) }
+      (part.has(code)
+          or (not office.companies.has(code) and has_no_members(code, office.companies)))
+        and every each in company.memberships { part.has(each.parent) or before.has(each.parent) }
     }
   }
 

@@ -4,7 +4,7 @@ import ./amendment { Amendment, Cause }
 import ./calendar { Calendar }
 import ./company { Company }
 import ./days { Span }
-import ./families { change_stays_in_family, family_is_enough }
+import ./families { change_stays_in_family, family_is_enough, has_no_members }
 import ./filing { Coverage, Standing, stamp }
 import ./records { Records, is_return }
 import ./state { State }
@@ -77,11 +77,21 @@ fn out_of_step_for(state: State, calendar: Calendar, code: Str) -> List<Text> {
   ids
 }
 
+// Whether those of `before` that were removed have left no members or filings.
+spec fn are_cleanly_removed(state: State, before: Map<Text, Company>) -> Bool {
+  every code: Text {
+    if before.has(code) and not state.companies.contents().has(code) {
+      has_no_members(code, state.companies.contents()) and not state.has_filings(code)
+    }
+  }
+}
+
 // Whether a current filing agreed with the records while some companies were as `before`, and no
-// longer does.
+// longer does. It says nothing of a removal that `State.rules` refuses anyway.
 spec fn is_newly_contradicted(state: State, id: Str, before: Map<Text, Company>) -> Bool {
   earlier = state.companies.contents().union(SpecMap.of(before))
-  state.filings.row(id) is some(filing)
+  are_cleanly_removed(state, before)
+    and state.filings.row(id) is some(filing)
     and filing.standing is :current
     and is_return(filing.coverage, state.reports.contents(), earlier)
     and not state.agrees_with(filing.coverage)
@@ -96,13 +106,26 @@ spec fn may_change_standing(state: State, id: Str) -> Bool {
 // Those of the changed companies that are still on record. Their former parents count too, since
 // they may just have left those families.
 fn affected_by(state: State, before: Map<Text, Company>) -> List<Text> {
+  claim every code: Text {
+    if before.get(code) is some(company) {
+      (result.has(code) or not state.companies.contents().has(code))
+        and every each in company.memberships { result.has(each.parent) or before.has(each.parent) }
+    }
+  }
+
   var codes = Set<Text>()
   for code, company in before {
+    invariant every done: Text {
+      if before.get(done) is some(record) and not _rest.has(done) {
+        codes.has(done) and every each in record.memberships { codes.has(each.parent) }
+      }
+    }
+
     codes.add(code)
     codes.extend(company.memberships.map(membership => membership.parent))
   }
 
-  codes.keys().filter(code => state.companies.has(code))
+  codes.keys().filter(code => state.companies.has(code) or not before.has(code))
 }
 
 // Returns the filings whose standing is wrong now that some companies have been edited or removed.
@@ -136,7 +159,10 @@ pub fn out_of_step(state: State, before: Map<Text, Company>) -> Set<Text> {
 
     spec office = Records { report_code, report, companies: state.companies.contents() }
     proof family_is_enough(office, SpecMap.of(companies))
-    proof change_stays_in_family(office, SpecMap.of(companies), SpecMap.of(before))
+    proof if are_cleanly_removed(state, before) {
+      change_stays_in_family(office, SpecMap.of(companies), SpecMap.of(before))
+    }
+
     spec earlier_ids = ids
     calendar = Calendar(report_code, report, companies)
     for filer, _ in companies {

@@ -34,6 +34,10 @@ pub data CompanyIndexes {
 pub CompanyIndexes is store.Indexes<Text, Company> {
   fn add_keys(edit self, _code: Text, company: Company) {
     claim every key: Text {
+      @successor.has(key) == ((old @successor).has(key) or company.merged_into == key)
+    }
+
+    claim every key: Text {
       @parent.has(key)
         == ((old @parent).has(key) or company.memberships.any(each => each.parent == key))
     }
@@ -89,6 +93,11 @@ pub data ExtensionIndexes {
 
 pub ExtensionIndexes is store.Indexes<Text, Extension> {
   fn add_keys(edit self, _id: Text, extension: Extension) {
+    claim every key: Text {
+      @company.has(key)
+        == ((old @company).has(key) or extension.grants.any(each => each.target.company == key))
+    }
+
     claim every key: (Text, Text) {
       @in_force.has(key)
         == ((old @in_force).has(key)
@@ -129,9 +138,26 @@ pub fn State.has_long_years(self, report: Str) -> Bool {
 // A record that keeps a company from being deleted.
 pub type Hold = merger | filing | extension
 
+pub spec fn State.has_filings(self, code: Str) -> Bool {
+  any id: Text { @filings.row(id)?.coverage.company == code }
+}
+
+// Whether a company has merged into this one, or it has a filing, or an extension names it.
+pub spec fn State.is_held(self, code: Str) -> Bool {
+  (any other: Text {
+    @companies.row(other) is some(company) and company.merged_into == code
+  })
+    or @has_filings(code)
+    or any id: Text {
+      @extensions.row(id) is some(row) and row.grants.any(each => each.target.company == code)
+    }
+}
+
 pub fn State.hold_on(self, code: Str) -> Hold? {
+  claim (result is not none) == @is_held(code)
+
   if @companies.count_by(it => it.successor, code) > 0 { return :merger }
-  if @filings.all_by(it => it.filer).under(code).count() > 0 { return :filing }
+  if not @filings.all_by(it => it.filer).under(code).keys().is_empty() { return :filing }
   if @extensions.count_by(it => it.company, code) > 0 { return :extension }
   none
 }
