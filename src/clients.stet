@@ -18,6 +18,7 @@ const max_entries = 200
 pub fn save(edit state: State, edit tx: Tx, code: Str, company: Company) -> Findings {
   claim if succeeds and (old state).is_in_step() { state.is_in_step() }
   claim if succeeds and (old state).has_no_overlong_year() { state.has_no_overlong_year() }
+  claim if succeeds and (old state).is_linked() { state.is_linked() }
 
   before = state.company(code)
   changed = Map.of_pairs([(Text(code), before)])
@@ -49,11 +50,13 @@ pub fn save(edit state: State, edit tx: Tx, code: Str, company: Company) -> Find
 // match. Fails if a record that has to be kept would be left to the next company with its code.
 pub fn delete(edit state: State, edit tx: Tx, code: Str) -> Findings {
   claim fails == (old state).is_held(code)
+  claim if succeeds { not state.is_held(code) }
   claim if succeeds {
     is_removal(code, (old state).companies.contents(), state.companies.contents())
   }
 
   claim if succeeds and (old state).is_in_step() { state.is_in_step() }
+  claim if succeeds and (old state).is_linked() { state.is_linked() }
 
   if state.hold_on(code) is some(hold) { fail error.conflict("{why_kept(hold)}", code: "in_use") }
   before = remove(edit state, code)
@@ -163,6 +166,10 @@ fn check_liabilities(state: State, company: Company) {
 }
 
 fn check_memberships(state: State, code: Str, company: Company) {
+  claim if succeeds {
+    every each in company.memberships { state.companies.contents().has(each.parent) }
+  }
+
   check_quota(company.memberships.size)
   for at, membership in company.memberships {
     if not state.companies.has(membership.parent) {

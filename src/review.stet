@@ -5,9 +5,9 @@ import ./calendar { Calendar }
 import ./company { Company }
 import ./days { Span }
 import ./families { change_stays_in_family, family_is_enough, has_no_members }
-import ./filing { Coverage, Standing, stamp }
+import ./filing { Coverage, Filing, Standing, stamp }
 import ./records { Records, is_return }
-import ./state { State }
+import ./state { State, predate }
 
 // Whether a filing's standing has to change, given whether it fits the calendar.
 table is_out_of_step(standing: Standing, is_fitting: Bool) -> Bool {
@@ -41,7 +41,8 @@ fn out_of_step_for(state: State, calendar: Calendar, code: Str) -> List<Text> {
       and filing.is_by(code, calendar.roster.report_code)
       and (filing.standing is :current
         or (filing.standing is :needs_amending(_)
-          and calendar.records().has_return(filing.coverage)))
+          and calendar.records().has_return(filing.coverage)
+          and predate(state.companies.contents(), filing.coverage.members, id)))
   }
 
   filings =
@@ -100,7 +101,9 @@ spec fn is_newly_contradicted(state: State, id: Str, before: Map<Text, Company>)
 spec fn may_change_standing(state: State, id: Str) -> Bool {
   filing = state.filings.row(id) else return false
   filing.standing is :current
-    or (filing.standing is :needs_amending(_) and state.agrees_with(filing.coverage))
+    or (filing.standing is :needs_amending(_)
+      and state.agrees_with(filing.coverage)
+      and predate(state.companies.contents(), filing.coverage.members, id))
 }
 
 // Those of the changed companies that are still on record. Their former parents count too, since
@@ -136,7 +139,8 @@ pub fn out_of_step(state: State, before: Map<Text, Company>) -> Set<Text> {
     if is_newly_contradicted(state, id, before) { result.has(id) }
   }
 
-  // One that needs amending is only there if it agrees with the records again.
+  // One that needs amending is only there if it agrees with the records again, and has no deleted
+  // member.
   claim every id: Text {
     if result.has(id) { may_change_standing(state, id) }
   }
@@ -193,6 +197,15 @@ pub fn out_of_step(state: State, before: Map<Text, Company>) -> Set<Text> {
   ids
 }
 
+spec fn is_restated(state: State, id: Str, later: Filing?) -> Bool {
+  earlier = state.filings.row(id) else return later is none
+  later is some(filing)
+    and filing.coverage == earlier.coverage
+    and (filing == earlier
+      or filing.standing is not :current
+      or predate(state.companies.contents(), filing.coverage.members, id))
+}
+
 // The ids of the amendments that one change affected.
 pub data Findings { raised: List<Text> = [], withdrawn: List<Text> = [] }
 
@@ -212,9 +225,13 @@ pub fn review_filings(
     }
   }
 
+  // It changes only standings, and makes no filing current that lists a deleted member.
+  claim every id: Text { is_restated(old state, id, state.filings.row(id)) }
+
   var findings = Findings {}
   ids = out_of_step(state, before)
   for id in ids {
+    invariant every each: Text { is_restated(old state, each, state.filings.row(each)) }
     invariant every each: Text {
       if _rest.has(each) { state.filings.row(each) == (old state).filings.row(each) }
     }

@@ -8,8 +8,8 @@ import ./company { Company, max_companies }
 import ./days { Day }
 import ./extension { Extension, Grant }
 import ./families { are_whole_families, has_no_long_years, is_unused }
-import ./filing { Coverage, Filing, Stamp }
-import ./records { is_return }
+import ./filing { Coverage, Filing, Share, Stamp }
+import ./records { Companies, is_return }
 import ./report { Report }
 import ./review
 
@@ -162,9 +162,19 @@ pub fn State.hold_on(self, code: Str) -> Hold? {
   none
 }
 
+// Whether each of these members is on record, and was entered before the filing `id` was.
+pub spec fn predate(companies: Companies, members: [Share], id: Str) -> Bool {
+  opaque
+  every share in members {
+    companies.get(share.company) is some(member) and member.entry_id <= id
+  }
+}
+
 // Whether the filing `id` lists a member that has since been deleted, even if another company has
 // that code now.
 pub fn State.lists_deleted_member(self, id: Str, filing: Filing) -> Bool {
+  claim result == not predate(@companies.contents(), filing.coverage.members, id)
+
   filing.coverage.members.any(share => {
     entry_id = @companies.get(share.company)?.entry_id else return true
     entry_id > id
@@ -269,8 +279,19 @@ pub spec fn State.has_no_overlong_year(self) -> Bool {
   }
 }
 
+// Whether every parent and successor is on record.
+pub spec fn State.is_linked(self) -> Bool {
+  every code: Text {
+    if @companies.row(code) is some(company) {
+      (every each in company.memberships { @companies.contents().has(each.parent) })
+        and if company.merged_into is some(successor) { @companies.contents().has(successor) }
+    }
+  }
+}
+
 pub proof fn new_state_is_valid() {
   claim State {}.is_in_step() and State {}.is_paired() and State {}.has_no_overlong_year()
+  claim State {}.is_linked()
 }
 
 // Whether a grant is later than the ordinary deadline, by no more than its report allows.
@@ -350,7 +371,9 @@ pub State is saved_state.Stored {
       new_company is not none or after.hold_on(code) is none
     })
 
-    tx.guard_rule("a deleted company leaves no filing or extension", leaves_nothing)
+    kept_nothing_left =
+      tx.keeps_rule("a deleted company leaves no filing or extension", leaves_nothing)
+    proved require kept_nothing_left
 
     is_for_same_members = filings.all_changes(before.filings, (id, old_filing, new_filing) => {
       if old_filing is none { return true }
@@ -358,7 +381,9 @@ pub State is saved_state.Stored {
       later.standing is not :current or not after.lists_deleted_member(id, later)
     })
 
-    tx.guard_rule("a filing for a deleted member is never current again", is_for_same_members)
+    kept_same_members =
+      tx.keeps_rule("a filing for a deleted member is never current again", is_for_same_members)
+    proved require kept_same_members
 
     is_unaltered = filings.all_changes(before.filings, (_, old_filing, new_filing) => {
       earlier = old_filing else return true
@@ -461,6 +486,9 @@ pub State is saved_state.Stored {
 
       // Nor does one leave a company with a year of over 18 months.
       proved require if before.has_no_overlong_year() { after.has_no_overlong_year() }
+
+      // Nor with a parent or a successor that isn't on record.
+      proved require if before.is_linked() { after.is_linked() }
 
       // Nor can one break the rules on amendments, starting from rows that the routes have saved.
       proved require if before.is_paired() { after.is_paired() }
