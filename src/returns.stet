@@ -247,6 +247,8 @@ pub fn outstanding(
     // The period begins by `through`, so it was cut.
     prove span.end <= deadline
     prove calendar.records().filer(code, span.start) == code
+
+    // The return that has its first day is the same period.
     period_is_found(calendar.records(), code, span, found)
   }
 
