@@ -70,6 +70,7 @@ for one that contradicts the records. A write that repeats an `Idempotency-Key` 
 | `GET /companies`, `GET /companies/:code` | |
 | `POST /companies` | `code, name, incorporated, first_year_end` as `MM-DD` |
 | `PATCH /companies/:code` | Any of those but `code` |
+| **P** `DELETE /companies/:code` | For one that was entered by mistake. Replies with it as it last stood |
 | `POST /companies/:code/liabilities` | `report, start?, end?`. A company has periods only while it's liable |
 | `POST /companies/:code/memberships` | `parent, start, end?` |
 | `PUT` or `DELETE` either of those, at `/:id` | Replaces or removes it. To end one, send its other fields too |
@@ -80,12 +81,17 @@ A change of year end cuts the year short, unless it `lengthens`. Then the year e
 that year runs on, for up to 18 months in all. A company's `lengthened` has those of its `year_end_changes`.
 Any change that would spoil a long year gets 409 `nothing_to_lengthen` or `year_too_long`.
 
+Deleting a company also removes other companies' memberships of its group, and frees its code. It gets 409
+`in_use` if another company has merged into it, or it has a filing, or an extension names it. A group's filing
+that lists it as a member is kept, and needs amending.
+
 Each change to a company replies with the ids of the amendments that it `raised` or has `withdrawn`.
 
 **A group is limited to about 460,000 filings,** which is 640 members with six monthly reports for ten
 years. Each change to a company rechecks the filings of all that memberships link it to, and is refused
 with 422 `over_cpu` if that takes a second, so the number depends on the machine. Even a change that
-would make the group smaller is then refused.
+would make the group smaller is then refused. So is one that raises or withdraws over about 50,000 amendments.
+If deleting a parent would, remove some of its group's memberships first.
 
 | The calendar | |
 |-|-|
@@ -139,6 +145,12 @@ its reply and knowing today's date. The code and its claims share `date_of`, `Sp
   amended or needs amending, and has all of its days or the same last day. It's only tested that nothing is
   brought back needlessly, and that the new amendment has the right `cause` and `raised`.
 
+**Proved of deleting a company:**
+- It's refused just when another company has merged into it, it has a filing, or an extension names it.
+  The refusal's code and message, and that only a partner may delete, are only tested.
+- It removes that company and the memberships of its group, and leaves the rest of every company as it was.
+  That a new company with its code starts with an empty record is only tested.
+
 **Proved of every route:**
 - No filing is left current once the records contradict it. One that needs amending has exactly one open
   amendment, and it's `amended` only by a completed one. It's only tested that no amendment is raised
@@ -147,6 +159,10 @@ its reply and knowing today's date. The code and its claims share `date_of`, `Sp
   stays voided. An amended one comes back only in a change that voids a current correction of it.
 - No company is left with a long year of over 18 months. The check on long years is proved to pass just
   those that have a year end to drop and fit that limit. Which code a refusal gets is only tested.
+- No company is left with a parent or a successor that isn't on record.
+- No deleted company leaves a filing of its own, or an extension that names it. A filing never becomes current
+  again if one of its members is missing, or has a later entry id than its own. That a new company gets such
+  an id, and so doesn't inherit what its group filed for the deleted one, is only tested.
 - No filing is deleted, and what it says was filed never changes. Only a partner voids one. That a
   return can't be filed with an impossible date is only tested.
 - Only a partner changes a report, and one that's in use keeps its periods. Its `long_years` can't change
@@ -156,7 +172,7 @@ its reply and knowing today's date. The code and its claims share `date_of`, `Sp
   earlier extensions, and that the route obeys that decision, are only tested.
 - All but `/login` and `/healthz` need a token. That only a partner manages the staff is only tested.
 
-The first three are proved of an empty store, and to be kept by each change. Nothing rechecks rows that an
+The first four are proved of an empty store, and to be kept by each change. Nothing rechecks rows that an
 earlier version saved.
 
 **Checked on every change,** which isn't saved otherwise: that no return has two current filings, and the
@@ -165,7 +181,7 @@ check for contradicted filings only looks at changes to companies.
 
 **Tested** against a separate model that goes a day at a time, on generated histories of four companies
 and two reports: which changes to a company are refused, periods, long years, deadlines, revisions, extensions,
-statuses, amendments, voiding, and the pages of the due and missed lists. The model doesn't go through
+statuses, amendments, voiding, deleting, and the pages of the due and missed lists. The model doesn't go through
 HTTP. Other tests do, for requests and replies; who may call each route; clerks who act at once; crashes
 and disk faults; and the largest inputs, on the built server.
 
