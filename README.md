@@ -116,9 +116,10 @@ A period's `status` is `due`, `missed`, `filed`, `filed_late`, `needs_amending` 
 ## What's proved, and what isn't
 
 The proofs are about calls that return, so they don't rule out a request that panics or is refused.
-They take the libraries on trust, including the store's, and stop short of reading a request, writing
-its reply and knowing today's date. The code and its claims share `date_of`, `Span.has`,
-`Span.contains`, `Company.years` and the months in each frequency, which are only tested.
+They take the libraries on trust, including the store's. It's only tested that a route records what it was
+sent, knows today's date, and replies with what was worked out, including which periods it shows for `from`
+and `through`. The code and its claims share `date_of`, `Span.has`, `Span.contains`, `Company.years` and the
+months in each frequency, which are only tested too.
 
 **Proved of the calendar,** against the day-by-day meaning of the records in src/records.stet:
 - Every day that a company is liable for a report is in exactly one of its periods, and no other day is
@@ -126,32 +127,35 @@ its reply and knowing today's date. The code and its claims share `date_of`, `Sp
   ends or a part of its filer's year does. That includes long years, whole or split.
 - No period is longer than 18 months, or 12 for a `split` report, given the limit on long years below.
 - A duty moves only for a consolidated report, and then to the highest liable company in the chain of
-  parents. Each day that leaves a member is in exactly one of that company's returns, which lists the
-  member for it once. That a circle of memberships is refused is only tested.
+  parents. The chain stops at a parent that doesn't exist on that day. Each day that leaves a member is in
+  exactly one of its filer's returns, which lists the member for it once. That a circle of memberships is
+  refused is only tested.
 - A return's deadline is the exact date that the terms in force give it, unless extensions that name it
   and aren't revoked are later. Then it's the latest of those.
 - A return's status is the one that the stored filings give it. So it's due until its deadline and
   missed after it, unless it's filed, or a filing that needs amending has all of its days or the same last
   day. That a member's period shows the deadline and status of its group's return is only tested.
-- A page of the due or missed list has only such returns, in order. It leaves none out after its cursor,
-  unless it's full before it gets there. It's only tested that none is listed twice, and that a company's
-  list has the returns of those that it has absorbed, and nobody else's.
+- A page of the due or missed list has only returns with that status, in order, and skips none. It's only
+  tested that following `next` reaches all the rest, that none is listed twice, who is `responsible`, and
+  that a company's list has the returns of those that it has absorbed, and nobody else's.
 
 **Proved of amending and voiding:**
 - The returns that an open amendment asks for are just those with no current filing that lie within its
   filing or have the same last day. So they include each one that `needs_amending` because of that filing.
   That completing it files all of them is only tested.
-- Voiding a current correction doesn't leave its return due or missed, if the filing that it amends is
-  amended or needs amending, and has all of its days or the same last day. It's only tested that nothing is
-  brought back needlessly, and that the new amendment has the right `cause` and `raised`.
+- Voiding a `current` correction doesn't leave its return due or missed. That's proved where the filing that
+  it corrects is `amended` or `needs_amending`, and has all of the return's days or the same last day.
+  Voiding a correction that itself needs amending can leave its return missed. It's only tested that nothing
+  is brought back needlessly, and that the new amendment has the right `cause` and `raised`.
 
 **Proved of deleting a company:**
-- It's refused just when another company has merged into it, it has a filing, or an extension names it.
-  The refusal's code and message, and that only a partner may delete, are only tested.
+- A company counts as in use just when another has merged into it, it has a filing, or an extension names it.
+  Deleting it is then refused. Deleting any other can still fail if its group is very large. The refusal's
+  code and message, and that only a partner may delete, are only tested.
 - It removes that company and the memberships of its group, and leaves the rest of every company as it was.
   That a new company with its code starts with an empty record is only tested.
 
-**Proved of every route:**
+**Proved of every route,** taking on trust any data that an earlier version saved:
 - No filing is left current once the records contradict it. One that needs amending has exactly one open
   amendment, and it's `amended` only by a completed one. It's only tested that no amendment is raised
   needlessly, that one is withdrawn when the records agree again, and that the list of amendments shows it.
@@ -160,24 +164,22 @@ its reply and knowing today's date. The code and its claims share `date_of`, `Sp
 - No company is left with a long year of over 18 months. The check on long years is proved to pass just
   those that have a year end to drop and fit that limit. Which code a refusal gets is only tested.
 - No company is left with a parent or a successor that isn't on record.
-- No deleted company leaves a filing of its own, or an extension that names it. A filing never becomes current
-  again if one of its members is missing, or has a later entry id than its own. That a new company gets such
-  an id, and so doesn't inherit what its group filed for the deleted one, is only tested.
+- No deleted company leaves a filing of its own, or an extension that names it.
+- A group's filing that lists a deleted member never becomes current again. That's proved while the member's
+  code is unused, but once a new company has taken it, telling the two apart is only tested.
 - No filing is deleted, and what it says was filed never changes. Only a partner voids one. That a
   return can't be filed with an impossible date is only tested.
-- Only a partner changes a report, and one that's in use keeps its periods. Its `long_years` can't change
-  while a liable company has a long year. That it can change otherwise is only tested.
+- Only a partner changes a report. While a company is liable for it, its `frequency`, `basis` and `consolidated`
+  can't change, and nor can its `long_years` while such a company has a long year. That they can change
+  otherwise is only tested.
 - An extension is no longer than its report allowed when it was recorded. After that it can only be
   revoked, and just once. The decision on `max_count` and `after_deadline` is proved too, but counting the
   earlier extensions, and that the route obeys that decision, are only tested.
 - All but `/login` and `/healthz` need a token. That only a partner manages the staff is only tested.
 
-The first four are proved of an empty store, and to be kept by each change. Nothing rechecks rows that an
-earlier version saved.
-
-**Checked on every change,** which isn't saved otherwise: that no return has two current filings, and the
-limits of 100 reports and 5,000 companies. The rest of `State.rules` runs then too, behind the proofs. Its
-check for contradicted filings only looks at changes to companies.
+**Checked on every change,** and not proved: that no return has two current filings, and the limits of 100
+reports and 5,000 companies. A change that fails a check isn't saved. The proved rules in `State.rules` are
+checked then too, though contradicted filings are only looked for when a company changes.
 
 **Tested** against a separate model that goes a day at a time, on generated histories of four companies
 and two reports: which changes to a company are refused, periods, long years, deadlines, revisions, extensions,
