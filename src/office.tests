@@ -1,7 +1,7 @@
 // Helpers for tests that run the real server on a simulated network, disk and clock. Each scene
 // begins on Monday 2027-03-01.
 import json { Json }
-import server/scenarios { Reply, TestClient, anonymous, as_user }
+import server/scenarios { Reply, TestClient, anonymous, as_user, move_clock }
 import ./main
 
 pub fn with_server(scene: fn()) {
@@ -79,6 +79,20 @@ pub fn add_company(
     liability = json.object().put("report", report).finish()
     expect clerk.post("/companies/{code}/liabilities", liability).status() == 200
   }
+}
+
+// Runs a scene on 2027-01-07, and gives it a partner. The only report is "accounts", which can be
+// extended here. Each of `codes` was incorporated on 2024-01-01, and is liable for it.
+pub fn with_clients(codes: Str, scene: fn(TestClient)) {
+  with_server(() => {
+    move_clock(-24h * 53)
+    pat = signed_in("pat")
+    accounts = `{"code":"accounts","name":"Accounts","frequency":"yearly","basis":"financial_year",`
+      + `"consolidated":true,"terms":{"deadline":{"months":9},"extensions":{"max_days":90}}}`
+    expect pat.post("/reports", accounts).status() == 201
+    for code in codes.words() { add_company(pat, code, "2024-01-01", "12-31", "accounts") }
+    scene(pat)
+  })
 }
 
 // Has a line for each item of a list in a reply, with the fields that `fields` names.

@@ -1,5 +1,7 @@
 import server/scenarios { TestClient, kill, start, wait }
-import /src/office { end_year_on, file, join_group, merge, rows, signed_in, take_on, with_office }
+import /src/office {
+  amend, end_year_on, file, join_group, merge, rows, signed_in, take_on, with_clients, with_office,
+}
 
 with scenarios
 
@@ -35,9 +37,21 @@ test "a group has one return, and a successor's list has the returns that it too
     expect rows(cleo.get("/missed?company=top"), "returns", "deadline company responsible")
       == ["2026-05-31 gone top", "2026-09-30 top top"]
     expect listed(cleo, "/missed?company=gone") == ["2026-05-31 gone accounts"]
-    expect listed(cleo, each("/missed?company=sub", "/missed?report=vat")).is_empty()
+    expect listed(cleo, "/missed?company=sub") == ["2026-09-30 top accounts"]
+    expect listed(cleo, "/missed?report=vat").is_empty()
     expect cleo.get(each("/missed?company=nobody", "/due?report=tea")).status() == 404
   })
+}
+
+// Follows `next` to the end of a list of returns.
+fn paged(clerk: TestClient, path: Str, fields: Str) -> List<Text> {
+  var found = List<Text>(), cursor = ""
+  loop {
+    page = clerk.get("{path}&cursor={cursor}")
+    found.append(rows(page, "returns", fields))
+    if not page.body.contains(`"next"`) { return found }
+    cursor = page.text_at("next")
+  }
 }
 
 test "the pages of a list add up to the whole of it, in order" {
@@ -49,15 +63,7 @@ test "the pages of a list add up to the whole of it, in order" {
     whole = listed(cleo, "/missed")
     expect whole.size == 17 and whole.is_sorted()
 
-    var paged = List<Text>(), cursor = ""
-    loop {
-      page = cleo.get("/missed?limit=3&cursor={cursor}")
-      paged.append(rows(page, "returns", "deadline company report"))
-      if not page.body.contains(`"next"`) { break }
-      cursor = page.text_at("next")
-    }
-
-    expect paged == whole
+    expect paged(cleo, "/missed?limit=3", "deadline company report") == whole
     expect cleo.get("/missed?cursor=nonsense").status() == 400
   })
 }
@@ -154,5 +160,80 @@ test "every list refuses a code that it doesn't know" {
         expect cleo.get("{path}?{filter}").status() == 404
       }
     }
+  })
+}
+
+fn years(clerk: TestClient, path: Str) -> List<Text> {
+  rows(clerk.get(path), "returns", "company start end")
+}
+
+fn amendments(clerk: TestClient, query: Str) -> List<Text> {
+  rows(clerk.get("/amendments?{query}"), "amendments", "id")
+}
+
+test "a member's lists have its group's returns, and their amendments while those are open" {
+  with_clients("m p", pat => {
+    expect file(pat, "p accounts 2024-01-01 2024-12-31", "2025-06-01").status() == 201
+    id = join_group(pat, "m", "p", "2024-01-01").text_at("amendments.raised.0")
+    expect years(pat, "/missed?company=m") == ["p 2025-01-01 2025-12-31"]
+    expect pat.get("/missed?company=m").body == pat.get("/missed").body
+    expect years(pat, "/due?company=m&through=2027-12-31") == ["p 2026-01-01 2026-12-31"]
+    expect amendments(pat, "company=m") == [id]
+    expect pat.get("/amendments?company=m").body == pat.get("/amendments").body
+
+    returns = pat.get("/amendments/{id}").json_at("returns")
+    expect amend(pat, id, returns, "2027-01-07").status() == 200
+    expect amendments(pat, each("company=m", "company=m&status=completed")).is_empty()
+    expect amendments(pat, "company=p&status=completed") == [id]
+  })
+}
+
+test "a member's list has just the returns that it's in, and its successor's has them too" {
+  with_clients("m p x", pat => {
+    expect join_group(pat, "m", "p", "2025-07-01", "2025-12-31").status() == 200
+    expect paged(pat, "/missed?company=m&limit={each(1, 100)}", "company start end")
+      == ["m 2024-01-01 2024-12-31", "m 2025-01-01 2025-06-30", "p 2025-01-01 2025-12-31"]
+    expect years(pat, "/missed?company=p") == ["p 2024-01-01 2024-12-31", "p 2025-01-01 2025-12-31"]
+
+    expect merge(pat, "m", "x", "2025-12-31").status() == 200
+    expect rows(pat.get("/missed?company=x"), "returns", "company start end responsible") == [
+      "m 2024-01-01 2024-12-31 x",
+      "x 2024-01-01 2024-12-31 x",
+      "m 2025-01-01 2025-06-30 x",
+      "p 2025-01-01 2025-12-31 p",
+      "x 2025-01-01 2025-12-31 x",
+    ]
+  })
+}
+
+test "a nested group's return is on its members' lists, and just once on its filer's" {
+  with_clients("low mid top", pat => {
+    expect join_group(pat, "low", "mid", "2024-01-01").status() == 200
+    expect join_group(pat, "mid", "top", "2024-01-01").status() == 200
+    of_top: List<Text> = ["top 2024-01-01 2024-12-31", "top 2025-01-01 2025-12-31"]
+    expect years(pat, "/missed?company=low") == of_top
+
+    expect merge(pat, "mid", "top", "2025-06-30").status() == 200
+    expect years(pat, "/missed?company=top") == of_top
+    expect years(pat, "/missed?company=low") == [of_top[0], "low 2025-07-01 2025-12-31", of_top[1]]
+  })
+}
+
+test "an amendment is on a company's list for the returns that it asks for, not for what was filed" {
+  with_clients("joins leaves p x", pat => {
+    joined = join_group(pat, "leaves", "p", "2024-01-01")
+    members = ["leaves 2024-01-01 2024-12-31"]
+    expect file(pat, "p accounts 2024-01-01 2024-12-31", "2025-06-01", members).status() == 201
+    id = join_group(pat, "joins", "p", "2024-12-31").text_at("amendments.raised.0")
+    membership = joined.text_at("company.memberships.0.id")
+    expect pat.delete("/companies/leaves/memberships/{membership}").status() == 200
+    expect amendments(pat, "company=joins&report=accounts") == [id]
+    expect amendments(pat, each("company=leaves", "company=x")).is_empty()
+
+    // A successor answers for it from the day after the merger.
+    expect merge(pat, "joins", "x", "2027-01-07").status() == 200
+    expect amendments(pat, "company=x").is_empty()
+    expect merge(pat, "joins", "x", "2027-01-06").status() == 200
+    expect amendments(pat, "company=x") == [id]
   })
 }
