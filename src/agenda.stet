@@ -25,6 +25,13 @@ pub data Search {
   limit: Size,
 }
 
+// Whether a return is for any of a company's days, whoever files it.
+spec fn is_for_days_of(company: Str, state: State, place: Place, span: Span) -> Bool {
+  report = state.reports.row(place.report) else return false
+  office = Records { report_code: place.report, report, companies: state.companies.contents() }
+  any day in span.start..=span.end { office.filer(company, day) == place.company }
+}
+
 spec fn Search.is_for(self, company: Str) -> Bool { @company is none or @company == company }
 
 // Whether this is a return that nobody has filed, and that belongs on the list after the cursor.
@@ -51,10 +58,11 @@ pub fn find(state: State, search: Search, today: Day) -> List<Item> {
   claim result.size <= search.limit and is_in_order(result)
   claim every item in result { search.wants(state, item.place, item.span, today) }
 
-  // Nothing is left off the office's list, or off that of the company which has to file it.
+  // Nothing is left off the office's list, or off that of any company whose days it's for.
   claim every place: Place {
     every span: Span {
-      if search.wants(state, place, span, today) and search.is_for(place.company) {
+      if search.wants(state, place, span, today)
+          and if search.company is some(code) { is_for_days_of(code, state, place, span) } {
         accounts_for(result, search.limit, place, span)
       }
     }

@@ -496,12 +496,17 @@ fn Ledger.day_at(self, state: State, edge: Edge) -> Int {
 fn Ledger.list(self, state: State, search: Search, today: Int) -> List<Item> {
   var items = List<Item>()
   for each in @returns {
-    Coverage { company, report, span, .. } = each
+    Coverage { company, report, span, members } = each
     deadline = @deadline(each).current
     responsible = answering_for(state, company, today)
     if @status(each, today) != search.status or deadline > search.through { continue }
     if search.report is some(code) and code != report { continue }
-    if search.company is some(code) and code != company and code != responsible { continue }
+    involved = [company] + members.map(share => share.company)
+    if search.company is some(code)
+        and not involved.any(it => it == code or answering_for(state, it, today) == code) {
+      continue
+    }
+
     items.push(Item {
       place: Place { deadline, company, report, start: span.start },
       span,
