@@ -22,6 +22,8 @@
 11. Changing a report, even its `long_years`, never reshapes a period.
 12. No company is ever left with a parent or a successor that isn't on record.
 13. A company that's entered under a deleted one's code inherits nothing from it.
+14. If one of a company's periods is due, missed or needs amending, that company's own list shows the
+    return or its amendment, whoever files it.
 
 ## Other rules that a user would notice
 Periods
@@ -60,6 +62,8 @@ Groups and mergers
   exist on that day, the member files for itself.
 - A member's periods follow its filer's year, and have the deadline and status of the group's return. Only
   that return is listed as due or missed, and only it can be filed or extended.
+- A group's amendment is on a member's list for the `returns` that it asks for now, and not for who was in
+  its filing. Once it's completed or withdrawn, it's only on the lists of its filer and whoever answers for that.
 - Members who come and go don't cut the parent's periods, and nor does absorbing another company.
 - A successor has to exist on the day after the merger. From then it's `responsible` for the absorbed
   company's returns, which are still filed under that company's code.

@@ -109,7 +109,8 @@ If deleting a parent would, remove some of its group's memberships first.
 | `POST /extensions/:id/revocation` | `reason` |
 
 On the lists of what's due, missed or to be amended, a `company` also gets the rows of the companies
-that it has absorbed and now answers for. An unknown `company` or `report` gets 404.
+that it has absorbed and now answers for. It also gets each group return that has any of them as a member,
+under its filer's code, and each open amendment that asks for one. An unknown `company` or `report` gets 404.
 
 A period's `status` is `due`, `missed`, `filed`, `filed_late`, `needs_amending` or `amended`.
 
@@ -135,14 +136,17 @@ months in each frequency, which are only tested too.
 - A return's status is the one that the stored filings give it. So it's due until its deadline and
   missed after it, unless it's filed, or a filing that needs amending has all of its days or the same last
   day. That a member's period shows the deadline and status of its group's return is only tested.
-- A page of the due or missed list has only returns with that status, in order, and skips none. It's only
-  tested that following `next` reaches all the rest, that none is listed twice, who is `responsible`, and
-  that a company's list has the returns of those that it has absorbed, and nobody else's.
+- A page of the due or missed list has only returns with that status, in order, and skips none. A company's
+  skips none that's for one of its days, whoever files it. It's only tested that following `next` reaches all
+  the rest, that none is listed twice, who is `responsible`, and that a company's list has the returns for
+  those that it has absorbed, and nobody else's.
 
 **Proved of amending and voiding:**
 - The returns that an open amendment asks for are just those with no current filing that lie within its
   filing or have the same last day. So they include each one that `needs_amending` because of that filing.
   That completing it files all of them is only tested.
+- The search for a member's amendments finds each open one that asks for a group return with that member.
+  It's only tested that it finds no others, and that the member's list shows what it found.
 - Voiding a `current` correction doesn't leave its return due or missed. That's proved where the filing that
   it corrects is `amended` or `needs_amending`, and has all of the return's days or the same last day.
   Voiding a correction that itself needs amending can leave its return missed. It's only tested that nothing

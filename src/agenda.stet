@@ -2,7 +2,7 @@
 part proofs/agenda
 
 import ./calendar { Calendar }
-import ./clients { responsible_for }
+import ./clients { answered_for_by, responsible_for }
 import ./days { Day, Span }
 import ./families { Side, returns_are_alike }
 import ./grants { Grants }
@@ -18,21 +18,23 @@ pub data Item { place: Place, span: Span, responsible: Text }
 
 pub data Search {
   status: Status,
-  through: Day,    // the latest deadline
-  company: Text?,  // Its list also has the returns of the companies that it has absorbed.
+  through: Day,  // the latest deadline
+  // Its list has the returns for its days, and for those of all that it answers for.
+  company: Text?,
   report: Text?,
   after: Place?,
   limit: Size,
 }
 
-// Whether a return is for any of a company's days, whoever files it.
-spec fn is_for_days_of(company: Str, state: State, place: Place, span: Span) -> Bool {
+// Whether the search is for the whole office, or for a company that has a day in this return,
+// whoever files it.
+spec fn Search.is_for(self, state: State, place: Place, span: Span) -> Bool {
+  opaque
+  company = @company else return true
   report = state.reports.row(place.report) else return false
   office = Records { report_code: place.report, report, companies: state.companies.contents() }
   any day in span.start..=span.end { office.filer(company, day) == place.company }
 }
-
-spec fn Search.is_for(self, company: Str) -> Bool { @company is none or @company == company }
 
 // Whether this is a return that nobody has filed, and that belongs on the list after the cursor.
 // It leaves out which company the search is for.
@@ -53,6 +55,37 @@ spec fn accounts_for(items: [Item], limit: Size, place: Place, span: Span) -> Bo
     or items.count(item => item.place <= place) >= limit
 }
 
+// Which of a report's returns a list has. For a company's, that's those of the `clients` that it
+// answers for, and any other that has a day which they've handed over.
+type Scope = office | company(clients: Set<Text>, handed_over: Map<Text, List<Span>>)
+
+fn Scope.has_filer(self, filer: Str) -> Bool {
+  :company(clients, handed_over) = self else return true
+  clients.has(filer) or handed_over.has(filer)
+}
+
+fn Scope.has_return(self, filer: Str, span: Span) -> Bool {
+  :company(clients, handed_over) = self else return true
+  clients.has(filer) or (handed_over.get(filer) is some(days) and span.overlaps_any(days))
+}
+
+fn Search.scope(self, state: State, calendar: Calendar, today: Day) -> Scope {
+  spec report_code = calendar.roster.report_code
+  proved require state.reports.row(report_code) == calendar.roster.report
+  proved require calendar.records().companies == state.companies.contents()
+  claim every place: Place {
+    every span: Span {
+      if place.report == report_code and @is_for(state, place, span) {
+        result.has_filer(place.company) and result.has_return(place.company, span)
+      }
+    }
+  }
+
+  proof order_is_ignored(state, calendar)
+  clients = answered_for_by(state, @company else return :office, today)
+  :company(clients, calendar.roster.handed_over(clients))
+}
+
 // Returns the first returns that the search finds, earliest deadline first.
 pub fn find(state: State, search: Search, today: Day) -> List<Item> {
   claim result.size <= search.limit and is_in_order(result)
@@ -61,35 +94,21 @@ pub fn find(state: State, search: Search, today: Day) -> List<Item> {
   // Nothing is left off the office's list, or off that of any company whose days it's for.
   claim every place: Place {
     every span: Span {
-      if search.wants(state, place, span, today)
-          and if search.company is some(code) { is_for_days_of(code, state, place, span) } {
+      if search.wants(state, place, span, today) and search.is_for(state, place, span) {
         accounts_for(result, search.limit, place, span)
       }
     }
   }
 
   companies = state.companies.all().to_map()
-  filers = companies.keys()
-    .map(code => (code, responsible_for(state, code, today)))
-    .filter(
-      ((code, responsible)) => search.company is none
-        or search.company == code
-        or search.company == responsible
-    )
-
-  prove every code: Text {
-    if state.companies.contents().has(code) and search.is_for(code) {
-      any filer in filers { filer.0 == code }
-    }
-  }
-
+  everyone = companies.keys().map(code => (code, responsible_for(state, code, today)))
   var items = List<Item>(), through = search.through
   reports = state.reports.all().to_list()
   for done, (report_code, report) in reports {
     invariant every place: Place {
       every span: Span {
         if search.wants(state, place, span, today)
-            and search.is_for(place.company)
+            and search.is_for(state, place, span)
             and (place.deadline > through or reports[..done].any(each => each.0 == place.report)) {
           accounts_for(items, search.limit, place, span)
         }
@@ -98,13 +117,21 @@ pub fn find(state: State, search: Search, today: Day) -> List<Item> {
 
     if search.report is some(wanted) and wanted != report_code { continue }
     calendar = Calendar(report_code, report, companies)
+    scope = search.scope(state, calendar, today)
+    filers = everyone.filter(((code, _)) => scope.has_filer(code))
+    prove every code: Text {
+      if state.companies.contents().has(code) and scope.has_filer(code) {
+        any filer in filers { filer.0 == code }
+      }
+    }
+
     grants = Grants(state, report_code, filers.map(((code, _)) => code))
     for at, (company, responsible) in filers {
       invariant every item in items { search.wants(state, item.place, item.span, today) }
       invariant every place: Place {
         every span: Span {
           if search.wants(state, place, span, today)
-              and search.is_for(place.company)
+              and search.is_for(state, place, span)
               and (place.deadline > through
                 or reports[..done].any(each => each.0 == place.report)
                 or (place.report == report_code
@@ -114,7 +141,9 @@ pub fn find(state: State, search: Search, today: Day) -> List<Item> {
         }
       }
 
-      items.append(search.items_of(state, calendar, grants, company, responsible, through, today))
+      items.append(
+        search.items_of(state, calendar, grants, scope, company, responsible, through, today)
+      )
 
       // Once the page is full, nothing with a later deadline can get onto it.
       if items.size > 2 * search.limit {
@@ -142,6 +171,7 @@ fn Search.items_of(
   state: State,
   calendar: Calendar,
   grants: Grants,
+  scope: Scope,
   company: Str,
   responsible: Str,
   through: Day,
@@ -158,7 +188,8 @@ fn Search.items_of(
       if @wants(state, place, span, today)
           and place.deadline <= through
           and place.company == company
-          and place.report == report_code {
+          and place.report == report_code
+          and scope.has_return(company, span) {
         result.any(item => item.place == place and item.span == span)
       }
     }
@@ -190,6 +221,7 @@ fn Search.items_of(
     }
 
     if each.status != @status or (@after is some(after) and place <= after) { return none }
+    if not scope.has_return(company, each.span) { return none }
     Item { place, span: each.span, responsible }
   })
 }

@@ -219,3 +219,22 @@ pub fn responsible_for(state: State, code: Str, today: Day) -> Text {
     responsible = company.merged_into else return responsible
   }
 }
+
+// Returns a company, and those that it has absorbed and answers for today.
+pub fn answered_for_by(state: State, code: Str, today: Day) -> Set<Text> {
+  claim result.has(code)
+
+  var found = Set.of([Text(code)]), successors: List<Text> = [code]
+  if responsible_for(state, code, today) != code { return found }
+  while successors.pop() is some(successor) {
+    for (absorbed, company) in state.companies
+        .all_with_key(it => it.successor, successor)
+        .to_list() {
+      if today <= company.life.end { continue }
+      found.add(absorbed)
+      successors.push(absorbed)
+    }
+  }
+
+  found
+}

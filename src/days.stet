@@ -28,6 +28,10 @@ pub fn Span.overlap(self, other: Span) -> Span? {
   span_of(max(@start, other.start), min(@end, other.end))
 }
 
+pub fn Span.overlaps_any(self, others: [Span]) -> Bool {
+  others.any(other => @overlap(other) is not none)
+}
+
 // Returns the last day of the run, beginning at `day`, for which `has` gives the same answer.
 pub fn Span.steady_until(self, day: Day) -> Day {
   if day < @start { @start - 1 } else if day <= @end { @end } else { distant_future }

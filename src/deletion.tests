@@ -212,9 +212,10 @@ test "what a group filed for a deleted member doesn't count for the next company
     start([])
 
     add_company(pat, "acne", "2024-01-01", "12-31", "accounts")
+    expect pat.get("/amendments?company=acne").int_at("amendments.size") == 0
     expect join_group(pat, "acne", "acme", "2025-01-01").int_at("amendments.withdrawn.size") == 0
     expect periods_of(pat, "acne", "accounts", "filer status")[1] == "acme needs_amending"
-    expect pat.get("/amendments?company=acne").int_at("amendments.size") == 0
+    expect rows(pat.get("/amendments?company=acne"), "amendments", "company") == ["acme"]
 
     // The correction is for the new company, so its own amendment can be withdrawn as usual.
     complete_amendment(pat)

@@ -25,6 +25,18 @@ pub proof fn family_is_enough(office: Records, part: Companies) {
     }
   }
 
+  claim every filer: Text {
+    every code: Text {
+      every day: Int {
+        if part.has(code) and office.filer(code, day) == filer {
+          Records { ..office, companies: part }.filer(code, day) == filer
+        }
+      }
+    }
+  } by {
+    chain_keeps_to_its_side(Side { part, is_inside: true }, office, code, day, max_companies)
+  }
+
   returns_are_alike(Side { part, is_inside: true }, Records { ..office, companies: part }, office)
 }
 
@@ -170,6 +182,16 @@ pub proof fn returns_are_alike(side: Side, one: Records, other: Records) {
     every span: Span {
       if side.has(code) {
         one.is_period(code, span, code) == other.is_period(code, span, code)
+      }
+    }
+  }
+
+  claim every filer: Text {
+    every code: Text {
+      every day: Int {
+        if side.has(filer) {
+          (one.filer(code, day) == filer) == (other.filer(code, day) == filer)
+        }
       }
     }
   }

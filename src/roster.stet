@@ -93,6 +93,53 @@ pub fn Roster.duties(self, code: Str) -> List<Duty> {
   duties
 }
 
+pub spec fn has_day(days_by_filer: Map<Text, List<Span>>, filer: Str, day: Int) -> Bool {
+  days_by_filer.get(filer) is some(spans) and spans.any(span => span.has(day))
+}
+
+// Returns the days of these companies that any other files for, by that filer.
+pub fn Roster.handed_over(self, codes: Set<Text>) -> Map<Text, List<Span>> {
+  claim every code: Text {
+    every day: Int {
+      if codes.has(code) and @records().filer(code, day) is some(filer) and not codes.has(filer) {
+        has_day(result, filer, day)
+      }
+    }
+  }
+
+  var found = Map<Text, List<Span>>()
+  for code in codes {
+    invariant every done: Text {
+      every day: Int {
+        if codes.has(done)
+            and not _rest.has(done)
+            and @records().filer(done, day) is some(filer)
+            and not codes.has(filer) {
+          has_day(found, filer, day)
+        }
+      }
+    }
+
+    spec earlier = found
+    duties = @duties(code)
+    for at, duty in duties {
+      invariant every filer: Text {
+        every day: Int {
+          if has_day(earlier, filer, day)
+              or (not codes.has(filer)
+                and duties[..at].any(each => each.filer == filer and each.span.has(day))) {
+            has_day(found, filer, day)
+          }
+        }
+      }
+
+      if not codes.has(duty.filer) { found.get_or_insert(duty.filer, []).push(duty.span) }
+    }
+  }
+
+  found
+}
+
 pub fn Roster.cycle(self, code: Str) -> Cycle {
   claim if @companies.has(code) {
     every day: Day { result.ends_on(day) == @records().ends_part(code, day) }

@@ -53,7 +53,7 @@ pub fn file(state: State, coverage: Coverage, submission: Submission, today: Day
   Filing { coverage, submission }
 }
 
-spec fn is_left_to(state: State, filing: Filing, target: Target) -> Bool {
+pub spec fn is_left_to(state: State, filing: Filing, target: Target) -> Bool {
   covers(filing, target) and every id: Text { not files(state, id, target) }
 }
 

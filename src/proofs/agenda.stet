@@ -27,5 +27,13 @@ proof fn order_is_ignored(state: State, calendar: Calendar) {
     }
   }
 
+  claim every filer: Text {
+    every code: Text {
+      every day: Int {
+        (records.filer(code, day) == filer) == (office.filer(code, day) == filer)
+      }
+    }
+  }
+
   returns_are_alike(Side { part: Companies(), is_inside: false }, records, office)
 }

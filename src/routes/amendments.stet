@@ -6,9 +6,10 @@ import server/http { Request, Response }
 import server/verbs { Verbs }
 import /src/access { Clerk }
 import /src/amendment { Amendment, Cause, Progress }
-import /src/clients { responsible_for }
+import /src/clients { answered_for_by }
 import /src/days { Day, GivenDate, date_of }
 import /src/filing { Coverage, Stamp, Submission, stamp }
+import /src/group_amendments
 import /src/names { Code, Remark }
 import /src/state { State, database }
 import /src/submissions
@@ -68,18 +69,25 @@ data Wanted is http.Query {
 
 data AmendmentPage is Json { amendments: List<AmendmentView>, next: Text? }
 
-// A company's list also has the amendments of the companies that it has absorbed.
+// A company's list has the amendments of all that it answers for, and the open ones that have any
+// of those as a member.
 fn list(_: Clerk, request: Request, wanted: Wanted) -> AmendmentPage {
   now = today(Clock.now())
   database.read(request, state => {
     check_filters(state, wanted.company, wanted.report)
+    clients = wanted.company.map(code => answered_for_by(state, code, now))
+    var as_member = Set<Text>()
+    if clients is some(codes) and wanted.status is :open {
+      as_member = group_amendments.filings_to_amend(state, codes, now)
+    }
+
     rows = state.amendments.all_with_key(it => it.progress, wanted.status.name)
     page = rows.page(wanted.cursor, wanted.limit, (id, amendment) => {
       shown = view(state, id, amendment)
       if wanted.report is some(report) and report != shown.report { return none }
-      if wanted.company is some(company)
-          and company != shown.company
-          and company != responsible_for(state, shown.company, now) {
+      if clients is some(codes)
+          and not codes.has(shown.company)
+          and not as_member.has(shown.filing) {
         return none
       }
 
