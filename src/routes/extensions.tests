@@ -1,6 +1,10 @@
+import json
 import tasks
 import server/scenarios { TestClient }
-import /src/office { close_on, extend, file, join_group, refusal, rows, take_on, with_office }
+import /src/office {
+  add_company, close_on, extend, file, join_group, periods_of, refusal, rows, take_on, with_clients,
+  with_office,
+}
 
 with scenarios
 
@@ -125,5 +129,67 @@ test "clerks who extend a deadline at once can't go over its limit" {
     })
 
     expect replies.map(reply => reply.status()).sorted() == [201, 409]
+  })
+}
+
+fn lapsed(reply: scenarios.Reply) -> List<Text> {
+  json.decode<List<Text>>(reply.json_at("extensions.lapsed"))
+}
+
+// Whether each deadline of a company's first extension has lapsed, as its list has it.
+fn marks(clerk: TestClient, code: Str) -> List<Text> {
+  listed = clerk.get("/companies/{code}/extensions")
+  expect listed.json_at("extensions.0")
+    == clerk.get("/extensions/{listed.text_at("extensions.0.id")}").body
+  List.filled_by(listed.int_at("extensions.0.deadlines.size"), at => {
+    listed.json_at("extensions.0.deadlines.{at}.lapsed")
+  })
+}
+
+test "the change that makes an extension lapse names it, and the company's list marks it" {
+  with_clients("", pat => {
+    add_company(pat, "a", "2025-04-01", "03-31", "accounts")
+    id = extend(pat, ["a accounts 2025-04-01 2026-03-31 2027-03-01"], "2026-12-01").text_at("id")
+    expect lapsed(pat.patch("/companies/a", `{"name":"A Ltd"}`)).is_empty()
+    expect lapsed(pat.patch("/companies/a", `{"incorporated":"2025-04-02"}`)) == [id]
+    expect marks(pat, "a") == ["true"]
+    expect periods_of(pat, "a", "accounts", "status")[0] == "missed"
+
+    expect lapsed(pat.patch("/companies/a", `{"incorporated":"2025-04-03"}`)).is_empty()
+    expect lapsed(pat.patch("/companies/a", `{"incorporated":"2025-04-01"}`)).is_empty()
+    expect marks(pat, "a") == ["false"]
+    expect periods_of(pat, "a", "accounts", "status deadline")[0] == "due 2027-03-01"
+  })
+}
+
+test "a change to a parent names its member's extension once, and not a revoked one" {
+  with_clients("m", pat => {
+    add_company(pat, "p", "2024-01-01", "12-31", "")
+    expect join_group(pat, "m", "p", "2024-01-01").status() == 200
+    both = [
+      "m accounts 2025-01-01 2025-12-31 2026-11-30",
+      "m accounts 2026-01-01 2026-12-31 2027-11-30",
+    ]
+    id = extend(pat, both, "2026-09-01").text_at("id")
+    other = extend(pat, ["m accounts 2024-01-01 2024-12-31 2025-11-30"], "2025-09-01").text_at("id")
+    expect pat.post("/extensions/{other}/revocation", `{"reason":"Refused."}`).status() == 200
+    expect lapsed(pat.post("/companies/p/liabilities", `{"report":"accounts"}`)) == [id]
+  })
+}
+
+test "deleting a parent names the extension of a period that its group had cut short" {
+  with_clients("m p x", pat => {
+    expect join_group(pat, "m", "p", "2026-07-01").status() == 200
+    both = [
+      "x accounts 2026-01-01 2026-12-31 2027-10-15",
+      "m accounts 2026-01-01 2026-06-30 2027-04-15",
+    ]
+    id = extend(pat, both, "2027-01-07").text_at("id")
+    expect lapsed(pat.delete("/companies/p")) == [id]
+    expect marks(pat, each("m", "x")) == ["false", "true"]
+
+    // It's named again when another of its deadlines lapses.
+    expect lapsed(close_on(pat, "x", "2026-12-31")).is_empty()
+    expect lapsed(close_on(pat, "x", "2026-12-30")) == [id]
   })
 }
