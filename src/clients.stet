@@ -6,6 +6,7 @@ import ./company { Company, Membership }
 import ./cycle { Flaw }
 import ./days { Day }
 import ./families { has_no_members, new_companies_keep_returns }
+import ./lapses { has_lapsed_since }
 import ./records { Companies }
 import ./review { Findings, review_filings }
 import ./state { Hold, State }
@@ -13,12 +14,18 @@ import ./state { Hold, State }
 // How many entries each of a company's lists may have.
 const max_entries = 200
 
+// What a change did besides, which the clerk has to be told. `lapsed` has the ids of extensions.
+pub data Effects { amendments: Findings, lapsed: List<Text> = [] }
+
 // Saves a change to a company, along with the amendments that it calls for. Fails if it
 // contradicts the other companies or the reports.
-pub fn save(edit state: State, edit tx: Tx, code: Str, company: Company) -> Findings {
+pub fn save(edit state: State, edit tx: Tx, code: Str, company: Company) -> Effects {
   claim if succeeds and (old state).is_in_step() { state.is_in_step() }
   claim if succeeds and (old state).has_no_overlong_year() { state.has_no_overlong_year() }
   claim if succeeds and (old state).is_linked() { state.is_linked() }
+  claim if succeeds {
+    every id: Text { result.lapsed.has(id) == has_lapsed_since((old state).companies.contents(), state, id) }
+  }
 
   before = state.company(code)
   changed = Map.of_pairs([(Text(code), before)])
@@ -38,17 +45,13 @@ pub fn save(edit state: State, edit tx: Tx, code: Str, company: Company) -> Find
     check_merger(state, absorbed)
   }
 
-  review_filings(
-    edit state,
-    edit tx,
-    Cause { company: code, changed: topic(before, company) },
-    changed,
-  )
+  cause = Cause { company: code, changed: topic(before, company) }
+  Effects { amendments: review_filings(edit state, edit tx, cause, changed) }
 }
 
 // Deletes a company and the memberships of its group, and raises or withdraws amendments to
 // match. Fails if a record that has to be kept would be left to the next company with its code.
-pub fn delete(edit state: State, edit tx: Tx, code: Str) -> Findings {
+pub fn delete(edit state: State, edit tx: Tx, code: Str) -> Effects {
   claim fails == (old state).is_held(code)
   claim if succeeds { not state.is_held(code) }
   claim if succeeds {
@@ -57,6 +60,9 @@ pub fn delete(edit state: State, edit tx: Tx, code: Str) -> Findings {
 
   claim if succeeds and (old state).is_in_step() { state.is_in_step() }
   claim if succeeds and (old state).is_linked() { state.is_linked() }
+  claim if succeeds {
+    every id: Text { result.lapsed.has(id) == has_lapsed_since((old state).companies.contents(), state, id) }
+  }
 
   if state.hold_on(code) is some(hold) { fail error.conflict("{why_kept(hold)}", code: "in_use") }
   before = remove(edit state, code)
@@ -66,7 +72,8 @@ pub fn delete(edit state: State, edit tx: Tx, code: Str) -> Findings {
     state.companies.contents().union(SpecMap.of(before)),
   )
 
-  review_filings(edit state, edit tx, Cause { company: code, changed: :deletion }, before)
+  cause = Cause { company: code, changed: :deletion }
+  Effects { amendments: review_filings(edit state, edit tx, cause, before) }
 }
 
 spec fn has_left(parent: Str, was: Company, now: Company) -> Bool {

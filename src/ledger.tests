@@ -226,19 +226,32 @@ fn Filed.strike_out(edit self, who: Who) {
   }
 }
 
+// Catches up with a change to a company, for which the clerk was told that `lapsed` had.
+fn Ledger.recut(edit self, state: State, lapsed: [Text]) {
+  before = @returns.map(target_of)
+  @returns = all_returns(state)
+  gone = before.filter(target => not @returns.any(each => target_of(each) == target))
+  expect lapsed
+    == @extensions
+      .filter_map((id, grants) => {
+        if grants.any(grant => gone.has(grant.target)) { Text(id) } else { none }
+      })
+      .sorted()
+}
+
 fn Ledger.reenter(edit self, edit state: State, edit tx: Tx, who: Who) {
-  if not reenter(edit state, edit tx, who, @with_papers.has(who.name)) { return }
+  lapsed = reenter(edit state, edit tx, who, @with_papers.has(who.name)) else return
   for _, edit filed in @on_file { filed.strike_out(who) }
   for _, edit replaced in @replaced { replaced.0.strike_out(who) }
-  @returns = all_returns(state)
+  @recut(state, lapsed)
 }
 
 // Takes a step in both the ledger and the state.
 fn Ledger.follow(edit self, edit state: State, edit tx: Tx, step: Step) {
   match step {
     :change(who, change) => {
-      apply(edit state, edit tx, who, change)
-      @returns = all_returns(state)
+      lapsed = apply(edit state, edit tx, who, change)
+      @recut(state, lapsed)
     }
     :file_all(who, days_late) => @file_all(edit state, edit tx, who, days_late)
     :amend_newest => @amend_newest(edit state, edit tx)
@@ -451,6 +464,35 @@ test "a group whose members are deleted and entered again agrees with the model"
     check_lists(state, ledger)
     check_nothing_is_lost(state)
   })
+}
+
+// Mixed histories extend few deadlines, so here many are asked for before each change.
+type Reshaping = change(Who, Change) | reenter(Who) | revoke_oldest
+type Reshapings = List<Reshaping> where it.size <= 8
+
+fn Reshaping.steps(self) -> List<Step> {
+  step: Step = match self {
+    :change(who, change) => :change(who, change)
+    :reenter(who) => :reenter(who)
+    :revoke_oldest => :revoke_oldest
+  }
+
+  // Nothing names "b", so it can be deleted from above "c".
+  var steps = List<Step>()
+  for who in [Who.a, Who.c, Who.d] {
+    for skipped in 0..=3 {
+      steps.push(:extend(Which.all.map(which => Pick { who, which, skipped }), 1, 0))
+    }
+  }
+
+  steps + [step]
+}
+
+test "each change names just the extensions that the model has it make lapse" (
+  shapes: [Shape; 2],
+  reshapings: Reshapings,
+) {
+  _ = follow_history(shapes, reshapings.flat_map(each => each.steps()), (_, _) => {})
 }
 
 test "each return's deadline and status agree with the model" (

@@ -92,12 +92,13 @@ fn record_year_end(edit company: Company, end: Int, lengthens: Bool) {
   if lengthens { company.lengthened.push(end) }
 }
 
-pub fn apply(edit state: State, edit tx: saved_state.Tx, who: Who, change: Change) {
+// Returns the extensions that the clerk is told have lapsed.
+pub fn apply(edit state: State, edit tx: saved_state.Tx, who: Who, change: Change) -> List<Text> {
   var company = state.company(who.name)
   match change {
     :live(one, other) => company.life = between(one, other)
     :merge(successor, when) => {
-      company.life = span_of(company.life.start, when.day_number()) else return
+      company.life = span_of(company.life.start, when.day_number()) else return []
       company.merged_into = successor.name
     }
     :reopen => (company.life.end, company.merged_into) = (last_day, none)
@@ -125,7 +126,7 @@ pub fn apply(edit state: State, edit tx: saved_state.Tx, who: Who, change: Chang
 }
 
 // Expects the company to be saved, or refused if it makes the records inconsistent.
-fn offer(edit state: State, edit tx: saved_state.Tx, who: Who, company: Company) {
+fn offer(edit state: State, edit tx: saved_state.Tx, who: Who, company: Company) -> List<Text> {
   var companies = state.companies.all().to_map()
   companies[who.name] = company
   var changed = copy state
@@ -135,34 +136,35 @@ fn offer(edit state: State, edit tx: saved_state.Tx, who: Who, company: Company)
       ..,
     }
 
-    return
+    return []
   }
 
-  _ = clients.save(edit changed, edit tx, who.name, company)
+  effects = clients.save(edit changed, edit tx, who.name, company)
   expect changed.companies.all().to_map() == companies
   state = changed
+  effects.lapsed
 }
 
-// Deletes a company, and enters another under its code, so that there are still four. Returns false
+// Deletes a company, and enters another under its code, so that there are still four. Returns none
 // if that's refused, as it has to be if the company has a filing or an extension, or is a
-// successor.
-pub fn reenter(edit state: State, edit tx: saved_state.Tx, who: Who, has_papers: Bool) -> Bool {
+// successor. Otherwise it returns what `apply` does.
+pub fn reenter(edit state: State, edit tx: saved_state.Tx, who: Who, has_papers: Bool) -> List<Text>? {
   before = copy state
   var companies = state.companies.all().to_map()
   if has_papers or companies.any((_, company) => company.merged_into == who.name) {
     expect clients.delete(edit state, edit tx, who.name) fails error.Error { status: 409, .. }
-    return false
+    return none
   }
 
   _ = companies.swap_remove(who.name)
   for _, edit company in companies { company.memberships.retain(each => each.parent != who.name) }
-  _ = clients.delete(edit state, edit tx, who.name)
+  effects = clients.delete(edit state, edit tx, who.name)
   expect state.companies.all().to_map() == companies
   saved_state.run_rules(before, state, edit tx)
   expect tx.broken_rule is none
 
   state.companies.insert(who.name, Company { ..first_record(who), entry_id: tx.new_id() })
-  true
+  effects.lapsed
 }
 
 // Whether the office may hold these records. It has to refuse any others, and only those.
@@ -331,7 +333,7 @@ type History = List<(Who, Change)> where it.size <= 24
 test "periods agree with the model" (shapes: [Shape; 2], history: History) {
   var state = first_state(shapes)
   var tx = saved_state.fake_tx("cleo", Moment.epoch())
-  for (who, change) in history { apply(edit state, edit tx, who, change) }
+  for (who, change) in history { _ = apply(edit state, edit tx, who, change) }
   model = model_of(state, :r)
   for who in Who.all {
     companies = state.families([who.name])
@@ -391,7 +393,7 @@ test "long years, and why they're refused, agree with the model" (changes: YearC
       expect company.years().first_flaw().map(flaw => Text(flaw.name)) == code
     }
 
-    offer(edit state, edit tx, :a, company)
+    _ = offer(edit state, edit tx, :a, company)
     for which in Which.all {
       model = model_of(state, which)
       periods = Calendar(which.name, model.report, model.companies).periods("a", through)
@@ -412,10 +414,10 @@ test "a membership is refused just when it would overlap another, or close a cir
   var state = first_state([shape, shape])
   var tx = saved_state.fake_tx("cleo", Moment.epoch())
   (start, end) = (When { months_in: 2, day: :first }, When { months_in: 9, day: :last })
-  apply(edit state, edit tx, :b, :join(:a, start, end))
-  apply(edit state, edit tx, :c, :join(:b, When { months_in: 5, day: :first }, end))
+  _ = apply(edit state, edit tx, :b, :join(:a, start, end))
+  _ = apply(edit state, edit tx, :c, :join(:b, When { months_in: 5, day: :first }, end))
   for (who, parent, one, other) in links {
-    apply(edit state, edit tx, who, :join(parent, one, other))
+    _ = apply(edit state, edit tx, who, :join(parent, one, other))
   }
 }
 

@@ -3,6 +3,7 @@
 import ./company { Company, max_companies }
 import ./cycle { Cycle }
 import ./days { Day, Span }
+import ./extension { Target }
 import ./filing { Coverage, Share }
 import ./report { Report }
 import ./year_end { YearEnd }
@@ -113,6 +114,14 @@ pub spec fn is_return(coverage: Coverage, reports: Reports, companies: Companies
   opaque
   reports.get(coverage.report) is some(report)
     and Records { report_code: coverage.report, report, companies }.has_return(coverage)
+}
+
+// Whether a target names a period that its company files for itself. If not, it has lapsed.
+pub spec fn applies(target: Target, reports: Reports, companies: Companies) -> Bool {
+  opaque
+  reports.get(target.report) is some(report)
+    and Records { report_code: target.report, report, companies }
+      .is_period(target.company, target.span, target.company)
 }
 
 // A company that files for a member's day files for its own.

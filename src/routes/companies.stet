@@ -119,7 +119,7 @@ fn change(
   database.write(request, caller, (state, tx) => {
     var company = error.found(state.companies.get(code))
     make_edit(edit company, edit tx)
-    amendments = clients.save(edit state, edit tx, code, company)
+    amendments = clients.save(edit state, edit tx, code, company).amendments
     http.json_of(200, Changed { company: view(code, company), amendments })
   })
 }
@@ -127,7 +127,7 @@ fn change(
 fn delete(caller: Partner, request: Request, code: Str) -> Response {
   database.write(request, caller, (state, tx) => {
     company = error.found(state.companies.get(code))
-    amendments = clients.delete(edit state, edit tx, code)
+    amendments = clients.delete(edit state, edit tx, code).amendments
     http.json_of(200, Changed { company: view(code, company), amendments })
   })
 }
