@@ -24,6 +24,7 @@
 13. A company that's entered under a deleted one's code inherits nothing from it.
 14. If one of a company's periods is due, missed or needs amending, that company's own list shows the
     return or its amendment, whoever files it.
+15. No change to a company makes an unrevoked extension lapse without naming it in the reply.
 
 ## Other rules that a user would notice
 Periods
@@ -92,6 +93,8 @@ Extensions
 - Its `until` is taken as given, even on a weekend, and stands if the report's rule is tightened later.
 - It names a period by its first and last day, and lapses if that's reshaped. The new period has its ordinary
   deadline until someone extends it. A lapsed extension applies again if its period comes back.
+- A change names the extensions that it makes lapse, oldest first, even where the return was filed or the
+  deadline has passed. It names one again if another of its deadlines lapses, and not when one comes back.
 - A revoked one doesn't count toward `max_count`. A later one stands, even if it was only requested in time
   because of the revoked one.
 - `requested_on` is taken on trust, however long ago it is.

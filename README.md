@@ -85,7 +85,9 @@ Deleting a company also removes other companies' memberships of its group, and f
 `in_use` if another company has merged into it, or it has a filing, or an extension names it. A group's filing
 that lists it as a member is kept, and needs amending.
 
-Each change to a company replies with the ids of the amendments that it `raised` or has `withdrawn`.
+Each change to a company, deleting included, replies with the ids of the `amendments` that it `raised` or has
+`withdrawn`. Its `extensions.lapsed` has those of the unrevoked extensions with a deadline that it made lapse,
+by reshaping that period, whichever company they name.
 
 **A group is limited to about 460,000 filings,** which is 640 members with six monthly reports for ten
 years. Each change to a company rechecks the filings of all that memberships link it to, and is refused
@@ -105,7 +107,7 @@ If deleting a parent would, remove some of its group's memberships first.
 | `GET /amendments/:id` | An open one has the `returns` that have to replace its filing |
 | `POST /amendments/:id/completion` | Those `returns`, and `filed_on, reference?` |
 | `POST /extensions` | `reason, requested_on?` (today), and `deadlines`, each `company, report, start, end, until` |
-| `GET /extensions/:id`, `GET /companies/:code/extensions` | The first says which deadlines have `lapsed` |
+| `GET /extensions/:id`, `GET /companies/:code/extensions` | Both say which deadlines have `lapsed` |
 | `POST /extensions/:id/revocation` | `reason` |
 
 On the lists of what's due, missed or to be amended, a `company` also gets the rows of the companies
@@ -152,11 +154,14 @@ months in each frequency, which are only tested too.
   Voiding a correction that itself needs amending can leave its return missed. It's only tested that nothing
   is brought back needlessly, and that the new amendment has the right `cause` and `raised`.
 
-**Proved of deleting a company:**
+**Proved of changing or deleting a company:**
+- The extensions that it names as lapsed are just the unrevoked ones, anywhere in the office, with a deadline
+  whose period was a return before the change and isn't after it. It's only tested that each is named once, and
+  which deadlines an extension shows as `lapsed`.
 - A company counts as in use just when another has merged into it, it has a filing, or an extension names it.
   Deleting it is then refused. Deleting any other can still fail if its group is very large. The refusal's
   code and message, and that only a partner may delete, are only tested.
-- It removes that company and the memberships of its group, and leaves the rest of every company as it was.
+- Deleting removes that company and the memberships of its group, and leaves the rest of every company as it was.
   That a new company with its code starts with an empty record is only tested.
 
 **Proved of every route,** taking on trust any data that an earlier version saved:
@@ -187,7 +192,7 @@ checked then too, though contradicted filings are only looked for when a company
 
 **Tested** against a separate model that goes a day at a time, on generated histories of four companies
 and two reports: which changes to a company are refused, periods, long years, deadlines, revisions, extensions,
-statuses, amendments, voiding, deleting, and the pages of the due and missed lists. The model doesn't go through
+lapses, statuses, amendments, voiding, deleting, and the pages of the due and missed lists. The model doesn't go through
 HTTP. Other tests do, for requests and replies; who may call each route; clerks who act at once; crashes
 and disk faults; and the largest inputs, on the built server.
 

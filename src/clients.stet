@@ -8,14 +8,14 @@ import ./days { Day }
 import ./families { has_no_members, new_companies_keep_returns }
 import ./lapses { has_lapsed_since }
 import ./records { Companies }
-import ./review { Findings, review_filings }
+import ./review { Findings, reached_by, review_filings }
 import ./state { Hold, State }
 
 // How many entries each of a company's lists may have.
 const max_entries = 200
 
 // What a change did besides, which the clerk has to be told. `lapsed` has the ids of extensions.
-pub data Effects { amendments: Findings, lapsed: List<Text> = [] }
+pub data Effects { amendments: Findings, lapsed: List<Text> }
 
 // Saves a change to a company, along with the amendments that it calls for. Fails if it
 // contradicts the other companies or the reports.
@@ -24,7 +24,9 @@ pub fn save(edit state: State, edit tx: Tx, code: Str, company: Company) -> Effe
   claim if succeeds and (old state).has_no_overlong_year() { state.has_no_overlong_year() }
   claim if succeeds and (old state).is_linked() { state.is_linked() }
   claim if succeeds {
-    every id: Text { result.lapsed.has(id) == has_lapsed_since((old state).companies.contents(), state, id) }
+    every id: Text {
+      result.lapsed.has(id) == has_lapsed_since((old state).companies.contents(), state, id)
+    }
   }
 
   before = state.company(code)
@@ -46,7 +48,9 @@ pub fn save(edit state: State, edit tx: Tx, code: Str, company: Company) -> Effe
   }
 
   cause = Cause { company: code, changed: topic(before, company) }
-  Effects { amendments: review_filings(edit state, edit tx, cause, changed) }
+  reached = reached_by(state, changed)
+  amendments = review_filings(edit state, edit tx, cause, changed, reached)
+  Effects { amendments, lapsed: lapses.caused_by(state, changed, reached) }
 }
 
 // Deletes a company and the memberships of its group, and raises or withdraws amendments to
@@ -61,7 +65,9 @@ pub fn delete(edit state: State, edit tx: Tx, code: Str) -> Effects {
   claim if succeeds and (old state).is_in_step() { state.is_in_step() }
   claim if succeeds and (old state).is_linked() { state.is_linked() }
   claim if succeeds {
-    every id: Text { result.lapsed.has(id) == has_lapsed_since((old state).companies.contents(), state, id) }
+    every id: Text {
+      result.lapsed.has(id) == has_lapsed_since((old state).companies.contents(), state, id)
+    }
   }
 
   if state.hold_on(code) is some(hold) { fail error.conflict("{why_kept(hold)}", code: "in_use") }
@@ -73,7 +79,9 @@ pub fn delete(edit state: State, edit tx: Tx, code: Str) -> Effects {
   )
 
   cause = Cause { company: code, changed: :deletion }
-  Effects { amendments: review_filings(edit state, edit tx, cause, before) }
+  reached = reached_by(state, before)
+  amendments = review_filings(edit state, edit tx, cause, before, reached)
+  Effects { amendments, lapsed: lapses.caused_by(state, before, reached) }
 }
 
 spec fn has_left(parent: Str, was: Company, now: Company) -> Bool {

@@ -1,8 +1,9 @@
 // Why a company's returns depend only on its own family. Only proofs use this.
 import ./company { Company, max_companies }
 import ./days { Span }
+import ./extension { Target }
 import ./filing { Coverage }
-import ./records { Companies, Records, Reports, is_return }
+import ./records { Companies, Records, Reports, applies, is_return }
 
 // Whether `part` has some of `all`, and no membership links one of those to one of the rest.
 pub spec fn are_whole_families(part: Companies, all: Companies) -> Bool {
@@ -22,6 +23,15 @@ pub proof fn family_is_enough(office: Records, part: Companies) {
   claim every coverage: Coverage {
     if part.has(coverage.company) {
       Records { ..office, companies: part }.has_return(coverage) == office.has_return(coverage)
+    }
+  }
+
+  claim every code: Text {
+    every span: Span {
+      if part.has(code) {
+        Records { ..office, companies: part }.is_period(code, span, code)
+          == office.is_period(code, span, code)
+      }
     }
   }
 
@@ -68,6 +78,14 @@ pub proof fn change_stays_in_family(office: Records, part: Companies, before: Co
     }
   }
 
+  claim every code: Text {
+    every span: Span {
+      if not before.has(code) and not (part.has(code) and office.report.consolidated) {
+        earlier.is_period(code, span, code) == office.is_period(code, span, code)
+      }
+    }
+  }
+
   reached = if office.report.consolidated { part.union(before) } else { before }
   returns_are_alike(Side { part: reached, is_inside: false }, earlier, office)
 }
@@ -83,7 +101,7 @@ pub spec fn only_adds_companies(earlier: Companies, later: Companies) -> Bool {
   }
 }
 
-// Adding a company contradicts no filing.
+// Adding a company contradicts no filing, and makes no extension lapse.
 pub proof fn new_companies_keep_returns(reports: Reports, earlier: Companies, later: Companies) {
   require only_adds_companies(earlier, later)
   claim every coverage: Coverage {
@@ -91,6 +109,18 @@ pub proof fn new_companies_keep_returns(reports: Reports, earlier: Companies, la
   } by {
     if reports.get(coverage.report) is some(report) {
       one = Records { report_code: coverage.report, report, companies: earlier }
+      returns_are_alike(Side { part: Companies(), is_inside: false }, one, Records {
+        ..one,
+        companies: later,
+      })
+    }
+  }
+
+  claim every target: Target {
+    applies(target, reports, earlier) == applies(target, reports, later)
+  } by {
+    if reports.get(target.report) is some(report) {
+      one = Records { report_code: target.report, report, companies: earlier }
       returns_are_alike(Side { part: Companies(), is_inside: false }, one, Records {
         ..one,
         companies: later,

@@ -7,7 +7,7 @@ import ./grants { Grants }
 import ./state { State }
 
 // Returns the deadline that each target names, or none if it's no longer a return, or never was.
-pub fn find_deadlines(state: State, targets: [Target]) -> List<Deadline?> {
+fn find_deadlines(state: State, targets: [Target]) -> List<Deadline?> {
   claim result.size == targets.size
   claim every at, target in targets {
     if result[at] is some(deadline) {

@@ -61,24 +61,25 @@ fn Grants.add_all(edit self, grants: [Grant]) {
 }
 
 // Whether the extension `id` hasn't been revoked, and names a deadline of that company and report.
-spec fn extends(state: State, id: Str, company: Str, report: Str) -> Bool {
+pub spec fn extends(state: State, id: Str, company: Str, report: Str) -> Bool {
   state.extensions.row(id) is some(extension)
     and extension.revoked is none
     and extension.grants.any(each => (each.target.company, each.target.report) == (company, report))
 }
 
-fn extensions_of(state: State, report: Str, companies: [Text]) -> Set<Text> {
+// Returns the unrevoked extensions that name any of these companies and reports.
+pub fn extensions_of(state: State, keys: [(Text, Text)]) -> Set<Text> {
   claim every id: Text {
-    result.has(id) == any company in companies { extends(state, id, company, report) }
+    result.has(id) == any key in keys { extends(state, id, key.0, key.1) }
   }
 
   var ids = Set<Text>()
-  for at, company in companies {
+  for at, key in keys {
     invariant every id: Text {
-      ids.has(id) == any done in companies[..at] { extends(state, id, done, report) }
+      ids.has(id) == any done in keys[..at] { extends(state, id, done.0, done.1) }
     }
 
-    ids.extend(state.extensions.all_with_key(it => it.in_force, (company, report)).keys())
+    ids.extend(state.extensions.all_with_key(it => it.in_force, key).keys())
   }
 
   ids
@@ -89,7 +90,7 @@ pub fn Grants.new(state: State, report: Str, companies: [Text]) -> Grants {
 
   wanted = Set.of(companies)
   var found = Grants { by_target: Map() }
-  ids = extensions_of(state, report, wanted.keys())
+  ids = extensions_of(state, wanted.keys().map(company => (company, Text(report))))
   for id in ids {
     invariant every grant: Grant {
       if found.has(grant) { is_in_force(state, grant) }

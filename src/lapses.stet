@@ -1,14 +1,169 @@
 // Finds the extended deadlines that have lapsed, because their periods were reshaped.
-import ./records { Companies, applies }
+part proofs/lapses
+
+import ./company { Company }
+import ./extension { Extension, Target }
+import ./families { change_stays_in_family, family_is_enough, has_no_members }
+import ./grants { extends, extensions_of }
+import ./records { Companies, Records, applies }
+import ./review { is_reach }
+import ./roster { Roster }
+import ./schedule { Schedule }
 import ./state { State }
 
-// Whether the extension `id` isn't revoked, and has a deadline that has lapsed since the companies
-// were as `earlier`.
+// Returns whether each deadline of each of these extensions has lapsed.
+pub fn marks(state: State, ids: [Text]) -> List<List<Bool>> {
+  var named = Set<(Text, Text)>()
+  for id in ids {
+    named.extend(
+      state.extension(id).grants.map(grant => (grant.target.company, grant.target.report))
+    )
+  }
+
+  companies = state.families(named.keys().map(((code, _)) => code))
+  reports = state.reports.all().to_map()
+  var schedules = Map<(Text, Text), Schedule>()
+  for (code, report_code) in named {
+    report = reports.get(report_code) else panic("a row names a report that isn't stored")
+    schedules[(code, report_code)] = Schedule(Roster { report_code, report, companies }, code)
+  }
+
+  ids.map(id => state.extension(id).grants.map(grant => {
+    Target { company, report, span } = grant.target
+    schedule = schedules.get((company, report)) else panic("each that's named has a schedule")
+    not schedule.has(span)
+  }))
+}
+
+// Whether a target applied while the companies were as `earlier`, and no longer does.
+spec fn is_lost(earlier: Companies, state: State, target: Target) -> Bool {
+  applies(target, state.reports.contents(), earlier)
+    and not applies(target, state.reports.contents(), state.companies.contents())
+}
+
+// Whether the extension `id` isn't revoked, and has a deadline that has lapsed since then.
 pub spec fn has_lapsed_since(earlier: Companies, state: State, id: Str) -> Bool {
   state.extensions.row(id) is some(extension)
     and extension.revoked is none
-    and any grant in extension.grants {
-      applies(grant.target, state.reports.contents(), earlier)
-        and not applies(grant.target, state.reports.contents(), state.companies.contents())
+    and any grant in extension.grants { is_lost(earlier, state, grant.target) }
+}
+
+// Returns the extensions that a change has made lapse, oldest first. `before` has the companies
+// that it edited or removed, as they were, and `later` all that it reached, as they are.
+pub fn caused_by(
+  state: State,
+  before: Map<Text, Company>,
+  later: Map<Text, Company>,
+) -> List<Text> {
+  spec was = state.companies.contents().union(SpecMap.of(before))
+  proved require leaves_nothing(state, before)
+  proved require is_reach(SpecMap.of(later), state.companies.contents(), before)
+  claim every id: Text { result.has(id) == has_lapsed_since(was, state, id) }
+
+  earlier = as_before(later, before)
+  reports = state.reports.all().to_list()
+
+  // One extension can name a thousand deadlines, so first find the few schedules that changed.
+  var reshaped = Reshaped()
+  for done, (report_code, report) in reports {
+    invariant are_right(reshaped, was, state)
+    invariant every target: Target {
+      if is_lost(was, state, target)
+          and is_extended(state, target)
+          and reports[..done].any(each => each.0 == target.report) {
+        reshaped.has((target.company, target.report))
+      }
     }
+
+    (old_roster, roster) = (
+      Roster { report_code, report, companies: earlier },
+      Roster { report_code, report, companies: later },
+    )
+    proof families_are_enough(state, before, old_roster.records(), roster.records())
+    for code, _ in later {
+      invariant are_right(reshaped, was, state)
+      invariant every target: Target {
+        if is_lost(was, state, target)
+            and is_extended(state, target)
+            and (reports[..done].any(each => each.0 == target.report)
+              or (target.report == report_code and not _rest.has(target.company))) {
+          reshaped.has((target.company, target.report))
+        }
+      }
+
+      // A change reaches other companies only through a group's returns.
+      if not before.has(code) and not report.consolidated { continue }
+      if state.extensions.count_by(it => it.in_force, (code, report_code)) == 0 { continue }
+      (old_schedule, schedule) = (Schedule(old_roster, code), Schedule(roster, code))
+      if old_schedule != schedule { reshaped[(code, report_code)] = (old_schedule, schedule) }
+    }
+  }
+
+  prove every target: Target {
+    if is_lost(was, state, target) { state.reports.row(target.report) is not none }
+  }
+
+  proof reshaped_is_enough(reshaped, was, state)
+  ids_in(state, reshaped)
+}
+
+// The schedules of some companies and reports, before a change and after it.
+type Reshaped = Map<(Text, Text), (Schedule, Schedule)>
+
+spec fn drops(reshaped: Reshaped, target: Target) -> Bool {
+  reshaped.get((target.company, target.report)) is some((was, now))
+    and was.is_period(target.span)
+    and not now.is_period(target.span)
+}
+
+spec fn has_dropped(state: State, id: Str, reshaped: Reshaped) -> Bool {
+  state.extensions.row(id) is some(extension)
+    and extension.revoked is none
+    and any grant in extension.grants { drops(reshaped, grant.target) }
+}
+
+// Returns the unrevoked extensions that name a period which these schedules have lost.
+fn ids_in(state: State, reshaped: Reshaped) -> List<Text> {
+  claim every id: Text { result.has(id) == has_dropped(state, id, reshaped) }
+
+  ids = extensions_of(state, reshaped.keys())
+  prove every id: Text {
+    if has_dropped(state, id, reshaped) { ids.has(id) }
+  }
+
+  var found = List<Text>()
+  for id in ids {
+    invariant every each: Text {
+      found.has(each) == (has_dropped(state, each, reshaped) and not _rest.has(each))
+    }
+
+    has_lapsed = state.extension(id).grants.any(grant => {
+      Target { company, report, span } = grant.target
+      reshaped.get((company, report)) is some((was, now)) and was.has(span) and not now.has(span)
+    })
+
+    if has_lapsed { found.push(id) }
+  }
+
+  found.sorted()
+}
+
+fn as_before(companies: Map<Text, Company>, before: Map<Text, Company>) -> Map<Text, Company> {
+  claim SpecMap.of(result) == SpecMap.of(companies).union(SpecMap.of(before))
+
+  var earlier = copy companies
+  for code, company in before {
+    invariant every each: Text {
+      earlier.get(each)
+        == if before.has(each) and not _rest.has(each) {
+          before.get(each)
+        } else {
+          companies.get(each)
+        }
+    }
+
+    earlier[code] = company
+  }
+
+  earlier
 }

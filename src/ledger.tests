@@ -11,6 +11,7 @@ import ./extension { Deadline, Extension, ExtensionRule, Grant, Target }
 import ./filing { Coverage, Retraction, Stamp, Submission }
 import ./granting
 import ./grants { Grants }
+import ./lapses
 import ./model {
   Change, Shape, When, Which, Who, all_returns, apply, counted_deadline, first_state, is_in,
   last_day, reenter,
@@ -230,13 +231,17 @@ fn Filed.strike_out(edit self, who: Who) {
 fn Ledger.recut(edit self, state: State, lapsed: [Text]) {
   before = @returns.map(target_of)
   @returns = all_returns(state)
-  gone = before.filter(target => not @returns.any(each => target_of(each) == target))
+  now = @returns.map(target_of)
+  gone = before.filter(target => not now.has(target))
   expect lapsed
     == @extensions
       .filter_map((id, grants) => {
         if grants.any(grant => gone.has(grant.target)) { Text(id) } else { none }
       })
       .sorted()
+
+  expect lapses.marks(state, @extensions.keys())
+    == @extensions.map((_, grants) => grants.map(grant => not now.has(grant.target)))
 }
 
 fn Ledger.reenter(edit self, edit state: State, edit tx: Tx, who: Who) {

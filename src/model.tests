@@ -148,7 +148,12 @@ fn offer(edit state: State, edit tx: saved_state.Tx, who: Who, company: Company)
 // Deletes a company, and enters another under its code, so that there are still four. Returns none
 // if that's refused, as it has to be if the company has a filing or an extension, or is a
 // successor. Otherwise it returns what `apply` does.
-pub fn reenter(edit state: State, edit tx: saved_state.Tx, who: Who, has_papers: Bool) -> List<Text>? {
+pub fn reenter(
+  edit state: State,
+  edit tx: saved_state.Tx,
+  who: Who,
+  has_papers: Bool,
+) -> List<Text>? {
   before = copy state
   var companies = state.companies.all().to_map()
   if has_papers or companies.any((_, company) => company.merged_into == who.name) {

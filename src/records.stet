@@ -120,8 +120,9 @@ pub spec fn is_return(coverage: Coverage, reports: Reports, companies: Companies
 pub spec fn applies(target: Target, reports: Reports, companies: Companies) -> Bool {
   opaque
   reports.get(target.report) is some(report)
-    and Records { report_code: target.report, report, companies }
-      .is_period(target.company, target.span, target.company)
+    and Records { report_code: target.report, report, companies }.is_period(
+      target.company, target.span, target.company,
+    )
 }
 
 // A company that files for a member's day files for its own.

@@ -4,9 +4,9 @@ import ./amendment { Amendment, Cause }
 import ./calendar { Calendar }
 import ./company { Company }
 import ./days { Span }
-import ./families { change_stays_in_family, family_is_enough, has_no_members }
+import ./families { are_whole_families, change_stays_in_family, family_is_enough, has_no_members }
 import ./filing { Coverage, Filing, Standing, stamp }
-import ./records { Records, is_return }
+import ./records { Companies, Records, is_return }
 import ./state { State, predate }
 
 // Whether a filing's standing has to change, given whether it fits the calendar.
@@ -131,9 +131,32 @@ fn affected_by(state: State, before: Map<Text, Company>) -> List<Text> {
   codes.keys().filter(code => state.companies.has(code) or not before.has(code))
 }
 
-// Returns the filings whose standing is wrong now that some companies have been edited or removed.
-// `before` has those as they were.
-pub fn out_of_step(state: State, before: Map<Text, Company>) -> Set<Text> {
+// Whether `part` has the whole families, past and present, of the companies in `before`.
+pub spec fn is_reach(part: Companies, all: Companies, before: Map<Text, Company>) -> Bool {
+  are_whole_families(part, all) and every code: Text {
+    if before.get(code) is some(company) {
+      (part.has(code) or not all.has(code))
+        and every each in company.memberships { part.has(each.parent) or before.has(each.parent) }
+    }
+  }
+}
+
+// Returns the companies whose returns a change can have reached. `before` has those that it edited
+// or removed, as they were.
+pub fn reached_by(state: State, before: Map<Text, Company>) -> Map<Text, Company> {
+  claim is_reach(SpecMap.of(result), state.companies.contents(), before)
+
+  state.families(affected_by(state, before))
+}
+
+// Returns the filings whose standing is wrong after that change, which reached `companies`.
+pub fn out_of_step(
+  state: State,
+  before: Map<Text, Company>,
+  companies: Map<Text, Company>,
+) -> Set<Text> {
+  proved require is_reach(SpecMap.of(companies), state.companies.contents(), before)
+
   // It has each current filing that the change has contradicted, anywhere in the office.
   claim every id: Text {
     if is_newly_contradicted(state, id, before) { result.has(id) }
@@ -144,8 +167,6 @@ pub fn out_of_step(state: State, before: Map<Text, Company>) -> Set<Text> {
   claim every id: Text {
     if result.has(id) { may_change_standing(state, id) }
   }
-
-  companies = state.families(affected_by(state, before))
 
   var ids = Set<Text>()
   reports = state.reports.all().to_list()
@@ -214,7 +235,9 @@ pub fn review_filings(
   edit tx: Tx,
   cause: Cause,
   before: Map<Text, Company>,
+  companies: Map<Text, Company>,
 ) -> Findings {
+  proved require is_reach(SpecMap.of(companies), state.companies.contents(), before)
   claim identical(state.reports, old state.reports)
     and identical(state.companies, old state.companies)
   claim every id: Text {
@@ -229,7 +252,7 @@ pub fn review_filings(
   claim every id: Text { is_restated(old state, id, state.filings.row(id)) }
 
   var findings = Findings {}
-  ids = out_of_step(state, before)
+  ids = out_of_step(state, before, companies)
   for id in ids {
     invariant every each: Text { is_restated(old state, each, state.filings.row(each)) }
     invariant every each: Text {

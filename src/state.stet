@@ -191,7 +191,12 @@ pub fn State.filing(self, id: Str) -> Filing {
   @filings.get(id) else panic("a row names a filing that isn't stored")
 }
 
-// The same goes for reports.
+// The same goes for extensions,
+pub fn State.extension(self, id: Str) -> Extension {
+  @extensions.get(id) else panic("an index names an extension that isn't stored")
+}
+
+// and for reports.
 pub fn State.report(self, code: Str) -> Report {
   @reports.get(code) else panic("a row names a report that isn't stored")
 }
@@ -430,7 +435,8 @@ pub State is saved_state.Stored {
 
     // They're reviewed together, so that a group is gone through once however many of it changed.
     changed = changed_companies(before, after)
-    is_reviewed = changed.is_empty() or review.out_of_step(after, changed).is_empty()
+    reached = review.reached_by(after, changed)
+    is_reviewed = changed.is_empty() or review.out_of_step(after, changed, reached).is_empty()
     tx.guard_rule("a change that contradicts a filing marks it for amending", is_reviewed)
 
     // A pair can be broken from either side.

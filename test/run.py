@@ -207,6 +207,24 @@ def try_many_extensions(server, companies, reports, months_at_once, months, time
     assert [each["deadline"] for each in missed] == [expected[0]] * companies * reports
 
 
+def try_many_lapses(server):
+    """Has a new parent take over the first report of all that `try_many_extensions` extended."""
+    codes = [each["code"] for each in server.call("GET", "/companies?limit=1000")["companies"]]
+    server.call("POST", "/companies", company("p", "2006-01-01"), 201)
+    for code in codes:
+        joined = server.call("POST", f"/companies/{code}/memberships", {"parent": "p", "start": "2006-01-01"})
+        assert joined["extensions"]["lapsed"] == []
+
+    lapsed = server.call("POST", "/companies/p/liabilities", {"report": "r0"})["extensions"]["lapsed"]
+    listed, page = [], {"next": ""}
+    while "next" in page:
+        page = server.call("GET", "/companies/c0/extensions?limit=1000&cursor=" + page["next"])
+        listed += page["extensions"]
+
+    assert lapsed == [each["id"] for each in listed] != []
+    assert all(it["lapsed"] == (it["report"] == "r0") for each in listed for it in each["deadlines"])
+
+
 with Server() as server:
     server.log_in()
     fill_office(server)
@@ -239,3 +257,4 @@ for number, shape in enumerate([
     with Server(f"extensions-{number}") as server:
         server.log_in()
         try_many_extensions(server, **shape)
+        try_many_lapses(server)

@@ -6,7 +6,7 @@ import server/http { Created, Reply, Request, Response }
 import server/saved_state { Tx }
 import server/verbs { Verbs }
 import /src/access { Clerk, Partner }
-import /src/clients
+import /src/clients { Effects }
 import /src/company { Company, Liability, Membership }
 import /src/days { Day, GivenDate, Span, date_of, distant_future, span_of }
 import /src/families { new_companies_keep_returns }
@@ -107,7 +107,13 @@ fn create(caller: Clerk, request: Request, new: NewCompany) -> Response {
   })
 }
 
-data Changed is Json { company: CompanyView, amendments: Findings }
+data Changed is Json { company: CompanyView, amendments: Findings, extensions: Lapses }
+data Lapses { lapsed: List<Text> }
+
+fn changed(code: Str, company: Company, effects: Effects) -> Changed {
+  Effects { amendments, lapsed } = effects
+  Changed { company: view(code, company), amendments, extensions: Lapses { lapsed } }
+}
 
 // Every route that edits a company does it through this.
 fn change(
@@ -119,16 +125,16 @@ fn change(
   database.write(request, caller, (state, tx) => {
     var company = error.found(state.companies.get(code))
     make_edit(edit company, edit tx)
-    amendments = clients.save(edit state, edit tx, code, company).amendments
-    http.json_of(200, Changed { company: view(code, company), amendments })
+    effects = clients.save(edit state, edit tx, code, company)
+    http.json_of(200, changed(code, company, effects))
   })
 }
 
 fn delete(caller: Partner, request: Request, code: Str) -> Response {
   database.write(request, caller, (state, tx) => {
     company = error.found(state.companies.get(code))
-    amendments = clients.delete(edit state, edit tx, code).amendments
-    http.json_of(200, Changed { company: view(code, company), amendments })
+    effects = clients.delete(edit state, edit tx, code)
+    http.json_of(200, changed(code, company, effects))
   })
 }
 

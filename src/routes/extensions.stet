@@ -9,8 +9,9 @@ import /src/days { GivenDate, date_of }
 import /src/extension { Extension, Grant, Target }
 import /src/filing { Retraction, Stamp, stamp }
 import /src/granting
+import /src/lapses
 import /src/names { Code, Remark }
-import /src/state { database }
+import /src/state { State, database }
 import /src/today { today }
 import ./filings { Reason }
 import ./paging { Paging }
@@ -53,28 +54,30 @@ fn view(id: Str, extension: Extension) -> ExtensionView {
   ExtensionView { id, deadlines, requested_on: date_of(requested_on), reason, recorded, revoked }
 }
 
+// Has each deadline say whether it has lapsed, because its period was reshaped.
+fn mark_lapses(state: State, edit views: [ExtensionView]) {
+  for at, marks in lapses.marks(state, views.map(each => each.id)) {
+    for place, edit deadline in views[at].deadlines { deadline.lapsed = marks[place] }
+  }
+}
+
 data ExtensionPage is Json { extensions: List<ExtensionView>, next: Text? }
 
 fn list(_: Clerk, request: Request, code: Str, paging: Paging) -> ExtensionPage {
   database.read(request, state => {
     if not state.companies.has(code) { fail error.not_found() }
     rows = state.extensions.all_with_key(it => it.company, code)
-    page = rows.page(paging.cursor, paging.limit, (id, extension) => view(id, extension))
+    var page = rows.page(paging.cursor, paging.limit, (id, extension) => view(id, extension))
+    mark_lapses(state, edit page.items)
     ExtensionPage { extensions: page.items, next: page.next }
   })
 }
 
-// This also says which of its deadlines have lapsed, because their periods were reshaped.
 fn show(_: Clerk, request: Request, id: Str) -> ExtensionView {
   database.read(request, state => {
-    extension = error.found(state.extensions.get(id))
-    var shown = view(id, extension)
-    targets = extension.grants.map(grant => grant.target)
-    for at, deadline in granting.find_deadlines(state, targets) {
-      shown.deadlines[at].lapsed = deadline is none
-    }
-
-    shown
+    var shown = [view(id, error.found(state.extensions.get(id)))]
+    mark_lapses(state, edit shown)
+    shown[0]
   })
 }
 
