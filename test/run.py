@@ -8,6 +8,7 @@ import http.client
 import json
 import os
 import subprocess
+import time
 
 LOGIN = {"name": "pat", "password": "a long password"}
 
@@ -58,10 +59,10 @@ def company(code, incorporated="2016-01-01"):
     return {"code": code, "name": code, "incorporated": incorporated, "first_year_end": "12-31"}
 
 
-def file_through(server, code, last_day):
-    for period in server.call("GET", f"/companies/{code}/periods/vat?through={last_day}")["periods"]:
+def file_through(server, code, last_day, report_code="vat"):
+    for period in server.call("GET", f"/companies/{code}/periods/{report_code}?through={last_day}")["periods"]:
         filing = {key: period[key] for key in ["start", "end", "members"]}
-        filing |= {"company": code, "report": "vat", "filed_on": period["end"]}
+        filing |= {"company": code, "report": report_code, "filed_on": period["end"]}
         server.call("POST", "/filings", filing, 201)
 
 
@@ -225,6 +226,52 @@ def try_many_lapses(server):
     assert all(it["lapsed"] == (it["report"] == "r0") for each in listed for it in each["deadlines"])
 
 
+def fill_group(server, members, yearly_reports):
+    """Has "p" file six monthly reports for its members for ten years. Each files the yearly ones itself."""
+    monthly = [report(f"monthly-{number}", "monthly") for number in range(6)]
+    yearly = [report(f"yearly-{number}", "yearly") | {"consolidated": False} for number in range(yearly_reports)]
+    for each in monthly + yearly:
+        server.call("POST", "/reports", each | {"terms": {"deadline": {"months": 1}}}, 201)
+    for code in ["p"] + [f"m{number:03}" for number in range(members)]:
+        server.call("POST", "/companies", company(code, "2017-01-01"), 201)
+        for each in monthly + yearly:
+            server.call("POST", f"/companies/{code}/liabilities", {"report": each["code"]})
+        if code != "p":
+            server.call("POST", f"/companies/{code}/memberships", {"parent": "p", "start": "2017-01-01"})
+    for each in monthly:
+        file_through(server, "p", "2026-12-31", each["code"])
+
+
+def check_undoing(server, mistake, undoing):
+    """Undoing has to withdraw all that the mistake raised, and take about as long. Returns how many."""
+    seconds = {"mistake": [], "undoing": []}
+
+    def timed(name, request):
+        start = time.monotonic()
+        reply = server.call(*request)
+        seconds[name].append(time.monotonic() - start)
+        return reply["amendments"]
+
+    # A busy machine only makes a try slower, so this compares the best ones.
+    for _ in range(5):
+        raised = timed("mistake", mistake)["raised"]
+        assert timed("undoing", undoing) == {"raised": [], "withdrawn": raised}
+    assert min(seconds["undoing"]) < 2 * min(seconds["mistake"]), (mistake, seconds)
+    return len(raised)
+
+
+def try_mistaken_closure(server):
+    path = "/companies/m003/closure"
+    closing, reopening = ("PUT", path, {"last_day": "2017-01-20"}), ("DELETE", path)
+    raised = server.call(*closing)["amendments"]["raised"]
+    listed = server.call("GET", "/amendments?company=m005&limit=1000")["amendments"]
+    assert [each["id"] for each in listed] == raised
+    listed = server.call("GET", "/amendments?company=m003")["amendments"]
+    assert [each["end"] for each in listed] == ["2017-01-31"] * 6
+    assert server.call(*reopening)["amendments"]["withdrawn"] == raised
+    assert check_undoing(server, closing, reopening) == 720
+
+
 with Server() as server:
     server.log_in()
     fill_office(server)
@@ -246,6 +293,11 @@ with Server() as server:
 with Server("deletion") as server:
     server.log_in()
     try_largest_deletion(server)
+
+with Server("group") as server:
+    server.log_in()
+    fill_group(server, members=500, yearly_reports=14)
+    try_mistaken_closure(server)
 
 # The largest extension is accepted however it's made up, and after twenty years of them.
 for number, shape in enumerate([
