@@ -272,6 +272,29 @@ def try_mistaken_closure(server):
     assert check_undoing(server, closing, reopening) == 720
 
 
+def try_every_mistake(server):
+    """Makes each kind of change that contradicts filings, to a member and to the parent, and undoes it."""
+    for code in ["m003", "p"]:
+        path = f"/companies/{code}"
+        record = server.call("GET", path)
+        liability = f"{path}/liabilities/{record['liabilities'][0]['id']}"
+        mistakes = [
+            (("PUT", path + "/closure", {"last_day": "2017-01-20"}), ("DELETE", path + "/closure")),
+            (("PATCH", path, {"incorporated": "2026-06-15"}), ("PATCH", path, {"incorporated": "2017-01-01"})),
+            (("PUT", liability, {"report": "monthly-0", "end": "2017-01-20"}), ("PUT", liability, {"report": "monthly-0"})),
+        ]
+        if code == "p":
+            changes = path + "/year-end-changes"
+            mistakes.append((("POST", changes, {"year_ends_on": "2017-01-20"}), ("DELETE", changes + "/2017-01-20")))
+        else:
+            membership = f"{path}/memberships/{record['memberships'][0]['id']}"
+            joined = {"parent": "p", "start": "2017-01-01"}
+            mistakes.append((("PUT", membership, joined | {"end": "2017-01-20"}), ("PUT", membership, joined)))
+
+        for mistake, undoing in mistakes:
+            assert check_undoing(server, mistake, undoing) >= 120
+
+
 with Server() as server:
     server.log_in()
     fill_office(server)
@@ -298,6 +321,12 @@ with Server("group") as server:
     server.log_in()
     fill_group(server, members=500, yearly_reports=14)
     try_mistaken_closure(server)
+
+# Nor does undoing cost more for the size of the members' records, so these have all 100 reports.
+with Server("long-records") as server:
+    server.log_in()
+    fill_group(server, members=100, yearly_reports=94)
+    try_every_mistake(server)
 
 # The largest extension is accepted however it's made up, and after twenty years of them.
 for number, shape in enumerate([
