@@ -116,5 +116,5 @@ Staff and limits
 - There can be 100 reports with 200 revisions each, and 5,000 companies, each with 200 liabilities, 200
   memberships and 200 changes of year end. An extension names up to 1,000 deadlines.
 - A group with too many filings can't be changed, even to make it smaller or to delete one of its companies.
-  README.md gives the limit, and that on the amendments of one change.
+  README.md gives the limit, and those on the amendments of one change and on the members in their filings.
 - Reports can't be deleted, and neither a report's code nor a company's can change.

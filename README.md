@@ -95,6 +95,11 @@ with 422 `over_cpu` if that takes a second, so the number depends on the machine
 would make the group smaller is then refused. So is one that raises or withdraws over about 50,000 amendments.
 If deleting a parent would, remove some of its group's memberships first.
 
+**The filings that one change raises or withdraws amendments on can list about a million members in all,** since
+each is saved again whole. That's 1,400 members in each of 720 filings, or ten years of six monthly reports. A larger
+change may get 422 `over_cpu` or 413 `too_large`, and with 3,500 members it usually does. Undoing a change takes about as
+long as making it, so one that only just fit may not be undone at once. Either way, move its date a few years at a time.
+
 | The calendar | |
 |-|-|
 | `GET /companies/:code/periods/:report` | `from?, through?` (today). Each has its `filer`, `members`, `deadline` and `status` |

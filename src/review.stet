@@ -28,6 +28,7 @@ fn fits(coverage: Coverage, calendar: Calendar, code: Str, periods: Set<Span>) -
 }
 
 fn out_of_step_for(state: State, calendar: Calendar, code: Str) -> List<Text> {
+  proved require are_whole_families(calendar.records().companies, state.companies.contents())
   claim every id: Text {
     if state.filings.row(id) is some(filing) and filing.is_by(code, calendar.roster.report_code) {
       if filing.standing is :current and not calendar.records().has_return(filing.coverage) {
@@ -72,7 +73,10 @@ fn out_of_step_for(state: State, calendar: Calendar, code: Str) -> List<Text> {
     }
 
     // What was filed for a deleted member doesn't count for the next company with its code.
-    if filing.standing is :current or not state.lists_deleted_member(id, filing) { ids.push(id) }
+    if filing.standing is :current
+        or not state.lists_deleted_member(id, filing, calendar.roster.companies) {
+      ids.push(id)
+    }
   }
 
   ids

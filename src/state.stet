@@ -171,11 +171,20 @@ pub spec fn predate(companies: Companies, members: [Share], id: Str) -> Bool {
 }
 
 // Whether the filing `id` lists a member that has since been deleted, even if another company has
-// that code now.
-pub fn State.lists_deleted_member(self, id: Str, filing: Filing) -> Bool {
-  claim result == not predate(@companies.contents(), filing.coverage.members, id)
+// that code now. One change can ask this of hundreds of filings with hundreds of members, so pass
+// the group as `at_hand`. Any other member's record is copied from the store.
+pub fn State.lists_deleted_member(
+  self,
+  id: Str,
+  filing: Filing,
+  at_hand: Map<Text, Company>,
+) -> Bool {
+  claim if are_whole_families(SpecMap.of(at_hand), @companies.contents()) {
+    result == not predate(@companies.contents(), filing.coverage.members, id)
+  }
 
   filing.coverage.members.any(share => {
+    if at_hand.get(share.company) is some(member) { return member.entry_id > id }
     entry_id = @companies.get(share.company)?.entry_id else return true
     entry_id > id
   })
@@ -380,10 +389,14 @@ pub State is saved_state.Stored {
       tx.keeps_rule("a deleted company leaves no filing or extension", leaves_nothing)
     proved require kept_nothing_left
 
+    // They're reviewed together, so that a group is gone through once however many of it changed.
+    changed = changed_companies(before, after)
+    reached = review.reached_by(after, changed)
+
     is_for_same_members = filings.all_changes(before.filings, (id, old_filing, new_filing) => {
       if old_filing is none { return true }
       later = new_filing else return true
-      later.standing is not :current or not after.lists_deleted_member(id, later)
+      later.standing is not :current or not after.lists_deleted_member(id, later, reached)
     })
 
     kept_same_members =
@@ -433,9 +446,6 @@ pub State is saved_state.Stored {
 
     tx.guard_rule("an amendment begins open, ends once, and is kept", ends_once)
 
-    // They're reviewed together, so that a group is gone through once however many of it changed.
-    changed = changed_companies(before, after)
-    reached = review.reached_by(after, changed)
     is_reviewed = changed.is_empty() or review.out_of_step(after, changed, reached).is_empty()
     tx.guard_rule("a change that contradicts a filing marks it for amending", is_reviewed)
 
