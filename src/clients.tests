@@ -1,7 +1,8 @@
 import tasks
 import server/scenarios { wait }
 import ./office {
-  close_on, end_year_on, incorporate, join_group, merge, periods_of, refusal, take_on, with_office,
+  close_on, end_year_on, incorporate, join_group, merge, periods_of, refusal, take_on, with_clients,
+  with_office,
 }
 
 with scenarios
@@ -97,5 +98,32 @@ test "a company's lists have a quota" {
     }
 
     expect refusal(end_year_on(cleo, "acme", "2199-12-31")) == "409 too_many"
+  })
+}
+
+test "a merger's reply names the members that it leaves without their parent" {
+  with_clients("low mid top", pat => {
+    id = join_group(pat, "low", "mid", "2024-01-01").text_at("company.memberships.0.id")
+    expect join_group(pat, "mid", "top", "2024-01-01").status() == 200
+    expect merge(pat, "mid", "top", "2025-06-30").json_at("stranded_members") == `["low"]`
+    expect periods_of(pat, "low", "accounts", "end filer")[1..3]
+      == ["2025-06-30 top", "2025-12-31 low"]
+
+    ended = `{"parent":"mid","start":"2024-01-01","end":"2025-06-30"}`
+    expect pat.put("/companies/low/memberships/{id}", ended).status() == 200
+    expect merge(pat, "mid", "top", "2025-06-30").json_at("stranded_members") == "[]"
+  })
+}
+
+test "a closure's reply names each stranded member once, in order, and no other reply does" {
+  with_clients("twice later gone p", pat => {
+    expect join_group(pat, "twice", "p", "2024-01-01", "2025-07-01").status() == 200
+    expect join_group(pat, "twice", "p", "2026-01-01").status() == 200
+    expect join_group(pat, "later", "p", "2030-01-01").status() == 200
+    expect join_group(pat, "gone", "p", "2024-01-01").status() == 200
+    expect close_on(pat, "gone", "2025-06-30").json_at("stranded_members") == "[]"
+    expect close_on(pat, "p", "2025-06-30").json_at("stranded_members") == `["later","twice"]`
+    expect not pat.patch("/companies/p", `{"name":"P Ltd"}`).contains("stranded_members")
+    expect not pat.delete("/companies/p/closure").contains("stranded_members")
   })
 }
