@@ -1,8 +1,9 @@
+import json
 import tasks
 import server/scenarios { wait }
 import ./office {
-  close_on, end_year_on, incorporate, join_group, merge, periods_of, refusal, take_on, with_clients,
-  with_office,
+  add_company, close_on, end_year_on, incorporate, join_group, merge, periods_of, refusal, take_on,
+  with_clients, with_office,
 }
 
 with scenarios
@@ -125,5 +126,54 @@ test "a closure's reply names each stranded member once, in order, and no other 
     expect close_on(pat, "p", "2025-06-30").json_at("stranded_members") == `["later","twice"]`
     expect not pat.patch("/companies/p", `{"name":"P Ltd"}`).contains("stranded_members")
     expect not pat.delete("/companies/p/closure").contains("stranded_members")
+  })
+}
+
+// A day of one week, so that lives, memberships and the closure often meet. The last has no end.
+type Weekday = Int where 1 <= it <= 7
+data Days { start: Weekday, end: Weekday } where start <= end
+
+fn date(day: Weekday) -> Text { "2025-01-0{day}" }
+fn Days.has(self, day: Int) -> Bool { @start <= day <= @end }
+
+fn Days.last_date(self) -> Text? {
+  if @end == 7 { none } else { date(@end) }
+}
+
+type LastDay = Int where 1 <= it <= 6
+data Joining { days: Days, is_elsewhere: Bool }
+type Joinings = List<Joining> where it.size <= 3
+data Member { life: Days, joinings: Joinings }
+
+test "a closure names just the companies that outlive it as its members" (
+  members: [Member; 3],
+  last_day: LastDay,
+  is_merger: Bool,
+) {
+  with_clients("p q", pat => {
+    var expected = Set<Text>()
+    for at, Member { life, joinings } in members {
+      code = ["c", "a", "b"][at]
+      add_company(pat, code, date(life.start), "12-31", "")
+      if life.last_date() is some(end) { expect close_on(pat, code, end).status() == 200 }
+      for Joining { days, is_elsewhere } in joinings {
+        parent = if is_elsewhere { "q" } else { "p" }
+
+        // It's refused if it overlaps another.
+        joined = join_group(pat, code, parent, date(days.start), days.last_date())
+        if joined.status() != 200 or is_elsewhere { continue }
+        for day in last_day + 1..=7 {
+          if life.has(day) and days.has(day) { expected.add(code) }
+        }
+      }
+    }
+
+    closed = if is_merger {
+      merge(pat, "p", "q", date(last_day))
+    } else {
+      close_on(pat, "p", date(last_day))
+    }
+
+    expect closed.json_at("stranded_members") == json.encode(expected.keys().sorted())
   })
 }
