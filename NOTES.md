@@ -69,7 +69,8 @@ Groups and mergers
 - A successor has to exist on the day after the merger. From then it's `responsible` for the absorbed
   company's returns, which are still filed under that company's code.
 - A merger doesn't pass a group's members on to the successor. Once their parent has ended, they file for
-  themselves until a clerk records their new membership.
+  themselves until a clerk records their new membership. `stranded_members` has only its direct members,
+  whether or not they're liable for a report, and only the reply to recording the closure has it.
 - A closed company's unfiled returns stay on the lists.
 
 Filings and amendments

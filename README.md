@@ -81,6 +81,9 @@ A change of year end cuts the year short, unless it `lengthens`. Then the year e
 that year runs on, for up to 18 months in all. A company's `lengthened` has those of its `year_end_changes`.
 Any change that would spoil a long year gets 409 `nothing_to_lengthen` or `year_too_long`.
 
+A closure or a merger doesn't pass a group's members on. Its reply has `stranded_members`, the codes of the
+companies that exist and are still its members on some day after its last.
+
 Deleting a company also removes other companies' memberships of its group, and frees its code. It gets 409
 `in_use` if another company has merged into it, or it has a filing, or an extension names it. A group's filing
 that lists it as a member is kept, and needs amending.
@@ -198,7 +201,7 @@ checked then too, though contradicted filings are only looked for when a company
 **Tested** against a separate model that goes a day at a time, on generated histories of four companies
 and two reports: which changes to a company are refused, periods, long years, deadlines, revisions, extensions,
 lapses, statuses, amendments, voiding, deleting, and the pages of the due and missed lists. The model doesn't go through
-HTTP. Other tests do, for requests and replies; who may call each route; clerks who act at once; crashes
+HTTP. Other tests do, for requests and replies; who may call each route; a closure's `stranded_members`; clerks who act at once; crashes
 and disk faults; and the largest inputs, on the built server.
 
 With 800 companies, six reports and 130,000 filings over ten years, each list took about 0.1 s, in 100 MB of memory.

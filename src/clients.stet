@@ -225,6 +225,18 @@ fn check_merger(state: State, company: Company) {
   }
 }
 
+// Returns the companies that are still in a company's group after its last day, in order of code.
+pub fn stranded_members(state: State, code: Str) -> List<Text> {
+  last_day = state.company(code).life.end
+  state.companies.all_with_key(it => it.parent, code).to_list().filter_map(((member, company)) => {
+    is_stranded = company.memberships.any(each => {
+      each.parent == code and each.span.overlap(company.life) is some(days) and days.end > last_day
+    })
+
+    if is_stranded { Text(member) } else { none }
+  })
+}
+
 // Returns who has to file a company's returns today: the company, or whoever has absorbed it.
 pub fn responsible_for(state: State, code: Str, today: Day) -> Text {
   var responsible: Text = code

@@ -172,6 +172,9 @@ def try_largest_deletion(server):
     server.call("POST", "/companies", company("one-more"), 201)
     server.call("POST", "/companies", company("two-more"), 409)
 
+    closed = server.call("PUT", "/companies/c0/closure", {"last_day": "2030-12-31"})
+    assert closed["stranded_members"] == sorted(members)
+
     assert server.call("DELETE", "/companies/c0")["amendments"]["withdrawn"] == raised
     assert all(server.call("GET", f"/companies/{code}")["memberships"] == [] for code in members)
 

@@ -107,7 +107,13 @@ fn create(caller: Clerk, request: Request, new: NewCompany) -> Response {
   })
 }
 
-data Changed is Json { company: CompanyView, amendments: Findings, extensions: Lapses }
+data Changed is Json {
+  company: CompanyView,
+  amendments: Findings,
+  extensions: Lapses,
+  stranded_members: List<Text>? = none,  // only for a closure
+}
+
 data Lapses { lapsed: List<Text> }
 
 fn changed(code: Str, company: Company, effects: Effects) -> Changed {
@@ -121,12 +127,18 @@ fn change(
   request: Request,
   code: Str,
   make_edit: fn(edit Company, edit Tx) fails error.Error,
+  is_closure: Bool = false,
 ) -> Response {
   database.write(request, caller, (state, tx) => {
     var company = error.found(state.companies.get(code))
     make_edit(edit company, edit tx)
     effects = clients.save(edit state, edit tx, code, company)
-    http.json_of(200, changed(code, company, effects))
+    var reply = changed(code, company, effects)
+    if is_closure {
+      reply.stranded_members = clients.stranded_members(state, code)
+    }
+
+    http.json_of(200, reply)
   })
 }
 
@@ -160,7 +172,7 @@ fn correct(caller: Clerk, request: Request, code: Str, correction: Correction) -
 data Closure is Json { last_day: GivenDate, merged_into: Code? }
 
 fn close(caller: Clerk, request: Request, code: Str, closure: Closure) -> Response {
-  change(caller, request, code, (company, _) => {
+  change(caller, request, code, is_closure: true, (company, _) => {
     company.life = life(company.life.start, closure.last_day.day_number())
     company.merged_into = closure.merged_into
   })
