@@ -1,7 +1,7 @@
 import server/scenarios
 import /src/office {
   close_on, end_year_on, file, incorporate, join_group, periods_of, refusal, rows, take_on,
-  with_office,
+  with_clients, with_office,
 }
 
 with scenarios
@@ -44,6 +44,17 @@ test "a window chooses periods, and doesn't cut them" {
     listed = cleo.get("/companies/acme/periods/vat?from=2030-03-31&through=2030-04-01")
     expect rows(listed, "periods", "start end")
       == ["2030-01-01 2030-03-31", "2030-04-01 2030-06-30"]
+  })
+}
+
+test "a window from a future day needs no last day" {
+  with_clients("p", pat => {
+    path = "/companies/p/periods/accounts"
+    expect rows(pat.get("{path}?from=2028-03-01"), "periods", "start end status deadline")
+      == ["2028-01-01 2028-12-31 due 2029-09-30"]
+    expect refusal(pat.get("{path}?from=2028-03-01&through=2028-02-01")) == "400 backwards"
+    expect rows(pat.get("{path}?from=2026-03-01"), "periods", "start")
+      == ["2026-01-01", "2027-01-01"]
   })
 }
 
