@@ -58,6 +58,34 @@ test "a window from a future day needs no last day" {
   })
 }
 
+// Today is 2027-01-07. An empty one is left out.
+const window_ends = [
+  "", "1600-01-01", "2026-12-31", "2027-01-07", "2027-01-08", "2028-01-01", "2199-12-31",
+]
+
+test "a window is refused only if it's given backwards, and otherwise has each year that it touches" {
+  with_clients("p", pat => {
+    for from in window_ends {
+      for through in window_ends {
+        reply = pat.get("/companies/p/periods/accounts?from={from}&through={through}")
+        if through != "" and through < from {
+          expect refusal(reply) == "400 backwards"
+          continue
+        }
+
+        var expected = List<Text>()
+        for year in 2024..=2199 {
+          start = "{year}-01-01"
+          has_begun = if through == "" { year <= 2027 or start <= from } else { start <= through }
+          if has_begun and from <= "{year}-12-31" { expected.push(start) }
+        }
+
+        expect rows(reply, "periods", "start") == expected
+      }
+    }
+  })
+}
+
 test "a changed year end makes a short year, and undoing it restores the long one" {
   with_office(cleo => {
     take_on(cleo, "acme", "accounts")
