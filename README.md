@@ -105,7 +105,7 @@ long as making it, so one that only just fit may not be undone at once. Either w
 
 | The calendar | |
 |-|-|
-| `GET /companies/:code/periods/:report` | `from?, through?` (today). Each has its `filer`, `members`, `deadline` and `status` |
+| `GET /companies/:code/periods/:report` | `from?, through?` (today, or `from` if that's later). Each has its `filer`, `members`, `deadline` and `status` |
 | `GET /due` | `through?` (90 days from today), `company?, report?`. The earliest deadline is first |
 | `GET /missed` | The same, for deadlines that have passed |
 | `POST /filings` | `company, report, start, end, filed_on, reference?`, and for a group its period's `members` |

@@ -51,10 +51,12 @@ fn view(calendar: Calendar, code: Str, period: Duty, filer_returns: [Return]) ->
 data Periods is Json { responsible: Text, periods: List<PeriodView> }
 data Window is http.Query { from: GivenDate?, through: GivenDate? }
 
-// Lists the periods that have a day in the window, which ends today unless it says otherwise.
+// Lists the periods that have a day in the window. Unless it says otherwise, that ends today, or on
+// its first day if that's later.
 fn list_periods(_: Clerk, request: Request, code: Str, report: Str, wanted: Window) -> Periods {
   now = today(Clock.now())
-  window = given_span(wanted.from, wanted.through else date_of(now))
+  usual_end = max(date_of(now), wanted.from else date_of(now))
+  window = given_span(wanted.from, wanted.through else usual_end)
   database.read(request, state => {
     definition = error.found(state.reports.get(report))
     if not state.companies.has(code) { fail error.not_found() }
