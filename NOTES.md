@@ -1,10 +1,7 @@
 # Notes
 
 ## Open questions
-- **Should a company be deletable once its filings are voided and its extensions revoked?** We refuse with
-  `in_use`. Those records are kept for good under its code, so the next company with that code would inherit them.
-- **Should a company be deletable if its group's filing lists it as a member?** We allow it, since that filing is
-  the parent's. It needs amending, as it would if the membership were removed.
+None.
 
 ## Rules that must always hold
 1. For each report, every day that a company is liable is in exactly one of its periods, and no
@@ -81,12 +78,14 @@ Filings and amendments
   `needs_amending` unless it has a current filing of its own. It's filed by completing the amendment, and
   is then `amended`. Any other return with a day outside that filing is due or missed as usual.
 - An amendment with no `returns` still has to be completed, which records that its filing was taken back.
+  A clerk may do that, and is trusted with the dates of whatever is filed in its place.
 - If voiding a `current` correction would leave its return due or missed, the filing that it `amends`
   `needs_amending` again, unless that was voided too. Its new amendment is like any other. It has the
   `cause` of the one that last replaced the filing, and is `raised` by the partner who voids.
 - A completed amendment stays completed, and voiding one of its corrections leaves the others as they are.
-  Only the request that voids a correction can bring a filing back.
-- An amendment has no deadline. It stays on the list until it's completed or withdrawn.
+  Only the request that voids a correction can bring a filing back, so undoing the change doesn't.
+- An amendment has no deadline. It stays on the list until it's completed or withdrawn. `amended` says
+  nothing of lateness.
 - A period that was filed late is no longer listed as missed. Its status is `filed_late`.
 
 Extensions
