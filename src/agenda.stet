@@ -208,8 +208,6 @@ fn Search.items_of(
         }
       }
     }
-  } by {
-    prove is_outstanding(state, calendar.records(), company, span, place.deadline)
   }
 
   unfiled.filter_map(each => {

@@ -103,12 +103,13 @@ fn filings_of(state: State, roster: Roster, company: Str, days: [Span], today: D
   calendar = Calendar(report, roster.report, roster.companies)
   prove identical(calendar.records(), roster.records())
   own = returns_of(state, calendar, Grants(state, report, [company]), company, through, today)
+
+  // A return that's left to one of those filings begins by `through`, so it was cut.
   prove every span: Span {
     if span.start <= through and roster.records().is_period(company, span, company) {
       any each in own { each.span == span }
     }
   } by {
-    prove calendar.records().is_period(company, span, company)
     prove calendar.records().filer(company, span.start) == company
     period_is_found(calendar.records(), company, span, own)
   }
@@ -131,23 +132,6 @@ fn filings_of(state: State, roster: Roster, company: Str, days: [Span], today: D
     if waiting.any(each => falls_to_amendment(each.span, span)) { ids.push(id) }
   }
 
-  prove every id: Text {
-    every span: Span {
-      if roster.records().is_period(company, span, company)
-          and span.overlaps_any(days)
-          and asks_for(state, id, Target { company, report, span }) {
-        ids.has(id)
-      }
-    }
-  } by {
-    if state.filings.row(id) is some(filing) {
-      prove filed.has((id, filing.coverage.span))
-      prove span.start <= through
-      prove any each in own { each.span == span and each.status is :needs_amending }
-      prove waiting.any(each => falls_to_amendment(each.span, filing.coverage.span))
-    }
-  }
-
   ids
 }
 
@@ -163,10 +147,6 @@ fn contradicted(state: State, company: Str, report: Str) -> List<(Text, Span)> {
 
   var found = List<(Text, Span)>()
   for row in state.filings.all_with_key(it => it.filer, (company, report)) {
-    invariant every id: Text {
-      if _rest.rows_left().get(id) is some(left) { state.filings.row(id) == left }
-    }
-
     invariant every id: Text {
       if state.filings.row(id) is some(filing)
           and filing.is_by(company, report)

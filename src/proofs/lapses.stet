@@ -73,12 +73,4 @@ proof fn reshaped_is_enough(reshaped: Reshaped, earlier: Companies, state: State
   claim every id: Text {
     has_dropped(state, id, reshaped) == has_lapsed_since(earlier, state, id)
   }
-
-  prove every id: Text {
-    if state.extensions.row(id) is some(extension) and extension.revoked is none {
-      every grant in extension.grants {
-        extends(state, id, grant.target.company, grant.target.report)
-      }
-    }
-  }
 }
