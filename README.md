@@ -98,10 +98,11 @@ with 422 `over_cpu` if that takes a second, so the number depends on the machine
 would make the group smaller is then refused. So is one that raises or withdraws over about 50,000 amendments.
 If deleting a parent would, remove some of its group's memberships first.
 
-**The filings that one change raises or withdraws amendments on can list about a million members in all,** since
-each is saved again whole. That's 1,400 members in each of 720 filings, or ten years of six monthly reports. A larger
-change may get 422 `over_cpu` or 413 `too_large`, and with 3,500 members it usually does. Undoing a change takes about as
-long as making it, so one that only just fit may not be undone at once. Either way, move its date a few years at a time.
+**A change is limited to about 1,400 members in each of 720 filings,** which is ten years of six monthly reports.
+What counts is the members listed in all the filings whose amendments it raises or withdraws, about a million,
+since each is saved again whole. Past that it may get 422 `over_cpu` or 413 `too_large`, as closing one of 3,500
+members usually does. Undoing a change takes about as long as making it, so one that only just fit may be too
+large to undo at once. Either way, move its date a few years at a time.
 
 | The calendar | |
 |-|-|
@@ -155,8 +156,9 @@ months in each frequency, which are only tested too.
 - The returns that an open amendment asks for are just those with no current filing that lie within its
   filing or have the same last day. So they include each one that `needs_amending` because of that filing.
   That completing it files all of them is only tested.
-- The search for a member's amendments finds each open one that asks for a group return with that member.
-  It's only tested that it finds no others, and that the member's list shows what it found.
+- The search for a member's amendments finds each open one that asks for a group return with that member, unless
+  the member already answers for its filer. It's only tested that it finds no others, and that the member's list
+  shows both kinds.
 - Voiding a `current` correction doesn't leave its return due or missed. That's proved where the filing that
   it corrects is `amended` or `needs_amending`, and has all of the return's days or the same last day.
   Voiding a correction that itself needs amending can leave its return missed. It's only tested that nothing
@@ -200,8 +202,9 @@ checked then too, though contradicted filings are only looked for when a company
 
 **Tested** against a separate model that goes a day at a time, on generated histories of four companies
 and two reports: which changes to a company are refused, periods, long years, deadlines, revisions, extensions,
-lapses, statuses, amendments, voiding, deleting, and the pages of the due and missed lists. The model doesn't go through
-HTTP. Other tests do, for requests and replies; who may call each route; a closure's `stranded_members`; clerks who act at once; crashes
-and disk faults; and the largest inputs, on the built server.
+lapses, statuses, amendments, voiding, deleting, and the pages of the due and missed lists. The model doesn't go
+through HTTP. Other tests do, for requests and replies; each company's lists against its periods, and a closure's
+`stranded_members`, in generated offices; who may call each route; clerks who act at once; crashes and disk
+faults; and, on the built server, the largest inputs and how long a large group takes to undo a mistake.
 
 With 800 companies, six reports and 130,000 filings over ten years, each list took about 0.1 s, in 100 MB of memory.

@@ -2,7 +2,7 @@
 part proofs/lapses
 
 import ./company { Company }
-import ./extension { Extension, Target }
+import ./extension { Target }
 import ./families { change_stays_in_family, family_is_enough, has_no_members }
 import ./grants { extends, extensions_of }
 import ./records { Companies, Records, applies }

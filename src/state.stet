@@ -200,12 +200,12 @@ pub fn State.filing(self, id: Str) -> Filing {
   @filings.get(id) else panic("a row names a filing that isn't stored")
 }
 
-// The same goes for extensions,
+// The same goes for extensions.
 pub fn State.extension(self, id: Str) -> Extension {
   @extensions.get(id) else panic("an index names an extension that isn't stored")
 }
 
-// and for reports.
+// Nor are reports ever removed.
 pub fn State.report(self, code: Str) -> Report {
   @reports.get(code) else panic("a row names a report that isn't stored")
 }
