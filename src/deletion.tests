@@ -1,23 +1,16 @@
 // Deleting a company, as the office's staff see it. Today is 2027-01-06 in each of these tests.
 import tasks
-import server/scenarios { TestClient, anonymous, kill, move_clock, start }
+import server/scenarios { TestClient, anonymous, kill, start }
 import ./office {
-  add_company, amend, close_on, extend, file, join_group, lengthen_to, merge, periods_of, refusal,
-  rows, hire, signed_in, with_server,
+  add_company, amend, annual_report, close_on, extend, file, hire, join_group, lengthen_to, merge,
+  periods_of, refusal, rows, signed_in, with_reports,
 }
 
 with scenarios
 
-const accounts =
-  `{"code":"accounts","name":"Accounts","frequency":"yearly","basis":"financial_year",`
-    + `"consolidated":true,"terms":{"deadline":{"months":9},"extensions":{"max_days":120}}}`
-
 // Gives the scene a partner. The company "acne" is a duplicate of "acme".
 fn with_duplicate(scene: fn(TestClient)) {
-  with_server(() => {
-    move_clock(-24h * 54)
-    pat = signed_in("pat")
-    expect pat.post("/reports", accounts).status() == 201
+  with_reports([annual_report("accounts", max_days: 120)], today: "2027-01-06", pat => {
     for code in ["acme", "acne"] { add_company(pat, code, "2024-01-01", "12-31", "accounts") }
     add_company(pat, "sub", "2024-07-01", "06-30", "accounts")
     scene(pat)

@@ -1,29 +1,23 @@
 // Long years, as the office's staff see them. Today is 2027-01-06 in each of these tests.
 import json
 import tasks
-import server/scenarios { Reply, TestClient, move_clock }
+import server/scenarios { Reply, TestClient }
 import ./office {
-  add_company, close_on, end_year_on, extend, file, join_group, lengthen_to, periods_of, refusal,
-  rows, signed_in, with_server,
+  add_company, annual_report, close_on, end_year_on, extend, file, join_group, lengthen_to,
+  periods_of, refusal, rows, with_reports,
 }
 
 with scenarios
 
-const reports: List<Text> = [
-  `{"code":"accounts","name":"Accounts","frequency":"yearly","basis":"financial_year",`
-    + `"consolidated":true,"terms":{"deadline":{"months":9},"extensions":{"max_days":120}}}`,
-  `{"code":"tax","name":"Tax","frequency":"yearly","basis":"financial_year",`
-    + `"long_years":"split","terms":{"deadline":{"months":12}}}`,
-  `{"code":"vat","name":"VAT","frequency":"quarterly","basis":"financial_year",`
-    + `"terms":{"deadline":{"months":1}}}`,
-]
+const tax = `{"code":"tax","name":"Tax","frequency":"yearly","basis":"financial_year",`
+  + `"long_years":"split","terms":{"deadline":{"months":12}}}`
 
-// Gives the scene a partner.
-fn with_clients(scene: fn(TestClient)) {
-  with_server(() => {
-    move_clock(-24h * 54)
-    pat = signed_in("pat")
-    for report in reports { expect pat.post("/reports", report).status() == 201 }
+const vat = `{"code":"vat","name":"VAT","frequency":"quarterly","basis":"financial_year",`
+  + `"terms":{"deadline":{"months":1}}}`
+
+// Gives the scene a partner. Both companies are liable for all three reports.
+fn with_acme_and_newco(scene: fn(TestClient)) {
+  with_reports([annual_report("accounts", max_days: 120), tax, vat], today: "2027-01-06", pat => {
     add_company(pat, "acme", "2024-01-01", "12-31", "accounts tax vat")
     add_company(pat, "newco", "2025-03-10", "03-31", "accounts tax vat")
     scene(pat)
@@ -41,7 +35,7 @@ fn changes_of(clerk: TestClient, code: Str) -> Text {
 }
 
 test "a lengthened year runs on to its new end, and later ones end on the anniversaries" {
-  with_clients(pat => {
+  with_acme_and_newco(pat => {
     expect lengthen_to(pat, "acme", "2026-03-31").status() == 200
     expect changes_of(pat, "acme") == `["2026-03-31"] ["2026-03-31"]`
     expect periods_of(pat, "acme", "accounts", "start end deadline") == [
@@ -58,7 +52,7 @@ test "a lengthened year runs on to its new end, and later ones end on the annive
 }
 
 test "a long first year begins with the incorporation" {
-  with_clients(pat => {
+  with_acme_and_newco(pat => {
     missed = "/missed?company=newco&report=accounts"
     expect rows(pat.get(missed), "returns", "end") == ["2025-03-31", "2026-03-31"]
     expect lengthen_to(pat, "newco", "2026-03-31").status() == 200
@@ -71,7 +65,7 @@ test "a long first year begins with the incorporation" {
 }
 
 test "a long year needs a year end to drop, and has at most 18 months" {
-  with_clients(pat => {
+  with_acme_and_newco(pat => {
     expect refusal(lengthen_to(pat, "acme", "2026-07-01")) == "409 year_too_long"
     for date in ["2024-01-01", "2024-09-30", "2024-12-31"] {
       expect refusal(lengthen_to(pat, "acme", date)) == "409 nothing_to_lengthen"
@@ -88,7 +82,7 @@ test "a long year needs a year end to drop, and has at most 18 months" {
 }
 
 test "which year end is dropped follows from the records, which can't spoil a long year" {
-  with_clients(pat => {
+  with_acme_and_newco(pat => {
     expect lengthen_to(pat, "acme", "2026-03-31").status() == 200
     expect refusal(pat.patch("/companies/acme", `{"first_year_end":"06-30"}`))
       == "409 year_too_long"
@@ -103,7 +97,7 @@ test "which year end is dropped follows from the records, which can't spoil a lo
 }
 
 test "a change isn't undone if that would make a later year too long" {
-  with_clients(pat => {
+  with_acme_and_newco(pat => {
     expect end_year_on(pat, "acme", "2024-06-30").status() == 200
     expect lengthen_to(pat, "acme", "2026-09-30").status() == 200
     expect refusal(undo(pat, "acme", "2024-06-30")) == "409 year_too_long"
@@ -113,7 +107,7 @@ test "a change isn't undone if that would make a later year too long" {
 }
 
 test "posting a date again replaces whether it lengthens" {
-  with_clients(pat => {
+  with_acme_and_newco(pat => {
     expect end_year_on(pat, "acme", "2025-03-31").status() == 200
     for date in ["2026-06-30", "2025-03-31", "2025-03-31"] {
       expect lengthen_to(pat, "acme", date).status() == 200
@@ -126,7 +120,7 @@ test "posting a date again replaces whether it lengthens" {
 }
 
 test "the earliest year that's wrong gives the code, whichever was recorded first" {
-  with_clients(pat => {
+  with_acme_and_newco(pat => {
     // Each refused change would also leave the later year wrong in the other way.
     expect lengthen_to(pat, "acme", "2027-03-31").status() == 200
     expect refusal(lengthen_to(pat, "acme", "2026-07-31")) == "409 year_too_long"
@@ -135,7 +129,7 @@ test "the earliest year that's wrong gives the code, whichever was recorded firs
 }
 
 test "a closure cuts a long year, but doesn't excuse one that's too long" {
-  with_clients(pat => {
+  with_acme_and_newco(pat => {
     last_day = each("2025-06-30", "2026-01-31")
     expect close_on(pat, "acme", last_day).status() == 200
     expect refusal(lengthen_to(pat, "acme", "2026-07-01")) == "409 year_too_long"
@@ -145,14 +139,14 @@ test "a closure cuts a long year, but doesn't excuse one that's too long" {
 }
 
 test "a report keeps long years whole unless it says otherwise" {
-  with_clients(pat => {
+  with_acme_and_newco(pat => {
     expect rows(pat.get("/reports"), "reports", "code long_years")
       == ["accounts whole", "tax split", "vat whole"]
   })
 }
 
 test "a long year of up to 12 months isn't split" {
-  with_clients(pat => {
+  with_acme_and_newco(pat => {
     end = each("2025-12-31", "2026-03-09")
     expect lengthen_to(pat, "newco", end).status() == 200
     expect periods_of(pat, "newco", "tax", "start end")[0] == "2025-03-10 {end}"
@@ -161,7 +155,7 @@ test "a long year of up to 12 months isn't split" {
 }
 
 test "a long year is split 12 months after its first day, whenever the liability starts" {
-  with_clients(pat => {
+  with_acme_and_newco(pat => {
     add_company(pat, "late", "2025-03-10", "03-31", "")
     expect pat.post("/companies/late/liabilities", `{"report":"tax","start":"2025-09-01"}`).status()
       == 200
@@ -176,7 +170,7 @@ fn set_long_years(partner: TestClient, report: Str, long_years: Str) -> Reply {
 }
 
 test "long_years can be changed on a report that's in use, unless it has a long year" {
-  with_clients(pat => {
+  with_acme_and_newco(pat => {
     for long_years in ["whole", "split"] {
       expect set_long_years(pat, "tax", long_years).text_at("long_years") == long_years
     }
@@ -194,7 +188,7 @@ test "long_years can be changed on a report that's in use, unless it has a long 
 }
 
 test "a long year holds long_years only on the reports that its company has a liability for" {
-  with_clients(pat => {
+  with_acme_and_newco(pat => {
     add_company(pat, "other", "2024-01-01", "12-31", "accounts")
     expect lengthen_to(pat, "other", "2026-03-31").status() == 200
     expect set_long_years(pat, "tax", "whole").status() == 200
@@ -205,7 +199,7 @@ test "a long year holds long_years only on the reports that its company has a li
 }
 
 test "a change of long_years that races with a lengthening either comes first or is refused" {
-  with_clients(pat => {
+  with_acme_and_newco(pat => {
     statuses = simulate(only: [], () => tasks.map_index(2, i => {
       if i == 0 { return lengthen_to(pat, "acme", "2026-03-31").status() }
       set_long_years(pat, "tax", "whole").status()
@@ -227,7 +221,7 @@ fn raised_by(clerk: TestClient, change: Reply) -> Reply {
 }
 
 test "a long year that ends with a filed one is that filing's correction" {
-  with_clients(pat => {
+  with_acme_and_newco(pat => {
     expect file(pat, "newco accounts 2025-04-01 2026-03-31", "2026-06-01").status() == 201
     amendment = raised_by(pat, lengthen_to(pat, "newco", "2026-03-31"))
     expect rows(amendment, "returns", "start end") == ["2025-03-10 2026-03-31"]
@@ -237,7 +231,7 @@ test "a long year that ends with a filed one is that filing's correction" {
 }
 
 test "lengthening a filed year raises an amendment with no returns, until it's undone" {
-  with_clients(pat => {
+  with_acme_and_newco(pat => {
     for report in ["accounts", "tax"] {
       expect file(pat, "acme {report} 2025-01-01 2025-12-31", "2026-03-01").status() == 201
     }
@@ -258,7 +252,7 @@ test "lengthening a filed year raises an amendment with no returns, until it's u
 }
 
 test "undoing a filed long year raises an amendment" {
-  with_clients(pat => {
+  with_acme_and_newco(pat => {
     expect lengthen_to(pat, "acme", "2026-03-31").status() == 200
     expect file(pat, "acme accounts 2025-01-01 2026-03-31", "2026-06-01").status() == 201
     amendment = raised_by(pat, undo(pat, "acme", "2026-03-31"))
@@ -267,7 +261,7 @@ test "undoing a filed long year raises an amendment" {
 }
 
 test "a member follows its filer's long year" {
-  with_clients(pat => {
+  with_acme_and_newco(pat => {
     add_company(pat, "sub", "2024-01-01", "12-31", "accounts")
     expect join_group(pat, "sub", "acme", "2025-07-01").status() == 200
     expect lengthen_to(pat, "acme", "2026-03-31").status() == 200
@@ -282,7 +276,7 @@ test "a member follows its filer's long year" {
 }
 
 test "a member follows its own long year only while it files for itself" {
-  with_clients(pat => {
+  with_acme_and_newco(pat => {
     add_company(pat, "sub", "2024-01-01", "09-30", "accounts")
     expect lengthen_to(pat, "sub", "2026-03-31").status() == 200
     expect join_group(pat, "sub", "acme", "2024-12-01", "2025-01-31").status() == 200
@@ -292,7 +286,7 @@ test "a member follows its own long year only while it files for itself" {
 }
 
 test "an extension lapses while its year is lengthened" {
-  with_clients(pat => {
+  with_acme_and_newco(pat => {
     id = extend(pat, ["acme accounts 2025-01-01 2025-12-31 2027-01-20"], "2026-09-01").text_at("id")
     extended = "2025-12-31 due 2027-01-20"
     expect periods_of(pat, "acme", "accounts", "end status deadline")[1] == extended

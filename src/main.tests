@@ -5,18 +5,13 @@ import server/access_test { Customer }
 import server/request_search
 import server/scenarios { Reply, TestClient }
 import ./office {
-  amend, define_reports, end_year_on, extend, file, hire, join_group, lengthen_to, merge, rows,
-  signed_in, take_on, with_office, with_server,
+  amend, end_year_on, extend, file, hire, join_group, lengthen_to, merge, rows, signed_in, take_on,
+  usual_reports, with_office, with_reports,
 }
 
 with scenarios
 
-fn with_reports(scene: fn()) {
-  with_server(() => {
-    define_reports(signed_in("pat"))
-    scene()
-  })
-}
+fn with_usual_reports(scene: fn()) { with_reports(usual_reports(), _ => scene()) }
 
 // Nobody is liable for this one, so all of it can still be corrected.
 fn define_spare_report(partner: TestClient, code: Str) {
@@ -66,12 +61,12 @@ fn set_up_clerk(name: Str) -> Customer {
 
 test "strangers get nothing, and clerks can't do what partners do" {
   set_time_limit(5m)
-  access_test.run(with_reports, set_up_clerk, [:shared("/*")])
+  access_test.run(with_usual_reports, set_up_clerk, [:shared("/*")])
 }
 
 test "no sequence of requests breaks a rule" (seed: request_search.Seed) {
   set_time_limit(120s)
-  request_search.run(with_reports, seed, set_up_clerk)
+  request_search.run(with_usual_reports, seed, set_up_clerk)
 }
 
 fn backdate(clerk: TestClient, member: Str) -> Reply {

@@ -1,11 +1,68 @@
-// Helpers for tests that run the real server on a simulated network, disk and clock. Each scene
-// begins on Monday 2027-03-01.
+// Helpers for tests that run the real server on a simulated network, disk and clock.
 import json { Json }
 import server/scenarios { Reply, TestClient, anonymous, as_user, move_clock }
 import ./main
+import ./samples { day }
+
+// A scene begins on this day, a Monday, unless it's given another.
+const opening_day = "2027-03-01"
 
 pub fn with_server(scene: fn()) {
   scenarios.run(main.main, settings: ["PARTNER_NAME=pat", "PARTNER_PASSWORD=pat password"], scene)
+}
+
+// Defines a report that's due 9 months after each financial year, and that a parent files for its
+// group. It can be extended by `max_days`, if that's given.
+pub fn annual_report(code: Str, max_days: Int? = none) -> Text {
+  var terms = json.object().object("deadline", json.object().put("months", 9))
+  if max_days is some(days) {
+    terms = terms.object("extensions", json.object().put("max_days", days))
+  }
+
+  json.object()
+    .put("code", code)
+    .put("name", code)
+    .put("frequency", "yearly")
+    .put("basis", "financial_year")
+    .put("consolidated", true)
+    .object("terms", terms)
+    .finish()
+}
+
+// The other scenes are built on this one. It defines the reports, and gives the scene a partner.
+pub fn with_reports(reports: [Text], today: Str = opening_day, scene: fn(TestClient)) {
+  with_server(() => {
+    if today != opening_day { move_clock(24h * (day(today) - day(opening_day))) }
+    pat = signed_in("pat")
+    for report in reports { expect pat.post("/reports", report).status() == 201 }
+    scene(pat)
+  })
+}
+
+// "vat" is due a month and 7 days after each calendar quarter, and a parent files it for its group.
+// It can be extended twice, by 30 days in all, and "accounts" can't be.
+pub fn usual_reports() -> List<Text> {
+  vat = `{"code":"vat","name":"VAT","frequency":"quarterly","basis":"calendar_year",`
+    + `"consolidated":true,"terms":{"deadline":{"months":1,"days":7},`
+    + `"extensions":{"max_days":30,"max_count":2}}}`
+  [vat, annual_report("accounts")]
+}
+
+// Runs a scene with the usual reports and no companies, and gives it a clerk.
+pub fn with_office(scene: fn(TestClient)) {
+  with_reports(usual_reports(), pat => {
+    _ = hire(pat, "cleo", "clerk")
+    scene(signed_in("cleo"))
+  })
+}
+
+// Runs a scene on 2027-01-07, and gives it a partner. The only report is "accounts", which can be
+// extended here. Each of `codes` was incorporated on 2024-01-01, and is liable for it.
+pub fn with_clients(codes: Str, scene: fn(TestClient)) {
+  with_reports([annual_report("accounts", max_days: 90)], today: "2027-01-07", pat => {
+    for code in codes.words() { add_company(pat, code, "2024-01-01", "12-31", "accounts") }
+    scene(pat)
+  })
 }
 
 pub fn signed_in(name: Str) -> TestClient {
@@ -30,28 +87,6 @@ pub fn incorporate(clerk: TestClient, code: Str) {
     .put("incorporated", "2025-02-10")
     .put("first_year_end", "12-31")
   expect clerk.post("/companies", company.finish()).status() == 201
-}
-
-// Defines "vat", which is due a month and 7 days after each calendar quarter, and "accounts", which
-// are due 9 months after each financial year. A parent files both for its group. Only VAT can be
-// extended: twice, and by 30 days in all.
-pub fn define_reports(partner: TestClient) {
-  vat = `{"code":"vat","name":"VAT","frequency":"quarterly","basis":"calendar_year",`
-    + `"consolidated":true,"terms":{"deadline":{"months":1,"days":7},`
-    + `"extensions":{"max_days":30,"max_count":2}}}`
-  accounts = `{"code":"accounts","name":"Accounts","frequency":"yearly","basis":"financial_year",`
-    + `"consolidated":true,"terms":{"deadline":{"months":9}}}`
-  for report in [vat, accounts] { expect partner.post("/reports", report).status() == 201 }
-}
-
-// Runs a scene in which the reports are defined, and gives it a clerk.
-pub fn with_office(scene: fn(TestClient)) {
-  with_server(() => {
-    pat = signed_in("pat")
-    define_reports(pat)
-    _ = hire(pat, "cleo", "clerk")
-    scene(signed_in("cleo"))
-  })
 }
 
 // Adds a company as `incorporate` does, and makes it liable for a report all its life.
@@ -79,20 +114,6 @@ pub fn add_company(
     liability = json.object().put("report", report).finish()
     expect clerk.post("/companies/{code}/liabilities", liability).status() == 200
   }
-}
-
-// Runs a scene on 2027-01-07, and gives it a partner. The only report is "accounts", which can be
-// extended here. Each of `codes` was incorporated on 2024-01-01, and is liable for it.
-pub fn with_clients(codes: Str, scene: fn(TestClient)) {
-  with_server(() => {
-    move_clock(-24h * 53)
-    pat = signed_in("pat")
-    accounts = `{"code":"accounts","name":"Accounts","frequency":"yearly","basis":"financial_year",`
-      + `"consolidated":true,"terms":{"deadline":{"months":9},"extensions":{"max_days":90}}}`
-    expect pat.post("/reports", accounts).status() == 201
-    for code in codes.words() { add_company(pat, code, "2024-01-01", "12-31", "accounts") }
-    scene(pat)
-  })
 }
 
 // Has a line for each item of a list in a reply, with the fields that `fields` names.
@@ -159,7 +180,7 @@ pub fn file(clerk: TestClient, name: Str, filed_on: Str, members: [Str] = []) ->
 }
 
 // Completes an amendment. `returns` is JSON.
-pub fn amend(clerk: TestClient, id: Str, returns: Str, filed_on: Str = "2027-03-01") -> Reply {
+pub fn amend(clerk: TestClient, id: Str, returns: Str, filed_on: Str = opening_day) -> Reply {
   clerk.post("/amendments/{id}/completion", "\{\"returns\":{returns},\"filed_on\":\"{filed_on}\"}")
 }
 

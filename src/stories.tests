@@ -1,7 +1,7 @@
 // Longer stories, in which one change shows up in several places at once. Today is 2027-01-07.
 import json
 import server/scenarios { Reply, TestClient, kill, start }
-import ./office { close_on, extend, file, join_group, refusal, rows, with_clients }
+import ./office { annual_report, close_on, extend, file, join_group, refusal, rows, with_clients }
 
 with scenarios
 
@@ -146,9 +146,7 @@ fn remove_liability(clerk: TestClient, code: Str, at: Int) -> Reply {
 
 test "a member's list follows its group's amendments for each report" {
   with_clients("m p", pat => {
-    levy = `{"code":"levy","name":"Levy","frequency":"yearly","basis":"financial_year",`
-      + `"consolidated":true,"terms":{"deadline":{"months":9},"extensions":{"max_days":90}}}`
-    expect pat.post("/reports", levy).status() == 201
+    expect pat.post("/reports", annual_report("levy", max_days: 90)).status() == 201
     for code in ["m", "p"] {
       expect pat.post("/companies/{code}/liabilities", `{"report":"levy"}`).status() == 200
     }
