@@ -2,15 +2,15 @@ import json
 import tasks
 import server/scenarios { wait }
 import ./office {
-  add_company, close_on, end_year_on, incorporate, join_group, merge, periods_of, refusal, take_on,
-  with_clients, with_office,
+  add_company, close_on, end_year_on, join_group, merge, periods_of, refusal, with_clients,
+  with_office,
 }
 
 with scenarios
 
 test "a closure makes a short last period, until it's undone" {
   with_office(cleo => {
-    take_on(cleo, "acme", "accounts")
+    add_company(cleo, "acme", "accounts")
     expect refusal(close_on(cleo, "acme", "2025-02-09")) == "409 before_incorporation"
     expect close_on(cleo, "acme", "2026-03-15").text_at("company.last_day") == "2026-03-15"
     expect periods_of(cleo, "acme", "accounts", "end") == ["2025-12-31", "2026-03-15"]
@@ -24,7 +24,7 @@ test "a closure makes a short last period, until it's undone" {
 
 test "once a merger takes effect, the successor answers for the absorbed company's returns" {
   with_office(cleo => {
-    for code in ["a", "b", "c"] { take_on(cleo, code, "accounts") }
+    for code in ["a", "b", "c"] { add_company(cleo, code, "accounts") }
     expect merge(cleo, "a", "b", "2026-03-15").status() == 200
     expect merge(cleo, "b", "c", "2027-03-01").status() == 200
     expect periods_of(cleo, "a", "accounts", "end") == ["2025-12-31", "2026-03-15"]
@@ -38,7 +38,7 @@ test "once a merger takes effect, the successor answers for the absorbed company
 
 test "a successor has to exist on the day after the merger, whichever company is changed" {
   with_office(cleo => {
-    for code in ["a", "b"] { incorporate(cleo, code) }
+    for code in ["a", "b"] { add_company(cleo, code) }
     expect refusal(merge(cleo, "a", "nobody", "2026-03-15")) == "409 unknown_company"
     expect refusal(merge(cleo, "a", "a", "2026-03-15")) == "409 no_successor"
     expect merge(cleo, "a", "b", "2026-03-15").status() == 200
@@ -53,7 +53,7 @@ test "a successor has to exist on the day after the merger, whichever company is
 
 test "a company is in one group at a time" {
   with_office(cleo => {
-    for code in ["a", "b", "c"] { incorporate(cleo, code) }
+    for code in ["a", "b", "c"] { add_company(cleo, code) }
     expect refusal(join_group(cleo, "a", "nobody", "2026-01-01")) == "409 unknown_company"
     id = join_group(cleo, "a", "b", "2026-01-01").text_at("company.memberships.0.id")
     expect refusal(join_group(cleo, "a", "c", "2026-07-01")) == "409 overlap"
@@ -67,7 +67,7 @@ test "a company is in one group at a time" {
 
 test "a group can be turned upside down, but isn't a circle on any day" {
   with_office(cleo => {
-    for code in ["a", "b", "c"] { incorporate(cleo, code) }
+    for code in ["a", "b", "c"] { add_company(cleo, code) }
     expect refusal(join_group(cleo, "a", "a", "2026-01-01")) == "409 circular_group"
     expect join_group(cleo, "a", "b", "2026-01-01", "2026-06-30").status() == 200
     expect join_group(cleo, "b", "c", "2026-06-30").status() == 200
@@ -80,7 +80,7 @@ test "a group can be turned upside down, but isn't a circle on any day" {
 test "two clerks can't make a circle between them" {
   with_office(cleo => {
     codes = ["a", "b"]
-    for code in codes { incorporate(cleo, code) }
+    for code in codes { add_company(cleo, code) }
     statuses = simulate(only: [], () => {
       tasks.map_index(2, i => join_group(cleo, codes[i], codes[1 - i], "2026-01-01").status())
     })
@@ -91,7 +91,7 @@ test "two clerks can't make a circle between them" {
 
 test "a company's lists have a quota" {
   with_office(cleo => {
-    incorporate(cleo, "acme")
+    add_company(cleo, "acme")
     for year in 1..=100 {
       for day in ["06-30", "12-31"] {
         expect end_year_on(cleo, "acme", "{2025 + year}-{day}").status() == 200
@@ -154,7 +154,7 @@ test "a closure names just the companies that outlive it as its members" (
     var expected = Set<Text>()
     for at, Member { life, joinings } in members {
       code = ["c", "a", "b"][at]
-      add_company(pat, code, date(life.start), "12-31", "")
+      add_company(pat, code, incorporated: date(life.start))
       if life.last_date() is some(end) { expect close_on(pat, code, end).status() == 200 }
       for Joining { days, is_elsewhere } in joinings {
         parent = if is_elsewhere { "q" } else { "p" }

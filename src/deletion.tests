@@ -11,8 +11,11 @@ with scenarios
 // Gives the scene a partner. The company "acne" is a duplicate of "acme".
 fn with_duplicate(scene: fn(TestClient)) {
   with_reports([annual_report("accounts", max_days: 120)], today: "2027-01-06", pat => {
-    for code in ["acme", "acne"] { add_company(pat, code, "2024-01-01", "12-31", "accounts") }
-    add_company(pat, "sub", "2024-07-01", "06-30", "accounts")
+    for code in ["acme", "acne"] {
+      add_company(pat, code, "accounts", incorporated: "2024-01-01")
+    }
+
+    add_company(pat, "sub", "accounts", incorporated: "2024-07-01", year_end: "06-30")
     scene(pat)
   })
 }
@@ -60,7 +63,7 @@ test "a deleted company stays gone, and its code starts afresh" {
     start([])
     expect pat.get("/companies/acne").status() == 404
 
-    add_company(pat, "acne", "2025-03-10", "03-31", "")
+    add_company(pat, "acne", incorporated: "2025-03-10", year_end: "03-31")
     expect pat.get("/companies/acne").body
       == `{"code":"acne","name":"acne","incorporated":"2025-03-10","first_year_end":"03-31",`
         + `"year_end_changes":[],"lengthened":[],"liabilities":[],"memberships":[]}`
@@ -133,7 +136,7 @@ test "a company with a filing can't be deleted, even once that's voided" {
     expect pat.get("/companies").body == before
 
     // A code that only begins the same way isn't held.
-    add_company(pat, "acn", "2024-01-01", "12-31", "accounts")
+    add_company(pat, "acn", "accounts", incorporated: "2024-01-01")
     expect pat.delete("/companies/acn").status() == 200
   })
 }
@@ -204,7 +207,7 @@ test "what a group filed for a deleted member doesn't count for the next company
     kill()
     start([])
 
-    add_company(pat, "acne", "2024-01-01", "12-31", "accounts")
+    add_company(pat, "acne", "accounts", incorporated: "2024-01-01")
     expect pat.get("/amendments?company=acne").int_at("amendments.size") == 0
     expect join_group(pat, "acne", "acme", "2025-01-01").int_at("amendments.withdrawn.size") == 0
     expect periods_of(pat, "acne", "accounts", "filer status")[1] == "acme needs_amending"
@@ -224,7 +227,7 @@ test "nor does it count if that filing was amended, and is brought back" {
     complete_amendment(pat)
     correction = pat.get("/companies/acme/filings").text_at("filings.1.id")
     expect pat.delete("/companies/acne").status() == 200
-    add_company(pat, "acne", "2024-01-01", "12-31", "accounts")
+    add_company(pat, "acne", "accounts", incorporated: "2024-01-01")
     expect pat.post("/filings/{correction}/void", mistake).status() == 200
 
     expect join_group(pat, "acne", "acme", "2025-01-01").int_at("amendments.withdrawn.size") == 0
@@ -274,7 +277,7 @@ test "whatever fails, a company goes with its group's memberships and amendments
 
     // A partner who got no reply tries again, and a late try spares the next company with the code.
     expect once.delete("/companies/acne").status() == 200
-    add_company(pat, "acne", "2025-03-10", "03-31", "")
+    add_company(pat, "acne", incorporated: "2025-03-10", year_end: "03-31")
     expect once.delete("/companies/acne").status() == 200
     expect pat.get("/companies/acne").status() == 200
   })

@@ -18,8 +18,8 @@ const vat = `{"code":"vat","name":"VAT","frequency":"quarterly","basis":"financi
 // Gives the scene a partner. Both companies are liable for all three reports.
 fn with_acme_and_newco(scene: fn(TestClient)) {
   with_reports([annual_report("accounts", max_days: 120), tax, vat], today: "2027-01-06", pat => {
-    add_company(pat, "acme", "2024-01-01", "12-31", "accounts tax vat")
-    add_company(pat, "newco", "2025-03-10", "03-31", "accounts tax vat")
+    add_company(pat, "acme", "accounts tax vat", incorporated: "2024-01-01")
+    add_company(pat, "newco", "accounts tax vat", incorporated: "2025-03-10", year_end: "03-31")
     scene(pat)
   })
 }
@@ -75,7 +75,7 @@ test "a long year needs a year end to drop, and has at most 18 months" {
     expect changes_of(pat, "acme") == "[] []"
     expect lengthen_to(pat, "acme", "2026-06-30").status() == 200
 
-    add_company(pat, "late", "2024-08-31", "06-30", "")
+    add_company(pat, "late", incorporated: "2024-08-31", year_end: "06-30")
     expect refusal(lengthen_to(pat, "late", "2026-03-01")) == "409 year_too_long"
     expect lengthen_to(pat, "late", "2026-02-28").status() == 200
   })
@@ -156,7 +156,7 @@ test "a long year of up to 12 months isn't split" {
 
 test "a long year is split 12 months after its first day, whenever the liability starts" {
   with_acme_and_newco(pat => {
-    add_company(pat, "late", "2025-03-10", "03-31", "")
+    add_company(pat, "late", incorporated: "2025-03-10", year_end: "03-31")
     expect pat.post("/companies/late/liabilities", `{"report":"tax","start":"2025-09-01"}`).status()
       == 200
     expect lengthen_to(pat, "late", "2026-03-31").status() == 200
@@ -189,7 +189,7 @@ test "long_years can be changed on a report that's in use, unless it has a long 
 
 test "a long year holds long_years only on the reports that its company has a liability for" {
   with_acme_and_newco(pat => {
-    add_company(pat, "other", "2024-01-01", "12-31", "accounts")
+    add_company(pat, "other", "accounts", incorporated: "2024-01-01")
     expect lengthen_to(pat, "other", "2026-03-31").status() == 200
     expect set_long_years(pat, "tax", "whole").status() == 200
     expect pat.post("/companies/other/liabilities", `{"report":"tax","end":"2024-06-30"}`).status()
@@ -262,7 +262,7 @@ test "undoing a filed long year raises an amendment" {
 
 test "a member follows its filer's long year" {
   with_acme_and_newco(pat => {
-    add_company(pat, "sub", "2024-01-01", "12-31", "accounts")
+    add_company(pat, "sub", "accounts", incorporated: "2024-01-01")
     expect join_group(pat, "sub", "acme", "2025-07-01").status() == 200
     expect lengthen_to(pat, "acme", "2026-03-31").status() == 200
     expect periods_of(pat, "sub", "accounts", "start end filer")[1..3]
@@ -277,7 +277,7 @@ test "a member follows its filer's long year" {
 
 test "a member follows its own long year only while it files for itself" {
   with_acme_and_newco(pat => {
-    add_company(pat, "sub", "2024-01-01", "09-30", "accounts")
+    add_company(pat, "sub", "accounts", incorporated: "2024-01-01", year_end: "09-30")
     expect lengthen_to(pat, "sub", "2026-03-31").status() == 200
     expect join_group(pat, "sub", "acme", "2024-12-01", "2025-01-31").status() == 200
     expect periods_of(pat, "sub", "accounts", "end filer")[1..5]

@@ -5,8 +5,8 @@ import server/access_test { Customer }
 import server/request_search
 import server/scenarios { Reply, TestClient }
 import ./office {
-  amend, end_year_on, extend, file, hire, join_group, lengthen_to, merge, rows, signed_in, take_on,
-  usual_reports, with_office, with_reports,
+  add_company, amend, end_year_on, extend, file, hire, join_group, lengthen_to, merge, rows,
+  signed_in, usual_reports, with_office, with_reports,
 }
 
 with scenarios
@@ -35,7 +35,7 @@ fn set_up_clerk(name: Str) -> Customer {
   clerk = signed_in(name)
   define_spare_report(pat, name)
   (top, sub, gone) = ("{name}-top", "{name}-sub", "{name}-gone")
-  for code in [top, sub, gone] { take_on(clerk, code, "vat") }
+  for code in [top, sub, gone] { add_company(clerk, code, "vat") }
   terms = `{"from":"2027-06-30","terms":{"deadline":{"days":20}}}`
   expect pat.post("/reports/vat/revisions", terms).status() == 200
   expect end_year_on(clerk, top, "2026-06-30").status() == 200
@@ -82,7 +82,7 @@ test "whatever fails, a change is saved with its amendments or not at all" {
   with_office(cleo => {
     codes = ["a", "b", "top"]
     for code in codes {
-      take_on(cleo, code, "vat")
+      add_company(cleo, code, "vat")
       expect file(cleo, "{code} vat 2026-10-01 2026-12-31", "2027-01-05").status() == 201
     }
 

@@ -60,7 +60,10 @@ pub fn with_office(scene: fn(TestClient)) {
 // extended here. Each of `codes` was incorporated on 2024-01-01, and is liable for it.
 pub fn with_clients(codes: Str, scene: fn(TestClient)) {
   with_reports([annual_report("accounts", max_days: 90)], today: "2027-01-07", pat => {
-    for code in codes.words() { add_company(pat, code, "2024-01-01", "12-31", "accounts") }
+    for code in codes.words() {
+      add_company(pat, code, "accounts", incorporated: "2024-01-01")
+    }
+
     scene(pat)
   })
 }
@@ -79,30 +82,13 @@ pub fn hire(partner: TestClient, name: Str, role: Str) -> Text {
   partner.post("/staff", person.finish()).text_at("id")
 }
 
-// Adds a company that was incorporated on 2025-02-10, and whose year ends on December 31.
-pub fn incorporate(clerk: TestClient, code: Str) {
-  company = json.object()
-    .put("code", code)
-    .put("name", "{code} Ltd")
-    .put("incorporated", "2025-02-10")
-    .put("first_year_end", "12-31")
-  expect clerk.post("/companies", company.finish()).status() == 201
-}
-
-// Adds a company as `incorporate` does, and makes it liable for a report all its life.
-pub fn take_on(clerk: TestClient, code: Str, report: Str) {
-  incorporate(clerk, code)
-  liability = json.object().put("report", report).finish()
-  expect clerk.post("/companies/{code}/liabilities", liability).status() == 200
-}
-
-// `liable_for` has the codes of its reports, with spaces between them.
+// `liable_for` has the codes of the reports that it's liable for all its life, with spaces between.
 pub fn add_company(
   clerk: TestClient,
   code: Str,
-  incorporated: Str,
-  year_end: Str,
-  liable_for: Str,
+  liable_for: Str = "",
+  incorporated: Str = "2025-02-10",
+  year_end: Str = "12-31",
 ) {
   company = json.object()
     .put("code", code)

@@ -2,7 +2,7 @@
 import json { Json }
 import server/scenarios { TestClient }
 import ./model { Who }
-import ./office { amend, end_year_on, file, join_group, merge, take_on, with_office }
+import ./office { add_company, amend, end_year_on, file, join_group, merge, with_office }
 
 with scenarios
 
@@ -82,10 +82,7 @@ fn follow(clerk: TestClient, step: Step) {
 // It begins with "a" in the group of "b", whose filings that has contradicted.
 fn with_history(steps: [Step], scene: fn(TestClient)) {
   with_office(cleo => {
-    for who in Who.all {
-      take_on(cleo, who.name, "accounts")
-      expect cleo.post("/companies/{who.name}/liabilities", `{"report":"vat"}`).status() == 200
-    }
+    for who in Who.all { add_company(cleo, who.name, "accounts vat") }
 
     opening: List<Step> = [:file_missed(:b), :join(:a, :b, :summer, :new_year)]
     for step in opening + steps { follow(cleo, step) }

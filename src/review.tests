@@ -1,7 +1,7 @@
 import tasks
 import server/scenarios { TestClient }
 import ./office {
-  close_on, end_year_on, file, join_group, periods_of, refusal, rows, take_on, with_office,
+  add_company, close_on, end_year_on, file, join_group, periods_of, refusal, rows, with_office,
 }
 
 with scenarios
@@ -12,7 +12,7 @@ fn standings(clerk: TestClient, code: Str) -> List<Text> {
 
 test "a change that reshapes a filed period raises one amendment, and undoing it withdraws that" {
   with_office(cleo => {
-    take_on(cleo, "acme", "accounts")
+    add_company(cleo, "acme", "accounts")
     expect file(cleo, "acme accounts 2025-02-10 2025-12-31", "2026-03-01").status() == 201
     expect close_on(cleo, "acme", "2027-12-31").int_at("amendments.raised.size") == 0
 
@@ -34,7 +34,7 @@ test "a change that reshapes a filed period raises one amendment, and undoing it
 test "joining a group in the past contradicts the filings of both the member and the parent" {
   with_office(cleo => {
     for code in ["sub", "top"] {
-      take_on(cleo, code, "vat")
+      add_company(cleo, code, "vat")
       expect file(cleo, "{code} vat 2026-07-01 2026-09-30", "2026-10-05").status() == 201
       expect file(cleo, "{code} vat 2026-10-01 2026-12-31", "2027-01-05").status() == 201
     }
@@ -47,7 +47,7 @@ test "joining a group in the past contradicts the filings of both the member and
 
 test "removing a membership contradicts the former parent's filing" {
   with_office(cleo => {
-    for code in ["sub", "top"] { take_on(cleo, code, "accounts") }
+    for code in ["sub", "top"] { add_company(cleo, code, "accounts") }
     id = join_group(cleo, "sub", "top", "2025-02-10").text_at("company.memberships.0.id")
     members = ["sub 2025-02-10 2025-12-31"]
     expect file(cleo, "top accounts 2025-02-10 2025-12-31", "2026-03-01", members).status() == 201
@@ -59,7 +59,7 @@ test "removing a membership contradicts the former parent's filing" {
 
 test "a filing that races with a closure is either refused or marked for amending" {
   with_office(cleo => {
-    take_on(cleo, "acme", "vat")
+    add_company(cleo, "acme", "vat")
     statuses = simulate(only: [], () => tasks.map_index(2, i => {
       if i == 0 { return close_on(cleo, "acme", "2026-11-30").status() }
       file(cleo, "acme vat 2026-10-01 2026-12-31", "2027-01-05").status()

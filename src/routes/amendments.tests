@@ -1,15 +1,15 @@
 import tasks
 import server/scenarios { Reply, TestClient }
 import /src/office {
-  amend, close_on, end_year_on, file, incorporate, join_group, merge, periods_of, refusal, rows,
-  signed_in, take_on, with_office,
+  add_company, amend, close_on, end_year_on, file, join_group, merge, periods_of, refusal, rows,
+  signed_in, with_office,
 }
 
 with scenarios
 
 // Files Acme's accounts for 2025, and then ends that year in June. Returns the amendment's id.
 fn shorten_filed_year(clerk: TestClient) -> Text {
-  take_on(clerk, "acme", "accounts")
+  add_company(clerk, "acme", "accounts")
   expect file(clerk, "acme accounts 2025-02-10 2025-12-31", "2026-03-01").status() == 201
   end_year_on(clerk, "acme", "2025-06-30").text_at("amendments.raised.0")
 }
@@ -19,7 +19,7 @@ const short_year = `[{"start":"2025-02-10","end":"2025-06-30"}]`
 test "completing an amendment files the short period, and keeps the original filing" {
   with_office(cleo => {
     id = shorten_filed_year(cleo)
-    incorporate(cleo, "other")
+    add_company(cleo, "other")
     expect rows(cleo.get("/amendments"), "amendments", "id company end cause.changed")
       == ["{id} acme 2025-12-31 year_end"]
     expect cleo.get("/amendments?{each("company=other", "report=vat")}").int_at("amendments.size")
@@ -55,7 +55,7 @@ test "an amendment isn't completed with returns that have been reshaped since" {
 test "after a backdated membership, the member retracts its return and the parent corrects its own" {
   with_office(cleo => {
     for code in ["sub", "top"] {
-      take_on(cleo, code, "accounts")
+      add_company(cleo, code, "accounts")
       expect file(cleo, "{code} accounts 2025-02-10 2025-12-31", "2026-03-01").status() == 201
     }
 
@@ -84,7 +84,7 @@ test "when two clerks complete the same amendment, only one does" {
 
 test "a successor's list has the amendments of the company that it absorbed" {
   with_office(cleo => {
-    for code in ["gone", "top"] { take_on(cleo, code, "accounts") }
+    for code in ["gone", "top"] { add_company(cleo, code, "accounts") }
     expect file(cleo, "gone accounts 2025-02-10 2025-12-31", "2026-03-01").status() == 201
     id = merge(cleo, "gone", "top", "2025-08-31").text_at("amendments.raised.0")
     expect rows(cleo.get("/amendments?company={each("gone", "top")}"), "amendments", "id") == [id]
@@ -102,8 +102,8 @@ fn incorporate_on(clerk: TestClient, date: Str) -> Reply {
   clerk.patch("/companies/acme", json.object().put("incorporated", date).finish())
 }
 
-fn take_on_acme(clerk: TestClient) {
-  take_on(clerk, "acme", "accounts")
+fn add_acme(clerk: TestClient) {
+  add_company(clerk, "acme", "accounts")
   expect incorporate_on(clerk, "2025-02-01").status() == 200
 }
 
@@ -138,7 +138,7 @@ fn amend_as_asked(clerk: TestClient, id: Str) {
 
 test "a filed period that grows at its start needs amending, and isn't missed" {
   with_office(cleo => {
-    take_on_acme(cleo)
+    add_acme(cleo)
     _ = file_first_year(cleo)
     id = incorporate_on(cleo, "2025-01-31").text_at("amendments.raised.0")
     expect early_periods(cleo) == ["2025-01-31 2025-12-31 needs_amending"]
@@ -154,7 +154,7 @@ test "a filed period that grows at its start needs amending, and isn't missed" {
 
 test "when a period grows at its start, a new one before it is still missed" {
   with_office(cleo => {
-    take_on_acme(cleo)
+    add_acme(cleo)
     _ = file_first_year(cleo)
     id = incorporate_on(cleo, "2024-12-20").text_at("amendments.raised.0")
     expect early_periods(cleo)
@@ -165,7 +165,7 @@ test "when a period grows at its start, a new one before it is still missed" {
 
 test "a filed period that grows at its end is missed" {
   with_office(cleo => {
-    take_on_acme(cleo)
+    add_acme(cleo)
     expect end_year_on(cleo, "acme", "2025-06-30").status() == 200
     expect file(cleo, "acme accounts 2025-02-01 2025-06-30", "2026-03-01").status() == 201
     id = cleo.delete("/companies/acme/year-end-changes/2025-06-30").text_at("amendments.raised.0")
@@ -187,7 +187,7 @@ fn filings(clerk: TestClient, field: Str) -> List<Text> {
 // Files Acme's first year, ends a year on each of these days, and completes the amendment. Returns
 // the ids of that filing and of its corrections.
 fn correct_first_year(clerk: TestClient, year_ends: [Str]) -> (Text, List<Text>) {
-  take_on_acme(clerk)
+  add_acme(clerk)
   original = file_first_year(clerk)
   for date in year_ends { expect end_year_on(clerk, "acme", date).status() == 200 }
   amend_as_asked(clerk, open_amendments(clerk)[0])

@@ -1,5 +1,5 @@
 import server/scenarios
-import /src/office { incorporate, refusal, signed_in, with_office, with_server }
+import /src/office { add_company, refusal, signed_in, with_office, with_server }
 
 with scenarios
 
@@ -29,7 +29,7 @@ test "a company with a bad date is refused" {
 test "companies are listed by code, a page at a time" {
   with_server(() => {
     pat = signed_in("pat")
-    for code in ["c", "a", "b"] { incorporate(pat, code) }
+    for code in ["c", "a", "b"] { add_company(pat, code) }
     first = pat.get("/companies?limit=2")
     expect first.int_at("companies.size") == 2 and first.text_at("companies.0.code") == "a"
     second = pat.get("/companies?limit=2&cursor={first.text_at("next")}")
@@ -39,7 +39,7 @@ test "companies are listed by code, a page at a time" {
 
 test "a liability is added, ended and removed" {
   with_office(cleo => {
-    incorporate(cleo, "acme")
+    add_company(cleo, "acme")
     added = cleo.post("/companies/acme/liabilities", `{"report":"vat"}`)
     path = "/companies/acme/liabilities/{added.text_at("company.liabilities.0.id")}"
     ended = cleo.put(path, `{"report":"vat","end":"2026-05-31"}`)
@@ -51,7 +51,7 @@ test "a liability is added, ended and removed" {
 
 test "a liability has to be for a known report, and for days that have none yet" {
   with_office(cleo => {
-    incorporate(cleo, "acme")
+    add_company(cleo, "acme")
     path = "/companies/acme/liabilities"
     expect cleo.post(path, `{"report":"vat","end":"2026-05-31"}`).status() == 200
     expect refusal(cleo.post(path, `{"report":"vat","start":"2026-05-31"}`)) == "409 overlap"

@@ -2,7 +2,7 @@ import json
 import tasks
 import server/scenarios { TestClient }
 import /src/office {
-  add_company, close_on, extend, file, join_group, periods_of, refusal, rows, take_on, with_clients,
+  add_company, close_on, extend, file, join_group, periods_of, refusal, rows, with_clients,
   with_office,
 }
 
@@ -19,7 +19,7 @@ const extended: List<Text> = ["2026-11-07 missed", "2027-03-05 due", "2027-05-07
 
 test "an extension moves the deadlines that it names, and no others" {
   with_office(cleo => {
-    for code in ["a", "b", "c"] { take_on(cleo, code, "vat") }
+    for code in ["a", "b", "c"] { add_company(cleo, code, "vat") }
     named = ["a {last_quarter} 2027-03-05", "b {last_quarter} 2027-03-05"]
     expect extend(cleo, named.map(name => name[..])).status() == 201
     expect deadlines(cleo, "a") == extended and deadlines(cleo, "b") == extended
@@ -33,8 +33,8 @@ test "an extension moves the deadlines that it names, and no others" {
 
 test "if one deadline can't be moved, none is" {
   with_office(cleo => {
-    for code in ["a", "b"] { take_on(cleo, code, "vat") }
-    take_on(cleo, "c", "accounts")
+    for code in ["a", "b"] { add_company(cleo, code, "vat") }
+    add_company(cleo, "c", "accounts")
     for (other, expected) in [
       ("a {last_quarter} 2027-03-06", "400 repeated"),
       ("z {last_quarter} 2027-03-05", "409 unknown_company"),
@@ -56,7 +56,7 @@ test "if one deadline can't be moved, none is" {
 
 test "a group's deadline is extended at the parent" {
   with_office(cleo => {
-    for code in ["sub", "top"] { take_on(cleo, code, "vat") }
+    for code in ["sub", "top"] { add_company(cleo, code, "vat") }
     expect join_group(cleo, "sub", "top", "2025-02-10").status() == 200
     expect refusal(extend(cleo, ["sub {last_quarter} 2027-03-05"])) == "409 unknown_period"
     expect extend(cleo, ["top {last_quarter} 2027-03-05"]).status() == 201
@@ -66,7 +66,7 @@ test "a group's deadline is extended at the parent" {
 
 test "an extension is requested today unless it says otherwise, and the ordinary deadline is still shown" {
   with_office(cleo => {
-    take_on(cleo, "acme", "vat")
+    add_company(cleo, "acme", "vat")
     body = `{"reason":"A flood.","deadlines":[{"company":"acme","report":"vat",`
       + `"start":"2027-01-01","end":"2027-03-31","until":"2027-05-20"}]}`
     recorded = cleo.post("/extensions", body)
@@ -79,7 +79,7 @@ test "an extension is requested today unless it says otherwise, and the ordinary
 
 test "an extension doesn't follow a period that's reshaped" {
   with_office(cleo => {
-    take_on(cleo, "acme", "vat")
+    add_company(cleo, "acme", "vat")
     path = "/extensions/{extend(cleo, ["acme {last_quarter} 2027-03-05"]).text_at("id")}"
     expect cleo.get(path).json_at("deadlines.0.lapsed") == "false"
     expect close_on(cleo, "acme", "2026-12-20").status() == 200
@@ -90,7 +90,7 @@ test "an extension doesn't follow a period that's reshaped" {
 
 test "a revoked extension is kept, but moves nothing and doesn't count toward the limit" {
   with_office(cleo => {
-    take_on(cleo, "acme", "vat")
+    add_company(cleo, "acme", "vat")
     for _ in 0..3 {
       id = extend(cleo, ["acme {last_quarter} 2027-03-05"]).text_at("id")
       expect cleo.post("/extensions/{id}/revocation", `{"reason":"Refused."}`).status() == 200
@@ -106,7 +106,7 @@ test "a revoked extension is kept, but moves nothing and doesn't count toward th
 
 test "one extension of two quarters counts once for each" {
   with_office(cleo => {
-    take_on(cleo, "acme", "vat")
+    add_company(cleo, "acme", "vat")
     for day in ["10", "11"] {
       both = extend(cleo, [
         "acme {last_quarter} 2027-02-{day}",
@@ -122,7 +122,7 @@ test "one extension of two quarters counts once for each" {
 
 test "clerks who extend a deadline at once can't go over its limit" {
   with_office(cleo => {
-    take_on(cleo, "acme", "vat")
+    add_company(cleo, "acme", "vat")
     expect extend(cleo, ["acme {last_quarter} 2027-02-20"]).status() == 201
     replies = simulate(only: [], () => {
       tasks.map_index(2, i => extend(cleo, ["acme {last_quarter} 2027-03-0{i + 1}"], "2027-02-20"))
@@ -148,7 +148,7 @@ fn marks(clerk: TestClient, code: Str) -> List<Text> {
 
 test "the change that makes an extension lapse names it, and the company's list marks it" {
   with_clients("", pat => {
-    add_company(pat, "a", "2025-04-01", "03-31", "accounts")
+    add_company(pat, "a", "accounts", incorporated: "2025-04-01", year_end: "03-31")
     id = extend(pat, ["a accounts 2025-04-01 2026-03-31 2027-03-01"], "2026-12-01").text_at("id")
     expect lapsed(pat.patch("/companies/a", `{"name":"A Ltd"}`)).is_empty()
     expect lapsed(pat.patch("/companies/a", `{"incorporated":"2025-04-02"}`)) == [id]
@@ -164,7 +164,7 @@ test "the change that makes an extension lapse names it, and the company's list 
 
 test "a change to a parent names its member's extension once, and not a revoked one" {
   with_clients("m", pat => {
-    add_company(pat, "p", "2024-01-01", "12-31", "")
+    add_company(pat, "p", incorporated: "2024-01-01")
     expect join_group(pat, "m", "p", "2024-01-01").status() == 200
     both = [
       "m accounts 2025-01-01 2025-12-31 2026-11-30",

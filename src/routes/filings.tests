@@ -1,14 +1,14 @@
 import tasks
 import server/scenarios
 import /src/office {
-  close_on, file, join_group, periods_of, refusal, rows, signed_in, take_on, with_office,
+  add_company, close_on, file, join_group, periods_of, refusal, rows, signed_in, with_office,
 }
 
 with scenarios
 
 test "a filing is on time up to its deadline" {
   with_office(cleo => {
-    take_on(cleo, "acme", "accounts")
+    add_company(cleo, "acme", "accounts")
     expect periods_of(cleo, "acme", "accounts", "deadline status")
       == ["2026-09-30 missed", "2027-09-30 due", "2028-09-30 due"]
 
@@ -22,7 +22,7 @@ test "a filing is on time up to its deadline" {
 
 test "a filing has to be for a whole period that's over, and can't be in the future" {
   with_office(cleo => {
-    take_on(cleo, "acme", "vat")
+    add_company(cleo, "acme", "vat")
     for (name, filed_on, code) in [
       ("nobody vat 2026-10-01 2026-12-31", "2027-01-05", "unknown_company"),
       ("acme tea 2026-10-01 2026-12-31", "2027-01-05", "unknown_report"),
@@ -41,7 +41,7 @@ test "a filing has to be for a whole period that's over, and can't be in the fut
 
 test "a group's return is filed by the parent, and covers its members' days" {
   with_office(cleo => {
-    for code in ["sub", "top"] { take_on(cleo, code, "accounts") }
+    for code in ["sub", "top"] { add_company(cleo, code, "accounts") }
     expect join_group(cleo, "sub", "top", "2026-04-01").status() == 200
     expect refusal(file(cleo, "sub accounts 2026-04-01 2026-12-31", "2027-02-01"))
       == "409 unknown_period"
@@ -56,7 +56,7 @@ test "a group's return is filed by the parent, and covers its members' days" {
 
 test "a group's filing has to list just the days that the calendar gives its members" {
   with_office(cleo => {
-    for code in ["a", "b", "top"] { take_on(cleo, code, "vat") }
+    for code in ["a", "b", "top"] { add_company(cleo, code, "vat") }
     for code in ["a", "b"] {
       expect join_group(cleo, code, "top", "2026-11-01").status() == 200
     }
@@ -72,7 +72,7 @@ test "a group's filing has to list just the days that the calendar gives its mem
 
 test "when two clerks record the same filing, only one is saved" {
   with_office(cleo => {
-    take_on(cleo, "acme", "vat")
+    add_company(cleo, "acme", "vat")
     statuses = simulate(only: [], () => {
       tasks.map_index(2, _ => file(cleo, "acme vat 2026-10-01 2026-12-31", "2027-01-05").status())
     })
@@ -85,7 +85,7 @@ const mistake = `{"reason":"It was for another client."}`
 
 test "a partner voids a filing, which is kept, and its period is missed again" {
   with_office(cleo => {
-    take_on(cleo, "acme", "accounts")
+    add_company(cleo, "acme", "accounts")
     name = "acme accounts 2025-02-10 2025-12-31"
     path = "/filings/{file(cleo, name, "2026-03-01").text_at("id")}/void"
     expect cleo.post(path, mistake).status() == 403
@@ -101,7 +101,7 @@ test "a partner voids a filing, which is kept, and its period is missed again" {
 
 test "voiding a filing withdraws its amendment" {
   with_office(cleo => {
-    take_on(cleo, "acme", "accounts")
+    add_company(cleo, "acme", "accounts")
     id = file(cleo, "acme accounts 2025-02-10 2025-12-31", "2026-03-01").text_at("id")
     amendment = close_on(cleo, "acme", "2025-11-30").text_at("amendments.raised.0")
     expect signed_in("pat").post("/filings/{id}/void", mistake).status() == 200

@@ -1,6 +1,7 @@
 import server/scenarios { TestClient, kill, start, wait }
 import /src/office {
-  amend, end_year_on, file, join_group, merge, rows, signed_in, take_on, with_clients, with_office,
+  add_company, amend, end_year_on, file, join_group, merge, rows, signed_in, with_clients,
+  with_office,
 }
 
 with scenarios
@@ -11,7 +12,7 @@ fn listed(clerk: TestClient, path: Str) -> List<Text> {
 
 test "a return is due through its deadline, then missed, until it's filed" {
   with_office(cleo => {
-    take_on(cleo, "acme", "accounts")
+    add_company(cleo, "acme", "accounts")
     expect listed(cleo, "/missed") == ["2026-09-30 acme accounts"]
     expect listed(cleo, "/due").is_empty() and listed(cleo, "/due?through=2027-09-29").is_empty()
     expect listed(cleo, "/due?through=2027-09-30") == ["2027-09-30 acme accounts"]
@@ -31,7 +32,7 @@ test "a return is due through its deadline, then missed, until it's filed" {
 
 test "a group has one return, and a successor's list has the returns that it took over" {
   with_office(cleo => {
-    for code in ["gone", "sub", "top"] { take_on(cleo, code, "accounts") }
+    for code in ["gone", "sub", "top"] { add_company(cleo, code, "accounts") }
     expect join_group(cleo, "sub", "top", "2025-02-10").status() == 200
     expect merge(cleo, "gone", "top", "2025-08-31").status() == 200
     expect rows(cleo.get("/missed?company=top"), "returns", "deadline company responsible")
@@ -57,7 +58,7 @@ fn paged(clerk: TestClient, path: Str, fields: Str) -> List<Text> {
 test "the pages of a list add up to the whole of it, in order" {
   with_office(cleo => {
     for (code, report) in [("c", "vat"), ("a", "vat"), ("b", "accounts")] {
-      take_on(cleo, code, report)
+      add_company(cleo, code, report)
     }
 
     whole = listed(cleo, "/missed")
@@ -70,7 +71,7 @@ test "the pages of a list add up to the whole of it, in order" {
 
 test "the missed list can stop at an earlier deadline, and a last page that's full has no next" {
   with_office(cleo => {
-    take_on(cleo, "acme", "vat")
+    add_company(cleo, "acme", "vat")
     expect listed(cleo, "/missed?through=2025-08-06") == ["2025-05-07 acme vat"]
     page = cleo.get("/missed?through=2025-08-07&limit=2")
     expect rows(page, "returns", "start end") == ["2025-02-10 2025-03-31", "2025-04-01 2025-06-30"]
@@ -86,15 +87,15 @@ test "a page has the first of the returns that share a deadline, whichever repor
       expect signed_in("pat").patch("/reports/{report}", same_terms).status() == 200
     }
 
-    for code in ["b", "c", "d"] { take_on(cleo, code, "accounts") }
-    take_on(cleo, "a", "vat")
+    for code in ["b", "c", "d"] { add_company(cleo, code, "accounts") }
+    add_company(cleo, "a", "vat")
     expect listed(cleo, "/missed?limit=1") == ["2025-12-31 a vat"]
   })
 }
 
 test "the due list looks 90 days ahead unless it's told otherwise" {
   with_office(cleo => {
-    take_on(cleo, "acme", "accounts")
+    add_company(cleo, "acme", "accounts")
     wait(24h * 122)
     expect listed(signed_in("cleo"), "/due").is_empty()
     wait(24h)
@@ -115,8 +116,7 @@ test "today is the date in the office's time zone" {
 fn with_mergers(scene: fn(TestClient)) {
   with_office(cleo => {
     for code in ["a", "b", "c", "d"] {
-      take_on(cleo, code, "accounts")
-      expect cleo.post("/companies/{code}/liabilities", `{"report":"vat"}`).status() == 200
+      add_company(cleo, code, "accounts vat")
       expect file(cleo, "{code} accounts 2025-02-10 2025-12-31", "2026-03-01").status() == 201
       expect end_year_on(cleo, code, "2025-06-30").int_at("amendments.raised.size") == 1
     }

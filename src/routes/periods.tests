@@ -1,14 +1,14 @@
 import server/scenarios
 import /src/office {
-  close_on, end_year_on, file, incorporate, join_group, periods_of, refusal, rows, take_on,
-  with_clients, with_office,
+  add_company, close_on, end_year_on, file, join_group, periods_of, refusal, rows, with_clients,
+  with_office,
 }
 
 with scenarios
 
 test "the first period runs from incorporation, and the last is the one in progress" {
   with_office(cleo => {
-    take_on(cleo, "acme", "accounts")
+    add_company(cleo, "acme", "accounts")
     expect cleo.patch("/companies/acme", `{"first_year_end":"04-05"}`).status() == 200
     expect periods_of(cleo, "acme", "accounts", "start end")
       == ["2025-02-10 2025-04-05", "2025-04-06 2026-04-05", "2026-04-06 2027-04-05"]
@@ -20,7 +20,7 @@ test "the first period runs from incorporation, and the last is the one in progr
 
 test "a gap in liability makes short periods, and liabilities that meet don't" {
   with_office(cleo => {
-    incorporate(cleo, "acme")
+    add_company(cleo, "acme")
     for liability in [
       `{"report":"vat","start":"2026-08-15","end":"2026-11-30"}`,
       `{"report":"vat","start":"2026-01-20","end":"2026-04-01"}`,
@@ -40,7 +40,7 @@ test "a gap in liability makes short periods, and liabilities that meet don't" {
 
 test "a window chooses periods, and doesn't cut them" {
   with_office(cleo => {
-    take_on(cleo, "acme", "vat")
+    add_company(cleo, "acme", "vat")
     listed = cleo.get("/companies/acme/periods/vat?from=2030-03-31&through=2030-04-01")
     expect rows(listed, "periods", "start end")
       == ["2030-01-01 2030-03-31", "2030-04-01 2030-06-30"]
@@ -88,7 +88,7 @@ test "a window is refused only if it's given backwards, and otherwise has each y
 
 test "a changed year end makes a short year, and undoing it restores the long one" {
   with_office(cleo => {
-    take_on(cleo, "acme", "accounts")
+    add_company(cleo, "acme", "accounts")
     for date in ["2027-02-15", "2025-06-30"] {
       expect end_year_on(cleo, "acme", date).status() == 200
     }
@@ -106,7 +106,7 @@ test "a changed year end makes a short year, and undoing it restores the long on
 
 test "a changed year end leaves calendar quarters alone" {
   with_office(cleo => {
-    take_on(cleo, "acme", "vat")
+    add_company(cleo, "acme", "vat")
     before = periods_of(cleo, "acme", "vat", "start end")
     expect end_year_on(cleo, "acme", "2026-05-20").status() == 200
     expect periods_of(cleo, "acme", "vat", "start end") == before
@@ -115,7 +115,7 @@ test "a changed year end leaves calendar quarters alone" {
 
 test "a parent files for a member while it's in the group, by the parent's year" {
   with_office(cleo => {
-    for code in ["sub", "top"] { take_on(cleo, code, "accounts") }
+    for code in ["sub", "top"] { add_company(cleo, code, "accounts") }
     expect cleo.patch("/companies/top", `{"first_year_end":"03-31"}`).status() == 200
     expect join_group(cleo, "sub", "top", "2025-09-01", "2026-10-15").status() == 200
     expect periods_of(cleo, "sub", "accounts", "start end filer") == [
@@ -130,8 +130,8 @@ test "a parent files for a member while it's in the group, by the parent's year"
 
 test "the duty passes a parent that isn't liable, and comes back if the chain is broken" {
   with_office(cleo => {
-    for code in ["sub", "top"] { take_on(cleo, code, "accounts") }
-    incorporate(cleo, "mid")
+    for code in ["sub", "top"] { add_company(cleo, code, "accounts") }
+    add_company(cleo, "mid")
     expect join_group(cleo, "sub", "mid", "2025-05-01").status() == 200
     expect join_group(cleo, "mid", "top", "2026-02-01").status() == 200
     expect close_on(cleo, "mid", "2026-08-31").status() == 200
@@ -142,7 +142,7 @@ test "the duty passes a parent that isn't liable, and comes back if the chain is
 
 test "a short period has an early deadline, and a member's has the group's" {
   with_office(cleo => {
-    for code in ["sub", "top"] { take_on(cleo, code, "vat") }
+    for code in ["sub", "top"] { add_company(cleo, code, "vat") }
     expect join_group(cleo, "sub", "top", "2026-11-10", "2026-11-30").status() == 200
     listed = cleo.get("/companies/sub/periods/vat?from=2026-10-01&through=2026-12-31")
     expect rows(listed, "periods", "end filer deadline")
@@ -152,7 +152,7 @@ test "a short period has an early deadline, and a member's has the group's" {
 
 test "a group's filing is shown for each company, but its members only for the parent" {
   with_office(cleo => {
-    for code in ["sub", "top"] { take_on(cleo, code, "vat") }
+    for code in ["sub", "top"] { add_company(cleo, code, "vat") }
     expect join_group(cleo, "sub", "top", "2026-11-10").status() == 200
     share = "sub 2026-11-10 2026-12-31"
     id = file(cleo, "top vat 2026-10-01 2026-12-31", "2027-01-05", [share]).text_at("id")

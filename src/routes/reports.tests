@@ -1,5 +1,5 @@
 import server/scenarios { anonymous, kill, start }
-import /src/office { refusal, rows, signed_in, take_on, with_office, with_server }
+import /src/office { add_company, refusal, rows, signed_in, with_office, with_server }
 
 with scenarios
 
@@ -39,7 +39,7 @@ test "a clerk can read reports, but not define them" {
 test "how a report cuts periods is fixed once a company is liable for it" {
   with_office(cleo => {
     pat = signed_in("pat")
-    take_on(cleo, "acme", "vat")
+    add_company(cleo, "acme", "vat")
     for correction in [
       `{"frequency":"monthly"}`,
       `{"basis":"financial_year"}`,
@@ -64,7 +64,7 @@ fn revision(from: Str, days: Int) -> Text {
 test "a revision sets the deadlines of the periods that end on or after its day" {
   with_office(cleo => {
     pat = signed_in("pat")
-    take_on(cleo, "acme", "vat")
+    add_company(cleo, "acme", "vat")
     for (from, days) in [("2026-10-01", 5), ("2026-06-30", 9), ("2026-06-30", 10)] {
       expect pat.post("/reports/vat/revisions", revision(from, days)).status() == 200
     }
