@@ -1,16 +1,18 @@
-// Deleting a company, as the office's staff see it. Today is 2027-01-06 in each of these tests.
+// Deleting a company, as the office's staff see it.
 import tasks
 import server/scenarios { TestClient, anonymous, kill, start }
 import ./office {
-  add_company, amend, annual_report, close_on, extend, file, hire, join_group, lengthen_to, merge,
-  periods_of, refusal, rows, signed_in, with_reports,
+  add_company, amend_as_asked, annual_report, close_on, extend, file, hire, join_group, lengthen_to,
+  merge, periods_of, refusal, rows, signed_in, with_reports,
 }
 
 with scenarios
 
+const today = "2027-01-06"
+
 // Gives the scene a partner. The company "acne" is a duplicate of "acme".
 fn with_duplicate(scene: fn(TestClient)) {
-  with_reports([annual_report("accounts", max_days: 120)], today: "2027-01-06", pat => {
+  with_reports([annual_report("accounts", max_days: 120)], today, pat => {
     for code in ["acme", "acne"] {
       add_company(pat, code, "accounts", incorporated: "2024-01-01")
     }
@@ -179,7 +181,7 @@ test "a deletion raises and withdraws amendments on other companies' filings" {
     expect amendment.json_at("returns")
       == `[{"start":"2025-01-01","end":"2025-12-31","members":[]}]`
 
-    expect amend(pat, id, amendment.json_at("returns"), "2027-01-06").status() == 200
+    amend_as_asked(pat, id, today)
     expect periods_of(pat, "acme", "accounts", "status")[1] == "amended"
     expect pat.get("/filings/{filed.text_at("id")}").json_at("members") == filed.json_at("members")
   })
@@ -192,11 +194,9 @@ fn file_for_acne(clerk: TestClient) -> Text {
   "/companies/acne/memberships/{id}"
 }
 
-// Completes the one open amendment.
-fn complete_amendment(clerk: TestClient) {
+fn only_amendment(clerk: TestClient) -> Text {
   [id] = rows(clerk.get("/amendments"), "amendments", "id") else panic("just one is open")
-  returns = clerk.get("/amendments/{id}").json_at("returns")
-  expect amend(clerk, id, returns, "2027-01-06").status() == 200
+  id
 }
 
 test "what a group filed for a deleted member doesn't count for the next company with its code" {
@@ -214,7 +214,7 @@ test "what a group filed for a deleted member doesn't count for the next company
     expect rows(pat.get("/amendments?company=acne"), "amendments", "company") == ["acme"]
 
     // The correction is for the new company, so its own amendment can be withdrawn as usual.
-    complete_amendment(pat)
+    amend_as_asked(pat, only_amendment(pat), today)
     expect periods_of(pat, "acne", "accounts", "filer status")[1] == "acme amended"
     expect close_on(pat, "acne", "2025-06-30").int_at("amendments.raised.size") == 1
     expect pat.delete("/companies/acne/closure").int_at("amendments.withdrawn.size") == 1
@@ -224,7 +224,7 @@ test "what a group filed for a deleted member doesn't count for the next company
 test "nor does it count if that filing was amended, and is brought back" {
   with_duplicate(pat => {
     expect pat.delete(file_for_acne(pat)).status() == 200
-    complete_amendment(pat)
+    amend_as_asked(pat, only_amendment(pat), today)
     correction = pat.get("/companies/acme/filings").text_at("filings.1.id")
     expect pat.delete("/companies/acne").status() == 200
     add_company(pat, "acne", "accounts", incorporated: "2024-01-01")

@@ -170,6 +170,12 @@ pub fn amend(clerk: TestClient, id: Str, returns: Str, filed_on: Str = opening_d
   clerk.post("/amendments/{id}/completion", "\{\"returns\":{returns},\"filed_on\":\"{filed_on}\"}")
 }
 
+// Completes an amendment with the returns that it asks for.
+pub fn amend_as_asked(clerk: TestClient, id: Str, filed_on: Str = opening_day) {
+  returns = clerk.get("/amendments/{id}").json_at("returns")
+  expect amend(clerk, id, returns, filed_on).status() == 200
+}
+
 // Each of `deadlines` is a return's name, and then the day that it's extended until.
 pub fn extend(clerk: TestClient, deadlines: [Str], requested_on: Str = "2027-02-01") -> Reply {
   named = deadlines.map(deadline => {

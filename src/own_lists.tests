@@ -2,7 +2,7 @@
 import json { Json }
 import server/scenarios { TestClient }
 import ./model { Who }
-import ./office { add_company, amend, end_year_on, file, join_group, merge, with_office }
+import ./office { add_company, amend_as_asked, end_year_on, file, join_group, merge, with_office }
 
 with scenarios
 
@@ -72,10 +72,7 @@ fn follow(clerk: TestClient, step: Step) {
         expect file(clerk, name, each.end, members.map(it => it[..])).status() == 201
       }
     }
-    :amend_oldest => {
-      id = amendments(clerk).first()?.id else return
-      expect amend(clerk, id, clerk.get("/amendments/{id}").json_at("returns")).status() == 200
-    }
+    :amend_oldest => amend_as_asked(clerk, amendments(clerk).first()?.id else return)
   }
 }
 

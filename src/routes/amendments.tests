@@ -1,8 +1,8 @@
 import tasks
 import server/scenarios { Reply, TestClient }
 import /src/office {
-  add_company, amend, close_on, end_year_on, file, join_group, merge, periods_of, refusal, rows,
-  signed_in, with_office,
+  add_company, amend, amend_as_asked, close_on, end_year_on, file, join_group, merge, periods_of,
+  refusal, rows, signed_in, with_office,
 }
 
 with scenarios
@@ -64,7 +64,7 @@ test "after a backdated membership, the member retracts its return and the paren
       id = cleo.get("/amendments?company={code}").text_at("amendments.0.id")
       shown = cleo.get("/amendments/{id}")
       expect shown.text_at("cause.company") == "sub" and shown.int_at("returns.size") == size
-      expect amend(cleo, id, shown.json_at("returns")).status() == 200
+      amend_as_asked(cleo, id)
     }
 
     expect periods_of(cleo, "sub", "accounts", "filer status")
@@ -131,10 +131,7 @@ fn asked_for(clerk: TestClient, id: Str) -> List<Text> {
   rows(clerk.get("/amendments/{id}"), "returns", "start end")
 }
 
-fn amend_as_asked(clerk: TestClient, id: Str) {
-  returns = clerk.get("/amendments/{id}").json_at("returns")
-  expect amend(clerk, id, returns, "2026-12-01").status() == 200
-}
+const amended_on = "2026-12-01"
 
 test "a filed period that grows at its start needs amending, and isn't missed" {
   with_office(cleo => {
@@ -147,7 +144,7 @@ test "a filed period that grows at its start needs amending, and isn't missed" {
     expect refusal(file(cleo, "acme accounts 2025-01-31 2025-12-31", "2026-12-01"))
       == "409 needs_amending"
 
-    amend_as_asked(cleo, id)
+    amend_as_asked(cleo, id, amended_on)
     expect early_periods(cleo) == ["2025-01-31 2025-12-31 amended"]
   })
 }
@@ -190,7 +187,7 @@ fn correct_first_year(clerk: TestClient, year_ends: [Str]) -> (Text, List<Text>)
   add_acme(clerk)
   original = file_first_year(clerk)
   for date in year_ends { expect end_year_on(clerk, "acme", date).status() == 200 }
-  amend_as_asked(clerk, open_amendments(clerk)[0])
+  amend_as_asked(clerk, open_amendments(clerk)[0], amended_on)
   (original, filings(clerk, "id").filter(id => id != original))
 }
 
@@ -217,7 +214,7 @@ test "voiding a correction brings back the filing that it amends, with a new ame
     expect asked_for(cleo, id) == ["2025-02-01 2025-09-30"]
     expect cleo.get("/amendments/{first}").text_at("status") == "completed"
 
-    amend_as_asked(cleo, id)
+    amend_as_asked(cleo, id, amended_on)
     expect early_periods(cleo) == ["2025-02-01 2025-09-30 amended"]
   })
 }
@@ -285,7 +282,11 @@ test "a filing comes back with the cause of the amendment that last replaced it"
     pat = signed_in("pat")
     void(pat, corrections[0])
     expect undo_september(cleo).status() == 200
-    amend_as_asked(cleo, incorporate_on(cleo, "2025-01-31").text_at("amendments.raised.0"))
+    amend_as_asked(
+      cleo,
+      incorporate_on(cleo, "2025-01-31").text_at("amendments.raised.0"),
+      amended_on,
+    )
     void(pat, filings(cleo, "id")[2])
     expect rows(cleo.get("/amendments"), "amendments", "filing cause.changed")
       == ["{original} life"]
@@ -304,7 +305,11 @@ test "voiding a correction that itself needs amending brings nothing back" {
 test "voiding a correction's own correction brings back only the first correction" {
   with_office(cleo => {
     _ = correct_first_year(cleo, ["2025-09-30"])
-    amend_as_asked(cleo, incorporate_on(cleo, "2025-01-31").text_at("amendments.raised.0"))
+    amend_as_asked(
+      cleo,
+      incorporate_on(cleo, "2025-01-31").text_at("amendments.raised.0"),
+      amended_on,
+    )
     void(signed_in("pat"), filings(cleo, "id")[2])
     expect filings(cleo, "status") == ["amended", "needs_amending", "voided"]
     expect early_periods(cleo) == ["2025-01-31 2025-09-30 needs_amending"]

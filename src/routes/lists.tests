@@ -1,6 +1,6 @@
 import server/scenarios { TestClient, kill, start, wait }
 import /src/office {
-  add_company, amend, end_year_on, file, join_group, merge, rows, signed_in, with_clients,
+  add_company, amend_as_asked, end_year_on, file, join_group, merge, rows, signed_in, with_clients,
   with_office,
 }
 
@@ -181,8 +181,7 @@ test "a member's lists have its group's returns, and their amendments while thos
     expect amendments(pat, "company=m") == [id]
     expect pat.get("/amendments?company=m").body == pat.get("/amendments").body
 
-    returns = pat.get("/amendments/{id}").json_at("returns")
-    expect amend(pat, id, returns, "2027-01-07").status() == 200
+    amend_as_asked(pat, id, "2027-01-07")
     expect amendments(pat, each("company=m", "company=m&status=completed")).is_empty()
     expect amendments(pat, "company=p&status=completed") == [id]
   })
