@@ -2,13 +2,13 @@
 part proofs/agenda
 
 import ./calendar { Calendar }
-import ./clients { answered_for_by, responsible_for }
 import ./days { Day, Span }
 import ./families { Side, returns_are_alike }
 import ./grants { Grants }
 import ./records { Companies, Records }
 import ./returns { Status, is_outstanding, outstanding }
 import ./state { State }
+import ./succession { answered_for_by, responsible_for }
 
 // Where a return comes in a list. No two returns have the same place.
 pub data Place { deadline: Day, company: Text, report: Text, start: Day }

@@ -1,18 +1,14 @@
-// The rules that tie one company's record to the others.
+// Saves and deletes companies, and does all that such a change calls for.
 import error
 import server/saved_state { Tx }
 import ./amendment { Cause, Topic }
-import ./company { Company, Membership }
-import ./cycle { Flaw }
-import ./days { Day }
+import ./company { Company }
+import ./company_checks { check_liabilities, check_memberships, check_merger, check_year_ends }
 import ./families { has_no_members, new_companies_keep_returns }
 import ./lapses { has_lapsed_since }
 import ./records { Companies }
 import ./review { Findings, reached_by, review_filings }
 import ./state { Hold, State }
-
-// How many entries each of a company's lists may have.
-const max_entries = 200
 
 // What a change did besides, which the clerk has to be told. `lapsed` has the ids of extensions.
 pub data Effects { amendments: Findings, lapsed: List<Text> }
@@ -141,127 +137,4 @@ fn topic(before: Company, after: Company) -> Topic {
   if after.liabilities != before.liabilities { return :liability }
   if after.memberships != before.memberships { return :membership }
   :year_end  // Nothing else can reshape a period.
-}
-
-fn check_quota(entries: Int) {
-  if entries > max_entries {
-    fail error.conflict("a company can have at most {max_entries} of those", code: "too_many")
-  }
-}
-
-table reason_for(flaw: Flaw) -> Literal {
-  :nothing_to_lengthen => "a long year needs a year end to drop that isn't a recorded change"
-  :year_too_long       => "a year can't be longer than 18 months"
-}
-
-fn check_year_ends(company: Company) {
-  check_quota(company.year_end_changes.size)
-  if company.year_end_changes.any(change => change < company.life.start) {
-    fail error.conflict("a year can't end before the incorporation", code: "before_incorporation")
-  }
-
-  if company.years().first_flaw() is some(flaw) {
-    fail error.conflict("{reason_for(flaw)}", code: "{flaw}")
-  }
-}
-
-fn check_liabilities(state: State, company: Company) {
-  check_quota(company.liabilities.size)
-  for at, liability in company.liabilities {
-    if not state.reports.has(liability.report) {
-      fail error.conflict("there's no such report", code: "unknown_report")
-    }
-
-    for earlier in company.liabilities[..at] {
-      if earlier.report == liability.report and earlier.span.overlap(liability.span) is not none {
-        fail error.conflict("it's already liable on some of those days", code: "overlap")
-      }
-    }
-  }
-}
-
-fn check_memberships(state: State, code: Str, company: Company) {
-  claim if succeeds {
-    every each in company.memberships { state.companies.contents().has(each.parent) }
-  }
-
-  check_quota(company.memberships.size)
-  for at, membership in company.memberships {
-    if not state.companies.has(membership.parent) {
-      fail error.conflict("there's no such parent", code: "unknown_company")
-    }
-
-    if company.memberships[..at].any(other => other.span.overlap(membership.span) is not none) {
-      fail error.conflict("it's already in a group on some of those days", code: "overlap")
-    }
-
-    if leads_to(state, membership, code) {
-      fail error.conflict("a company can't be above itself in a group", code: "circular_group")
-    }
-  }
-}
-
-// Whether `code` is at or above the membership's parent on any of its days. This ends because the
-// saved memberships have no circle on any one day.
-fn leads_to(state: State, membership: Membership, code: Str) -> Bool {
-  var waiting: List<Membership> = [membership]
-  while waiting.pop() is some(link) {
-    if link.parent == code { return true }
-    for above in state.company(link.parent).memberships {
-      if above.span.overlap(link.span) is some(span) { waiting.push(Membership { ..above, span }) }
-    }
-  }
-
-  false
-}
-
-// A successor always outlives what it absorbs, so mergers can't form a circle.
-fn check_merger(state: State, company: Company) {
-  code = company.merged_into else return
-  successor = state.companies.get(code)
-    else fail error.conflict("there's no such successor", code: "unknown_company")
-  if not successor.life.has(company.life.end + 1) {
-    fail error.conflict("a successor has to exist on the day after a merger", code: "no_successor")
-  }
-}
-
-// Returns the companies that are still in a company's group after its last day, in order of code.
-pub fn stranded_members(state: State, code: Str) -> List<Text> {
-  last_day = state.company(code).life.end
-  state.companies.all_with_key(it => it.parent, code).to_list().filter_map(((member, company)) => {
-    is_stranded = company.memberships.any(each => {
-      each.parent == code and each.span.overlap(company.life) is some(days) and days.end > last_day
-    })
-
-    if is_stranded { Text(member) } else { none }
-  })
-}
-
-// Returns who has to file a company's returns today: the company, or whoever has absorbed it.
-pub fn responsible_for(state: State, code: Str, today: Day) -> Text {
-  var responsible: Text = code
-  loop {
-    company = state.company(responsible)
-    if today <= company.life.end { return responsible }
-    responsible = company.merged_into else return responsible
-  }
-}
-
-// Returns a company, and those that it has absorbed and answers for today.
-pub fn answered_for_by(state: State, code: Str, today: Day) -> Set<Text> {
-  claim result.has(code)
-
-  var found = Set.of([Text(code)]), successors: List<Text> = [code]
-  if responsible_for(state, code, today) != code { return found }
-  while successors.pop() is some(successor) {
-    for (absorbed, company) in state.companies
-        .all_with_key(it => it.successor, successor)
-        .to_list() {
-      if today <= company.life.end { continue }
-      found.add(absorbed)
-      successors.push(absorbed)
-    }
-  }
-
-  found
 }

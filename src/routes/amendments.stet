@@ -6,13 +6,13 @@ import server/http { Request, Response }
 import server/verbs { Verbs }
 import /src/access { Clerk }
 import /src/amendment { Amendment, Cause, Progress }
-import /src/clients { answered_for_by }
-import /src/days { Day, GivenDate, date_of }
+import /src/days { GivenDate, date_of }
 import /src/filing { Coverage, Stamp, Submission, stamp }
 import /src/group_amendments
 import /src/names { Code, Remark }
 import /src/state { State, database }
 import /src/submissions
+import /src/succession { answered_for_by }
 import /src/today { today }
 import ./filings { GivenShare, ShareView, given_shares, room_for_members, share_view }
 import ./lists { check_filters }

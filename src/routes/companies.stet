@@ -13,6 +13,7 @@ import /src/families { new_companies_keep_returns }
 import /src/names { Code, Name }
 import /src/review { Findings }
 import /src/state { database }
+import /src/succession
 import /src/year_end { YearEnd }
 import ./paging { Paging }
 import ./spans { given_span, shown_end, shown_start }
@@ -135,7 +136,7 @@ fn change(
     effects = clients.save(edit state, edit tx, code, company)
     var reply = changed(code, company, effects)
     if is_closure {
-      reply.stranded_members = clients.stranded_members(state, code)
+      reply.stranded_members = succession.stranded_members(state, code)
     }
 
     http.json_of(200, reply)

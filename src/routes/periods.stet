@@ -6,12 +6,12 @@ import server/http { Request }
 import server/verbs { Verbs }
 import /src/access { Clerk }
 import /src/calendar { Calendar }
-import /src/clients
 import /src/days { GivenDate, date_of }
 import /src/grants { Grants }
 import /src/returns { Return, Status, returns_of }
 import /src/roster { Duty }
 import /src/state { database }
+import /src/succession { responsible_for }
 import /src/today { today }
 import ./filings { ShareView, share_view }
 import ./spans { given_span }
@@ -73,6 +73,6 @@ fn list_periods(_: Clerk, request: Request, code: Str, report: Str, wanted: Wind
       periods.push(view(calendar, code, period, filer_returns))
     }
 
-    Periods { responsible: clients.responsible_for(state, code, now), periods }
+    Periods { responsible: responsible_for(state, code, now), periods }
   })
 }
