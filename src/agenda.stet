@@ -3,8 +3,8 @@ part proofs/agenda
 
 import ./calendar { Calendar }
 import ./days { Day, Span }
-import ./families { Side, returns_are_alike }
 import ./grants { Grants }
+import ./proofs/alike { Side, returns_are_alike }
 import ./records { Companies, Records }
 import ./returns { Status, is_outstanding, outstanding }
 import ./state { State }

@@ -4,8 +4,9 @@ import server/saved_state { Tx }
 import ./amendment { Cause, Topic }
 import ./company { Company }
 import ./company_checks { check_liabilities, check_memberships, check_merger, check_year_ends }
-import ./families { has_no_members, new_companies_keep_returns }
 import ./lapses { has_lapsed_since }
+import ./proofs/families { has_no_members }
+import ./proofs/new_companies { new_companies_keep_returns }
 import ./records { Companies }
 import ./review { Findings, reached_by, review_filings }
 import ./state { Hold, State }

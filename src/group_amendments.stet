@@ -4,9 +4,9 @@ part proofs/group_amendments
 import ./calendar { Calendar }
 import ./days { Day, Span }
 import ./extension { Target }
-import ./families { are_whole_families, family_is_enough }
 import ./filing { Coverage }
 import ./grants { Grants }
+import ./proofs/families { are_whole_families, family_is_enough }
 import ./records { Records, times_listed }
 import ./returns { falls_to_amendment, period_is_found, returns_of }
 import ./roster { Roster, has_day }

@@ -3,8 +3,8 @@ part proofs/lapses
 
 import ./company { Company }
 import ./extension { Target }
-import ./families { change_stays_in_family, family_is_enough, has_no_members }
 import ./grants { extends, extensions_of }
+import ./proofs/families { change_stays_in_family, family_is_enough, has_no_members }
 import ./records { Companies, Records, applies }
 import ./review { is_reach }
 import ./roster { Roster }

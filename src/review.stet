@@ -4,8 +4,10 @@ import ./amendment { Amendment, Cause }
 import ./calendar { Calendar }
 import ./company { Company }
 import ./days { Span }
-import ./families { are_whole_families, change_stays_in_family, family_is_enough, has_no_members }
 import ./filing { Coverage, Filing, Standing, stamp }
+import ./proofs/families {
+  are_whole_families, change_stays_in_family, family_is_enough, has_no_members,
+}
 import ./records { Companies, Records, is_return }
 import ./state { State, predate }
 

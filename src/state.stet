@@ -7,8 +7,9 @@ import ./amendment { Amendment }
 import ./company { Company, max_companies }
 import ./days { Day }
 import ./extension { Extension, Grant }
-import ./families { are_whole_families, has_no_long_years, is_unused }
 import ./filing { Coverage, Filing, Share, Stamp }
+import ./proofs/changed_reports { has_no_long_years, is_unused }
+import ./proofs/families { are_whole_families }
 import ./records { Companies, is_return }
 import ./report { Report }
 import ./review

@@ -5,9 +5,9 @@ import ./amendment { Amendment }
 import ./calendar { Calendar }
 import ./days { Day, Span }
 import ./extension { Target }
-import ./families { family_is_enough }
 import ./filing { Coverage, Filing, Retraction, Share, Stamp, Submission }
 import ./grants { Grants }
+import ./proofs/families { family_is_enough }
 import ./records { Records }
 import ./returns {
   covers, falls_to_amendment, files, is_accounted_for, is_unfiled, period_is_found, returns_of,

@@ -9,8 +9,8 @@ import /src/access { Clerk, Partner }
 import /src/clients { Effects }
 import /src/company { Company, Liability, Membership }
 import /src/days { Day, GivenDate, Span, date_of, distant_future, span_of }
-import /src/families { new_companies_keep_returns }
 import /src/names { Code, Name }
+import /src/proofs/new_companies { new_companies_keep_returns }
 import /src/review { Findings }
 import /src/state { database }
 import /src/succession

@@ -6,8 +6,8 @@ import server/http { Created, Reply, Request, Response }
 import server/verbs { Verbs }
 import /src/access { Clerk, Partner }
 import /src/days { GivenDate, date_of }
-import /src/families { changed_reports_keep_returns }
 import /src/names { Code, Name }
+import /src/proofs/changed_reports { changed_reports_keep_returns }
 import /src/report { Basis, Frequency, LongYears, Report, Revision, Terms }
 import /src/state { database }
 
