@@ -8,8 +8,8 @@ import ./amendment { Amendment, Cause }
 import ./calendar { Calendar }
 import ./deadline { DeadlineRule }
 import ./extension { Deadline, Extension, ExtensionRule, Grant, Target }
+import ./extension_checks
 import ./filing { Coverage, Retraction, Stamp, Submission }
-import ./granting
 import ./grants { Grants }
 import ./lapses
 import ./model {
@@ -209,11 +209,15 @@ fn Ledger.extend(
     named.map(each => Grant { target: target_of(each), until: @deadline(each).current + days })
   extension = Extension { grants, requested_on, reason: "A flood.", recorded }
   if not named.all(each => @may_extend(each, days, requested_on)) {
-    expect granting.check(state, extension, long_after) fails error.Error { status: 409, .. }
+    expect extension_checks.check(state, extension, long_after) fails error.Error {
+      status: 409,
+      ..,
+    }
+
     return
   }
 
-  granting.check(state, extension, long_after)
+  extension_checks.check(state, extension, long_after)
   id = tx.new_id()
   state.extensions.insert(id, extension)
   @extensions[id] = grants

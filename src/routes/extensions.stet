@@ -7,8 +7,8 @@ import server/verbs { Verbs }
 import /src/access { Clerk }
 import /src/days { GivenDate, date_of }
 import /src/extension { Extension, Grant, Target }
+import /src/extension_checks
 import /src/filing { Retraction, Stamp, stamp }
-import /src/granting
 import /src/lapses
 import /src/names { Code, Remark }
 import /src/state { State, database }
@@ -95,7 +95,7 @@ fn create(caller: Clerk, request: Request, new: NewExtension) -> Response {
     now = today(tx.now)
     requested_on = new.requested_on?.day_number() else now
     extension = Extension { grants, requested_on, reason: new.reason, recorded: stamp(tx) }
-    granting.check(state, extension, now)
+    extension_checks.check(state, extension, now)
     id = tx.new_id()
     state.extensions.insert(id, extension)
     Created(view(id, extension)).respond()

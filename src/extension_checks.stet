@@ -1,4 +1,4 @@
-// Checks an extension against the calendar and the reports' rules.
+// Checks a new extension against the calendar and the reports' rules.
 import error
 import ./calendar { Calendar }
 import ./days { Day, Span }
