@@ -3,12 +3,13 @@ import error
 import server/saved_state { Tx }
 import ./amendment { Cause, Topic }
 import ./company { Company }
+import ./company_change { CompanyChange }
 import ./company_checks { check_liabilities, check_memberships, check_merger, check_year_ends }
-import ./lapses { has_lapsed_since }
+import ./lapses { has_lapsed_since, leaves_nothing }
 import ./proofs/families { has_no_members }
 import ./proofs/new_companies { new_companies_keep_returns }
 import ./records { Companies }
-import ./review { Findings, reached_by, review_filings }
+import ./review { Findings, review_filings }
 import ./state { Hold, State }
 
 // What a change did besides, which the clerk has to be told. `lapsed` has the ids of extensions.
@@ -27,16 +28,10 @@ pub fn save(edit state: State, edit tx: Tx, code: Str, company: Company) -> Effe
   }
 
   before = state.company(code)
-  changed = Map.of_pairs([(Text(code), before)])
   check_year_ends(company)
   check_liabilities(state, company)
   check_memberships(state, code, company)
   state.companies.put(code, company)
-  proof new_companies_keep_returns(
-    state.reports.contents(),
-    (old state).companies.contents(),
-    state.companies.contents().union(SpecMap.of(changed)),
-  )
 
   // The company may be on either side of a merger.
   check_merger(state, company)
@@ -44,10 +39,13 @@ pub fn save(edit state: State, edit tx: Tx, code: Str, company: Company) -> Effe
     check_merger(state, absorbed)
   }
 
-  cause = Cause { company: code, changed: topic(before, company) }
-  reached = reached_by(state, changed)
-  amendments = review_filings(edit state, edit tx, cause, changed, reached)
-  Effects { amendments, lapsed: lapses.caused_by(state, changed, reached) }
+  change = CompanyChange(state, Map.of_pairs([(Text(code), before)]))
+  proof new_companies_keep_returns(
+    state.reports.contents(),
+    (old state).companies.contents(),
+    change.office_before(state),
+  )
+  follow_up(edit state, edit tx, change, Cause { company: code, changed: topic(before, company) })
 }
 
 // Deletes a company and the memberships of its group, and raises or withdraws amendments to
@@ -69,16 +67,21 @@ pub fn delete(edit state: State, edit tx: Tx, code: Str) -> Effects {
 
   if state.hold_on(code) is some(hold) { fail error.conflict("{why_kept(hold)}", code: "in_use") }
   before = remove(edit state, code)
+  change = CompanyChange(state, before)
   proof new_companies_keep_returns(
     state.reports.contents(),
     (old state).companies.contents(),
-    state.companies.contents().union(SpecMap.of(before)),
+    change.office_before(state),
   )
+  follow_up(edit state, edit tx, change, Cause { company: code, changed: :deletion })
+}
 
-  cause = Cause { company: code, changed: :deletion }
-  reached = reached_by(state, before)
-  amendments = review_filings(edit state, edit tx, cause, before, reached)
-  Effects { amendments, lapsed: lapses.caused_by(state, before, reached) }
+// Raises and withdraws the amendments that a change calls for, and finds what it has made lapse.
+fn follow_up(edit state: State, edit tx: Tx, change: CompanyChange, cause: Cause) -> Effects {
+  proved require change.has_its_reach(state) and leaves_nothing(state, change)
+
+  amendments = review_filings(edit state, edit tx, change, cause)
+  Effects { amendments, lapsed: lapses.caused_by(state, change) }
 }
 
 spec fn has_left(parent: Str, was: Company, now: Company) -> Bool {

@@ -1,12 +1,11 @@
 // Finds the extended deadlines that have lapsed, because their periods were reshaped.
 part proofs/lapses
 
-import ./company { Company }
+import ./company_change { CompanyChange }
 import ./extension { Target }
 import ./grants { extends, extensions_of }
 import ./proofs/families { change_stays_in_family, family_is_enough, has_no_members }
 import ./records { Companies, Records, applies }
-import ./review { is_reach }
 import ./roster { Roster }
 import ./schedule { Schedule }
 import ./state { State }
@@ -48,19 +47,14 @@ pub spec fn has_lapsed_since(earlier: Companies, state: State, id: Str) -> Bool 
     and any grant in extension.grants { is_lost(earlier, state, grant.target) }
 }
 
-// Returns the extensions that a change has made lapse, oldest first. `before` has the companies
-// that it edited or removed, as they were, and `later` all that it reached, as they are.
-pub fn caused_by(
-  state: State,
-  before: Map<Text, Company>,
-  later: Map<Text, Company>,
-) -> List<Text> {
-  spec was = state.companies.contents().union(SpecMap.of(before))
-  proved require leaves_nothing(state, before)
-  proved require is_reach(SpecMap.of(later), state.companies.contents(), before)
+// Returns the extensions that a change has made lapse, oldest first.
+pub fn caused_by(state: State, change: CompanyChange) -> List<Text> {
+  spec was = change.office_before(state)
+  proved require leaves_nothing(state, change)
+  proved require change.has_its_reach(state)
   claim every id: Text { result.has(id) == has_lapsed_since(was, state, id) }
 
-  earlier = as_before(later, before)
+  earlier = change.reached_before()
   reports = state.reports.all().to_list()
 
   // One extension can name a thousand deadlines, so first find the few schedules that changed.
@@ -77,10 +71,10 @@ pub fn caused_by(
 
     (old_roster, roster) = (
       Roster { report_code, report, companies: earlier },
-      Roster { report_code, report, companies: later },
+      Roster { report_code, report, companies: change.reached },
     )
-    proof families_are_enough(state, before, old_roster.records(), roster.records())
-    for code, _ in later {
+    proof families_are_enough(state, change, old_roster.records(), roster.records())
+    for code, _ in change.reached {
       invariant are_right(reshaped, was, state)
       invariant every target: Target {
         if is_lost(was, state, target)
@@ -91,8 +85,7 @@ pub fn caused_by(
         }
       }
 
-      // A change reaches other companies only through a group's returns.
-      if not before.has(code) and not report.consolidated { continue }
+      if not change.may_alter(code, report) { continue }
       if state.extensions.count_by(it => it.in_force, (code, report_code)) == 0 { continue }
       (old_schedule, schedule) = (Schedule(old_roster, code), Schedule(roster, code))
       if old_schedule != schedule { reshaped[(code, report_code)] = (old_schedule, schedule) }
@@ -146,24 +139,4 @@ fn ids_in(state: State, reshaped: Reshaped) -> List<Text> {
   }
 
   found.sorted()
-}
-
-fn as_before(companies: Map<Text, Company>, before: Map<Text, Company>) -> Map<Text, Company> {
-  claim SpecMap.of(result) == SpecMap.of(companies).union(SpecMap.of(before))
-
-  var earlier = copy companies
-  for code, company in before {
-    invariant every each: Text {
-      earlier.get(each)
-        == if before.has(each) and not _rest.has(each) {
-          before.get(each)
-        } else {
-          companies.get(each)
-        }
-    }
-
-    earlier[code] = company
-  }
-
-  earlier
 }

@@ -2,13 +2,11 @@
 import server/saved_state { Tx }
 import ./amendment { Amendment, Cause }
 import ./calendar { Calendar }
-import ./company { Company }
+import ./company_change { CompanyChange }
 import ./days { Span }
 import ./filing { Coverage, Filing, Standing, stamp }
-import ./proofs/families {
-  are_whole_families, change_stays_in_family, family_is_enough, has_no_members,
-}
-import ./records { Companies, Records, is_return }
+import ./proofs/families { change_stays_in_family, family_is_enough, has_no_members }
+import ./records { Records, is_return }
 import ./state { State, predate }
 
 // Whether a filing's standing has to change, given whether it fits the calendar.
@@ -29,8 +27,13 @@ fn fits(coverage: Coverage, calendar: Calendar, code: Str, periods: Set<Span>) -
   periods.has(coverage.span) and calendar.coverage(code, coverage.span) == coverage
 }
 
-fn out_of_step_for(state: State, calendar: Calendar, code: Str) -> List<Text> {
-  proved require are_whole_families(calendar.records().companies, state.companies.contents())
+fn out_of_step_for(
+  state: State,
+  change: CompanyChange,
+  calendar: Calendar,
+  code: Str,
+) -> List<Text> {
+  proved require change.has_its_reach(state)
   claim every id: Text {
     if state.filings.row(id) is some(filing) and filing.is_by(code, calendar.roster.report_code) {
       if filing.standing is :current and not calendar.records().has_return(filing.coverage) {
@@ -75,8 +78,7 @@ fn out_of_step_for(state: State, calendar: Calendar, code: Str) -> List<Text> {
     }
 
     // What was filed for a deleted member doesn't count for the next company with its code.
-    if filing.standing is :current
-        or not state.lists_deleted_member(id, filing, calendar.roster.companies) {
+    if filing.standing is :current or not state.lists_deleted_member(id, filing, change) {
       ids.push(id)
     }
   }
@@ -84,23 +86,22 @@ fn out_of_step_for(state: State, calendar: Calendar, code: Str) -> List<Text> {
   ids
 }
 
-// Whether those of `before` that were removed have left no members or filings.
-spec fn are_cleanly_removed(state: State, before: Map<Text, Company>) -> Bool {
+// Whether the companies that a change removed have left no members or filings.
+spec fn are_cleanly_removed(state: State, change: CompanyChange) -> Bool {
   every code: Text {
-    if before.has(code) and not state.companies.contents().has(code) {
+    if change.before.has(code) and not state.companies.contents().has(code) {
       has_no_members(code, state.companies.contents()) and not state.has_filings(code)
     }
   }
 }
 
-// Whether a current filing agreed with the records while some companies were as `before`, and no
-// longer does. It says nothing of a removal that `State.rules` refuses anyway.
-spec fn is_newly_contradicted(state: State, id: Str, before: Map<Text, Company>) -> Bool {
-  earlier = state.companies.contents().union(SpecMap.of(before))
-  are_cleanly_removed(state, before)
+// Whether a current filing agreed with the records before a change, and no longer does. It says
+// nothing of a removal that `State.rules` refuses anyway.
+spec fn is_newly_contradicted(state: State, id: Str, change: CompanyChange) -> Bool {
+  are_cleanly_removed(state, change)
     and state.filings.row(id) is some(filing)
     and filing.standing is :current
-    and is_return(filing.coverage, state.reports.contents(), earlier)
+    and is_return(filing.coverage, state.reports.contents(), change.office_before(state))
     and not state.agrees_with(filing.coverage)
 }
 
@@ -112,60 +113,13 @@ spec fn may_change_standing(state: State, id: Str) -> Bool {
       and predate(state.companies.contents(), filing.coverage.members, id))
 }
 
-// Those of the changed companies that are still on record. Their former parents count too, since
-// they may just have left those families.
-fn affected_by(state: State, before: Map<Text, Company>) -> List<Text> {
-  claim every code: Text {
-    if before.get(code) is some(company) {
-      (result.has(code) or not state.companies.contents().has(code))
-        and every each in company.memberships { result.has(each.parent) or before.has(each.parent) }
-    }
-  }
-
-  var codes = Set<Text>()
-  for code, company in before {
-    invariant every done: Text {
-      if before.get(done) is some(record) and not _rest.has(done) {
-        codes.has(done) and every each in record.memberships { codes.has(each.parent) }
-      }
-    }
-
-    codes.add(code)
-    codes.extend(company.memberships.map(membership => membership.parent))
-  }
-
-  codes.keys().filter(code => state.companies.has(code) or not before.has(code))
-}
-
-// Whether `part` has the whole families, past and present, of the companies in `before`.
-pub spec fn is_reach(part: Companies, all: Companies, before: Map<Text, Company>) -> Bool {
-  are_whole_families(part, all) and every code: Text {
-    if before.get(code) is some(company) {
-      (part.has(code) or not all.has(code))
-        and every each in company.memberships { part.has(each.parent) or before.has(each.parent) }
-    }
-  }
-}
-
-// Returns the companies whose returns a change can have reached. `before` has those that it edited
-// or removed, as they were.
-pub fn reached_by(state: State, before: Map<Text, Company>) -> Map<Text, Company> {
-  claim is_reach(SpecMap.of(result), state.companies.contents(), before)
-
-  state.families(affected_by(state, before))
-}
-
-// Returns the filings whose standing is wrong after that change, which reached `companies`.
-pub fn out_of_step(
-  state: State,
-  before: Map<Text, Company>,
-  companies: Map<Text, Company>,
-) -> Set<Text> {
-  proved require is_reach(SpecMap.of(companies), state.companies.contents(), before)
+// Returns the filings whose standing is wrong after a change.
+pub fn out_of_step(state: State, change: CompanyChange) -> Set<Text> {
+  proved require change.has_its_reach(state)
 
   // It has each current filing that the change has contradicted, anywhere in the office.
   claim every id: Text {
-    if is_newly_contradicted(state, id, before) { result.has(id) }
+    if is_newly_contradicted(state, id, change) { result.has(id) }
   }
 
   // One that needs amending is only there if it agrees with the records again, and has no deleted
@@ -182,21 +136,21 @@ pub fn out_of_step(
     }
 
     invariant every id: Text {
-      if is_newly_contradicted(state, id, before)
+      if is_newly_contradicted(state, id, change)
           and reports[..done].any(((each, _)) => state.filings.row(id)?.coverage.report == each) {
         ids.has(id)
       }
     }
 
     spec office = Records { report_code, report, companies: state.companies.contents() }
-    proof family_is_enough(office, SpecMap.of(companies))
-    proof if are_cleanly_removed(state, before) {
-      change_stays_in_family(office, SpecMap.of(companies), SpecMap.of(before))
+    proof family_is_enough(office, SpecMap.of(change.reached))
+    proof if are_cleanly_removed(state, change) {
+      change_stays_in_family(office, SpecMap.of(change.reached), SpecMap.of(change.before))
     }
 
     spec earlier_ids = ids
-    calendar = Calendar(report_code, report, companies)
-    for filer, _ in companies {
+    calendar = Calendar(report_code, report, change.reached)
+    for filer, _ in change.reached {
       invariant every id: Text {
         if ids.has(id) { may_change_standing(state, id) }
       }
@@ -206,7 +160,7 @@ pub fn out_of_step(
       }
 
       invariant every id: Text {
-        if is_newly_contradicted(state, id, before)
+        if is_newly_contradicted(state, id, change)
             and state.filings.row(id) is some(filing)
             and filing.coverage.report == report_code
             and not _rest.has(filing.coverage.company) {
@@ -214,9 +168,8 @@ pub fn out_of_step(
         }
       }
 
-      // A change reaches other companies only through a group's returns.
-      if before.has(filer) or report.consolidated {
-        ids.extend(out_of_step_for(state, calendar, filer))
+      if change.may_alter(filer, report) {
+        ids.extend(out_of_step_for(state, change, calendar, filer))
       }
     }
   }
@@ -239,18 +192,17 @@ pub data Findings { raised: List<Text> = [], withdrawn: List<Text> = [] }
 pub fn review_filings(
   edit state: State,
   edit tx: Tx,
+  change: CompanyChange,
   cause: Cause,
-  before: Map<Text, Company>,
-  companies: Map<Text, Company>,
 ) -> Findings {
-  proved require is_reach(SpecMap.of(companies), state.companies.contents(), before)
+  proved require change.has_its_reach(state)
   claim identical(state.reports, old state.reports)
     and identical(state.companies, old state.companies)
   claim every id: Text {
     if state.filings.row(id) is some(filing) and filing.standing is :current {
       state.agrees_with(filing.coverage)
         or ((old state).filings.row(id) == filing
-          and not is_newly_contradicted(old state, id, before))
+          and not is_newly_contradicted(old state, id, change))
     }
   }
 
@@ -258,7 +210,7 @@ pub fn review_filings(
   claim every id: Text { is_restated(old state, id, state.filings.row(id)) }
 
   var findings = Findings {}
-  ids = out_of_step(state, before, companies)
+  ids = out_of_step(state, change)
   for id in ids {
     invariant every each: Text { is_restated(old state, each, state.filings.row(each)) }
     invariant every each: Text {
@@ -270,7 +222,7 @@ pub fn review_filings(
         (old state).agrees_with(row.coverage)
           or _rest.has(each)
           or ((old state).filings.row(each) == row
-            and not is_newly_contradicted(old state, each, before))
+            and not is_newly_contradicted(old state, each, change))
       }
     }
 

@@ -5,6 +5,7 @@ import server/store
 import ./access { partner_role }
 import ./amendment { Amendment }
 import ./company { Company, max_companies }
+import ./company_change { CompanyChange }
 import ./days { Day }
 import ./extension { Extension, Grant }
 import ./filing { Coverage, Filing, Share, Stamp }
@@ -172,20 +173,15 @@ pub spec fn predate(companies: Companies, members: [Share], id: Str) -> Bool {
 }
 
 // Whether the filing `id` lists a member that has since been deleted, even if another company has
-// that code now. One change can ask this of hundreds of filings with hundreds of members, so pass
-// the group as `at_hand`. Any other member's record is copied from the store.
-pub fn State.lists_deleted_member(
-  self,
-  id: Str,
-  filing: Filing,
-  at_hand: Map<Text, Company>,
-) -> Bool {
-  claim if are_whole_families(SpecMap.of(at_hand), @companies.contents()) {
+// that code now. One change can ask this of hundreds of filings with hundreds of members, so only a
+// member that it didn't reach is copied from the store.
+pub fn State.lists_deleted_member(self, id: Str, filing: Filing, change: CompanyChange) -> Bool {
+  claim if are_whole_families(SpecMap.of(change.reached), @companies.contents()) {
     result == not predate(@companies.contents(), filing.coverage.members, id)
   }
 
   filing.coverage.members.any(share => {
-    if at_hand.get(share.company) is some(member) { return member.entry_id > id }
+    if change.reached.get(share.company) is some(member) { return member.entry_id > id }
     entry_id = @companies.get(share.company)?.entry_id else return true
     entry_id > id
   })
@@ -391,13 +387,12 @@ pub State is saved_state.Stored {
     proved require kept_nothing_left
 
     // They're reviewed together, so that a group is gone through once however many of it changed.
-    changed = changed_companies(before, after)
-    reached = review.reached_by(after, changed)
+    change = CompanyChange(after, changed_companies(before, after))
 
     is_for_same_members = filings.all_changes(before.filings, (id, old_filing, new_filing) => {
       if old_filing is none { return true }
       later = new_filing else return true
-      later.standing is not :current or not after.lists_deleted_member(id, later, reached)
+      later.standing is not :current or not after.lists_deleted_member(id, later, change)
     })
 
     kept_same_members =
@@ -447,7 +442,7 @@ pub State is saved_state.Stored {
 
     tx.guard_rule("an amendment begins open, ends once, and is kept", ends_once)
 
-    is_reviewed = changed.is_empty() or review.out_of_step(after, changed, reached).is_empty()
+    is_reviewed = change.before.is_empty() or review.out_of_step(after, change).is_empty()
     tx.guard_rule("a change that contradicts a filing marks it for amending", is_reviewed)
 
     // A pair can be broken from either side.

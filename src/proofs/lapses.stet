@@ -1,10 +1,10 @@
 // Why the schedules of a change's families show all that it made lapse.
 part of lapses
 
-// Whether those of `before` that were removed have left no members or extensions.
-spec fn leaves_nothing(state: State, before: Map<Text, Company>) -> Bool {
+// Whether the companies that a change removed have left no members or extensions.
+pub spec fn leaves_nothing(state: State, change: CompanyChange) -> Bool {
   every code: Text {
-    if before.has(code) and not state.companies.contents().has(code) {
+    if change.before.has(code) and not state.companies.contents().has(code) {
       has_no_members(code, state.companies.contents()) and not state.is_held(code)
     }
   }
@@ -26,17 +26,18 @@ spec fn are_right(reshaped: Reshaped, earlier: Companies, state: State) -> Bool 
 
 proof fn families_are_enough(
   state: State,
-  before: Map<Text, Company>,
+  change: CompanyChange,
   earlier: Records,
   later: Records,
 ) {
   spec all = state.companies.contents()
-  spec was = all.union(SpecMap.of(before))
+  spec was = change.office_before(state)
 
-  require leaves_nothing(state, before), is_reach(later.companies, all, before)
+  require leaves_nothing(state, change), change.has_its_reach(state)
+  require later.companies == SpecMap.of(change.reached)
   require state.reports.row(later.report_code) == later.report
   require earlier.report_code == later.report_code, earlier.report == later.report
-  require earlier.companies == later.companies.union(SpecMap.of(before))
+  require earlier.companies == later.companies.union(SpecMap.of(change.before))
 
   claim every target: Target {
     if target.report == later.report_code and later.companies.has(target.company) {
@@ -52,14 +53,14 @@ proof fn families_are_enough(
         and is_lost(was, state, target)
         and is_extended(state, target) {
       later.companies.has(target.company)
-        and (before.has(target.company) or later.report.consolidated)
+        and (change.before.has(target.company) or later.report.consolidated)
     }
   }
 
   office = Records { ..later, companies: all }
   family_is_enough(office, later.companies)
   family_is_enough(Records { ..earlier, companies: was }, earlier.companies)
-  change_stays_in_family(office, later.companies, SpecMap.of(before))
+  change_stays_in_family(office, later.companies, SpecMap.of(change.before))
 }
 
 proof fn reshaped_is_enough(reshaped: Reshaped, earlier: Companies, state: State) {
