@@ -5,10 +5,10 @@ import ./calendar { Calendar }
 import ./days { Day, Span }
 import ./extension { Target }
 import ./filing { Coverage }
-import ./grants { Grants }
+import ./own_returns { own_returns }
 import ./proofs/families { are_whole_families, family_is_enough }
 import ./records { Records, times_listed }
-import ./returns { falls_to_amendment, period_is_found, returns_of }
+import ./returns { falls_to_amendment, period_is_found }
 import ./roster { Roster, has_day }
 import ./state { State }
 import ./submissions { is_left_to }
@@ -102,7 +102,7 @@ fn filings_of(state: State, roster: Roster, company: Str, days: [Span], today: D
   through = filed.map(((_, span)) => span.end).max() else return []
   calendar = Calendar(report, roster.report, roster.companies)
   prove identical(calendar.records(), roster.records())
-  own = returns_of(state, calendar, Grants(state, report, [company]), company, through, today)
+  own = own_returns(state, calendar, company, through, today)
 
   // A return that's left to one of those filings begins by `through`, so it was cut.
   prove every span: Span {

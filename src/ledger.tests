@@ -5,19 +5,18 @@ import server/saved_state { Tx }
 import ./access { partner_role }
 import ./agenda { Item, Place, Search }
 import ./amendment { Amendment, Cause }
-import ./calendar { Calendar }
 import ./deadline { DeadlineRule }
 import ./extension { Deadline, Extension, ExtensionRule, Grant, Target }
 import ./extension_checks
 import ./filing { Coverage, Retraction, Stamp, Submission }
-import ./grants { Grants }
 import ./lapses
 import ./model {
   Change, Shape, When, Which, Who, all_returns, apply, counted_deadline, first_state, is_in,
   last_day, reenter,
 }
+import ./own_returns { Family, own_returns }
 import ./report { Revision, Terms }
-import ./returns { Return, Status, returns_of }
+import ./returns { Return, Status }
 import ./samples { day, terms }
 import ./state { State }
 import ./submissions
@@ -366,12 +365,9 @@ test "what needs amending and what was missed agree with the model" (
 fn real_returns(state: State, today: Int) -> List<(Target, Return)> {
   var found = List<(Target, Return)>()
   for which in Which.all {
-    report = state.report(which.name)
     for who in Who.all {
-      companies = state.families([who.name])
-      calendar = Calendar(which.name, report, companies)
-      grants = Grants(state, which.name, [who.name])
-      for each in returns_of(state, calendar, grants, who.name, last_day, today) {
+      family = Family(state, who.name, which.name)
+      for each in own_returns(state, family.calendar(), who.name, last_day, today) {
         found.push((Target { company: who.name, report: which.name, span: each.span }, each))
       }
     }

@@ -2,15 +2,12 @@
 import error
 import server/saved_state { Tx }
 import ./amendment { Amendment }
-import ./calendar { Calendar }
 import ./days { Day, Span }
 import ./extension { Target }
 import ./filing { Coverage, Filing, Retraction, Share, Stamp, Submission }
-import ./grants { Grants }
-import ./proofs/families { family_is_enough }
-import ./records { Records }
+import ./own_returns { Family, own_returns }
 import ./returns {
-  covers, falls_to_amendment, files, is_accounted_for, is_unfiled, period_is_found, returns_of,
+  covers, falls_to_amendment, files, is_accounted_for, is_unfiled, period_is_found,
 }
 import ./state { State }
 
@@ -23,15 +20,9 @@ pub fn file(state: State, coverage: Coverage, submission: Submission, today: Day
 
   Coverage { company, span, .. } = coverage
   state.check_known(company, coverage.report)
-  report = state.report(coverage.report)
-  companies = state.families([company])
-  calendar = Calendar(coverage.report, report, companies)
-  proof family_is_enough(
-    Records { report_code: coverage.report, report, companies: state.companies.contents() },
-    SpecMap.of(companies),
-  )
-  grants = Grants(state, coverage.report, [company])
-  named = returns_of(state, calendar, grants, company, span.start, today)
+  family = Family(state, company, coverage.report)
+  calendar = family.calendar()
+  named = own_returns(state, calendar, company, span.start, today)
       .last_where(each => each.span == span)
     else fail error.conflict("the company doesn't file for that period", code: "unknown_period")
   if named.status is :needs_amending {
@@ -77,15 +68,9 @@ pub fn corrections(state: State, filing: Filing, today: Day) -> List<Coverage> {
   }
 
   Coverage { company, span, .. } = filing.coverage
-  report = state.report(filing.coverage.report)
-  companies = state.families([company])
-  calendar = Calendar(filing.coverage.report, report, companies)
-  proof family_is_enough(
-    Records { report_code: filing.coverage.report, report, companies: state.companies.contents() },
-    SpecMap.of(companies),
-  )
-  grants = Grants(state, filing.coverage.report, [company])
-  own = returns_of(state, calendar, grants, company, span.end, today)
+  family = Family(state, company, filing.coverage.report)
+  calendar = family.calendar()
+  own = own_returns(state, calendar, company, span.end, today)
   prove every coverage: Coverage {
     if state.agrees_with(coverage) and covers(filing, Target.of(coverage)) {
       any each in own { each.span == coverage.span }

@@ -7,8 +7,8 @@ import server/verbs { Verbs }
 import /src/access { Clerk }
 import /src/calendar { Calendar }
 import /src/days { GivenDate, date_of }
-import /src/grants { Grants }
-import /src/returns { Return, Status, returns_of }
+import /src/own_returns { Family, own_returns }
+import /src/returns { Return, Status }
 import /src/roster { Duty }
 import /src/state { database }
 import /src/succession { responsible_for }
@@ -58,16 +58,14 @@ fn list_periods(_: Clerk, request: Request, code: Str, report: Str, wanted: Wind
   usual_end = max(date_of(now), wanted.from else date_of(now))
   window = given_span(wanted.from, wanted.through else usual_end)
   database.read(request, state => {
-    definition = error.found(state.reports.get(report))
-    if not state.companies.has(code) { fail error.not_found() }
-    companies = state.families([code])
-    calendar = Calendar(report, definition, companies)
+    if not state.reports.has(report) or not state.companies.has(code) { fail error.not_found() }
+    family = Family(state, code, report)
+    calendar = family.calendar()
     var periods = List<PeriodView>(), returns_by_filer = Map<Text, List<Return>>()
     for period in calendar.periods(code, window.end) {
       if period.span.end < window.start { continue }
       filer_returns = returns_by_filer.get_or_insert_by(period.filer, () => {
-        grants = Grants(state, report, [period.filer])
-        returns_of(state, calendar, grants, period.filer, window.end, now)
+        own_returns(state, calendar, period.filer, window.end, now)
       })
 
       periods.push(view(calendar, code, period, filer_returns))
