@@ -2,23 +2,15 @@
 part proofs/group_amendments
 
 import ./calendar { Calendar }
+import ./corrections { asks_for, periods_to_amend }
 import ./days { Day, Span }
 import ./extension { Target }
 import ./filing { Coverage }
-import ./own_returns { own_returns }
 import ./proofs/families { are_whole_families, family_is_enough }
 import ./records { Records, times_listed }
-import ./returns { falls_to_amendment, period_is_found }
+import ./returns { falls_to_amendment }
 import ./roster { Roster, has_day }
 import ./state { State }
-import ./submissions { is_left_to }
-
-// Whether the filing `id` has an open amendment, which has to file this period if it's a return.
-spec fn asks_for(state: State, id: Str, target: Target) -> Bool {
-  state.filings.row(id) is some(filing)
-    and filing.standing is :needs_amending(_)
-    and is_left_to(state, filing, target)
-}
 
 // Whether this is another company's return, and lists one of `members`.
 spec fn is_for_member(state: State, coverage: Coverage, members: Set<Text>) -> Bool {
@@ -77,7 +69,7 @@ pub fn filings_to_amend(state: State, members: Set<Text>, today: Day) -> Set<Tex
         }
       }
 
-      ids.extend(filings_of(state, roster, filer, days, today))
+      ids.extend(filings_asking_for(state, roster, filer, days, today))
     }
   }
 
@@ -86,7 +78,13 @@ pub fn filings_to_amend(state: State, members: Set<Text>, today: Day) -> Set<Tex
 
 // Returns those of one filer's that ask for a return with any of these days. There can be hundreds,
 // so this works out its returns just once.
-fn filings_of(state: State, roster: Roster, company: Str, days: [Span], today: Day) -> List<Text> {
+fn filings_asking_for(
+  state: State,
+  roster: Roster,
+  company: Str,
+  days: [Span],
+  today: Day,
+) -> List<Text> {
   claim every id: Text {
     every span: Span {
       if roster.records().is_period(company, span, company)
@@ -102,34 +100,15 @@ fn filings_of(state: State, roster: Roster, company: Str, days: [Span], today: D
   through = filed.map(((_, span)) => span.end).max() else return []
   calendar = Calendar(report, roster.report, roster.companies)
   prove identical(calendar.records(), roster.records())
-  own = own_returns(state, calendar, company, through, today)
-
-  // A return that's left to one of those filings begins by `through`, so it was cut.
-  prove every span: Span {
-    if span.start <= through and roster.records().is_period(company, span, company) {
-      any each in own { each.span == span }
-    }
-  } by {
-    prove calendar.records().filer(company, span.start) == company
-    period_is_found(calendar.records(), company, span, own)
-  }
-
-  prove every id: Text {
-    every each in own {
-      if asks_for(state, id, Target { company, report, span: each.span }) {
-        each.status is :needs_amending
-      }
-    }
-  }
-
-  waiting = own.filter(each => each.status is :needs_amending and each.span.overlaps_any(days))
+  waiting = periods_to_amend(state, calendar, company, through, today)
+    .filter(each => each.overlaps_any(days))
   var ids = List<Text>()
   for at, (id, span) in filed {
     invariant every entry in filed[..at] {
-      if waiting.any(each => falls_to_amendment(each.span, entry.1)) { ids.has(entry.0) }
+      if waiting.any(each => falls_to_amendment(each, entry.1)) { ids.has(entry.0) }
     }
 
-    if waiting.any(each => falls_to_amendment(each.span, span)) { ids.push(id) }
+    if waiting.any(each => falls_to_amendment(each, span)) { ids.push(id) }
   }
 
   ids

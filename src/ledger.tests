@@ -5,6 +5,7 @@ import server/saved_state { Tx }
 import ./access { partner_role }
 import ./agenda { Item, Place, Search }
 import ./amendment { Amendment, Cause }
+import ./corrections { corrections }
 import ./deadline { DeadlineRule }
 import ./extension { Deadline, Extension, ExtensionRule, Grant, Target }
 import ./extension_checks
@@ -380,7 +381,7 @@ fn check_nothing_is_lost(state: State) {
   asked_for = state.amendments
     .all_with_key(it => it.progress, "open")
     .values()
-    .flat_map(open => submissions.corrections(state, state.filing(open.filing), long_after))
+    .flat_map(open => corrections(state, state.filing(open.filing), long_after))
     .map(target_of)
   waiting = real_returns(state, long_after)
     .filter(((_, each)) => each.status is :needs_amending)

@@ -190,7 +190,7 @@ pub fn returns_of(
   if periods.is_empty() { return [] }
 
   report = calendar.roster.report_code
-  filings = filings_of(state, code, report)
+  filings = all_on_file(state, code, report)
   returns = periods.map(span => {
     target = Target { company: code, report, span }
     each = assess(span, grants.deadline(calendar.roster.report, target), today, filings)
@@ -260,13 +260,13 @@ pub fn outstanding(
 pub fn is_accounted_for(state: State, target: Target) -> Bool {
   claim result == not is_unfiled(state, target)
 
-  filings_of(state, target.company, target.report).any(filing => match filing.status {
+  all_on_file(state, target.company, target.report).any(filing => match filing.status {
     :filed_on(_) | :amended => filing.span == target.span
     :needs_amending => falls_to_amendment(target.span, filing.span)
   })
 }
 
-fn filings_of(state: State, company: Str, report: Str) -> List<OnFile> {
+fn all_on_file(state: State, company: Str, report: Str) -> List<OnFile> {
   claim are_on_file(state, company, report, result)
 
   var filings = List<OnFile>()

@@ -2,13 +2,12 @@
 import error
 import server/saved_state { Tx }
 import ./amendment { Amendment }
+import ./corrections { corrections }
 import ./days { Day, Span }
 import ./extension { Target }
 import ./filing { Coverage, Filing, Retraction, Share, Stamp, Submission }
 import ./own_returns { Family, own_returns }
-import ./returns {
-  covers, falls_to_amendment, files, is_accounted_for, is_unfiled, period_is_found,
-}
+import ./returns { covers, is_accounted_for, is_unfiled }
 import ./state { State }
 
 // The clerk says exactly what the return covered. So if the calendar has changed since they looked,
@@ -42,62 +41,6 @@ pub fn file(state: State, coverage: Coverage, submission: Submission, today: Day
   }
 
   Filing { coverage, submission }
-}
-
-pub spec fn is_left_to(state: State, filing: Filing, target: Target) -> Bool {
-  covers(filing, target) and every id: Text { not files(state, id, target) }
-}
-
-// Returns the unfiled returns that have to replace a contradicted filing. There are none if its
-// days have all become another company's duty, or nobody's, or part of a period that ends later.
-pub fn corrections(state: State, filing: Filing, today: Day) -> List<Coverage> {
-  claim every coverage in result {
-    state.agrees_with(coverage) and is_left_to(state, filing, Target.of(coverage))
-  }
-
-  // No return that has left the due and missed lists for this filing's amendment is lost.
-  claim every id: Text {
-    every coverage: Coverage {
-      if state.filings.row(id) == filing
-          and filing.standing is :needs_amending(_)
-          and state.agrees_with(coverage)
-          and is_left_to(state, filing, Target.of(coverage)) {
-        result.any(each => each.span == coverage.span)
-      }
-    }
-  }
-
-  Coverage { company, span, .. } = filing.coverage
-  family = Family(state, company, filing.coverage.report)
-  calendar = family.calendar()
-  own = own_returns(state, calendar, company, span.end, today)
-  prove every coverage: Coverage {
-    if state.agrees_with(coverage) and covers(filing, Target.of(coverage)) {
-      any each in own { each.span == coverage.span }
-    }
-  } by {
-    prove calendar.records().has_return(coverage)
-    prove calendar.records().is_period(company, coverage.span, company)
-    period_is_found(calendar.records(), company, coverage.span, own)
-  }
-
-  prove every id: Text {
-    every each in own {
-      if state.filings.row(id) == filing
-          and filing.standing is :needs_amending(_)
-          and is_left_to(state, filing, Target {
-            company,
-            report: filing.coverage.report,
-            span: each.span,
-          }) {
-        each.status is :needs_amending
-      }
-    }
-  }
-
-  own
-    .filter(each => each.status is :needs_amending and falls_to_amendment(each.span, span))
-    .map(each => calendar.coverage(company, each.span))
 }
 
 // Completes an amendment, which replaces its filing with its corrections. As in `file`, the clerk

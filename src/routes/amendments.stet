@@ -6,6 +6,7 @@ import server/http { Request, Response }
 import server/verbs { Verbs }
 import /src/access { Clerk }
 import /src/amendment { Amendment, Cause, Progress }
+import /src/corrections { corrections }
 import /src/days { GivenDate, date_of }
 import /src/filing { Coverage, Stamp, Submission, stamp }
 import /src/group_amendments
@@ -104,8 +105,7 @@ fn show(_: Clerk, request: Request, id: Str) -> AmendmentView {
     amendment = error.found(state.amendments.get(id))
     var shown = view(state, id, amendment)
     if amendment.outcome is :open {
-      shown.returns =
-        submissions.corrections(state, state.filing(amendment.filing), now).map(return_view)
+      shown.returns = corrections(state, state.filing(amendment.filing), now).map(return_view)
     }
 
     shown
