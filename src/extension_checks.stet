@@ -1,9 +1,9 @@
 // Checks a new extension against the calendar and the reports' rules.
 import error
-import ./calendar { Calendar }
-import ./days { Day, Span }
+import ./days { Day }
 import ./extension { Deadline, Extension, Refusal, Target, refusal }
 import ./grants { Grants }
+import ./schedule { Schedules }
 import ./state { State }
 
 // Returns the deadline that each target names, or none if it's no longer a return, or never was.
@@ -17,38 +17,19 @@ fn find_deadlines(state: State, targets: [Target]) -> List<Deadline?> {
   }
 
   codes = targets.map(target => target.company)
-  companies = state.families(codes)
+  var schedules = Schedules()
   var deadlines = List.filled<Deadline?>(targets.size, none)
   for report_code in Set.of(targets.map(target => target.report)) {
     report = state.report(report_code)
-    calendar = Calendar(report_code, report, companies)
     grants = Grants(state, report_code, codes)
-    var periods_by_filer = Map<Text, List<Span>>()
     for at, target in targets {
-      if target.report != report_code { continue }
-      periods = periods_by_filer.get_or_insert_by(target.company, () => {
-        calendar.own_periods(target.company, latest_start(targets, target))
-      })
-
-      if periods.has(target.span) { deadlines[at] = grants.deadline(report, target) }
+      if target.report == report_code and schedules.has(state, target) {
+        deadlines[at] = grants.deadline(report, target)
+      }
     }
   }
 
   deadlines
-}
-
-// The first day of the latest period that's named for the same company and report as `target`.
-fn latest_start(targets: [Target], target: Target) -> Day {
-  var latest = target.span.start
-  for other in targets {
-    if other.span.start > latest
-        and other.company == target.company
-        and other.report == target.report {
-      latest = other.span.start
-    }
-  }
-
-  latest
 }
 
 table reason_for(refused: Refusal) -> Literal {

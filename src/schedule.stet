@@ -1,7 +1,11 @@
 // Says whether a span is one of a company's returns, without cutting all the periods before it.
+import ./company { Company }
 import ./cycle { Cycle }
 import ./days { Span }
+import ./extension { Target }
+import ./report { Report }
 import ./roster { Roster }
+import ./state { State }
 
 // What one company's returns for one report depend on.
 pub type Schedule {
@@ -47,4 +51,28 @@ pub fn Schedule.has(self, span: Span) -> Bool {
       and (span.start == run.start or @cycle.end_from(span.start - 1) < span.start)
       and span.end == min(@cycle.end_from(span.start), run.end)
   })
+}
+
+// Tests many targets against the stored records. A request can name thousands, so this loads each
+// family and report, and works out each company's runs, only the first time that they're needed.
+pub type Schedules {
+  companies: Map<Text, Company> = Map(),
+  reports: Map<Text, Report> = Map(),
+  runs: Map<(Text, Text), List<Span>> = Map(),  // by company and report
+}
+
+pub fn Schedules.new() -> Schedules { Schedules {} }
+
+// Whether a target names one of its company's returns. Its company and report have to be on record,
+// and `state` has to be the same in every call.
+pub fn Schedules.has(edit self, state: State, target: Target) -> Bool {
+  Target { company, report: report_code, span } = target
+  if not @companies.has(company) {
+    for code, record in take state.families([company]) { @companies[code] = record }
+  }
+
+  report = @reports.get_or_insert_by(report_code, () => state.report(report_code))
+  roster = Roster { report_code, report, companies: @companies }
+  runs = @runs.get_or_insert_by((company, report_code), () => Schedule(roster, company).runs)
+  Schedule { runs, cycle: roster.cycle(company) }.has(span)
 }
