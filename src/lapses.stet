@@ -1,4 +1,4 @@
-// Finds the extended deadlines that have lapsed, because their periods were reshaped.
+// Finds the extensions that a change to a company has made lapse, by reshaping their periods.
 part proofs/lapses
 
 import ./company_change { CompanyChange }
@@ -9,30 +9,6 @@ import ./records { Companies, Records, applies }
 import ./roster { Roster }
 import ./schedule { Schedule }
 import ./state { State }
-
-// Returns whether each deadline of each of these extensions has lapsed.
-pub fn marks(state: State, ids: [Text]) -> List<List<Bool>> {
-  var named = Set<(Text, Text)>()
-  for id in ids {
-    named.extend(
-      state.extension(id).grants.map(grant => (grant.target.company, grant.target.report))
-    )
-  }
-
-  companies = state.families(named.keys().map(((code, _)) => code))
-  reports = state.reports.all().to_map()
-  var schedules = Map<(Text, Text), Schedule>()
-  for (code, report_code) in named {
-    report = reports.get(report_code) else panic("a row names a report that isn't stored")
-    schedules[(code, report_code)] = Schedule(Roster { report_code, report, companies }, code)
-  }
-
-  ids.map(id => state.extension(id).grants.map(grant => {
-    Target { company, report, span } = grant.target
-    schedule = schedules.get((company, report)) else panic("each that's named has a schedule")
-    not schedule.has(span)
-  }))
-}
 
 // Whether a target applied while the companies were as `earlier`, and no longer does.
 spec fn is_lost(earlier: Companies, state: State, target: Target) -> Bool {

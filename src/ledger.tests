@@ -10,7 +10,6 @@ import ./deadline { DeadlineRule }
 import ./extension { Deadline, Extension, ExtensionRule, Grant, Target }
 import ./extension_checks
 import ./filing { Coverage, Retraction, Stamp, Submission }
-import ./lapses
 import ./model {
   Change, Shape, When, Which, Who, all_returns, apply, counted_deadline, first_state, is_in,
   last_day, reenter,
@@ -19,6 +18,7 @@ import ./own_returns { Family, own_returns }
 import ./report { Revision, Terms }
 import ./returns { Return, Status }
 import ./samples { day, terms }
+import ./schedule { Schedules }
 import ./state { State }
 import ./submissions
 
@@ -244,8 +244,11 @@ fn Ledger.recut(edit self, state: State, lapsed: [Text]) {
       })
       .sorted()
 
-  expect lapses.marks(state, @extensions.keys())
-    == @extensions.map((_, grants) => grants.map(grant => not now.has(grant.target)))
+  var schedules = Schedules()
+  for id, grants in @extensions {
+    expect state.extension(id).grants.map(grant => schedules.has(state, grant.target))
+      == grants.map(grant => now.has(grant.target))
+  }
 }
 
 fn Ledger.reenter(edit self, edit state: State, edit tx: Tx, who: Who) {

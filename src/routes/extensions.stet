@@ -9,9 +9,9 @@ import /src/days { GivenDate, date_of }
 import /src/extension { Extension, Grant, Target }
 import /src/extension_checks
 import /src/filing { Retraction, Stamp, stamp }
-import /src/lapses
 import /src/names { Code, Remark }
-import /src/state { State, database }
+import /src/schedule { Schedules }
+import /src/state { database }
 import /src/today { today }
 import ./filings { Reason }
 import ./paging { Paging }
@@ -30,13 +30,13 @@ data GrantView {
   start: time.Date,
   end: time.Date,
   until: time.Date,
-  lapsed: Bool? = none,
+  lapsed: Bool?,
 }
 
-fn grant_view(grant: Grant) -> GrantView {
+fn grant_view(grant: Grant, lapsed: Bool?) -> GrantView {
   Target { company, report, span } = grant.target
   (start, end) = (date_of(span.start), date_of(span.end))
-  GrantView { company, report, start, end, until: date_of(grant.until) }
+  GrantView { company, report, start, end, until: date_of(grant.until), lapsed }
 }
 
 data ExtensionView is Json {
@@ -48,17 +48,11 @@ data ExtensionView is Json {
   revoked: Retraction?,
 }
 
-fn view(id: Str, extension: Extension) -> ExtensionView {
+// The reply to a write leaves out whether each deadline has lapsed.
+fn view(id: Str, extension: Extension, has_lapsed: fn(Target) -> Bool?) -> ExtensionView {
   Extension { grants, requested_on, reason, recorded, revoked } = extension
-  deadlines = grants.map(grant_view)
+  deadlines = grants.map(grant => grant_view(grant, has_lapsed(grant.target)))
   ExtensionView { id, deadlines, requested_on: date_of(requested_on), reason, recorded, revoked }
-}
-
-// Has each deadline say whether it has lapsed, because its period was reshaped.
-fn mark_lapses(state: State, edit views: [ExtensionView]) {
-  for at, marks in lapses.marks(state, views.map(each => each.id)) {
-    for place, edit deadline in views[at].deadlines { deadline.lapsed = marks[place] }
-  }
 }
 
 data ExtensionPage is Json { extensions: List<ExtensionView>, next: Text? }
@@ -67,17 +61,19 @@ fn list(_: Clerk, request: Request, code: Str, paging: Paging) -> ExtensionPage 
   database.read(request, state => {
     if not state.companies.has(code) { fail error.not_found() }
     rows = state.extensions.all_with_key(it => it.company, code)
-    var page = rows.page(paging.cursor, paging.limit, (id, extension) => view(id, extension))
-    mark_lapses(state, edit page.items)
+    var schedules = Schedules()
+    page = rows.page(paging.cursor, paging.limit, (id, extension) => {
+      view(id, extension, target => not schedules.has(state, target))
+    })
+
     ExtensionPage { extensions: page.items, next: page.next }
   })
 }
 
 fn show(_: Clerk, request: Request, id: Str) -> ExtensionView {
   database.read(request, state => {
-    var shown = [view(id, error.found(state.extensions.get(id)))]
-    mark_lapses(state, edit shown)
-    shown[0]
+    var schedules = Schedules()
+    view(id, error.found(state.extensions.get(id)), target => not schedules.has(state, target))
   })
 }
 
@@ -98,7 +94,7 @@ fn create(caller: Clerk, request: Request, new: NewExtension) -> Response {
     extension_checks.check(state, extension, now)
     id = tx.new_id()
     state.extensions.insert(id, extension)
-    Created(view(id, extension)).respond()
+    Created(view(id, extension, _ => none)).respond()
   })
 }
 
@@ -111,6 +107,6 @@ fn revoke(caller: Clerk, request: Request, id: Str, given: Reason) -> Response {
 
     extension.revoked = Retraction { reason: given.reason, recorded: stamp(tx) }
     state.extensions.put(id, extension)
-    http.json_of(200, view(id, extension))
+    http.json_of(200, view(id, extension, _ => none))
   })
 }
