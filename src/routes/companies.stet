@@ -1,5 +1,6 @@
 // The routes that record what happens to a company.
 import error
+import format { Flat }
 import json { Json }
 import time
 import server/http { Created, Reply, Request, Response }
@@ -12,7 +13,7 @@ import /src/days { Day, GivenDate, Span, date_of, distant_future, span_of }
 import /src/names { Code, Name }
 import /src/proofs/new_companies { new_companies_keep_returns }
 import /src/review { Findings }
-import /src/state { database }
+import /src/state { State, database }
 import /src/succession
 import /src/year_end { YearEnd }
 import ./paging { Paging }
@@ -108,13 +109,7 @@ fn create(caller: Clerk, request: Request, new: NewCompany) -> Response {
   })
 }
 
-data Changed is Json {
-  company: CompanyView,
-  amendments: Findings,
-  extensions: Lapses,
-  stranded_members: List<Text>? = none,  // only for a closure
-}
-
+data Changed is Json { company: CompanyView, amendments: Findings, extensions: Lapses }
 data Lapses { lapsed: List<Text> }
 
 fn changed(code: Str, company: Company, effects: Effects) -> Changed {
@@ -123,23 +118,27 @@ fn changed(code: Str, company: Company, effects: Effects) -> Changed {
 }
 
 // Every route that edits a company does it through this.
+fn save_edit(
+  edit state: State,
+  edit tx: Tx,
+  code: Str,
+  make_edit: fn(edit Company, edit Tx) fails error.Error,
+) -> Changed {
+  var company = error.found(state.companies.get(code))
+  make_edit(edit company, edit tx)
+  effects = clients.save(edit state, edit tx, code, company)
+  changed(code, company, effects)
+}
+
+// Saves an edit, and gives the usual reply.
 fn change(
   caller: Clerk,
   request: Request,
   code: Str,
   make_edit: fn(edit Company, edit Tx) fails error.Error,
-  is_closure: Bool = false,
 ) -> Response {
   database.write(request, caller, (state, tx) => {
-    var company = error.found(state.companies.get(code))
-    make_edit(edit company, edit tx)
-    effects = clients.save(edit state, edit tx, code, company)
-    var reply = changed(code, company, effects)
-    if is_closure {
-      reply.stranded_members = succession.stranded_members(state, code)
-    }
-
-    http.json_of(200, reply)
+    http.json_of(200, save_edit(edit state, edit tx, code, make_edit))
   })
 }
 
@@ -171,11 +170,17 @@ fn correct(caller: Clerk, request: Request, code: Str, correction: Correction) -
 }
 
 data Closure is Json { last_day: GivenDate, merged_into: Code? }
+data Closed is Json { changed: Flat<Changed>, stranded_members: List<Text> }
 
 fn close(caller: Clerk, request: Request, code: Str, closure: Closure) -> Response {
-  change(caller, request, code, is_closure: true, (company, _) => {
-    company.life = life(company.life.start, closure.last_day.day_number())
-    company.merged_into = closure.merged_into
+  database.write(request, caller, (state, tx) => {
+    saved = save_edit(edit state, edit tx, code, (company, _) => {
+      company.life = life(company.life.start, closure.last_day.day_number())
+      company.merged_into = closure.merged_into
+    })
+
+    stranded_members = succession.stranded_members(state, code)
+    http.json_of(200, Closed { changed: Flat(saved), stranded_members })
   })
 }
 
