@@ -6,14 +6,13 @@ import server/http { Request, Response }
 import server/verbs { Verbs }
 import /src/access { Clerk }
 import /src/amendment { Amendment, Cause, Progress }
+import /src/amendment_scope { AmendmentScope }
 import /src/corrections { corrections }
 import /src/days { GivenDate, date_of }
 import /src/filing { Coverage, Stamp, Submission, stamp }
-import /src/group_amendments
 import /src/names { Code, Remark }
 import /src/state { State, database }
 import /src/submissions
-import /src/succession { answered_for_by }
 import /src/today { today }
 import ./filings { GivenShare, ShareView, given_shares, room_for_members, share_view }
 import ./lists { check_filters }
@@ -70,29 +69,16 @@ data Wanted is http.Query {
 
 data AmendmentPage is Json { amendments: List<AmendmentView>, next: Text? }
 
-// A company's list has the amendments of all that it answers for, and the open ones that have any
-// of those as a member.
 fn list(_: Clerk, request: Request, wanted: Wanted) -> AmendmentPage {
   now = today(Clock.now())
   database.read(request, state => {
     check_filters(state, wanted.company, wanted.report)
-    clients = wanted.company.map(code => answered_for_by(state, code, now))
-    var as_member = Set<Text>()
-    if clients is some(codes) and wanted.status is :open {
-      as_member = group_amendments.filings_to_amend(state, codes, now)
-    }
-
+    scope = AmendmentScope(state, wanted.company, wanted.status, now)
     rows = state.amendments.all_with_key(it => it.progress, wanted.status.name)
     page = rows.page(wanted.cursor, wanted.limit, (id, amendment) => {
       shown = view(state, id, amendment)
       if wanted.report is some(report) and report != shown.report { return none }
-      if clients is some(codes)
-          and not codes.has(shown.company)
-          and not as_member.has(shown.filing) {
-        return none
-      }
-
-      shown
+      if scope.has(shown.filing, shown.company) { shown } else { none }
     })
 
     AmendmentPage { amendments: page.items, next: page.next }
