@@ -1,4 +1,6 @@
 // The stored data, and the rules that every change to it has to pass.
+part rules/reports, rules/companies, rules/filings, rules/amendments, rules/extensions
+
 import error
 import server/saved_state { Tx }
 import server/store
@@ -243,61 +245,9 @@ pub spec fn State.agrees_with(self, coverage: Coverage) -> Bool {
   is_return(coverage, @reports.contents(), @companies.contents())
 }
 
-// Whether every current filing is exactly one of the returns that the records call for.
-pub spec fn State.is_in_step(self) -> Bool {
-  every id: Text {
-    if @filings.row(id) is some(filing) and filing.standing is :current {
-      @agrees_with(filing.coverage)
-    }
-  }
-}
-
 pub fn State.withdraw(edit self, amendment: Str, stamp: Stamp) {
   is_stored = @amendments.update(amendment, row => { row.outcome = :withdrawn(stamp) })
   if not is_stored { panic("a filing names an amendment that isn't stored") }
-}
-
-// A filing that needs amending names its open amendment, and an amended one names its completed
-// one.
-fn State.is_filing_paired(self, id: Str) -> Bool {
-  match @filings.get(id)?.standing {
-    some(:needs_amending(named)) =>
-      @amendments.get(named) is some(row) and row.filing == id and row.outcome is :open
-    some(:amended(named)) =>
-      @amendments.get(named) is some(row) and row.filing == id and row.outcome is :completed(_)
-    some(:current) | some(:voided(_)) | none => true
-  }
-}
-
-// The same from the other side, so that no amendment is left open with nothing to amend. A
-// completed one's filing may have been brought back since.
-fn State.is_amendment_paired(self, id: Str) -> Bool {
-  amendment = @amendments.get(id) else return true
-  standing = @filings.get(amendment.filing)?.standing else return false
-  match amendment.outcome {
-    :open => standing is :needs_amending(named) and named == id
-    :completed(_) | :withdrawn(_) => true
-  }
-}
-
-pub spec fn State.is_paired(self) -> Bool {
-  every id: Text { @is_filing_paired(id) and @is_amendment_paired(id) }
-}
-
-pub spec fn State.has_no_overlong_year(self) -> Bool {
-  every code: Text {
-    if @companies.row(code) is some(company) { company.years().has_no_overlong_year() }
-  }
-}
-
-// Whether every parent and successor is on record.
-pub spec fn State.is_linked(self) -> Bool {
-  every code: Text {
-    if @companies.row(code) is some(company) {
-      (every each in company.memberships { @companies.contents().has(each.parent) })
-        and if company.merged_into is some(successor) { @companies.contents().has(successor) }
-    }
-  }
 }
 
 pub proof fn new_state_is_valid() {
@@ -305,193 +255,28 @@ pub proof fn new_state_is_valid() {
   claim State {}.is_linked()
 }
 
-// Whether a grant is later than the ordinary deadline, by no more than its report allows.
-pub fn State.allows(self, grant: Grant) -> Bool {
-  report = @reports.get(grant.target.report) else return false
-  rule = report.terms_for(grant.target.span.end).extensions else return false
-  0 < grant.until - report.ordinary_deadline(grant.target.span.end) <= rule.max_days
-}
-
-// Whether a change voids a current correction of the filing `original`.
-fn voids_correction_of(before: State, after: State, original: Str) -> Bool {
-  not after.filings.all_changes(before.filings, (_, old_filing, new_filing) => {
-    not (old_filing is some(earlier)
-      and earlier.amends == original
-      and earlier.standing is :current
-      and new_filing?.standing is some(:voided(_)))
-  })
-}
-
-// The companies that a change has edited or removed, as they were before it.
-fn changed_companies(before: State, after: State) -> Map<Text, Company> {
-  var changed = Map<Text, Company>()
-  _ = after.companies.all_changes(before.companies, (code, old_company, _) => {
-    if old_company is some(earlier) { changed[code] = earlier }
-    true
-  })
-
-  changed
-}
-
 pub const database = saved_state.Database<State>.new()
-
-const max_reports = 100
 
 pub State is saved_state.Stored {
   keeps_members = true
 
   // This runs after every change, whichever route made it. If a rule is broken, nothing is saved.
+  //
+  // Each table's rules are in its file in rules/, and all are checked as the server runs. One with
+  // `keeps_rule` is also proved of every route. One with `guard_rule` is proved only as far as a
+  // `proved require` says, there or here, which takes it on trust that the data was sound before.
   fn rules(before: State, after: State, edit tx: Tx) {
-    // A new table won't compile until it's listed here.
-    State { reports, companies, filings, amendments, extensions } = after
+    // A new table won't compile until it's listed here. Give it a file in rules/ too.
+    State { reports: _, companies: _, filings: _, amendments: _, extensions: _ } = after
 
-    by_partner = reports.all_changes(before.reports, (_, _, _) => tx.role >= partner_role)
-    kept_by_partner = tx.keeps_rule("only a partner defines a report", by_partner)
-    proved require kept_by_partner
+    report_rules(before, after, edit tx)
+    company_rules(before, after, edit tx)
+    filing_rules(before, after, edit tx)
+    amendment_rules(before, after, edit tx)
+    extension_rules(before, after, edit tx)
 
-    // Otherwise one edit would reshape every client's filed periods.
-    same_periods = reports.all_changes(before.reports, (code, old_report, new_report) => {
-      earlier = old_report else return true
-      later = new_report else return false
-      (later.has_periods_of(earlier) or not after.is_in_use(code))
-        and (later.long_years == earlier.long_years or not after.has_long_years(code))
-    })
-
-    kept_same_periods = tx.keeps_rule("a report that's in use keeps its periods", same_periods)
-    proved require kept_same_periods
-
-    sound_years = companies.all_changes(before.companies, (_, _, new_company) => {
-      company = new_company else return true
-      company.years().first_flaw() is none
-    })
-
-    tx.guard_rule("a long year drops a year end, and has at most 18 months", sound_years)
-
-    // A link can be broken by saving the company at one end, or by removing the one at the other.
-    are_linked = companies.all_changes(before.companies, (code, _, new_company) => {
-      company = new_company
-        else return companies.count_by(it => it.parent, code) == 0
-          and companies.count_by(it => it.successor, code) == 0
-      company.memberships.all(membership => companies.has(membership.parent))
-        and (company.merged_into.map(successor => companies.has(successor)) else true)
-    })
-
-    tx.guard_rule("every parent and successor is on record", are_linked)
-
-    leaves_nothing = companies.all_changes(before.companies, (code, _, new_company) => {
-      new_company is not none or after.hold_on(code) is none
-    })
-
-    kept_nothing_left =
-      tx.keeps_rule("a deleted company leaves no filing or extension", leaves_nothing)
-    proved require kept_nothing_left
-
-    // They're reviewed together, so that a group is gone through once however many of it changed.
-    change = CompanyChange(after, changed_companies(before, after))
-
-    is_for_same_members = filings.all_changes(before.filings, (id, old_filing, new_filing) => {
-      if old_filing is none { return true }
-      later = new_filing else return true
-      later.standing is not :current or not after.lists_deleted_member(id, later, change)
-    })
-
-    kept_same_members =
-      tx.keeps_rule("a filing for a deleted member is never current again", is_for_same_members)
-    proved require kept_same_members
-
-    is_unaltered = filings.all_changes(before.filings, (_, old_filing, new_filing) => {
-      earlier = old_filing else return true
-      new_filing is some(later) and later == Filing { ..earlier, standing: later.standing }
-    })
-
-    kept_unaltered = tx.keeps_rule("what was filed is never rewritten or deleted", is_unaltered)
-    proved require kept_unaltered
-
-    voided_by_partner = filings.all_changes(before.filings, (_, _, new_filing) => {
-      new_filing?.standing is not some(:voided(_)) or tx.role >= partner_role
-    })
-
-    kept_voided_by_partner = tx.keeps_rule("only a partner voids a filing", voided_by_partner)
-    proved require kept_voided_by_partner
-
-    stays_voided = filings.all_old_rows(before.filings, row => row.standing is not :voided(_))
-    tx.guard_rule("a voided filing stays voided", stays_voided)
-
-    stays_amended = filings.all_changes(before.filings, (id, old_filing, new_filing) => {
-      if old_filing?.standing is not some(:amended(_)) { return true }
-      new_filing?.standing is some(:needs_amending(_)) and voids_correction_of(before, after, id)
-    })
-
-    tx.guard_rule("an amended filing comes back only when its correction is voided", stays_amended)
-
-    // A correction is never called late, so nothing else may pass for one.
-    is_correction = filings.all_changes(before.filings, (_, old_filing, new_filing) => {
-      if old_filing is not none { return true }
-      original = new_filing?.amends else return true
-      before.filings.get(original)?.standing is some(:needs_amending(_))
-        and filings.get(original)?.standing is some(:amended(_))
-    })
-
-    tx.guard_rule("a correction is filed only by completing an amendment", is_correction)
-
-    ends_once = amendments.all_changes(before.amendments, (_, old_row, new_row) => {
-      later = new_row else return false
-      earlier = old_row else return later.outcome is :open
-      earlier.outcome is :open and later == Amendment { ..earlier, outcome: later.outcome }
-    })
-
-    tx.guard_rule("an amendment begins open, ends once, and is kept", ends_once)
-
-    is_reviewed = change.before.is_empty() or review.out_of_step(after, change).is_empty()
-    tx.guard_rule("a change that contradicts a filing marks it for amending", is_reviewed)
-
-    // A pair can be broken from either side.
-    are_paired = filings.all_changes(before.filings, (id, _, _) => after.is_filing_paired(id))
-      and amendments.all_changes(before.amendments, (id, _, _) => after.is_amendment_paired(id))
-      and amendments.all_changes(before.amendments, (id, _, new_row) => {
-        row = new_row else return true
-        row.outcome is not :completed(_)
-          or (filings.get(row.filing)?.standing is some(:amended(named)) and named == id)
-      })
-      and amendments.all_old_rows(before.amendments, row => after.is_filing_paired(row.filing))
-      and filings.all_old_rows(before.filings, row => {
-        if row.standing is :needs_amending(id) { after.is_amendment_paired(id) } else { true }
-      })
-
-    tx.guard_rule("a filing and its amendment agree", are_paired)
-
-    is_only_revoked = extensions.all_changes(before.extensions, (_, old_row, new_row) => {
-      earlier = old_row else return true
-      new_row is some(later)
-        and earlier.revoked is none
-        and later == Extension { ..earlier, revoked: later.revoked }
-    })
-
-    kept_only_revoked =
-      tx.keeps_rule("an extension is only ever revoked, and just once", is_only_revoked)
-    proved require kept_only_revoked
-
-    // A rule that's tightened later leaves earlier extensions alone.
-    is_allowed = extensions.all_changes(before.extensions, (_, old_row, new_row) => {
-      old_row is not none
-        or (new_row is some(new) and new.grants.all(grant => before.allows(grant)))
-    })
-
-    kept_allowed = tx.keeps_rule("an extension is no longer than its report allows", is_allowed)
-    proved require kept_allowed
-
-    tx.guard_rule(
-      "there are at most 100 reports",
-      reports.size() <= max_reports,
-      message: "There are too many reports.",
-    )
-
-    tx.guard_rule(
-      "there are at most 5,000 companies",
-      companies.size() <= max_companies,
-      message: "There are too many companies.",
-    )
-
+    // These are about all the rows, and not just the changed ones. This function needs such a line
+    // of its own, or those in rules/ would have to be proved here, and not of each route.
     if not tx.skips_proof {
       // No route leaves a filing current once the records contradict it.
       proved require if before.is_in_step() { after.is_in_step() }
@@ -501,12 +286,6 @@ pub State is saved_state.Stored {
 
       // Nor with a parent or a successor that isn't on record.
       proved require if before.is_linked() { after.is_linked() }
-
-      // Nor can one break the rules on amendments, starting from rows that the routes have saved.
-      proved require if before.is_paired() { after.is_paired() }
-      proved require if before.is_paired() {
-        are_paired and stays_voided and stays_amended and is_correction and ends_once
-      }
     }
   }
 }
