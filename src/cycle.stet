@@ -213,13 +213,15 @@ pub fn Cycle.cut(self, span: Span, through: Day) -> List<Span> {
   claim every period in result { span.contains(period) }
 
   // A period is cut short only by the ends of `span`, and never runs on past the end of its part.
+  // Each changed year end is such an end.
   claim every period in result {
     (period.start == span.start or @ends_on(period.start - 1))
       and (period.end == span.end or @ends_on(period.end))
       and every day in period.start..period.end { not @ends_on(day) }
   }
 
-  // No period is longer than its report's frequency, unless it's within a long year.
+  // No period is longer than its report's frequency, unless it's within a long year. The next claim
+  // is no limit on a month or a quarter.
   claim every period in result {
     period.end - period.start < 31 * @frequency.months
       or any year: Span { @is_long_year(year) and year.contains(period) }
@@ -229,11 +231,6 @@ pub fn Cycle.cut(self, span: Span, through: Day) -> List<Span> {
     every period in result {
       is_within_months(period.start, period.end, most_months(@long_years))
     }
-  }
-
-  // No period runs on past a changed year end.
-  claim every period in result {
-    every change in @changes { not (period.start <= change < period.end) }
   }
 
   var periods = List<Span>(), start: Int = span.start

@@ -38,20 +38,9 @@ pub fn falls_to_amendment(span: Span, filed: Span) -> Bool {
 
 fn assess(span: Span, deadline: Deadline, today: Day, filings: [OnFile]) -> Return {
   claim result.span == span and result.deadline == deadline
+
+  // A return is due or missed unless it was filed, or a filing that needs amending holds it back.
   claim follows_from(result, filings, today)
-
-  // A return can't drop off the lists unless a filing has every one of its days, or ends with it.
-  claim if not filings.any(filing => filing.span.contains(span) or filing.span.end == span.end) {
-    result.status == if today <= deadline.current { :due } else { :missed }
-  }
-
-  // One that was filed is never called due or missed.
-  claim if filings.any(filing => filing.span == span) { result.status is not :due | :missed }
-
-  // Nor is it while its filing waits to be amended, wherever its first day has moved to.
-  claim if filings.any(filing => filing.span.end == span.end and filing.status is :needs_amending) {
-    result.status is not :due | :missed
-  }
 
   for filing in filings {
     if filing.span != span { continue }

@@ -1,6 +1,12 @@
 // Why the status that `assess` gives is the one that the stored filings call for.
 part of returns
 
+// Whether this filing needs amending, and has every day of `span` or the same last day. It's
+// spelled out, so that `follows_from` doesn't depend on the code's `falls_to_amendment`.
+spec fn OnFile.holds_back(self, span: Span) -> Bool {
+  @status is :needs_amending and (@span.contains(span) or @span.end == span.end)
+}
+
 // Whether a return has the status that these filings give it.
 spec fn follows_from(each: Return, filings: [OnFile], today: Day) -> Bool {
   is_filed =
@@ -9,15 +15,9 @@ spec fn follows_from(each: Return, filings: [OnFile], today: Day) -> Bool {
     :due | :missed => each.filing is none
       and not is_filed
       and (each.status is :due) == (today <= each.deadline.current)
-      and not filings.any(
-        filing => falls_to_amendment(each.span, filing.span) and filing.status is :needs_amending
-      )
+      and not filings.any(filing => filing.holds_back(each.span))
     :needs_amending => not is_filed
-      and filings.any(
-        filing => each.filing == filing.id
-          and falls_to_amendment(each.span, filing.span)
-          and filing.status is :needs_amending
-      )
+      and filings.any(filing => each.filing == filing.id and filing.holds_back(each.span))
     :amended => filings.any(
       filing => each.filing == filing.id and filing.span == each.span and filing.status is :amended
     )
