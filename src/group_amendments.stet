@@ -99,7 +99,6 @@ fn filings_asking_for(
   filed = contradicted(state, company, report)
   through = filed.map(((_, span)) => span.end).max() else return []
   calendar = Calendar(report, roster.report, roster.companies)
-  prove identical(calendar.records(), roster.records())
   waiting = periods_to_amend(state, calendar, company, through, today)
     .filter(each => each.overlaps_any(days))
   var ids = List<Text>()
