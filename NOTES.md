@@ -33,6 +33,8 @@ Periods and deadlines
   liabilities to it from a date.
 
 Long years
+- Only yearly reports by the financial year follow a long year. Any other ends its periods as it would if the
+  change didn't lengthen.
 - Which year end a long year drops follows from the records as they stand. It can't be a recorded change, but
   it can be after the company has closed. A closure doesn't excuse a year that's too long.
 - A lengthened first year is a long year, even if it has under 12 months.

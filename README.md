@@ -156,8 +156,8 @@ and 200 changes of year end. An extension names up to 1,000 deadlines.
 **A group is limited to about 460,000 filings,** which is 640 members with six monthly reports for ten
 years. Each change to a company rechecks the filings of all that memberships link it to, and is refused
 with 422 `over_cpu` if that takes a second, so the number depends on the machine. Even a change that
-would make the group smaller, or delete one of it, is then refused. So is one that raises or withdraws over about
-50,000 amendments. If deleting a parent would, remove some of its group's memberships first.
+would make the group smaller, or delete one of its companies, is then refused. So is one that raises or withdraws
+over about 50,000 amendments. If deleting a parent would, remove some of its group's memberships first.
 
 **A change is limited to about 1,400 members in each of 720 filings,** which is ten years of six monthly reports.
 What counts is the members listed in all the filings whose amendments it raises or withdraws, about a million,
